@@ -1,0 +1,16 @@
+# Notes
+
+## Open questions about the spec
+- **What is a batch padded to?** We pad to its longest item, and not to the table's next length. Otherwise a lone item could break the padding limit and never run.
+- **Is finishing exactly at a deadline in time?** We say yes. With a margin, a batch that starts when it's asked to finishes strictly earlier, unless its items left no time to wait.
+- **What if an item could finish alone, but the workers are taken?** The spec doesn't say. We hand it back at once, so that the caller can go elsewhere. Items that were accepted earlier keep their places, even if the new one is more urgent.
+- **Should a full batch wait too?** The spec says "as late as is safe", so it does. That leaves a worker free for an urgent item now, but idle time can't be won back if a burst comes later.
+
+## Rules that must always hold
+1. By my table, every batch that I'm told to run finishes by its earliest deadline.
+2. An item that can't finish in time even alone comes straight back.
+3. Padding is never more of a batch than the share that I chose.
+4. No worker is given a batch while it's still running another.
+5. Each item comes out exactly once, in a batch or as a rejection.
+6. If I call when I'm asked to, an item that was accepted is never turned away later.
+7. No batch starts while it could safely wait on its worker.
