@@ -1,0 +1,55 @@
+// How long a batch takes, by its size and the length that its items are padded to.
+
+// The times for a batch of up to `size` items, one for each of the table's lengths. A row may stop
+// early, where that many longer items wouldn't fit on a worker.
+pub data Row { size: Int, times: List<Duration> }
+
+// A row is named by its batch size.
+pub type TableError =
+  | empty
+  | length_out_of_order(Int)
+  | size_out_of_order(Int)
+  | wrong_number_of_times(Int)
+  | time_not_positive(Int)
+
+TableError is Shown {
+  fn text(self) -> Text {
+    match self {
+      :empty => "the time table needs at least one length and one row"
+      :length_out_of_order(length) => "lengths have to be positive and rising, and {length} isn't"
+      :size_out_of_order(size) => "batch sizes have to be positive and rising, and {size} isn't"
+      :wrong_number_of_times(size) =>
+        "the row for size {size} has no times, or more than there are lengths"
+      :time_not_positive(size) => "the row for size {size} has a time that isn't positive"
+    }
+  }
+}
+
+pub type TimeTable { lengths: List<Int>, rows: List<Row> }
+
+// Measured times are noisy, so they needn't rise with size or length. They're taken as given.
+pub fn TimeTable.new(take lengths: List<Int>, take rows: List<Row>) -> TimeTable fails TableError {
+  if lengths.is_empty() or rows.is_empty() { fail :empty }
+
+  for at, length in lengths {
+    previous = if at == 0 { 0 } else { lengths[at - 1] }
+    if length <= previous { fail :length_out_of_order(length) }
+  }
+
+  for at, row in rows {
+    previous = if at == 0 { 0 } else { rows[at - 1].size }
+    if row.size <= previous { fail :size_out_of_order(row.size) }
+    if not (1 <= row.times.size <= lengths.size) { fail :wrong_number_of_times(row.size) }
+    if row.times.any(time => time <= 0s) { fail :time_not_positive(row.size) }
+  }
+
+  TimeTable { lengths, rows }
+}
+
+// Returns the time for `size` items that are padded to `length`, or none if the table doesn't go
+// that far. Both are rounded up to the next that's listed, since a time between two entries would
+// be a guess.
+pub fn TimeTable.time(self, size: Int, length: Int) -> Duration? {
+  row = try @rows.get(@rows.partition_point(each => each.size < size))
+  try row.times.get(@lengths.partition_point(each => each < length))
+}
