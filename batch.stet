@@ -1,0 +1,56 @@
+// Items that run together, each padded to the length of the longest.
+
+import ./time_table { TimeTable }
+
+// The value is the caller's own, and is handed back with the item.
+pub data Item<T: Owned> { value: T, length: Size, deadline: MonotonicTime }
+
+pub type Percent = Int where 0 <= it <= 100
+
+// What a batch asks of a worker.
+pub data Job { duration: Duration, deadline: MonotonicTime }
+
+pub type Batch<T: Owned> {
+  pub readonly items: List<Item<T>>,
+  pub readonly padded_length: Size,
+  total_length: i128,
+  pub readonly job: Job,
+}
+
+// Returns the job of running an item by itself, or none if it's longer than the table goes.
+pub fn job_alone<T: Owned>(item: Item<T>, times: TimeTable) -> Job? {
+  Job { duration: try times.time(1, item.length), deadline: item.deadline }
+}
+
+// The job has to come from `job_alone`.
+pub fn Batch.new(take item: Item<T>, job: Job) -> Batch<T> {
+  Batch { padded_length: item.length, total_length: item.length, items: [item], job }
+}
+
+// Returns how much more padding the batch would have with an item of this length.
+pub fn Batch.added_padding(self, length: Size) -> i128 {
+  if length <= @padded_length { return @padded_length - length }
+  i128(length - @padded_length) * @items.size
+}
+
+// Returns the batch's job with one more item, or none if the table has no time for such a batch or
+// too much of it would be padding.
+pub fn Batch.job_with(self, item: Item<T>, times: TimeTable, max_padding: Percent) -> Job? {
+  size = @items.size + 1
+  padded_length = max(@padded_length, item.length)
+  area = i128(size) * padded_length
+  padding = area - (@total_length + item.length)
+  if padding * 100 > area * max_padding { return none }
+
+  Job { duration: try times.time(size, padded_length), deadline: min(@job.deadline, item.deadline) }
+}
+
+// The job has to come from `job_with`.
+pub fn Batch.add(edit self, take item: Item<T>, job: Job) {
+  @padded_length = max(@padded_length, item.length)
+  @total_length += item.length
+  @job = job
+  @items.push(item)
+}
+
+pub fn Batch.into_items(take self) -> List<Item<T>> { @items }
