@@ -1,8 +1,8 @@
 import ./batch { Item }
 import ./time_table { Row, TimeTable }
 
-// Tests count time from here, well away from either end of the clock.
-pub fn at(offset: Duration) -> MonotonicTime { MonotonicTime.distant_past() + 1000h + offset }
+// Tests count time from the very start of the clock, where a subtraction would be clamped.
+pub fn at(offset: Duration) -> MonotonicTime { MonotonicTime.distant_past() + offset }
 
 pub fn item(value: Int, length: Size, due: Duration) -> Item<Int> {
   Item { value, length, deadline: at(due) }
