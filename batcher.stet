@@ -1,9 +1,146 @@
 // Forms batches as late as is safe, from a table of processing times and each item's own deadline.
+//
+// A Batcher reads no clock and runs nothing. Call `decide` whenever items arrive, and at the time
+// that it last asked for.
 
 pub module
 
+import ./batch { Batch, Job, job_alone }
 import ./time_table
+import ./worker { Slot, Worker }
 
 pub type TimeTable = time_table.TimeTable
 pub type Row = time_table.Row
 pub type TableError = time_table.TableError
+pub type Item<T: Owned> = batch.Item<T>
+pub type Percent = batch.Percent
+pub type WorkerCount = Int where it >= 1
+pub type Margin = Duration where it >= 0s
+
+pub data Settings {
+  times: TimeTable,
+  workers: WorkerCount,
+  // The most of a batch, measured as its size times its padded length, that may be padding.
+  max_padding_percent: Percent,
+  // How late your calls of `decide` may be. It has no default, since 0s only suits a simulated
+  // clock. On a real one, every timer would fire just after its batch's last moment.
+  margin: Margin,
+}
+
+// A batch to start now. Workers are numbered from 0.
+pub data Dispatch<T: Owned> {
+  worker: Size,
+  items: List<Item<T>>,
+  padded_length: Size,
+  finishes_at: MonotonicTime,
+}
+
+pub type Reason =
+  | too_long  // The table has no time for an item of this length.
+  | too_late  // It would miss its deadline even if it started now, alone.
+  | no_room   // The workers are taken by items that were accepted before it.
+
+pub data Rejection<T: Owned> { item: Item<T>, reason: Reason }
+
+pub data Decision<T: Owned> {
+  dispatches: List<Dispatch<T>>,
+  rejections: List<Rejection<T>>,
+  // When to call again if nothing arrives first. It's none if no item is waiting.
+  next_decision: MonotonicTime?,
+}
+
+pub type Batcher<T: Owned> { times: TimeTable, max_padding: Percent, workers: List<Worker<T>> }
+
+// A place in the plan of one of the workers.
+data Placement { worker: Size, slot: Slot }
+
+pub fn Batcher.new(take settings: Settings) -> Batcher<T> {
+  Batcher {
+    workers: List.filled_by(settings.workers, _ => Worker<T>.new(settings.margin)),
+    max_padding: settings.max_padding_percent,
+    times: settings.times,
+  }
+}
+
+// Accepts or rejects each arrival, and returns the batches that can't wait any longer.
+//
+// If the call is later than the margin allows, the batches that missed their starts are formed
+// again, and any of their items that no longer fit are rejected.
+pub fn Batcher.decide(
+  edit self,
+  now: MonotonicTime,
+  take arrivals: List<Item<T>> = [],
+) -> Decision<T> {
+  var rejections = @admit_all(@take_overdue(now), now)
+  rejections.append(@admit_all(arrivals, now))
+  dispatches = @start_due(now)
+  Decision { dispatches, rejections, next_decision: @next_decision() }
+}
+
+// Takes batches off the front of each plan until the rest of it can still be carried out.
+fn Batcher.take_overdue(edit self, now: MonotonicTime) -> List<Item<T>> {
+  var overdue = List<Item<T>>()
+  for edit each in @workers {
+    while each.is_behind(now) { overdue.append(each.remove(0).into_items()) }
+  }
+
+  overdue
+}
+
+fn Batcher.admit_all(
+  edit self,
+  take items: List<Item<T>>,
+  now: MonotonicTime,
+) -> List<Rejection<T>> {
+  items.sort_by(item => (item.deadline, item.length))
+  var rejections = List<Rejection<T>>()
+  for item in take items {
+    if @admit(item, now) is some(rejection) { rejections.push(rejection) }
+  }
+
+  rejections
+}
+
+// Gives an item a place in the plan, or hands it back.
+fn Batcher.admit(edit self, take item: Item<T>, now: MonotonicTime) -> Rejection<T>? {
+  alone = job_alone(item, @times) else return Rejection { item, reason: :too_long }
+  if alone.duration > item.deadline - now { return Rejection { item, reason: :too_late } }
+
+  place = @best_placement(alone, now) else return Rejection { item, reason: :no_room }
+  @workers[place.worker].insert(place.slot, Batch.new(item, alone))
+  none
+}
+
+// Chooses the worker on which a job, and the batches that it pushes forward, can start latest.
+fn Batcher.best_placement(self, job: Job, now: MonotonicTime) -> Placement? {
+  var best: Placement? = none
+  for number, each in @workers {
+    slot = each.slot_for(job, now) else continue
+    if best is some(other) and other.slot.reaches_back_to >= slot.reaches_back_to { continue }
+    best = Placement { worker: number, slot }
+  }
+
+  best
+}
+
+fn Batcher.start_due(edit self, now: MonotonicTime) -> List<Dispatch<T>> {
+  var dispatches = List<Dispatch<T>>()
+  for number, edit each in @workers {
+    due = each.due_at() else continue
+    if due > now { continue }
+
+    started = each.start_next(now)
+    dispatches.push(Dispatch {
+      worker: number,
+      padded_length: started.padded_length,
+      finishes_at: each.free_at,
+      items: started.into_items(),
+    })
+  }
+
+  dispatches
+}
+
+fn Batcher.next_decision(self) -> MonotonicTime? {
+  @workers.filter_map(each => each.due_at()).min()
+}

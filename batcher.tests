@@ -1,0 +1,102 @@
+import ./helpers { at, item, sample_times }
+
+fn new_batcher(
+  workers: WorkerCount = 1,
+  padding: Percent = 0,
+  margin: Margin = 0s,
+) -> Batcher<Int> {
+  Batcher<Int>.new(Settings {
+    times: sample_times(),
+    workers,
+    max_padding_percent: padding,
+    margin,
+  })
+}
+
+fn started(decision: Decision<Int>) -> List<List<Int>> {
+  decision.dispatches.map(dispatch => dispatch.items.map(each => each.value))
+}
+
+fn rejected(decision: Decision<Int>) -> List<(Int, Reason)> {
+  decision.rejections.map(rejection => (rejection.item.value, rejection.reason))
+}
+
+test "with no items there's nothing to decide" {
+  var batcher = new_batcher()
+  expect batcher.decide(at(0s)) == Decision { dispatches: [], rejections: [], next_decision: none }
+}
+
+test "an item waits until its last moment" {
+  var batcher = new_batcher()
+  only = item(1, 8, 100ms)
+  expect batcher.decide(at(0s), [only]).next_decision == at(90ms)
+  expect started(batcher.decide(at(90ms - 1us))) == []
+
+  decision = batcher.decide(at(90ms))
+  expect decision.dispatches
+    == [Dispatch { worker: 0, items: [only], padded_length: 8, finishes_at: at(100ms) }]
+  expect decision.next_decision is none
+}
+
+test "an item that can't finish even alone comes straight back" {
+  var batcher = new_batcher()
+  arrivals = [item(1, 8, 4ms), item(2, 8, 15ms - 1us), item(3, 8, 15ms), item(4, 101, 1h)]
+  decision = batcher.decide(at(5ms), arrivals)
+  expect rejected(decision) == [(1, :too_late), (2, :too_late), (4, :too_long)]
+  expect started(decision) == [[3]]
+}
+
+test "two batches with one deadline run in turn on one worker, and side by side on two" {
+  arrivals = [item(1, 8, 100ms), item(2, 9, 100ms)]
+  var one = new_batcher(workers: 1), two = new_batcher(workers: 2)
+  expect one.decide(at(0s), arrivals).next_decision == at(80ms)
+  expect started(one.decide(at(80ms))) == [[1]]
+  expect started(one.decide(at(90ms))) == [[2]]
+  expect two.decide(at(0s), arrivals).next_decision == at(90ms)
+  expect started(two.decide(at(90ms))) == [[1], [2]]
+}
+
+test "an accepted item keeps its place against a more urgent one" {
+  var batcher = new_batcher()
+  _ = batcher.decide(at(0s), [item(1, 80, 45ms)])
+  expect rejected(batcher.decide(at(1ms), [item(2, 8, 20ms)])) == [(2, :no_room)]
+  expect started(batcher.decide(at(5ms))) == [[1]]
+}
+
+test "a running batch keeps its worker" {
+  var batcher = new_batcher()
+  _ = batcher.decide(at(0s), [item(1, 80, 40ms)])
+  decision = batcher.decide(at(1ms), [item(2, 8, 49ms), item(3, 8, 50ms)])
+  expect rejected(decision) == [(2, :no_room)]
+  expect decision.next_decision == at(40ms)
+}
+
+test "every call may be late by the margin" {
+  var batcher = new_batcher(margin: 2ms)
+  expect batcher.decide(at(0s), [item(1, 8, 100ms), item(2, 9, 100ms)]).next_decision == at(76ms)
+  expect batcher.decide(at(78ms)).next_decision == at(88ms)
+  expect started(batcher.decide(at(90ms))) == [[2]]
+}
+
+test "an item with less than the margin to spare starts at once" {
+  var batcher = new_batcher(margin: 2ms)
+  expect started(batcher.decide(at(0s), [item(1, 8, 11ms)])) == [[1]]
+}
+
+test "a call that's too late rejects what it must, and keeps the rest" {
+  var batcher = new_batcher()
+  _ = batcher.decide(at(0s), [item(1, 8, 50ms), item(2, 9, 100ms), item(3, 10, 100ms)])
+  decision = batcher.decide(at(81ms))
+  expect rejected(decision) == [(1, :too_late), (2, :no_room)]
+  expect decision.next_decision == at(90ms)
+}
+
+test "the ends of the clock are ordinary deadlines" {
+  var batcher = new_batcher()
+  end = MonotonicTime.distant_future()
+  arrivals = [item(1, 8, 0s), Item { value: 2, length: 8, deadline: end }]
+  decision = batcher.decide(at(0s), arrivals)
+  expect rejected(decision) == [(1, :too_late)]
+  expect decision.next_decision == end - 10ms
+  expect rejected(batcher.decide(end)) == [(2, :too_late)]
+}
