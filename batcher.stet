@@ -54,6 +54,9 @@ pub type Batcher<T: Owned> { times: TimeTable, max_padding: Percent, workers: Li
 // A place in the plan of one of the workers.
 data Placement { worker: Size, slot: Slot }
 
+// A planned batch that can take one more item, and the job that it would become.
+data Opening { worker: Size, position: Size, job: Job }
+
 pub fn Batcher.new(take settings: Settings) -> Batcher<T> {
   Batcher {
     workers: List.filled_by(settings.workers, _ => Worker<T>.new(settings.margin)),
@@ -106,9 +109,49 @@ fn Batcher.admit(edit self, take item: Item<T>, now: MonotonicTime) -> Rejection
   alone = job_alone(item, @times) else return Rejection { item, reason: :too_long }
   if alone.duration > item.deadline - now { return Rejection { item, reason: :too_late } }
 
+  if @best_opening(item, now) is some(opening) {
+    @join(opening, item, now)
+    return none
+  }
+
   place = @best_placement(alone, now) else return Rejection { item, reason: :no_room }
   @workers[place.worker].insert(place.slot, Batch.new(item, alone))
   none
+}
+
+// Chooses the batch to which an item adds the least padding, and then the least time.
+fn Batcher.best_opening(self, item: Item<T>, now: MonotonicTime) -> Opening? {
+  var best: Opening? = none, least_cost: (i128, Duration)? = none
+  for number, each in @workers {
+    for position, entry in each.plan {
+      job = entry.batch.job_with(item, @times, @max_padding) else continue
+      cost = (entry.batch.added_padding(item.length), job.duration - entry.batch.job.duration)
+      if least_cost is some(least) and least <= cost { continue }
+
+      opening = Opening { worker: number, position, job }
+      if @has_time_for(opening, now) { (best, least_cost) = (some(opening), some(cost)) }
+    }
+  }
+
+  best
+}
+
+// Says whether a batch could grow, either on its own worker or by moving to another.
+fn Batcher.has_time_for(self, opening: Opening, now: MonotonicTime) -> Bool {
+  if @workers[opening.worker].can_grow(opening.position, opening.job, now) { return true }
+  for number, other in @workers {
+    if number != opening.worker and other.slot_for(opening.job, now) is not none { return true }
+  }
+
+  false
+}
+
+// Adds an item to a batch. That changes the batch's job, so its best place is found again.
+fn Batcher.join(edit self, opening: Opening, take item: Item<T>, now: MonotonicTime) {
+  var grown = @workers[opening.worker].remove(opening.position)
+  grown.add(item, opening.job)
+  place = @best_placement(opening.job, now) else panic("an opening has a worker with time for it")
+  @workers[place.worker].insert(place.slot, grown)
 }
 
 // Chooses the worker on which a job, and the batches that it pushes forward, can start latest.

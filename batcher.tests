@@ -100,3 +100,60 @@ test "the ends of the clock are ordinary deadlines" {
   expect decision.next_decision == end - 10ms
   expect rejected(batcher.decide(end)) == [(2, :too_late)]
 }
+
+test "each item that joins a batch brings its last moment forward" {
+  var batcher = new_batcher()
+  expect batcher.decide(at(0s), [item(1, 8, 100ms)]).next_decision == at(90ms)
+  expect batcher.decide(at(1ms), [item(2, 8, 500ms)]).next_decision == at(88ms)
+  expect batcher.decide(at(2ms), [item(3, 8, 60ms)]).next_decision == at(44ms)
+  expect started(batcher.decide(at(44ms))) == [[1, 2, 3]]
+}
+
+test "an arrival can join a batch at its last moment only if that doesn't make it late" {
+  var batcher = new_batcher()
+  _ = batcher.decide(at(0s), [item(1, 8, 100ms)])
+  expect started(batcher.decide(at(90ms), [item(2, 8, 1s)])) == [[1]]
+  _ = batcher.decide(at(91ms), [item(3, 8, 1s), item(4, 8, 1s)])
+  expect started(batcher.decide(at(984ms), [item(5, 8, 2s)])) == [[2, 3, 4, 5]]
+}
+
+test "similar lengths are grouped" {
+  var batcher = new_batcher(workers: 2, padding: 20)
+  for value, length in [8, 90, 10, 100, 9, 70] {
+    _ = batcher.decide(at(0s), [item(value, length, 1s)])
+  }
+
+  expect started(batcher.decide(at(930ms))) == [[1, 3, 5]]
+  expect started(batcher.decide(at(984ms))) == [[0, 2, 4]]
+}
+
+test "an item joins the batch that it pads least" {
+  var batcher = new_batcher(workers: 2, padding: 20)
+  _ = batcher.decide(at(0s), [item(1, 50, 1s), item(2, 100, 1s)])
+  _ = batcher.decide(at(0s), [item(3, 80, 1s)])
+  expect started(batcher.decide(at(950ms))) == [[2, 3]]
+}
+
+test "a batch stops growing at the table's largest size" {
+  var batcher = new_batcher(workers: 2)
+  _ = batcher.decide(at(0s), List.filled_by(5, value => item(value, 8, 1s)))
+  expect started(batcher.decide(at(984ms))) == [[0, 1, 2, 3]]
+  expect started(batcher.decide(at(990ms))) == [[4]]
+}
+
+test "a batch moves to another worker to take an urgent item" {
+  var batcher = new_batcher(workers: 2)
+  _ = batcher.decide(at(0s), [item(1, 80, 40ms)])
+  _ = batcher.decide(at(0s), [item(2, 8, 1s)])
+  decision = batcher.decide(at(1ms), [item(3, 8, 13ms)])
+  expect started(decision) == [[2, 3]]
+  expect decision.dispatches[0].worker == 1
+}
+
+test "a batch that missed its start is split, to save what can be saved" {
+  var batcher = new_batcher()
+  _ = batcher.decide(at(0s), [item(1, 8, 100ms), item(2, 8, 100ms), item(3, 8, 1s)])
+  decision = batcher.decide(at(88ms))
+  expect started(decision) == [[1, 2]] and rejected(decision) == []
+  expect decision.next_decision == at(990ms)
+}

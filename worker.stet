@@ -41,19 +41,23 @@ fn Worker.work_before(self, position: Size) -> Duration {
   previous.work_before + previous.batch.job.duration + @margin
 }
 
-// Returns how long after `ready` a job could start, if the entry at `next` came straight after it.
-// It's a Duration because it may be negative, and a time would be clamped at the clock's start.
-fn Worker.longest_wait(self, job: Job, next: Size, ready: MonotonicTime) -> Duration {
-  wait = job.deadline - ready - job.duration
-  entry = @plan.get(next) else return wait
-  min(wait, entry.latest_start - ready - @margin - job.duration)
+// Returns how long after `ready` the worker has to be free for the entries from `position` on.
+// Times are counted from `ready` because they may fall before the clock's start, and be clamped.
+fn Worker.time_left(self, position: Size, ready: MonotonicTime) -> Duration {
+  entry = @plan.get(position) else return MonotonicTime.distant_future() - ready
+  entry.latest_start - ready - @margin
+}
+
+// Returns how long after `ready` a job can start, and still meet its deadline and the limit.
+fn longest_wait(job: Job, finish_within: Duration, ready: MonotonicTime) -> Duration {
+  min(job.deadline - ready, finish_within) - job.duration
 }
 
 // Returns where a job would go, or none if it or a planned batch would be late.
 pub fn Worker.slot_for(self, job: Job, now: MonotonicTime) -> Slot? {
   ready = @ready_at(now)
   position = @position_for(job)
-  slack = @longest_wait(job, position, ready) - @work_before(position)
+  slack = longest_wait(job, @time_left(position, ready), ready) - @work_before(position)
   if slack < 0s { return none }
 
   first_pushed = @plan[..position].partition_point(
@@ -61,6 +65,19 @@ pub fn Worker.slot_for(self, job: Job, now: MonotonicTime) -> Slot? {
   )
 
   Slot { position, reaches_back_to: ready + slack + @work_before(first_pushed) }
+}
+
+// Says whether the batch at `position` could become `job`, whose deadline is no later than its own,
+// and stay on this worker. A more urgent job may move ahead of other batches.
+pub fn Worker.can_grow(self, position: Size, job: Job, now: MonotonicTime) -> Bool {
+  ready = @ready_at(now)
+  var finish_within = @time_left(position + 1, ready), at = position
+  while at > 0 and @plan[at - 1].batch.job.deadline > job.deadline {
+    at -= 1
+    finish_within = longest_wait(@plan[at].batch.job, finish_within, ready) - @margin
+  }
+
+  longest_wait(job, finish_within, ready) >= @work_before(at)
 }
 
 // The slot has to come from `slot_for`.

@@ -58,3 +58,11 @@ test "a busy worker needs its margin, and an idle one doesn't" {
   expect worker.slot_for(job(10ms, 34ms), at(1ms)) is none
   expect worker.slot_for(job(10ms, 30ms), at(20ms)) is not none
 }
+
+test "a batch can grow into the spare time, and move ahead if it gets more urgent" {
+  worker = worker_with([job(50ms, 100ms), job(40ms, 110ms)])
+  expect worker.can_grow(1, job(60ms, 110ms), at(0s))
+  expect not worker.can_grow(1, job(61ms, 110ms), at(0s))
+  expect worker.can_grow(1, job(50ms, 60ms), at(0s))
+  expect not worker.can_grow(1, job(51ms, 60ms), at(0s))
+}
