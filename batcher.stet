@@ -49,6 +49,9 @@ pub data Decision<T: Owned> {
   next_decision: MonotonicTime?,
 }
 
+// A batch that's waiting. Later arrivals may change any of this.
+pub data Planned<T: Owned> { worker: Size, items: List<Item<T>>, latest_start: MonotonicTime }
+
 pub type Batcher<T: Owned> { times: TimeTable, max_padding: Percent, workers: List<Worker<T>> }
 
 // A place in the plan of one of the workers.
@@ -78,6 +81,22 @@ pub fn Batcher.decide(
   rejections.append(@admit_all(arrivals, now))
   dispatches = @start_due(now)
   Decision { dispatches, rejections, next_decision: @next_decision() }
+}
+
+// Returns a copy of the waiting batches, by worker and then in the order that they'll run.
+pub fn Batcher.plan<T: Owned + Copy>(self) -> List<Planned<T>> {
+  var planned = List<Planned<T>>()
+  for number, each in @workers {
+    for entry in each.plan {
+      planned.push(Planned {
+        worker: number,
+        items: entry.batch.items,
+        latest_start: entry.latest_start,
+      })
+    }
+  }
+
+  planned
 }
 
 // Takes batches off the front of each plan until the rest of it can still be carried out.

@@ -157,3 +157,13 @@ test "a batch that missed its start is split, to save what can be saved" {
   expect started(decision) == [[1, 2]] and rejected(decision) == []
   expect decision.next_decision == at(990ms)
 }
+
+test "the plan shows each batch's last moment, without the margin" {
+  var batcher = new_batcher(margin: 1ms)
+  (short, long) = (item(1, 8, 100ms), item(2, 80, 120ms))
+  _ = batcher.decide(at(0s), [long, short])
+  expect batcher.plan() == [
+    Planned { worker: 0, items: [short], latest_start: at(69ms) },
+    Planned { worker: 0, items: [long], latest_start: at(80ms) },
+  ]
+}
