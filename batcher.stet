@@ -128,7 +128,7 @@ fn Batcher.admit(edit self, take item: Item<T>, now: MonotonicTime) -> Rejection
   alone = job_alone(item, @times) else return Rejection { item, reason: :too_long }
   if alone.duration > item.deadline - now { return Rejection { item, reason: :too_late } }
 
-  if @best_opening(item, now) is some(opening) {
+  if @best_opening(item, alone, now) is some(opening) {
     @join(opening, item, now)
     return none
   }
@@ -139,30 +139,32 @@ fn Batcher.admit(edit self, take item: Item<T>, now: MonotonicTime) -> Rejection
 }
 
 // Chooses the batch to which an item adds the least padding, and then the least time.
-fn Batcher.best_opening(self, item: Item<T>, now: MonotonicTime) -> Opening? {
+fn Batcher.best_opening(self, item: Item<T>, alone: Job, now: MonotonicTime) -> Opening? {
+  // A batch that's no quicker than the item alone can't move to another worker before this. Under
+  // overload that rules out most batches, and asking every worker about each would be far too slow.
+  first_gap = @workers.map(each => each.first_gap(alone.duration, now)).min()
+    else panic("there's at least one worker")
+
+  largest_size = @times.largest_size()
   var best: Opening? = none, least_cost: (i128, Duration)? = none
   for number, each in @workers {
     for position, entry in each.plan {
+      if entry.batch.items.size >= largest_size { continue }
       job = entry.batch.job_with(item, @times, @max_padding) else continue
       cost = (entry.batch.added_padding(item.length), job.duration - entry.batch.job.duration)
       if least_cost is some(least) and least <= cost { continue }
 
-      opening = Opening { worker: number, position, job }
-      if @has_time_for(opening, now) { (best, least_cost) = (some(opening), some(cost)) }
+      may_move = job.duration < alone.duration or job.deadline - first_gap >= job.duration
+      has_time = each.can_grow(position, job, now)
+        or (may_move and @workers.any(other => other.slot_for(job, now) is not none))
+
+      if has_time {
+        (best, least_cost) = (some(Opening { worker: number, position, job }), some(cost))
+      }
     }
   }
 
   best
-}
-
-// Says whether a batch could grow, either on its own worker or by moving to another.
-fn Batcher.has_time_for(self, opening: Opening, now: MonotonicTime) -> Bool {
-  if @workers[opening.worker].can_grow(opening.position, opening.job, now) { return true }
-  for number, other in @workers {
-    if number != opening.worker and other.slot_for(opening.job, now) is not none { return true }
-  }
-
-  false
 }
 
 // Adds an item to a batch. That changes the batch's job, so its best place is found again.

@@ -53,3 +53,5 @@ pub fn TimeTable.time(self, size: Int, length: Int) -> Duration? {
   row = try @rows.get(@rows.partition_point(each => each.size < size))
   try row.times.get(@lengths.partition_point(each => each < length))
 }
+
+pub fn TimeTable.largest_size(self) -> Int { @rows[@rows.size - 1].size }

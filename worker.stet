@@ -12,6 +12,9 @@ pub data Entry<T: Owned> {
   work_before: Duration,
 }
 
+// Returns how much more work could go ahead of this entry. It never falls along a plan.
+fn Entry.slack(self, ready: MonotonicTime) -> Duration { @latest_start - ready - @work_before }
+
 pub type Worker<T: Owned> {
   // Every start may be this late. It's kept before each batch, since the delays of batches that run
   // back to back add up.
@@ -60,11 +63,14 @@ pub fn Worker.slot_for(self, job: Job, now: MonotonicTime) -> Slot? {
   slack = longest_wait(job, @time_left(position, ready), ready) - @work_before(position)
   if slack < 0s { return none }
 
-  first_pushed = @plan[..position].partition_point(
-    entry => entry.latest_start - ready - entry.work_before <= slack
-  )
-
+  first_pushed = @plan[..position].partition_point(entry => entry.slack(ready) <= slack)
   Slot { position, reaches_back_to: ready + slack + @work_before(first_pushed) }
+}
+
+// Returns the earliest that a job of this duration could start without making a planned batch late.
+pub fn Worker.first_gap(self, duration: Duration, now: MonotonicTime) -> MonotonicTime {
+  ready = @ready_at(now)
+  ready + @work_before(@plan.partition_point(entry => entry.slack(ready) - @margin < duration))
 }
 
 // Says whether the batch at `position` could become `job`, whose deadline is no later than its own,

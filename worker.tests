@@ -66,3 +66,10 @@ test "a batch can grow into the spare time, and move ahead if it gets more urgen
   expect worker.can_grow(1, job(50ms, 60ms), at(0s))
   expect not worker.can_grow(1, job(51ms, 60ms), at(0s))
 }
+
+test "the first gap is the earliest that's wide enough" {
+  worker = worker_with([job(10ms, 15ms), job(10ms, 50ms)])
+  expect worker.first_gap(5ms, at(0s)) == at(0s)
+  expect worker.first_gap(30ms, at(0s)) == at(10ms)
+  expect worker.first_gap(31ms, at(0s)) == at(20ms)
+}
