@@ -16,6 +16,24 @@ pub type Batch<T: Owned> {
   total_length: i128,
   pub readonly job: Job,
 }
+  claim is_padded_to(@items, @padded_length)
+  claim @total_length == @items.sum(item => item.length)
+  claim every item in @items { @job.deadline <= item.deadline }
+  claim @job.duration > 0s
+
+pub spec fn is_padded_to<T: Owned>(items: [Item<T>], length: Int) -> Bool {
+  (every item in items { item.length <= length }) and any item in items { item.length == length }
+}
+
+pub spec fn pads_within<T: Owned>(items: [Item<T>], length: Int, percent: Int) -> Bool {
+  (items.size * length - items.sum(item => item.length)) * 100 <= items.size * length * percent
+}
+
+// Says whether the batch has the table's time, and no more padding than is allowed.
+pub spec fn Batch.obeys(self, times: TimeTable, max_padding: Percent) -> Bool {
+  times.time(@items.size, @padded_length) == @job.duration
+    and pads_within(@items, @padded_length, max_padding)
+}
 
 // Returns the job of running an item by itself, or none if it's longer than the table goes.
 pub fn job_alone<T: Owned>(item: Item<T>, times: TimeTable) -> Job? {
@@ -24,6 +42,8 @@ pub fn job_alone<T: Owned>(item: Item<T>, times: TimeTable) -> Job? {
 
 // The job has to come from `job_alone`.
 pub fn Batch.new(take item: Item<T>, job: Job) -> Batch<T> {
+  proved require job.duration > 0s, job.deadline <= item.deadline
+
   Batch { padded_length: item.length, total_length: item.length, items: [item], job }
 }
 
@@ -47,6 +67,8 @@ pub fn Batch.job_with(self, item: Item<T>, times: TimeTable, max_padding: Percen
 
 // The job has to come from `job_with`.
 pub fn Batch.add(edit self, take item: Item<T>, job: Job) {
+  proved require job.duration > 0s, job.deadline <= min(@job.deadline, item.deadline)
+
   @padded_length = max(@padded_length, item.length)
   @total_length += item.length
   @job = job

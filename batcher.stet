@@ -5,7 +5,7 @@
 
 pub module
 
-import ./batch { Batch, Job, job_alone }
+import ./batch { Batch, Job, is_padded_to, job_alone, pads_within }
 import ./time_table
 import ./worker { Slot, Worker }
 
@@ -15,7 +15,7 @@ pub type TableError = time_table.TableError
 pub type Item<T: Owned> = batch.Item<T>
 pub type Percent = batch.Percent
 pub type WorkerCount = Int where it >= 1
-pub type Margin = Duration where it >= 0s
+pub type Margin = worker.Margin
 
 pub data Settings {
   times: TimeTable,
@@ -53,6 +53,57 @@ pub data Decision<T: Owned> {
 pub data Planned<T: Owned> { worker: Size, items: List<Item<T>>, latest_start: MonotonicTime }
 
 pub type Batcher<T: Owned> { times: TimeTable, max_padding: Percent, workers: List<Worker<T>> }
+  claim @workers.size >= 1
+  claim every each in @workers { each.obeys(@times, @max_padding) }
+
+// Says whether a batch that starts now meets all its deadlines by the table, with no more padding
+// than is allowed.
+spec fn is_sound<T: Owned>(
+  dispatch: Dispatch<T>,
+  now: MonotonicTime,
+  times: TimeTable,
+  max_padding: Percent,
+) -> Bool {
+  times.time(dispatch.items.size, dispatch.padded_length) == dispatch.finishes_at - now
+    and (every item in dispatch.items { dispatch.finishes_at <= item.deadline })
+    and is_padded_to(dispatch.items, dispatch.padded_length)
+    and pads_within(dispatch.items, dispatch.padded_length, max_padding)
+}
+
+// Says whether only idle workers were given batches, one each, and are busy until those finish.
+spec fn keeps_workers_apart<T: Owned>(
+  dispatches: [Dispatch<T>],
+  now: MonotonicTime,
+  before: [Worker<T>],
+  after: [Worker<T>],
+) -> Bool {
+  before.size == after.size
+    and (every j in 0..dispatches.size {
+      every i in 0..j { dispatches[i].worker < dispatches[j].worker }
+    })
+    and (every dispatch in dispatches {
+      dispatch.worker < before.size
+        and before[dispatch.worker].free_at <= now
+        and after[dispatch.worker].free_at == dispatch.finishes_at
+    })
+    and every number in 0..before.size { after[number].free_at >= before[number].free_at }
+}
+
+spec fn Batcher.is_on_time(self, now: MonotonicTime) -> Bool {
+  every each in @workers { not each.is_behind(now) }
+}
+
+// Says whether only the plans differ.
+spec fn Batcher.is_replanned(self, before: Batcher<T>) -> Bool {
+  @has_settings_of(before)
+    and every number, each in @workers { each.free_at == before.workers[number].free_at }
+}
+
+spec fn Batcher.has_settings_of(self, before: Batcher<T>) -> Bool {
+  identical(@times, before.times)
+    and @max_padding == before.max_padding
+    and @workers.size == before.workers.size
+}
 
 // A place in the plan of one of the workers.
 data Placement { worker: Size, slot: Slot }
@@ -61,6 +112,10 @@ data Placement { worker: Size, slot: Slot }
 data Opening { worker: Size, position: Size, job: Job }
 
 pub fn Batcher.new(take settings: Settings) -> Batcher<T> {
+  claim identical(result.times, old settings.times)
+    and result.max_padding == old settings.max_padding_percent
+  claim result.workers.size == old settings.workers
+
   Batcher {
     workers: List.filled_by(settings.workers, _ => Worker<T>.new(settings.margin)),
     max_padding: settings.max_padding_percent,
@@ -77,6 +132,10 @@ pub fn Batcher.decide(
   now: MonotonicTime,
   take arrivals: List<Item<T>> = [],
 ) -> Decision<T> {
+  claim every dispatch in result.dispatches { is_sound(dispatch, now, @times, @max_padding) }
+  claim keeps_workers_apart(result.dispatches, now, old @workers, @workers)
+  claim @has_settings_of(old self)
+
   var rejections = @admit_all(@take_overdue(now), now)
   rejections.append(@admit_all(arrivals, now))
   dispatches = @start_due(now)
@@ -101,6 +160,9 @@ pub fn Batcher.plan<T: Owned + Copy>(self) -> List<Planned<T>> {
 
 // Takes batches off the front of each plan until the rest of it can still be carried out.
 fn Batcher.take_overdue(edit self, now: MonotonicTime) -> List<Item<T>> {
+  claim @is_on_time(now)
+  claim @is_replanned(old self)
+
   var overdue = List<Item<T>>()
   for edit each in @workers {
     while each.is_behind(now) { overdue.append(each.remove(0).into_items()) }
@@ -114,6 +176,10 @@ fn Batcher.admit_all(
   take items: List<Item<T>>,
   now: MonotonicTime,
 ) -> List<Rejection<T>> {
+  proved require @is_on_time(now)
+  claim @is_on_time(now)
+  claim @is_replanned(old self)
+
   items.sort_by(item => (item.deadline, item.length))
   var rejections = List<Rejection<T>>()
   for item in take items {
@@ -125,6 +191,10 @@ fn Batcher.admit_all(
 
 // Gives an item a place in the plan, or hands it back.
 fn Batcher.admit(edit self, take item: Item<T>, now: MonotonicTime) -> Rejection<T>? {
+  proved require @is_on_time(now)
+  claim @is_on_time(now)
+  claim @is_replanned(old self)
+
   alone = job_alone(item, @times) else return Rejection { item, reason: :too_long }
   if alone.duration > item.deadline - now { return Rejection { item, reason: :too_late } }
 
@@ -134,12 +204,21 @@ fn Batcher.admit(edit self, take item: Item<T>, now: MonotonicTime) -> Rejection
   }
 
   place = @best_placement(alone, now) else return Rejection { item, reason: :no_room }
-  @workers[place.worker].insert(place.slot, Batch.new(item, alone))
+  @workers[place.worker].insert(place.slot, Batch.new(item, alone), proof_only(now))
   none
+}
+
+spec fn Batcher.is_opening(self, opening: Opening, item: Item<T>) -> Bool {
+  opening.worker < @workers.size
+    and opening.position < @workers[opening.worker].plan.size
+    and @workers[opening.worker].plan[opening.position].batch.job_with(item, @times, @max_padding)
+      == opening.job
 }
 
 // Chooses the batch to which an item adds the least padding, and then the least time.
 fn Batcher.best_opening(self, item: Item<T>, alone: Job, now: MonotonicTime) -> Opening? {
+  claim if result is some(opening) { @is_opening(opening, item) }
+
   // A batch that's no quicker than the item alone can't move to another worker before this. Under
   // overload that rules out most batches, and asking every worker about each would be far too slow.
   first_gap = @workers.map(each => each.first_gap(alone.duration, now)).min()
@@ -169,14 +248,23 @@ fn Batcher.best_opening(self, item: Item<T>, alone: Job, now: MonotonicTime) -> 
 
 // Adds an item to a batch. That changes the batch's job, so its best place is found again.
 fn Batcher.join(edit self, opening: Opening, take item: Item<T>, now: MonotonicTime) {
+  proved require @is_on_time(now)
+  claim @is_on_time(now)
+  proved require @is_opening(opening, item)
+  claim @is_replanned(old self)
+
   var grown = @workers[opening.worker].remove(opening.position)
   grown.add(item, opening.job)
   place = @best_placement(opening.job, now) else panic("an opening has a worker with time for it")
-  @workers[place.worker].insert(place.slot, grown)
+  @workers[place.worker].insert(place.slot, grown, proof_only(now))
 }
 
 // Chooses the worker on which a job, and the batches that it pushes forward, can start latest.
 fn Batcher.best_placement(self, job: Job, now: MonotonicTime) -> Placement? {
+  claim if result is some(place) {
+    place.worker < @workers.size and @workers[place.worker].slot_for(job, now) == place.slot
+  }
+
   var best: Placement? = none
   for number, each in @workers {
     slot = each.slot_for(job, now) else continue
@@ -188,6 +276,11 @@ fn Batcher.best_placement(self, job: Job, now: MonotonicTime) -> Placement? {
 }
 
 fn Batcher.start_due(edit self, now: MonotonicTime) -> List<Dispatch<T>> {
+  proved require @is_on_time(now)
+  claim every dispatch in result { is_sound(dispatch, now, @times, @max_padding) }
+  claim keeps_workers_apart(result, now, old @workers, @workers)
+  claim @has_settings_of(old self)
+
   var dispatches = List<Dispatch<T>>()
   for number, edit each in @workers {
     due = each.due_at() else continue

@@ -26,9 +26,21 @@ TableError is Shown {
 }
 
 pub type TimeTable { lengths: List<Int>, rows: List<Row> }
+  claim @rows.size > 0
+  claim every j in 0..@lengths.size {
+    every i in 0..j { @lengths[i] < @lengths[j] }
+  }
+  claim every j in 0..@rows.size {
+    every i in 0..j { @rows[i].size < @rows[j].size }
+  }
+  claim every row in @rows {
+    row.times.size <= @lengths.size and every time in row.times { time > 0s }
+  }
 
 // Measured times are noisy, so they needn't rise with size or length. They're taken as given.
 pub fn TimeTable.new(take lengths: List<Int>, take rows: List<Row>) -> TimeTable fails TableError {
+  claim if succeeds { result.lengths == old lengths and result.rows == old rows }
+
   if lengths.is_empty() or rows.is_empty() { fail :empty }
 
   for at, length in lengths {
@@ -50,6 +62,14 @@ pub fn TimeTable.new(take lengths: List<Int>, take rows: List<Row>) -> TimeTable
 // that far. Both are rounded up to the next that's listed, since a time between two entries would
 // be a guess.
 pub fn TimeTable.time(self, size: Int, length: Int) -> Duration? {
+  claim if result is some(time) { time > 0s }
+  claim if @rows.find_where(row => row.size >= size) is some(row)
+      and @lengths.find_where(listed => listed >= length) is some(column) {
+    result == @rows[row].times.get(column)
+  } else {
+    result is none
+  }
+
   row = try @rows.get(@rows.partition_point(each => each.size < size))
   try row.times.get(@lengths.partition_point(each => each < length))
 }

@@ -2,7 +2,11 @@
 //
 // The plan is in order of deadline, which lets a single worker start as late as any order does.
 
-import ./batch { Batch, Job }
+import ./batch { Batch, Job, Percent }
+import ./last_moment { all_take_time, last_moment, last_moment_of_joined, ticks, work }
+import ./time_table { TimeTable }
+
+pub type Margin = Duration where it >= 0s
 
 pub data Entry<T: Owned> {
   batch: Batch<T>,
@@ -18,16 +22,44 @@ fn Entry.slack(self, ready: MonotonicTime) -> Duration { @latest_start - ready -
 pub type Worker<T: Owned> {
   // Every start may be this late. It's kept before each batch, since the delays of batches that run
   // back to back add up.
-  margin: Duration,
+  pub readonly margin: Margin,
   pub readonly free_at: MonotonicTime = MonotonicTime.distant_past(),
   pub readonly plan: List<Entry<T>> = [],
+}
+  claim last_moment(jobs(@plan), @margin) >= 0
+  claim is_timed(@plan, @margin)
+
+spec fn jobs<T: Owned>(plan: [Entry<T>]) -> [Job] { plan.map(entry => entry.batch.job) }
+
+spec fn is_timed<T: Owned>(plan: [Entry<T>], margin: Margin) -> Bool {
+  every at, entry in plan {
+    ticks(entry.latest_start) == last_moment(jobs(plan)[at..], margin)
+      and entry.work_before.micros() == work(jobs(plan)[..at], margin)
+  }
+}
+
+pub spec fn Worker.obeys(self, times: TimeTable, max_padding: Percent) -> Bool {
+  every each in @batches() { each.obeys(times, max_padding) }
+}
+
+pub spec fn Worker.batches(self) -> [Batch<T>] { @plan.map(entry => entry.batch) }
+
+// The last moment at which the whole plan can start.
+pub spec fn Worker.start_by(self) -> Int { last_moment(jobs(@plan), @margin) }
+
+pub spec fn Worker.has_time_for(self, job: Job, position: Int, now: MonotonicTime) -> Bool {
+  0 <= position <= @plan.size
+    and min(ticks(job.deadline), last_moment(jobs(@plan)[position..], @margin) - @margin.micros())
+        - job.duration.micros()
+        - work(jobs(@plan)[..position], @margin)
+      >= ticks(@ready_at(now))
 }
 
 // A place in a plan. A batch that's put there may push earlier ones forward, and `reaches_back_to`
 // is when the first of those would start, or else when the batch itself would.
 pub data Slot { position: Size, reaches_back_to: MonotonicTime }
 
-pub fn Worker.new(margin: Duration) -> Worker<T> { Worker { margin } }
+pub fn Worker.new(margin: Margin) -> Worker<T> { Worker { margin } }
 
 // Returns the earliest start that can be counted on. A start in this very call needs no margin.
 fn Worker.ready_at(self, now: MonotonicTime) -> MonotonicTime {
@@ -39,6 +71,9 @@ fn Worker.position_for(self, job: Job) -> Size {
 }
 
 fn Worker.work_before(self, position: Size) -> Duration {
+  proved require position <= @plan.size
+  claim result.micros() == min(work(jobs(@plan)[..position], @margin), 1 << 60)
+
   if position == 0 { return 0s }
   previous = @plan[position - 1]
   previous.work_before + previous.batch.job.duration + @margin
@@ -58,6 +93,8 @@ fn longest_wait(job: Job, finish_within: Duration, ready: MonotonicTime) -> Dura
 
 // Returns where a job would go, or none if it or a planned batch would be late.
 pub fn Worker.slot_for(self, job: Job, now: MonotonicTime) -> Slot? {
+  claim if result is some(slot) and job.duration > 0s { @has_time_for(job, slot.position, now) }
+
   ready = @ready_at(now)
   position = @position_for(job)
   slack = longest_wait(job, @time_left(position, ready), ready) - @work_before(position)
@@ -86,31 +123,89 @@ pub fn Worker.can_grow(self, position: Size, job: Job, now: MonotonicTime) -> Bo
   longest_wait(job, finish_within, ready) >= @work_before(at)
 }
 
-// The slot has to come from `slot_for`.
-pub fn Worker.insert(edit self, slot: Slot, take batch: Batch<T>) {
+pub fn Worker.insert(edit self, slot: Slot, take batch: Batch<T>, now: ProofOnly<MonotonicTime>) {
+  proved require @has_time_for(batch.job, slot.position, now)
+  claim identical(
+    @batches(),
+    (old self).batches()[..slot.position] + [old batch] + (old self).batches()[slot.position..],
+  )
+  claim if not (old self).is_behind(now) { not @is_behind(now) }
+  claim @free_at == old @free_at and @margin == old @margin
+
+  spec front = jobs(@plan)[..slot.position]
+  spec back = jobs(@plan)[slot.position..]
+  spec job = batch.job
+  prove jobs(@plan) == front + back
+  proof last_moment_of_joined(front, back, @margin)
+  proof last_moment_of_joined(front, [job] + back, @margin)
+  prove ([job] + back)[1..] == back
   @plan.insert(slot.position, Entry { batch, latest_start: slot.reaches_back_to, work_before: 0s })
+  prove jobs(@plan) == front + ([job] + back)
   retime(edit @plan, @margin)
 }
 
 pub fn Worker.remove(edit self, position: Size) -> Batch<T> {
+  claim identical(result, (old @plan)[position].batch)
+    and identical(@batches(), (old self).batches().without(position))
+  claim @start_by() >= (old self).start_by()
+  claim if position == 0 {
+    @start_by() >= (old self).start_by() + result.job.duration.micros() + @margin.micros()
+  }
+
+  claim @free_at == old @free_at and @margin == old @margin
+
+  spec before = jobs(@plan)
   entry = @plan.remove(position)
+  spec front = before[..position]
+  spec back = before[position + 1..]
+  prove before == front + before[position..] and jobs(@plan) == front + back
+  prove before[position..][1..] == back
+  proof last_moment_of_joined(front, before[position..], @margin)
+  proof last_moment_of_joined(front, back, @margin)
   retime(edit @plan, @margin)
   entry.batch
 }
 
-fn retime<T: Owned>(edit plan: [Entry<T>], margin: Duration) {
-  var work = 0s
-  for edit entry in plan {
-    entry.work_before = work
-    work += entry.batch.job.duration + margin
+fn retime<T: Owned>(edit plan: [Entry<T>], margin: Margin) {
+  proved require last_moment(jobs(plan), margin) >= 0
+  claim is_timed(plan, margin)
+  claim every at, entry in plan { identical(entry.batch, (old plan)[at].batch) }
+  claim jobs(plan) == jobs(old plan)
+
+  spec all = jobs(plan)
+  prove every at in 0..all.size {
+    0 <= work(all[..at], margin) <= last_moment(all[at..], margin) <= 1 << 60
+  } by {
+    last_moment_of_joined(all[..at], all[at..], margin)
+    prove all == all[..at] + all[at..]
+  }
+
+  var total = 0s
+  for at in 0..plan.size {
+    invariant every i, entry in plan { identical(entry.batch, (old plan)[i].batch) }
+    invariant total.micros() == min(work(all[..at], margin), 1 << 60)
+    invariant every i in 0..at { plan[i].work_before.micros() == work(all[..i], margin) }
+
+    plan[at].work_before = total
+    total += plan[at].batch.job.duration + margin
   }
 
   var finish_by = MonotonicTime.distant_future()
   for at in reverse 0..plan.size {
+    invariant every i, entry in plan { identical(entry.batch, (old plan)[i].batch) }
+    invariant every i, entry in plan { entry.work_before.micros() == work(all[..i], margin) }
+    invariant ticks(finish_by) == max(last_moment(all[at..], margin) - margin.micros(), 0)
+    invariant every i in at..plan.size {
+      ticks(plan[i].latest_start) == last_moment(all[i..], margin)
+    }
+
     job = plan[at].batch.job
+    prove all[at..][1..] == all[at + 1..] and all[at] == job
     plan[at].latest_start = min(job.deadline, finish_by) - job.duration
     finish_by = plan[at].latest_start - margin
   }
+
+  prove jobs(plan) == all
 }
 
 // Returns when the first batch should start, or none if nothing is planned.
@@ -121,12 +216,17 @@ pub fn Worker.due_at(self) -> MonotonicTime? {
 
 // Says whether it's too late to carry out the whole plan.
 pub fn Worker.is_behind(self, now: MonotonicTime) -> Bool {
+  claim result == (@start_by() < ticks(@ready_at(now)))
+
   @plan.first() is some(first) and first.latest_start < @ready_at(now)
 }
 
 // Takes the first batch off the plan, and counts the worker as busy with it from now.
 pub fn Worker.start_next(edit self, now: MonotonicTime) -> Batch<T> {
-  require not @plan.is_empty(), @free_at <= now, not @is_behind(now)
+  proved require not @plan.is_empty(), @free_at <= now, not @is_behind(now)
+  claim identical(result, (old @plan)[0].batch) and identical(@batches(), (old self).batches()[1..])
+  claim @free_at - now == result.job.duration and @free_at <= result.job.deadline
+  claim @margin == old @margin
 
   batch = @remove(0)
   @free_at = now + batch.job.duration

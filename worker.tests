@@ -4,7 +4,7 @@ fn job(duration: Duration, due: Duration) -> Job { Job { duration, deadline: at(
 
 fn book(edit worker: Worker<Int>, job: Job) {
   slot = worker.slot_for(job, at(0s)) else panic("the job fits")
-  worker.insert(slot, Batch.new(item(0, 1, job.deadline - at(0s)), job))
+  worker.insert(slot, Batch.new(item(0, 1, job.deadline - at(0s)), job), proof_only(at(0s)))
 }
 
 fn worker_with(jobs: [Job], margin: Duration = 0s) -> Worker<Int> {
