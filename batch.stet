@@ -21,6 +21,10 @@ pub type Batch<T: Owned> {
   claim every item in @items { @job.deadline <= item.deadline }
   claim @job.duration > 0s
 
+pub spec fn copies<T: Owned>(items: [Item<T>], item: Item<T>) -> Int {
+  items.count(each => identical(each, item))
+}
+
 pub spec fn is_padded_to<T: Owned>(items: [Item<T>], length: Int) -> Bool {
   (every item in items { item.length <= length }) and any item in items { item.length == length }
 }

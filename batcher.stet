@@ -5,7 +5,7 @@
 
 pub module
 
-import ./batch { Batch, Job, is_padded_to, job_alone, pads_within }
+import ./batch { Batch, Job, copies, is_padded_to, job_alone, pads_within }
 import ./time_table
 import ./worker { Slot, Worker }
 
@@ -70,6 +70,46 @@ spec fn is_sound<T: Owned>(
     and pads_within(dispatch.items, dispatch.padded_length, max_padding)
 }
 
+spec fn can_finish_alone<T: Owned>(item: Item<T>, now: MonotonicTime, times: TimeTable) -> Bool {
+  times.time(1, item.length) is some(time) and time <= item.deadline - now
+}
+
+// Says whether every item that can't finish even alone was rejected.
+spec fn rejects_hopeless<T: Owned>(
+  rejections: [Rejection<T>],
+  items: [Item<T>],
+  now: MonotonicTime,
+  times: TimeTable,
+) -> Bool {
+  every item in items {
+    can_finish_alone(item, now, times)
+      or any rejection in rejections { identical(rejection.item, item) }
+  }
+}
+
+spec fn Rejection.has_true_reason(self, now: MonotonicTime, times: TimeTable) -> Bool {
+  (@reason == :too_long) == (times.time(1, @item.length) is none)
+    and (@reason == :no_room) == can_finish_alone(@item, now, times)
+}
+
+spec fn Batcher.waiting_copies(self, item: Item<T>) -> Int {
+  @workers.sum(each => each.waiting_copies(item))
+}
+
+spec fn Batcher.has_gained(self, gained: Item<T>, before: Batcher<T>) -> Bool {
+  every item: Item<T> {
+    @waiting_copies(item) == before.waiting_copies(item) + copies([gained], item)
+  }
+}
+
+spec fn rejected_copies<T: Owned>(rejections: [Rejection<T>], item: Item<T>) -> Int {
+  rejections.count(rejection => identical(rejection.item, item))
+}
+
+spec fn dispatched_copies<T: Owned>(dispatches: [Dispatch<T>], item: Item<T>) -> Int {
+  dispatches.sum(dispatch => copies(dispatch.items, item))
+}
+
 // Says whether only idle workers were given batches, one each, and are busy until those finish.
 spec fn keeps_workers_apart<T: Owned>(
   dispatches: [Dispatch<T>],
@@ -112,6 +152,7 @@ data Placement { worker: Size, slot: Slot }
 data Opening { worker: Size, position: Size, job: Job }
 
 pub fn Batcher.new(take settings: Settings) -> Batcher<T> {
+  claim every item: Item<T> { result.waiting_copies(item) == 0 }
   claim identical(result.times, old settings.times)
     and result.max_padding == old settings.max_padding_percent
   claim result.workers.size == old settings.workers
@@ -132,6 +173,17 @@ pub fn Batcher.decide(
   now: MonotonicTime,
   take arrivals: List<Item<T>> = [],
 ) -> Decision<T> {
+  claim rejects_hopeless(result.rejections, old arrivals, now, @times)
+  claim every rejection in result.rejections { rejection.has_true_reason(now, @times) }
+
+  // No item is lost, repeated or made up.
+  claim every item: Item<T> {
+    (old self).waiting_copies(item) + copies(old arrivals, item)
+      == @waiting_copies(item)
+        + dispatched_copies(result.dispatches, item)
+        + rejected_copies(result.rejections, item)
+  }
+
   claim every dispatch in result.dispatches { is_sound(dispatch, now, @times, @max_padding) }
   claim keeps_workers_apart(result.dispatches, now, old @workers, @workers)
   claim @has_settings_of(old self)
@@ -158,14 +210,21 @@ pub fn Batcher.plan<T: Owned + Copy>(self) -> List<Planned<T>> {
   planned
 }
 
-// Takes batches off the front of each plan until the rest of it can still be carried out.
 fn Batcher.take_overdue(edit self, now: MonotonicTime) -> List<Item<T>> {
+  claim every item: Item<T> {
+    (old self).waiting_copies(item) == @waiting_copies(item) + copies(result, item)
+  }
+
   claim @is_on_time(now)
   claim @is_replanned(old self)
 
   var overdue = List<Item<T>>()
   for edit each in @workers {
-    while each.is_behind(now) { overdue.append(each.remove(0).into_items()) }
+    invariant every item: Item<T> {
+      (old self).waiting_copies(item) == @waiting_copies(item) + copies(overdue, item)
+    }
+
+    overdue.append(each.take_overdue(now))
   }
 
   overdue
@@ -179,10 +238,22 @@ fn Batcher.admit_all(
   proved require @is_on_time(now)
   claim @is_on_time(now)
   claim @is_replanned(old self)
+  claim rejects_hopeless(result, old items, now, @times)
+  claim every rejection in result { rejection.has_true_reason(now, @times) }
+  claim every item: Item<T> {
+    (old self).waiting_copies(item) + copies(old items, item)
+      == @waiting_copies(item) + rejected_copies(result, item)
+  }
 
   items.sort_by(item => (item.deadline, item.length))
   var rejections = List<Rejection<T>>()
-  for item in take items {
+  spec sorted = items
+  for at, item in take items {
+    invariant every other: Item<T> {
+      (old self).waiting_copies(other) + copies(sorted[..at], other)
+        == @waiting_copies(other) + rejected_copies(rejections, other)
+    }
+
     if @admit(item, now) is some(rejection) { rejections.push(rejection) }
   }
 
@@ -194,6 +265,13 @@ fn Batcher.admit(edit self, take item: Item<T>, now: MonotonicTime) -> Rejection
   proved require @is_on_time(now)
   claim @is_on_time(now)
   claim @is_replanned(old self)
+  claim if result is some(rejection) {
+    identical(rejection.item, old item)
+      and rejection.has_true_reason(now, @times)
+      and identical(self, old self)
+  } else {
+    can_finish_alone(old item, now, @times) and @has_gained(old item, old self)
+  }
 
   alone = job_alone(item, @times) else return Rejection { item, reason: :too_long }
   if alone.duration > item.deadline - now { return Rejection { item, reason: :too_late } }
@@ -252,11 +330,26 @@ fn Batcher.join(edit self, opening: Opening, take item: Item<T>, now: MonotonicT
   claim @is_on_time(now)
   proved require @is_opening(opening, item)
   claim @is_replanned(old self)
+  claim @has_gained(old item, old self)
 
   var grown = @workers[opening.worker].remove(opening.position)
+  spec without = self
+  spec original = grown
+  prove every other: Item<T> {
+    (old self).waiting_copies(other) == @waiting_copies(other) + copies(grown.items, other)
+  }
+
   grown.add(item, opening.job)
+  prove every other: Item<T> {
+    copies(grown.items, other) == copies(original.items, other) + copies([old item], other)
+  }
+
+  spec joined = grown
   place = @best_placement(opening.job, now) else panic("an opening has a worker with time for it")
   @workers[place.worker].insert(place.slot, grown, proof_only(now))
+  prove every other: Item<T> {
+    @waiting_copies(other) == without.waiting_copies(other) + copies(joined.items, other)
+  }
 }
 
 // Chooses the worker on which a job, and the batches that it pushes forward, can start latest.
@@ -280,6 +373,9 @@ fn Batcher.start_due(edit self, now: MonotonicTime) -> List<Dispatch<T>> {
   claim every dispatch in result { is_sound(dispatch, now, @times, @max_padding) }
   claim keeps_workers_apart(result, now, old @workers, @workers)
   claim @has_settings_of(old self)
+  claim every item: Item<T> {
+    (old self).waiting_copies(item) == @waiting_copies(item) + dispatched_copies(result, item)
+  }
 
   var dispatches = List<Dispatch<T>>()
   for number, edit each in @workers {

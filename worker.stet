@@ -2,7 +2,7 @@
 //
 // The plan is in order of deadline, which lets a single worker start as late as any order does.
 
-import ./batch { Batch, Job, Percent }
+import ./batch { Batch, Item, Job, Percent, copies }
 import ./last_moment { all_take_time, last_moment, last_moment_of_joined, ticks, work }
 import ./time_table { TimeTable }
 
@@ -43,6 +43,10 @@ pub spec fn Worker.obeys(self, times: TimeTable, max_padding: Percent) -> Bool {
 }
 
 pub spec fn Worker.batches(self) -> [Batch<T>] { @plan.map(entry => entry.batch) }
+
+pub spec fn Worker.waiting_copies(self, item: Item<T>) -> Int {
+  @batches().sum(each => copies(each.items, item))
+}
 
 // The last moment at which the whole plan can start.
 pub spec fn Worker.start_by(self) -> Int { last_moment(jobs(@plan), @margin) }
@@ -129,6 +133,10 @@ pub fn Worker.insert(edit self, slot: Slot, take batch: Batch<T>, now: ProofOnly
     @batches(),
     (old self).batches()[..slot.position] + [old batch] + (old self).batches()[slot.position..],
   )
+  claim every item: Item<T> {
+    @waiting_copies(item) == (old self).waiting_copies(item) + copies(old batch.items, item)
+  }
+
   claim if not (old self).is_behind(now) { not @is_behind(now) }
   claim @free_at == old @free_at and @margin == old @margin
 
@@ -147,6 +155,10 @@ pub fn Worker.insert(edit self, slot: Slot, take batch: Batch<T>, now: ProofOnly
 pub fn Worker.remove(edit self, position: Size) -> Batch<T> {
   claim identical(result, (old @plan)[position].batch)
     and identical(@batches(), (old self).batches().without(position))
+  claim every item: Item<T> {
+    (old self).waiting_copies(item) == @waiting_copies(item) + copies(result.items, item)
+  }
+
   claim @start_by() >= (old self).start_by()
   claim if position == 0 {
     @start_by() >= (old self).start_by() + result.job.duration.micros() + @margin.micros()
@@ -219,6 +231,34 @@ pub fn Worker.is_behind(self, now: MonotonicTime) -> Bool {
   claim result == (@start_by() < ticks(@ready_at(now)))
 
   @plan.first() is some(first) and first.latest_start < @ready_at(now)
+}
+
+// Takes batches off the front of the plan until the rest of it can still be carried out.
+pub fn Worker.take_overdue(edit self, now: MonotonicTime) -> List<Item<T>> {
+  claim not @is_behind(now)
+  claim if not (old self).is_behind(now) { result.is_empty() }
+  claim every item: Item<T> {
+    (old self).waiting_copies(item) == @waiting_copies(item) + copies(result, item)
+  }
+
+  claim every each in @batches() {
+    any before in (old self).batches() { identical(each, before) }
+  }
+
+  claim @free_at == old @free_at and @margin == old @margin
+
+  var overdue = List<Item<T>>()
+  while @is_behind(now) {
+    invariant every item: Item<T> {
+      (old self).waiting_copies(item) == @waiting_copies(item) + copies(overdue, item)
+    }
+
+    decreases @plan.size
+
+    overdue.append(@remove(0).into_items())
+  }
+
+  overdue
 }
 
 // Takes the first batch off the plan, and counts the worker as busy with it from now.
