@@ -19,6 +19,7 @@ pub type Batch<T: Owned> {
   claim is_padded_to(@items, @padded_length)
   claim @total_length == @items.sum(item => item.length)
   claim every item in @items { @job.deadline <= item.deadline }
+  claim any item in @items { @job.deadline == item.deadline }
   claim @job.duration > 0s
 
 pub spec fn copies<T: Owned>(items: [Item<T>], item: Item<T>) -> Int {
@@ -46,7 +47,7 @@ pub fn job_alone<T: Owned>(item: Item<T>, times: TimeTable) -> Job? {
 
 // The job has to come from `job_alone`.
 pub fn Batch.new(take item: Item<T>, job: Job) -> Batch<T> {
-  proved require job.duration > 0s, job.deadline <= item.deadline
+  proved require job.duration > 0s, job.deadline == item.deadline
 
   Batch { padded_length: item.length, total_length: item.length, items: [item], job }
 }
@@ -71,7 +72,7 @@ pub fn Batch.job_with(self, item: Item<T>, times: TimeTable, max_padding: Percen
 
 // The job has to come from `job_with`.
 pub fn Batch.add(edit self, take item: Item<T>, job: Job) {
-  proved require job.duration > 0s, job.deadline <= min(@job.deadline, item.deadline)
+  proved require job.duration > 0s, job.deadline == min(@job.deadline, item.deadline)
 
   @padded_length = max(@padded_length, item.length)
   @total_length += item.length

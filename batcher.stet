@@ -6,6 +6,7 @@
 pub module
 
 import ./batch { Batch, Job, copies, is_padded_to, job_alone, pads_within }
+import ./last_moment { ticks }
 import ./time_table
 import ./worker { Slot, Worker }
 
@@ -133,6 +134,29 @@ spec fn Batcher.is_on_time(self, now: MonotonicTime) -> Bool {
   every each in @workers { not each.is_behind(now) }
 }
 
+// Says whether any call up to the margin after this time will be on time.
+spec fn Batcher.is_safe_until(self, next_decision: MonotonicTime?) -> Bool {
+  every each in @workers {
+    every later: MonotonicTime {
+      (next_decision is some(next) and later - next > each.margin) or not each.is_behind(later)
+    }
+  }
+}
+
+spec fn are_among<T: Owned>(rejections: [Rejection<T>], items: [Item<T>]) -> Bool {
+  every rejection in rejections {
+    any item in items { identical(item, rejection.item) }
+  }
+}
+
+// Says whether delaying a batch by more than the margin would make it late, or leave less than the
+// margin before the rest of its worker's plan.
+spec fn could_not_wait<T: Owned>(dispatch: Dispatch<T>, after: Worker<T>) -> Bool {
+  (any item in dispatch.items { item.deadline - dispatch.finishes_at <= after.margin })
+    or (not after.plan.is_empty()
+      and after.start_by() - ticks(dispatch.finishes_at) <= 2 * after.margin.micros())
+}
+
 // Says whether only the plans differ.
 spec fn Batcher.is_replanned(self, before: Batcher<T>) -> Bool {
   @has_settings_of(before)
@@ -143,6 +167,7 @@ spec fn Batcher.has_settings_of(self, before: Batcher<T>) -> Bool {
   identical(@times, before.times)
     and @max_padding == before.max_padding
     and @workers.size == before.workers.size
+    and every number, each in @workers { each.margin == before.workers[number].margin }
 }
 
 // A place in the plan of one of the workers.
@@ -156,6 +181,8 @@ pub fn Batcher.new(take settings: Settings) -> Batcher<T> {
   claim identical(result.times, old settings.times)
     and result.max_padding == old settings.max_padding_percent
   claim result.workers.size == old settings.workers
+  claim every each in result.workers { each.margin == old settings.margin }
+  claim every now: MonotonicTime { result.is_on_time(now) }
 
   Batcher {
     workers: List.filled_by(settings.workers, _ => Worker<T>.new(settings.margin)),
@@ -175,6 +202,13 @@ pub fn Batcher.decide(
 ) -> Decision<T> {
   claim rejects_hopeless(result.rejections, old arrivals, now, @times)
   claim every rejection in result.rejections { rejection.has_true_reason(now, @times) }
+
+  // A caller that comes back when it's asked to is on time, and then only arrivals are rejected.
+  claim @is_safe_until(result.next_decision)
+  claim if (old self).is_on_time(now) { are_among(result.rejections, old arrivals) }
+  claim if result.next_decision is some(next) { next > now }
+  claim (result.next_decision is none) == every each in @workers { each.plan.is_empty() }
+  claim every dispatch in result.dispatches { could_not_wait(dispatch, @workers[dispatch.worker]) }
 
   // No item is lost, repeated or made up.
   claim every item: Item<T> {
@@ -215,6 +249,8 @@ fn Batcher.take_overdue(edit self, now: MonotonicTime) -> List<Item<T>> {
     (old self).waiting_copies(item) == @waiting_copies(item) + copies(result, item)
   }
 
+  claim if (old self).is_on_time(now) { result.is_empty() }
+
   claim @is_on_time(now)
   claim @is_replanned(old self)
 
@@ -244,6 +280,8 @@ fn Batcher.admit_all(
     (old self).waiting_copies(item) + copies(old items, item)
       == @waiting_copies(item) + rejected_copies(result, item)
   }
+
+  claim are_among(result, old items)
 
   items.sort_by(item => (item.deadline, item.length))
   var rejections = List<Rejection<T>>()
@@ -377,6 +415,9 @@ fn Batcher.start_due(edit self, now: MonotonicTime) -> List<Dispatch<T>> {
     (old self).waiting_copies(item) == @waiting_copies(item) + dispatched_copies(result, item)
   }
 
+  claim every each in @workers { each.can_wait(now) }
+  claim every dispatch in result { could_not_wait(dispatch, @workers[dispatch.worker]) }
+
   var dispatches = List<Dispatch<T>>()
   for number, edit each in @workers {
     due = each.due_at() else continue
@@ -395,5 +436,12 @@ fn Batcher.start_due(edit self, now: MonotonicTime) -> List<Dispatch<T>> {
 }
 
 fn Batcher.next_decision(self) -> MonotonicTime? {
+  claim (result is none) == every each in @workers { each.plan.is_empty() }
+  claim if result is some(next) {
+    (any each in @workers { each.due_at() == next }) and every each in @workers {
+      if each.due_at() is some(due) { next <= due }
+    }
+  }
+
   @workers.filter_map(each => each.due_at()).min()
 }

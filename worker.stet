@@ -51,6 +51,13 @@ pub spec fn Worker.waiting_copies(self, item: Item<T>) -> Int {
 // The last moment at which the whole plan can start.
 pub spec fn Worker.start_by(self) -> Int { last_moment(jobs(@plan), @margin) }
 
+// Says whether the plan needn't start yet, and can start a whole margin after the worker is free.
+pub spec fn Worker.can_wait(self, now: MonotonicTime) -> Bool {
+  @plan.is_empty()
+    or (@start_by() - @margin.micros() > ticks(now)
+      and @start_by() - @margin.micros() >= ticks(@free_at))
+}
+
 pub spec fn Worker.has_time_for(self, job: Job, position: Int, now: MonotonicTime) -> Bool {
   0 <= position <= @plan.size
     and min(ticks(job.deadline), last_moment(jobs(@plan)[position..], @margin) - @margin.micros())
@@ -222,6 +229,11 @@ fn retime<T: Owned>(edit plan: [Entry<T>], margin: Margin) {
 
 // Returns when the first batch should start, or none if nothing is planned.
 pub fn Worker.due_at(self) -> MonotonicTime? {
+  claim (result is none) == @plan.is_empty()
+  claim if result is some(due) {
+    ticks(due) == max(ticks(@free_at), @start_by() - @margin.micros())
+  }
+
   first = try @plan.first()
   max(@free_at, first.latest_start - @margin)
 }
@@ -267,6 +279,10 @@ pub fn Worker.start_next(edit self, now: MonotonicTime) -> Batch<T> {
   claim identical(result, (old @plan)[0].batch) and identical(@batches(), (old self).batches()[1..])
   claim @free_at - now == result.job.duration and @free_at <= result.job.deadline
   claim @margin == old @margin
+  claim @can_wait(now)
+  claim (old self).start_by()
+    == min(ticks(result.job.deadline), @start_by() - @margin.micros())
+      - result.job.duration.micros()
 
   batch = @remove(0)
   @free_at = now + batch.job.duration
