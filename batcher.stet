@@ -255,13 +255,7 @@ fn Batcher.take_overdue(edit self, now: MonotonicTime) -> List<Item<T>> {
   claim @is_replanned(old self)
 
   var overdue = List<Item<T>>()
-  for edit each in @workers {
-    invariant every item: Item<T> {
-      (old self).waiting_copies(item) == @waiting_copies(item) + copies(overdue, item)
-    }
-
-    overdue.append(each.take_overdue(now))
-  }
+  for edit each in @workers { overdue.append(each.take_overdue(now)) }
 
   overdue
 }
@@ -371,23 +365,15 @@ fn Batcher.join(edit self, opening: Opening, take item: Item<T>, now: MonotonicT
   claim @has_gained(old item, old self)
 
   var grown = @workers[opening.worker].remove(opening.position)
-  spec without = self
   spec original = grown
-  prove every other: Item<T> {
-    (old self).waiting_copies(other) == @waiting_copies(other) + copies(grown.items, other)
-  }
 
   grown.add(item, opening.job)
   prove every other: Item<T> {
     copies(grown.items, other) == copies(original.items, other) + copies([old item], other)
   }
 
-  spec joined = grown
   place = @best_placement(opening.job, now) else panic("an opening has a worker with time for it")
   @workers[place.worker].insert(place.slot, grown, proof_only(now))
-  prove every other: Item<T> {
-    @waiting_copies(other) == without.waiting_copies(other) + copies(joined.items, other)
-  }
 }
 
 // Chooses the worker on which a job, and the batches that it pushes forward, can start latest.

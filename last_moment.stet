@@ -27,8 +27,5 @@ pub proof fn last_moment_of_joined(front: [Job], back: [Job], margin: Duration) 
   claim last_moment(front + back, margin)
     == min(last_moment(front, margin), last_moment(back, margin) - work(front, margin))
 
-  if front.size > 0 {
-    last_moment_of_joined(front[1..], back, margin)
-    prove (front + back)[1..] == front[1..] + back
-  }
+  if front.size > 0 { last_moment_of_joined(front[1..], back, margin) }
 }

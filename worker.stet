@@ -150,10 +150,8 @@ pub fn Worker.insert(edit self, slot: Slot, take batch: Batch<T>, now: ProofOnly
   spec front = jobs(@plan)[..slot.position]
   spec back = jobs(@plan)[slot.position..]
   spec job = batch.job
-  prove jobs(@plan) == front + back
   proof last_moment_of_joined(front, back, @margin)
   proof last_moment_of_joined(front, [job] + back, @margin)
-  prove ([job] + back)[1..] == back
   @plan.insert(slot.position, Entry { batch, latest_start: slot.reaches_back_to, work_before: 0s })
   prove jobs(@plan) == front + ([job] + back)
   retime(edit @plan, @margin)
@@ -178,9 +176,7 @@ pub fn Worker.remove(edit self, position: Size) -> Batch<T> {
   spec front = before[..position]
   spec back = before[position + 1..]
   prove before == front + before[position..] and jobs(@plan) == front + back
-  prove before[position..][1..] == back
   proof last_moment_of_joined(front, before[position..], @margin)
-  proof last_moment_of_joined(front, back, @margin)
   retime(edit @plan, @margin)
   entry.batch
 }
@@ -261,10 +257,6 @@ pub fn Worker.take_overdue(edit self, now: MonotonicTime) -> List<Item<T>> {
 
   var overdue = List<Item<T>>()
   while @is_behind(now) {
-    invariant every item: Item<T> {
-      (old self).waiting_copies(item) == @waiting_copies(item) + copies(overdue, item)
-    }
-
     decreases @plan.size
 
     overdue.append(@remove(0).into_items())
