@@ -5,6 +5,8 @@
 
 pub module
 
+part claim_terms
+
 import ./batch { Batch, Job, copies, is_padded_to, job_alone, pads_within }
 import ./last_moment { ticks }
 import ./time_table
@@ -57,119 +59,6 @@ pub type Batcher<T: Owned> { times: TimeTable, max_padding: Percent, workers: Li
   claim @workers.size >= 1
   claim every each in @workers { each.obeys(@times, @max_padding) }
 
-// Says whether a batch that starts now meets all its deadlines by the table, with no more padding
-// than is allowed.
-spec fn is_sound<T: Owned>(
-  dispatch: Dispatch<T>,
-  now: MonotonicTime,
-  times: TimeTable,
-  max_padding: Percent,
-) -> Bool {
-  times.time(dispatch.items.size, dispatch.padded_length) == dispatch.finishes_at - now
-    and (every item in dispatch.items { dispatch.finishes_at <= item.deadline })
-    and is_padded_to(dispatch.items, dispatch.padded_length)
-    and pads_within(dispatch.items, dispatch.padded_length, max_padding)
-}
-
-spec fn can_finish_alone<T: Owned>(item: Item<T>, now: MonotonicTime, times: TimeTable) -> Bool {
-  times.time(1, item.length) is some(time) and time <= item.deadline - now
-}
-
-// Says whether every item that can't finish even alone was rejected.
-spec fn rejects_hopeless<T: Owned>(
-  rejections: [Rejection<T>],
-  items: [Item<T>],
-  now: MonotonicTime,
-  times: TimeTable,
-) -> Bool {
-  every item in items {
-    can_finish_alone(item, now, times)
-      or any rejection in rejections { identical(rejection.item, item) }
-  }
-}
-
-spec fn Rejection.has_true_reason(self, now: MonotonicTime, times: TimeTable) -> Bool {
-  (@reason == :too_long) == (times.time(1, @item.length) is none)
-    and (@reason == :no_room) == can_finish_alone(@item, now, times)
-}
-
-spec fn Batcher.waiting_copies(self, item: Item<T>) -> Int {
-  @workers.sum(each => each.waiting_copies(item))
-}
-
-spec fn Batcher.has_gained(self, gained: Item<T>, before: Batcher<T>) -> Bool {
-  every item: Item<T> {
-    @waiting_copies(item) == before.waiting_copies(item) + copies([gained], item)
-  }
-}
-
-spec fn rejected_copies<T: Owned>(rejections: [Rejection<T>], item: Item<T>) -> Int {
-  rejections.count(rejection => identical(rejection.item, item))
-}
-
-spec fn dispatched_copies<T: Owned>(dispatches: [Dispatch<T>], item: Item<T>) -> Int {
-  dispatches.sum(dispatch => copies(dispatch.items, item))
-}
-
-// Says whether only idle workers were given batches, one each, and are busy until those finish.
-spec fn keeps_workers_apart<T: Owned>(
-  dispatches: [Dispatch<T>],
-  now: MonotonicTime,
-  before: [Worker<T>],
-  after: [Worker<T>],
-) -> Bool {
-  before.size == after.size
-    and (every j in 0..dispatches.size {
-      every i in 0..j { dispatches[i].worker < dispatches[j].worker }
-    })
-    and (every dispatch in dispatches {
-      dispatch.worker < before.size
-        and before[dispatch.worker].free_at <= now
-        and after[dispatch.worker].free_at == dispatch.finishes_at
-    })
-    and every number in 0..before.size { after[number].free_at >= before[number].free_at }
-}
-
-spec fn Batcher.is_on_time(self, now: MonotonicTime) -> Bool {
-  every each in @workers { not each.is_behind(now) }
-}
-
-// Says whether any call up to the margin after this time will be on time.
-spec fn Batcher.is_safe_until(self, next_decision: MonotonicTime?) -> Bool {
-  every each in @workers {
-    every later: MonotonicTime {
-      (next_decision is some(next) and later - next > each.margin) or not each.is_behind(later)
-    }
-  }
-}
-
-spec fn are_among<T: Owned>(rejections: [Rejection<T>], items: [Item<T>]) -> Bool {
-  every rejection in rejections {
-    any item in items { identical(item, rejection.item) }
-  }
-}
-
-// Says whether delaying a batch by more than the margin would make it late, or leave less than the
-// margin before the rest of its worker's plan.
-spec fn could_not_wait<T: Owned>(dispatch: Dispatch<T>, after: Worker<T>) -> Bool {
-  (any item in dispatch.items { item.deadline - dispatch.finishes_at <= after.margin })
-    or (not after.plan.is_empty()
-      and after.start_by() - ticks(dispatch.finishes_at) <= 2 * after.margin.micros())
-}
-
-// Says whether only the plans differ.
-spec fn Batcher.is_replanned(self, before: Batcher<T>) -> Bool {
-  @has_settings_of(before)
-    and every number, each in @workers { each.free_at == before.workers[number].free_at }
-}
-
-spec fn Batcher.has_settings_of(self, before: Batcher<T>) -> Bool {
-  identical(@times, before.times)
-    and @max_padding == before.max_padding
-    and @workers.size == before.workers.size
-    and every number, each in @workers { each.margin == before.workers[number].margin }
-}
-
 // A place in the plan of one of the workers.
 data Placement { worker: Size, slot: Slot }
 
@@ -200,6 +89,14 @@ pub fn Batcher.decide(
   now: MonotonicTime,
   take arrivals: List<Item<T>> = [],
 ) -> Decision<T> {
+  claim @has_settings_of(old self)
+
+  // Each batch is in time, within the padding limit, on a free worker, and as late as is safe.
+  claim every dispatch in result.dispatches { is_sound(dispatch, now, @times, @max_padding) }
+  claim keeps_workers_apart(result.dispatches, now, old @workers, @workers)
+  claim every dispatch in result.dispatches { could_not_wait(dispatch, @workers[dispatch.worker]) }
+
+  // An item that can't finish even alone comes straight back.
   claim rejects_hopeless(result.rejections, old arrivals, now, @times)
   claim every rejection in result.rejections { rejection.has_true_reason(now, @times) }
 
@@ -208,7 +105,6 @@ pub fn Batcher.decide(
   claim if (old self).is_on_time(now) { are_among(result.rejections, old arrivals) }
   claim if result.next_decision is some(next) { next > now }
   claim (result.next_decision is none) == every each in @workers { each.plan.is_empty() }
-  claim every dispatch in result.dispatches { could_not_wait(dispatch, @workers[dispatch.worker]) }
 
   // No item is lost, repeated or made up.
   claim every item: Item<T> {
@@ -217,10 +113,6 @@ pub fn Batcher.decide(
         + dispatched_copies(result.dispatches, item)
         + rejected_copies(result.rejections, item)
   }
-
-  claim every dispatch in result.dispatches { is_sound(dispatch, now, @times, @max_padding) }
-  claim keeps_workers_apart(result.dispatches, now, old @workers, @workers)
-  claim @has_settings_of(old self)
 
   var rejections = @admit_all(@take_overdue(now), now)
   rejections.append(@admit_all(arrivals, now))
@@ -260,6 +152,8 @@ fn Batcher.take_overdue(edit self, now: MonotonicTime) -> List<Item<T>> {
   overdue
 }
 
+// Admits the most urgent items first, and those with one deadline in order of length, so that
+// neighbors end up together.
 fn Batcher.admit_all(
   edit self,
   take items: List<Item<T>>,
@@ -318,13 +212,6 @@ fn Batcher.admit(edit self, take item: Item<T>, now: MonotonicTime) -> Rejection
   none
 }
 
-spec fn Batcher.is_opening(self, opening: Opening, item: Item<T>) -> Bool {
-  opening.worker < @workers.size
-    and opening.position < @workers[opening.worker].plan.size
-    and @workers[opening.worker].plan[opening.position].batch.job_with(item, @times, @max_padding)
-      == opening.job
-}
-
 // Chooses the batch to which an item adds the least padding, and then the least time.
 fn Batcher.best_opening(self, item: Item<T>, alone: Job, now: MonotonicTime) -> Opening? {
   claim if result is some(opening) { @is_opening(opening, item) }
@@ -366,7 +253,6 @@ fn Batcher.join(edit self, opening: Opening, take item: Item<T>, now: MonotonicT
 
   var grown = @workers[opening.worker].remove(opening.position)
   spec original = grown
-
   grown.add(item, opening.job)
   prove every other: Item<T> {
     copies(grown.items, other) == copies(original.items, other) + copies([old item], other)

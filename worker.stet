@@ -58,6 +58,7 @@ pub spec fn Worker.can_wait(self, now: MonotonicTime) -> Bool {
       and @start_by() - @margin.micros() >= ticks(@free_at))
 }
 
+// Says whether a job at this position would meet its deadline, and so would the batches after it.
 pub spec fn Worker.has_time_for(self, job: Job, position: Int, now: MonotonicTime) -> Bool {
   0 <= position <= @plan.size
     and min(ticks(job.deadline), last_moment(jobs(@plan)[position..], @margin) - @margin.micros())
@@ -134,6 +135,7 @@ pub fn Worker.can_grow(self, position: Size, job: Job, now: MonotonicTime) -> Bo
   longest_wait(job, finish_within, ready) >= @work_before(at)
 }
 
+// Adds a batch at a slot that `slot_for` found for it at `now`.
 pub fn Worker.insert(edit self, slot: Slot, take batch: Batch<T>, now: ProofOnly<MonotonicTime>) {
   proved require @has_time_for(batch.job, slot.position, now)
   claim identical(
@@ -181,6 +183,7 @@ pub fn Worker.remove(edit self, position: Size) -> Batch<T> {
   entry.batch
 }
 
+// Works out each entry's `work_before` and `latest_start` again, after the plan has changed.
 fn retime<T: Owned>(edit plan: [Entry<T>], margin: Margin) {
   proved require last_moment(jobs(plan), margin) >= 0
   claim is_timed(plan, margin)
