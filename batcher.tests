@@ -167,3 +167,42 @@ test "the plan shows each batch's last moment, without the margin" {
     Planned { worker: 0, items: [long], latest_start: at(80ms) },
   ]
 }
+
+data Call { now: MonotonicTime, arrivals: List<Item<Int>> }
+
+// Generated values lean toward the ends of their ranges, and these clocks may run backward.
+test "extreme times and margins lose no item" (
+  short: Duration,
+  long: Duration,
+  margin: Margin,
+  padding: Percent,
+  has_two_workers: Bool,
+  calls: List<Call>,
+) {
+  (quick, slow) = (max(short.abs(), 1us), max(long.abs(), 1us))
+  times = TimeTable.new(
+    [8, 1 << 56],
+    [Row { size: 1, times: [quick, slow] }, Row { size: 3, times: [slow, quick] }],
+  )
+  workers = if has_two_workers { 2 } else { 1 }
+  var batcher = Batcher<Int>.new(Settings { times, workers, max_padding_percent: padding, margin })
+  var waiting = 0
+  for call in calls {
+    decision = batcher.decide(call.now, call.arrivals)
+    waiting += call.arrivals.size
+      - decision.rejections.size
+      - started(decision).sum(values => values.size)
+    expect batcher.plan().sum(planned => planned.items.size) == waiting
+  }
+}
+
+test "by a noisy table, a batch may fit a gap that's too short for one item" {
+  times =
+    TimeTable.new([10, 100], [Row { size: 1, times: [10ms, 40ms] }, Row { size: 2, times: [4ms] }])
+  var batcher = Batcher<Int>.new(Settings { times, workers: 2, max_padding_percent: 0, margin: 0s })
+  for each in [item(1, 80, 40ms), item(2, 8, 1s), item(3, 90, 45ms), item(4, 8, 10ms)] {
+    expect rejected(batcher.decide(at(0s), [each])) == []
+  }
+
+  expect started(batcher.decide(at(1ms))) == [[2, 4]]
+}

@@ -128,6 +128,8 @@ pub fn Worker.can_grow(self, position: Size, job: Job, now: MonotonicTime) -> Bo
   ready = @ready_at(now)
   var finish_within = @time_left(position + 1, ready), at = position
   while at > 0 and @plan[at - 1].batch.job.deadline > job.deadline {
+    decreases at
+
     at -= 1
     finish_within = longest_wait(@plan[at].batch.job, finish_within, ready) - @margin
   }
