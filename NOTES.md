@@ -14,3 +14,10 @@
 5. Each item comes out exactly once, in a batch or as a rejection.
 6. If I call when I'm asked to, an item that was accepted is never turned away later.
 7. No batch starts while it could safely wait on its worker.
+
+## Other rules
+- Items that arrive in one call are admitted by deadline, then by length, then in the order given.
+- After a late call, items that were already accepted are placed again before that call's arrivals.
+- A batch's items are in the order that they joined it, and dispatches are in order of worker.
+- A table's times needn't rise with size or length, since measurements are noisy. They're used as given.
+- A `now` that's earlier than the last one is accepted, and breaks none of the rules above.
