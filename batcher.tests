@@ -206,3 +206,45 @@ test "by a noisy table, a batch may fit a gap that's too short for one item" {
 
   expect started(batcher.decide(at(1ms))) == [[2, 4]]
 }
+
+test "of the items in one call, the more urgent is admitted first, even if it's longer" {
+  (urgent, other) = (item(1, 80, 40ms), item(2, 8, 45ms))
+  var batcher = new_batcher()
+  decision =
+    batcher.decide(at(0s), if each(true, false) { [urgent, other] } else { [other, urgent] })
+  expect started(decision) == [[1]] and rejected(decision) == [(2, :no_room)]
+}
+
+test "of the items in one call that share a deadline, the shorter is admitted first" {
+  (short, long) = (item(1, 8, 10ms), item(2, 9, 10ms))
+  var batcher = new_batcher()
+  decision = batcher.decide(at(0s), if each(true, false) { [short, long] } else { [long, short] })
+  expect started(decision) == [[1]] and rejected(decision) == [(2, :no_room)]
+}
+
+test "items that share a deadline and a length are admitted in the order given" {
+  // There are enough of them that a sort which isn't stable would show.
+  var batcher = new_batcher()
+  values = List.filled_by(100, index => index * 37 % 100)
+  decision = batcher.decide(at(0s), values.map(value => item(value, 8, 16ms)))
+  expect started(decision) == [copy values[..4]]
+  expect rejected(decision) == values[4..].map(value => (value, Reason.no_room))
+}
+
+test "after a late call, an accepted item is placed before an arrival that would sort ahead of it" {
+  var batcher = new_batcher()
+  _ = batcher.decide(at(0s), [item(1, 8, 100ms), item(2, 8, 105ms)])
+  decision = batcher.decide(at(95ms), [item(3, 7, 105ms)])
+  expect started(decision) == [[2]]
+  expect rejected(decision) == [(1, :too_late), (3, :no_room)]
+}
+
+test "among batches that it pads equally, an item joins the one to which it adds the least time" {
+  // The last item adds 6 to the padding of either batch, but 10 ms to one and 38 ms to the other.
+  var batcher = new_batcher(workers: 2, padding: 20)
+  (short_due, long_due) = each((1s, 2s), (2s, 1s))
+  _ = batcher.decide(at(0s), [item(1, 10, short_due), item(2, 22, long_due)])
+  _ = batcher.decide(at(0s), [item(3, 16, 3s)])
+  expect batcher.plan().map(planned => planned.items.map(each => each.value)).sorted()
+    == [[1], [2, 3]]
+}
