@@ -1,5 +1,6 @@
 // Runs a Batcher through random traffic, and checks each rule in NOTES.md after every call. The
-// auditor works in whole microseconds, and uses none of the package's code.
+// auditor works in whole microseconds, and uses none of the package's code. It also works out, by
+// trying every choice, which items each call has to reject and where it has to put the others.
 import random
 import ../batcher {
   Batcher, Decision, Dispatch, Item, Planned, Rejection, Row, Settings, TimeTable,
@@ -10,6 +11,12 @@ const lengths = [2, 5, 9]
 
 // A batch as the auditor sees it.
 data Work { duration: Int, deadline: Int }
+
+// A plan lists these by worker, and then in the order that they'll run.
+data Group { worker: Int, items: List<Item<Int>> }
+
+// Where a batch could go in a plan, and when the first batch that it affects would then start.
+data Place { worker: Int, index: Int, start: Int }
 
 type Auditor {
   grid: List<List<Int>>,
@@ -39,9 +46,18 @@ fn Auditor.work(self, items: [Item<Int>]) -> Work {
   }
 }
 
+fn padding(items: [Item<Int>]) -> Int { items.sum(item => longest(items) - item.length) }
+
 fn Auditor.pads_too_much(self, items: [Item<Int>]) -> Bool {
-  padded = longest(items)
-  items.sum(item => padded - item.length) * 100 > @percent * items.size * padded
+  padding(items) * 100 > @percent * items.size * longest(items)
+}
+
+fn Auditor.is_hopeless(self, item: Item<Int>, now: Int) -> Bool {
+  not (@time(1, item.length) is some(time) and now + time <= micros(item.deadline))
+}
+
+fn groups(plan: [Planned<Int>]) -> List<Group> {
+  plan.map(batch => Group { worker: batch.worker, items: batch.items })
 }
 
 fn Auditor.all_finish(self, queue: [Work], start: Int) -> Bool {
@@ -54,35 +70,106 @@ fn Auditor.all_finish(self, queue: [Work], start: Int) -> Bool {
   true
 }
 
-fn Auditor.queue(self, plan: [Planned<Int>], worker: Int) -> List<Work> {
+fn Auditor.queue(self, plan: [Group], worker: Int) -> List<Work> {
   plan.filter(batch => batch.worker == worker).map(batch => @work(batch.items))
 }
 
+fn Auditor.ready(self, worker: Int, now: Int) -> Int {
+  if @busy_until[worker] <= now { now } else { @busy_until[worker] + @margin }
+}
+
 // Says whether some worker could run this too, at any place in its queue.
-fn Auditor.fits(self, plan: [Planned<Int>], extra: Work, now: Int) -> Bool {
-  for worker, until in @busy_until {
+fn Auditor.fits(self, plan: [Group], extra: Work, now: Int) -> Bool {
+  for worker in 0..@busy_until.size {
     queue = @queue(plan, worker)
-    start = if until <= now { now } else { until + @margin }
     for at in 0..=queue.size {
       var tried = copy queue
       tried.insert(at, extra)
-      if @all_finish(tried, start) { return true }
+      if @all_finish(tried, @ready(worker, now)) { return true }
     }
   }
 
   false
 }
 
-// Says whether an item could run alone, or be added to a planned batch, with the rest left on their
-// workers.
-fn Auditor.has_room(self, plan: [Planned<Int>], item: Item<Int>, now: Int) -> Bool {
-  for at, batch in plan {
-    grown = batch.items + [item]
-    if @time(grown.size, longest(grown)) is none or @pads_too_much(grown) { continue }
-    if @fits(plan[..at] + plan[at + 1..], @work(grown), now) { return true }
+// Says whether an item could be added to a planned batch, with the rest left on their workers.
+fn Auditor.can_join(self, plan: [Group], at: Int, item: Item<Int>, now: Int) -> Bool {
+  grown = plan[at].items + [item]
+  if @time(grown.size, longest(grown)) is none or @pads_too_much(grown) { return false }
+  @fits(plan[..at] + plan[at + 1..], @work(grown), now)
+}
+
+// Returns the padding and the time that an item would add to a batch.
+fn Auditor.cost(self, items: [Item<Int>], item: Item<Int>) -> (Int, Int) {
+  grown = items + [item]
+  (padding(grown) - padding(items), @work(grown).duration - @work(items).duration)
+}
+
+// Returns the last start of a queue that isn't empty.
+fn Auditor.last_start(self, queue: [Work]) -> Int {
+  var start = queue[0].deadline
+  while not @all_finish(queue, start) { start -= 1 }
+  start
+}
+
+// Puts a batch, in order of deadline, on the first of the workers where it and the batches that it
+// pushes forward can start latest.
+fn Auditor.place(self, edit plan: List<Group>, items: [Item<Int>], now: Int) {
+  work = @work(items)
+  var places = List<Place>()
+  for worker in 0..@busy_until.size {
+    queue = @queue(plan, worker)
+    at = queue.count(other => other.deadline <= work.deadline)
+    tried = queue[..at] + [work] + queue[at..]
+    if not @all_finish(tried, @ready(worker, now)) { continue }
+
+    var first = at
+    while first > 0 and @last_start(tried[first - 1..]) < @last_start(queue[first - 1..]) {
+      first -= 1
+    }
+
+    index = plan.count(batch => batch.worker < worker) + at
+    places.push(Place { worker, index, start: @last_start(tried[first..]) })
   }
 
-  @fits(plan, @work([item]), now)
+  best = places.min_by(place => (-place.start, place.worker))
+    else panic("a batch that fits anywhere fits in order of deadline")
+  plan.insert(best.index, Group { worker: best.worker, items })
+}
+
+// Gives the items their turns, and returns those that get no place.
+fn Auditor.admit(self, edit plan: List<Group>, items: [Item<Int>], now: Int) -> List<Item<Int>> {
+  var rejected = List<Item<Int>>()
+  for item in items.sorted_by(each => (each.deadline, each.length)) {
+    if @is_hopeless(item, now) {
+      rejected.push(item)
+      continue
+    }
+
+    openings = List.filled_by(plan.size, at => at).filter(at => @can_join(plan, at, item, now))
+    if openings.min_by(at => (@cost(plan[at].items, item), at)) is some(at) {
+      grown = plan.remove(at).items + [item]
+      @place(edit plan, grown, now)
+    } else if @fits(plan, @work([item]), now) {
+      @place(edit plan, [item], now)
+    } else {
+      rejected.push(item)
+    }
+  }
+
+  rejected
+}
+
+// Takes batches off the front of each worker's queue until the rest can finish.
+fn Auditor.take_overdue(self, edit plan: List<Group>, now: Int) -> List<Item<Int>> {
+  var overdue = List<Item<Int>>()
+  for worker in 0..@busy_until.size {
+    while not @all_finish(@queue(plan, worker), @ready(worker, now)) {
+      overdue.append(plan.remove(plan.count(batch => batch.worker < worker)).items)
+    }
+  }
+
+  overdue
 }
 
 fn Auditor.check_rejection(edit self, rejection: Rejection<Int>, now: Int) {
@@ -113,7 +200,7 @@ fn Auditor.check_plan(self, plan: [Planned<Int>], next_decision: MonotonicTime?,
 
   var due = List<Int>()
   for worker in 0..@busy_until.size {
-    queue = @queue(plan, worker)
+    queue = @queue(groups(plan), worker)
     for at, batch in plan.filter(each => each.worker == worker) {
       start = micros(batch.latest_start)
       expect @all_finish(queue[at..], start) and not @all_finish(queue[at..], start + 1)
@@ -133,26 +220,27 @@ fn Auditor.call(
   arrivals: [Item<Int>],
   is_on_time: Bool,
 ) -> Decision<Int> {
-  before = batcher.plan()
+  var expected = groups(batcher.plan())
   decision = batcher.decide(moment(now), arrivals)
   plan = batcher.plan()
   rejected = decision.rejections.map(rejection => rejection.item)
 
   for item in arrivals {
     @waiting[item.value] = item
-    is_hopeless = not (@time(1, item.length) is some(time) and now + time <= micros(item.deadline))
-    if is_hopeless {
-      expect rejected.has(item)
-    } else if is_on_time and arrivals.size == 1 {
-      expect rejected.has(item) == not @has_room(before, item, now)
-    }
+    if @is_hopeless(item, now) { expect rejected.has(item) }
   }
+
+  overdue = @take_overdue(edit expected, now)
+  dropped = @admit(edit expected, overdue, now)
+  expect rejected == dropped + @admit(edit expected, arrivals, now)
+  started = decision.dispatches.map(batch => Group { worker: batch.worker, items: batch.items })
+  expect (started + groups(plan)).sorted_by(batch => batch.worker) == expected
 
   if is_on_time { expect rejected.all(item => arrivals.has(item)) }
   for rejection in decision.rejections { @check_rejection(rejection, now) }
   for dispatch in decision.dispatches {
     @check_dispatch(dispatch, now)
-    queue = [@work(dispatch.items)] + @queue(plan, dispatch.worker)
+    queue = [@work(dispatch.items)] + @queue(groups(plan), dispatch.worker)
     expect not @all_finish(queue, now + @margin + 1)
   }
 
@@ -171,7 +259,7 @@ fn random_grid(edit rng: random.Rng) -> List<List<Int>> {
   grid
 }
 
-fn run(seed: Int, may_be_late: Bool) {
+fn run(seed: Int, may_be_late: Bool = false, may_go_back: Bool = false) {
   var rng = random.new(seed)
   (workers, percent, margin) = (rng.between(1, 3), [0, 10, 25, 50, 100][rng.below(5)], rng.below(3))
   (gap, horizon) = ([2, 6, 30][rng.below(3)], [15, 60, 200][rng.below(3)])
@@ -198,6 +286,8 @@ fn run(seed: Int, may_be_late: Bool) {
       now = min(now, time + margin)
     }
 
+    if may_go_back and sent < 80 and rng.chance(0.2) { now = max(now - rng.below(horizon), 0) }
+
     count = if sent < 80 { [0, 1, 1, 1, 5][rng.below(5)] } else { 0 }
     arrivals = List.filled_by(count, at => Item {
       value: sent + at,
@@ -213,6 +303,10 @@ fn run(seed: Int, may_be_late: Bool) {
   expect auditor.waiting.is_empty()
 }
 
-test "the rules hold for a caller that's on time" (seed: u32) { run(seed, may_be_late: false) }
+test "the rules hold for a caller that's on time" (seed: u32) { run(seed) }
 
 test "the rules hold for a caller that's often late" (seed: u32) { run(seed, may_be_late: true) }
+
+test "the rules hold for a caller whose clock sometimes goes back" (seed: u32) {
+  run(seed, may_be_late: true, may_go_back: true)
+}
