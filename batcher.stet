@@ -70,7 +70,10 @@ pub fn Batcher.new(take settings: Settings) -> Batcher<T> {
   claim identical(result.times, old settings.times)
     and result.max_padding == old settings.max_padding_percent
   claim result.workers.size == old settings.workers
-  claim every each in result.workers { each.margin == old settings.margin }
+  claim every each in result.workers {
+    each.margin == old settings.margin and each.free_at == MonotonicTime.distant_past()
+  }
+
   claim every now: MonotonicTime { result.is_on_time(now) }
 
   Batcher {

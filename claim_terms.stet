@@ -56,7 +56,8 @@ spec fn dispatched_copies<T: Owned>(dispatches: [Dispatch<T>], item: Item<T>) ->
   dispatches.sum(dispatch => copies(dispatch.items, item))
 }
 
-// Says whether only idle workers were given batches, one each, and are busy until those finish.
+// Says whether only idle workers were given batches, one each, and are busy until those finish, and
+// the other workers are busy for just as long as they were.
 spec fn keeps_workers_apart<T: Owned>(
   dispatches: [Dispatch<T>],
   now: MonotonicTime,
@@ -72,7 +73,11 @@ spec fn keeps_workers_apart<T: Owned>(
         and before[dispatch.worker].free_at <= now
         and after[dispatch.worker].free_at == dispatch.finishes_at
     })
-    and every number in 0..before.size { after[number].free_at >= before[number].free_at }
+    and every number in 0..before.size {
+      after[number].free_at >= before[number].free_at
+        and (after[number].free_at == before[number].free_at
+          or any dispatch in dispatches { dispatch.worker == number })
+    }
 }
 
 spec fn Batcher.is_on_time(self, now: MonotonicTime) -> Bool {
