@@ -10,7 +10,7 @@ part claim_terms
 import ./batch { Batch, Job, copies, is_padded_to, job_alone, pads_within }
 import ./last_moment { ticks }
 import ./time_table
-import ./worker { Slot, Worker }
+import ./worker { Slot, Worker, latest_starts_are_last }
 
 pub type TimeTable = time_table.TimeTable
 pub type Row = time_table.Row
@@ -109,6 +109,11 @@ pub fn Batcher.decide(
   claim if result.next_decision is some(next) { next > now }
   claim (result.next_decision is none) == every each in @workers { each.plan.is_empty() }
 
+  // It doesn't ask to be called any sooner than a margin before some batch's last moment.
+  claim if result.next_decision is some(next) {
+    any each in @workers { each.must_start_by(0, ticks(next) + each.margin.micros()) }
+  }
+
   // No item is lost, repeated or made up.
   claim every item: Item<T> {
     (old self).waiting_copies(item) + copies(old arrivals, item)
@@ -120,13 +125,26 @@ pub fn Batcher.decide(
   var rejections = @admit_all(@take_overdue(now), now)
   rejections.append(@admit_all(arrivals, now))
   dispatches = @start_due(now)
+  prove every each in @workers {
+    each.plan.is_empty() or each.must_start_by(0, each.start_by())
+  } by {
+    latest_starts_are_last(each)
+  }
+
   Decision { dispatches, rejections, next_decision: @next_decision() }
 }
 
 // Returns a copy of the waiting batches, by worker and then in the order that they'll run.
 pub fn Batcher.plan<T: Owned + Copy>(self) -> List<Planned<T>> {
+  claim result.size == batch_count(@workers)
+  claim lists_plans(result, @workers)
+
   var planned = List<Planned<T>>()
   for number, each in @workers {
+    invariant planned.size == batch_count(@workers[..number])
+    invariant lists_plans(planned, @workers[..number])
+
+    proof latest_starts_are_last(each)
     for entry in each.plan {
       planned.push(Planned {
         worker: number,

@@ -107,6 +107,20 @@ spec fn could_not_wait<T: Owned>(dispatch: Dispatch<T>, after: Worker<T>) -> Boo
       and after.start_by() - ticks(dispatch.finishes_at) <= 2 * after.margin.micros())
 }
 
+spec fn batch_count<T: Owned>(workers: [Worker<T>]) -> Int { workers.sum(each => each.plan.size) }
+
+// Says whether a list has each worker's batches in turn, each with its items and its last moment.
+spec fn lists_plans<T: Owned>(listed: [Planned<T>], workers: [Worker<T>]) -> Bool {
+  every number, each in workers {
+    every position, entry in each.plan {
+      listed.get(batch_count(workers[..number]) + position) is some(planned)
+        and planned.worker == number
+        and identical(planned.items, entry.batch.items)
+        and each.must_start_by(position, ticks(planned.latest_start))
+    }
+  }
+}
+
 // Says whether only the plans differ.
 spec fn Batcher.is_replanned(self, before: Batcher<T>) -> Bool {
   @has_settings_of(before)

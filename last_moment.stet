@@ -18,6 +18,35 @@ pub spec fn last_moment(jobs: [Job], margin: Duration) -> Int {
     - first.duration.micros()
 }
 
+// Says whether jobs that run in this order from `start`, a margin apart, all meet their deadlines.
+pub spec fn all_finish(jobs: [Job], start: Int, margin: Duration) -> Bool {
+  first = jobs.first() else return true
+  finish = start + first.duration.micros()
+  finish <= ticks(first.deadline) and all_finish(jobs[1..], finish + margin.micros(), margin)
+}
+
+// Says whether jobs can start at this time, and not one microsecond later.
+pub spec fn is_last_moment(start: Int, jobs: [Job], margin: Duration) -> Bool {
+  all_finish(jobs, start, margin) and not all_finish(jobs, start + 1, margin)
+}
+
+// Working backward from the deadlines agrees with running the jobs forward.
+pub proof fn last_moment_is_last(jobs: [Job], margin: Duration) {
+  require jobs.size > 0
+  claim is_last_moment(last_moment(jobs, margin), jobs, margin)
+
+  all_finish_until_last_moment(jobs, last_moment(jobs, margin), margin)
+  all_finish_until_last_moment(jobs, last_moment(jobs, margin) + 1, margin)
+}
+
+proof fn all_finish_until_last_moment(jobs: [Job], start: Int, margin: Duration) {
+  require jobs.size > 0
+  claim all_finish(jobs, start, margin) == (start <= last_moment(jobs, margin))
+
+  next = start + jobs[0].duration.micros() + margin.micros()
+  if jobs.size > 1 { all_finish_until_last_moment(jobs[1..], next, margin) }
+}
+
 pub spec fn all_take_time(jobs: [Job]) -> Bool {
   every job in jobs { job.duration > 0s }
 }

@@ -3,7 +3,10 @@
 // The plan is in order of deadline, which lets a single worker start as late as any order does.
 
 import ./batch { Batch, Item, Job, Percent, copies }
-import ./last_moment { all_take_time, last_moment, last_moment_of_joined, ticks, work }
+import ./last_moment {
+  all_take_time, is_last_moment, last_moment, last_moment_is_last, last_moment_of_joined, ticks,
+  work,
+}
 import ./time_table { TimeTable }
 
 pub type Margin = Duration where it >= 0s
@@ -50,6 +53,19 @@ pub spec fn Worker.waiting_copies(self, item: Item<T>) -> Int {
 
 // The last moment at which the whole plan can start.
 pub spec fn Worker.start_by(self) -> Int { last_moment(jobs(@plan), @margin) }
+
+// Says whether this is the last moment for the batch at `position`, and those after it.
+pub spec fn Worker.must_start_by(self, position: Int, start: Int) -> Bool {
+  0 <= position < @plan.size and is_last_moment(start, jobs(@plan)[position..], @margin)
+}
+
+pub proof fn latest_starts_are_last<T: Owned>(worker: Worker<T>) {
+  claim every at, entry in worker.plan { worker.must_start_by(at, ticks(entry.latest_start)) } by {
+    last_moment_is_last(jobs(worker.plan)[at..], worker.margin)
+  }
+
+  claim worker.plan.is_empty() or worker.must_start_by(0, worker.start_by())
+}
 
 // Says whether the plan needn't start yet, and can start a whole margin after the worker is free.
 pub spec fn Worker.can_wait(self, now: MonotonicTime) -> Bool {
