@@ -39,7 +39,7 @@ pub proof fn last_moment_is_last(jobs: [Job], margin: Duration) {
   all_finish_until_last_moment(jobs, last_moment(jobs, margin) + 1, margin)
 }
 
-proof fn all_finish_until_last_moment(jobs: [Job], start: Int, margin: Duration) {
+pub proof fn all_finish_until_last_moment(jobs: [Job], start: Int, margin: Duration) {
   require jobs.size > 0
   claim all_finish(jobs, start, margin) == (start <= last_moment(jobs, margin))
 

@@ -3,6 +3,7 @@
 // The plan is in order of deadline, which lets a single worker start as late as any order does.
 
 import ./batch { Batch, Item, Job, Percent, copies }
+import ./capacity { all_fit, is_by_deadline, order_of_deadline_is_best }
 import ./last_moment {
   all_take_time, is_last_moment, last_moment, last_moment_is_last, last_moment_of_joined, ticks,
   work,
@@ -31,6 +32,7 @@ pub type Worker<T: Owned> {
 }
   claim last_moment(jobs(@plan), @margin) >= 0
   claim is_timed(@plan, @margin)
+  claim is_by_deadline(jobs(@plan))
 
 spec fn jobs<T: Owned>(plan: [Entry<T>]) -> [Job] { plan.map(entry => entry.batch.job) }
 
@@ -83,6 +85,35 @@ pub spec fn Worker.has_time_for(self, job: Job, position: Int, now: MonotonicTim
       >= ticks(@ready_at(now))
 }
 
+// Says whether the plan stays in order of deadline with a job at this position.
+pub spec fn Worker.is_place_for(self, job: Job, position: Int) -> Bool {
+  every at, other in jobs(@plan) { (at < position) == (other.deadline <= job.deadline) }
+}
+
+// Says whether there's an order in which the worker could finish both its plan and this job.
+pub spec fn Worker.can_take(self, job: Job, now: MonotonicTime) -> Bool {
+  all_fit(jobs(@plan) + [job], ticks(@ready_at(now)), @margin)
+}
+
+proof fn only_one_place_to_try<T: Owned>(
+  worker: Worker<T>,
+  job: Job,
+  position: Int,
+  now: MonotonicTime,
+) {
+  require not worker.is_behind(now), job.duration > 0s
+  require 0 <= position <= worker.plan.size, worker.is_place_for(job, position)
+  claim worker.can_take(job, now) == worker.has_time_for(job, position, now)
+
+  all = jobs(worker.plan)
+  (front, back) = (all[..position], all[position..])
+  prove all == front + back
+  last_moment_of_joined(front, back, worker.margin)
+  last_moment_of_joined(front, [job] + back, worker.margin)
+  start = ticks(worker.ready_at(now))
+  order_of_deadline_is_best(all + [job], front + ([job] + back), start, worker.margin)
+}
+
 // A place in a plan. A batch that's put there may push earlier ones forward, and `reaches_back_to`
 // is when the first of those would start, or else when the batch itself would.
 pub data Slot { position: Size, reaches_back_to: MonotonicTime }
@@ -95,6 +126,8 @@ fn Worker.ready_at(self, now: MonotonicTime) -> MonotonicTime {
 }
 
 fn Worker.position_for(self, job: Job) -> Size {
+  claim result <= @plan.size and @is_place_for(job, result)
+
   @plan.partition_point(entry => entry.batch.job.deadline <= job.deadline)
 }
 
@@ -122,6 +155,12 @@ fn longest_wait(job: Job, finish_within: Duration, ready: MonotonicTime) -> Dura
 // Returns where a job would go, or none if it or a planned batch would be late.
 pub fn Worker.slot_for(self, job: Job, now: MonotonicTime) -> Slot? {
   claim if result is some(slot) and job.duration > 0s { @has_time_for(job, slot.position, now) }
+  claim if result is some(slot) { @is_place_for(job, slot.position) }
+  claim if not @is_behind(now) and job.duration > 0s {
+    (result is not none) == @can_take(job, now)
+  } by {
+    only_one_place_to_try(self, job, @position_for(job), now)
+  }
 
   ready = @ready_at(now)
   position = @position_for(job)
@@ -156,6 +195,7 @@ pub fn Worker.can_grow(self, position: Size, job: Job, now: MonotonicTime) -> Bo
 // Adds a batch at a slot that `slot_for` found for it at `now`.
 pub fn Worker.insert(edit self, slot: Slot, take batch: Batch<T>, now: ProofOnly<MonotonicTime>) {
   proved require @has_time_for(batch.job, slot.position, now)
+  proved require @is_place_for(batch.job, slot.position)
   claim identical(
     @batches(),
     (old self).batches()[..slot.position] + [old batch] + (old self).batches()[slot.position..],
