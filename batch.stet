@@ -61,6 +61,9 @@ pub fn Batch.added_padding(self, length: Size) -> i128 {
 // Returns the batch's job with one more item, or none if the table has no time for such a batch or
 // too much of it would be padding.
 pub fn Batch.job_with(self, item: Item<T>, times: TimeTable, max_padding: Percent) -> Job? {
+  claim never panics
+
+  prove 0 <= @total_length <= @items.size * @padded_length
   size = @items.size + 1
   padded_length = max(@padded_length, item.length)
   area = i128(size) * padded_length

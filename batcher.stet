@@ -10,7 +10,7 @@ part claim_terms
 import ./batch { Batch, Job, copies, is_padded_to, job_alone, pads_within }
 import ./last_moment { ticks }
 import ./time_table
-import ./worker { Slot, Worker, latest_starts_are_last }
+import ./worker { Slot, Worker, latest_starts_are_last, taking_allows_swapping }
 
 pub type TimeTable = time_table.TimeTable
 pub type Row = time_table.Row
@@ -66,6 +66,7 @@ data Placement { worker: Size, slot: Slot }
 data Opening { worker: Size, position: Size, job: Job }
 
 pub fn Batcher.new(take settings: Settings) -> Batcher<T> {
+  claim never panics
   claim every item: Item<T> { result.waiting_copies(item) == 0 }
   claim identical(result.times, old settings.times)
     and result.max_padding == old settings.max_padding_percent
@@ -92,6 +93,8 @@ pub fn Batcher.decide(
   now: MonotonicTime,
   take arrivals: List<Item<T>> = [],
 ) -> Decision<T> {
+  claim never panics
+  claim terminates
   claim @has_settings_of(old self)
 
   // Each batch is in time, within the padding limit, on a free worker, and as late as is safe.
@@ -136,6 +139,7 @@ pub fn Batcher.decide(
 
 // Returns a copy of the waiting batches, by worker and then in the order that they'll run.
 pub fn Batcher.plan<T: Owned + Copy>(self) -> List<Planned<T>> {
+  claim never panics
   claim result.size == batch_count(@workers)
   claim lists_plans(result, @workers)
 
@@ -235,7 +239,8 @@ fn Batcher.admit(edit self, take item: Item<T>, now: MonotonicTime) -> Rejection
 
 // Chooses the batch to which an item adds the least padding, and then the least time.
 fn Batcher.best_opening(self, item: Item<T>, alone: Job, now: MonotonicTime) -> Opening? {
-  claim if result is some(opening) { @is_opening(opening, item) }
+  proved require @is_on_time(now)
+  claim if result is some(opening) { @is_opening(opening, item, now) }
 
   // A batch that's no quicker than the item alone can't move to another worker before this. Under
   // overload that rules out most batches, and asking every worker about each would be far too slow.
@@ -268,10 +273,11 @@ fn Batcher.best_opening(self, item: Item<T>, alone: Job, now: MonotonicTime) -> 
 fn Batcher.join(edit self, opening: Opening, take item: Item<T>, now: MonotonicTime) {
   proved require @is_on_time(now)
   claim @is_on_time(now)
-  proved require @is_opening(opening, item)
+  proved require @is_opening(opening, item, now)
   claim @is_replanned(old self)
   claim @has_gained(old item, old self)
 
+  proof taking_allows_swapping(@workers[opening.worker], opening.position, opening.job, now)
   var grown = @workers[opening.worker].remove(opening.position)
   spec original = grown
   grown.add(item, opening.job)
@@ -285,6 +291,8 @@ fn Batcher.join(edit self, opening: Opening, take item: Item<T>, now: MonotonicT
 
 // Chooses the worker on which a job, and the batches that it pushes forward, can start latest.
 fn Batcher.best_placement(self, job: Job, now: MonotonicTime) -> Placement? {
+  proved require @is_on_time(now), job.duration > 0s
+  claim (result is not none) == @can_take(job, now)
   claim if result is some(place) {
     place.worker < @workers.size and @workers[place.worker].slot_for(job, now) == place.slot
   }

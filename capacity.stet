@@ -46,6 +46,19 @@ pub proof fn order_of_deadline_is_best(jobs: [Job], order: [Job], start: Int, ma
   if all_fit(order, start, margin) { sorted_queue_that_fits_finishes(order, start, margin) }
 }
 
+// Taking a job out leaves at least as much time for another.
+pub proof fn fewer_jobs_fit(jobs: [Job], position: Int, extra: Job, start: Int, margin: Duration) {
+  require margin >= 0s, all_take_time(jobs), extra.duration > 0s, 0 <= position < jobs.size
+  require all_fit(jobs + [extra], start, margin)
+  claim all_fit(jobs.without(position) + [extra], start, margin)
+
+  prove every time: MonotonicTime {
+    0
+      <= work_due(jobs.without(position) + [extra], time, margin)
+      <= work_due(jobs + [extra], time, margin)
+  }
+}
+
 proof fn order_is_ignored(a: [Job], b: [Job], start: Int, margin: Duration) {
   require is_permutation(a, b)
   claim all_fit(a, start, margin) == all_fit(b, start, margin)

@@ -134,9 +134,15 @@ spec fn Batcher.has_settings_of(self, before: Batcher<T>) -> Bool {
     and every number, each in @workers { each.margin == before.workers[number].margin }
 }
 
-spec fn Batcher.is_opening(self, opening: Opening, item: Item<T>) -> Bool {
+spec fn Batcher.is_opening(self, opening: Opening, item: Item<T>, now: MonotonicTime) -> Bool {
   opening.worker < @workers.size
     and opening.position < @workers[opening.worker].plan.size
     and @workers[opening.worker].plan[opening.position].batch.job_with(item, @times, @max_padding)
       == opening.job
+    and (@workers[opening.worker].can_swap(opening.position, opening.job, now)
+      or @can_take(opening.job, now))
+}
+
+spec fn Batcher.can_take(self, job: Job, now: MonotonicTime) -> Bool {
+  any each in @workers { each.can_take(job, now) }
 }

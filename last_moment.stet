@@ -58,3 +58,13 @@ pub proof fn last_moment_of_joined(front: [Job], back: [Job], margin: Duration) 
 
   if front.size > 0 { last_moment_of_joined(front[1..], back, margin) }
 }
+
+pub proof fn removing_delays_nothing(jobs: [Job], position: Int, margin: Duration) {
+  require margin >= 0s, all_take_time(jobs), 0 <= position < jobs.size
+  claim last_moment(jobs.without(position), margin) >= last_moment(jobs, margin)
+
+  (front, back) = (jobs[..position], jobs[position + 1..])
+  prove jobs == front + jobs[position..] and jobs.without(position) == front + back
+  last_moment_of_joined(front, jobs[position..], margin)
+  last_moment_of_joined(front, back, margin)
+}

@@ -3,10 +3,10 @@
 // The plan is in order of deadline, which lets a single worker start as late as any order does.
 
 import ./batch { Batch, Item, Job, Percent, copies }
-import ./capacity { all_fit, is_by_deadline, order_of_deadline_is_best }
+import ./capacity { all_fit, fewer_jobs_fit, is_by_deadline, order_of_deadline_is_best }
 import ./last_moment {
-  all_take_time, is_last_moment, last_moment, last_moment_is_last, last_moment_of_joined, ticks,
-  work,
+  all_take_time, is_last_moment, last_moment, last_moment_is_last, last_moment_of_joined,
+  removing_delays_nothing, ticks, work,
 }
 import ./time_table { TimeTable }
 
@@ -95,6 +95,24 @@ pub spec fn Worker.can_take(self, job: Job, now: MonotonicTime) -> Bool {
   all_fit(jobs(@plan) + [job], ticks(@ready_at(now)), @margin)
 }
 
+// Says the same, with the job in place of the batch at `position`.
+pub spec fn Worker.can_swap(self, position: Int, job: Job, now: MonotonicTime) -> Bool {
+  0 <= position < @plan.size
+    and all_fit(jobs(@plan).without(position) + [job], ticks(@ready_at(now)), @margin)
+}
+
+pub proof fn taking_allows_swapping<T: Owned>(
+  worker: Worker<T>,
+  position: Int,
+  job: Job,
+  now: MonotonicTime,
+) {
+  require 0 <= position < worker.plan.size, job.duration > 0s
+  claim if worker.can_take(job, now) { worker.can_swap(position, job, now) } by {
+    fewer_jobs_fit(jobs(worker.plan), position, job, ticks(worker.ready_at(now)), worker.margin)
+  }
+}
+
 proof fn only_one_place_to_try<T: Owned>(
   worker: Worker<T>,
   job: Job,
@@ -180,15 +198,41 @@ pub fn Worker.first_gap(self, duration: Duration, now: MonotonicTime) -> Monoton
 // Says whether the batch at `position` could become `job`, whose deadline is no later than its own,
 // and stay on this worker. A more urgent job may move ahead of other batches.
 pub fn Worker.can_grow(self, position: Size, job: Job, now: MonotonicTime) -> Bool {
+  proved require not @is_behind(now), position < @plan.size
+  proved require job.duration > 0s, job.deadline <= @plan[position].batch.job.deadline
+  claim result == @can_swap(position, job, now)
+
   ready = @ready_at(now)
+  spec all = jobs(@plan)
+  spec others = all.without(position)
+  prove every i in 0..=position {
+    last_moment(others[i..], @margin) >= ticks(ready) + work(all[..i], @margin)
+  } by {
+    removing_delays_nothing(all, position, @margin)
+    prove others == others[..i] + others[i..] and others[..i] == all[..i]
+    last_moment_of_joined(others[..i], others[i..], @margin)
+  }
+
+  prove others[position..] == all[position + 1..]
   var finish_within = @time_left(position + 1, ready), at = position
   while at > 0 and @plan[at - 1].batch.job.deadline > job.deadline {
     decreases at
+    invariant 0 <= at <= position
+    invariant every i in at..others.size { others[i].deadline >= job.deadline }
+    invariant finish_within.micros()
+      == last_moment(others[at..], @margin) - @margin.micros() - ticks(ready)
 
     at -= 1
+    prove others[at..][1..] == others[at + 1..] and others[at] == @plan[at].batch.job
     finish_within = longest_wait(@plan[at].batch.job, finish_within, ready) - @margin
   }
 
+  spec order = others[..at] + ([job] + others[at..])
+  prove others == others[..at] + others[at..] and others[..at] == all[..at]
+  proof last_moment_of_joined(others[..at], others[at..], @margin)
+  proof last_moment_of_joined(others[..at], [job] + others[at..], @margin)
+  proof removing_delays_nothing(all, position, @margin)
+  proof order_of_deadline_is_best(others + [job], order, ticks(ready), @margin)
   longest_wait(job, finish_within, ready) >= @work_before(at)
 }
 
@@ -225,6 +269,12 @@ pub fn Worker.remove(edit self, position: Size) -> Batch<T> {
   }
 
   claim @start_by() >= (old self).start_by()
+  claim every job: Job {
+    every now: MonotonicTime {
+      @can_take(job, now) == (old self).can_swap(position, job, now)
+    }
+  }
+
   claim if position == 0 {
     @start_by() >= (old self).start_by() + result.job.duration.micros() + @margin.micros()
   }
@@ -233,10 +283,8 @@ pub fn Worker.remove(edit self, position: Size) -> Batch<T> {
 
   spec before = jobs(@plan)
   entry = @plan.remove(position)
-  spec front = before[..position]
-  spec back = before[position + 1..]
-  prove before == front + before[position..] and jobs(@plan) == front + back
-  proof last_moment_of_joined(front, before[position..], @margin)
+  prove jobs(@plan) == before.without(position)
+  proof removing_delays_nothing(before, position, @margin)
   retime(edit @plan, @margin)
   entry.batch
 }
