@@ -40,6 +40,13 @@ pub spec fn Batch.obeys(self, times: TimeTable, max_padding: Percent) -> Bool {
     and pads_within(@items, @padded_length, max_padding)
 }
 
+// Says whether the batch would keep to the table and the padding limit with one more item.
+pub spec fn Batch.can_hold(self, item: Item<T>, times: TimeTable, max_padding: Percent) -> Bool {
+  length = max(@padded_length, item.length)
+  times.time(@items.size + 1, length) is not none
+    and pads_within(@items + [item], length, max_padding)
+}
+
 // Returns the job of running an item by itself, or none if it's longer than the table goes.
 pub fn job_alone<T: Owned>(item: Item<T>, times: TimeTable) -> Job? {
   Job { duration: try times.time(1, item.length), deadline: item.deadline }
@@ -54,6 +61,9 @@ pub fn Batch.new(take item: Item<T>, job: Job) -> Batch<T> {
 
 // Returns how much more padding the batch would have with an item of this length.
 pub fn Batch.added_padding(self, length: Size) -> i128 {
+  claim result
+    == (@items.size + 1) * max(@padded_length, length) - length - @items.size * @padded_length
+
   if length <= @padded_length { return @padded_length - length }
   i128(length - @padded_length) * @items.size
 }
@@ -62,6 +72,11 @@ pub fn Batch.added_padding(self, length: Size) -> i128 {
 // too much of it would be padding.
 pub fn Batch.job_with(self, item: Item<T>, times: TimeTable, max_padding: Percent) -> Job? {
   claim never panics
+  claim (result is not none) == @can_hold(item, times, max_padding)
+  claim if result is some(job) {
+    times.time(@items.size + 1, max(@padded_length, item.length)) == job.duration
+      and job.deadline == min(@job.deadline, item.deadline)
+  }
 
   prove 0 <= @total_length <= @items.size * @padded_length
   size = @items.size + 1

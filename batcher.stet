@@ -214,6 +214,7 @@ fn Batcher.admit_all(
 // Gives an item a place in the plan, or hands it back.
 fn Batcher.admit(edit self, take item: Item<T>, now: MonotonicTime) -> Rejection<T>? {
   proved require @is_on_time(now)
+  claim (result is none) == (old self).has_room(old item, now)
   claim @is_on_time(now)
   claim @is_replanned(old self)
   claim if result is some(rejection) {
@@ -239,18 +240,47 @@ fn Batcher.admit(edit self, take item: Item<T>, now: MonotonicTime) -> Rejection
 
 // Chooses the batch to which an item adds the least padding, and then the least time.
 fn Batcher.best_opening(self, item: Item<T>, alone: Job, now: MonotonicTime) -> Opening? {
-  proved require @is_on_time(now)
+  proved require @is_on_time(now), alone.duration > 0s
   claim if result is some(opening) { @is_opening(opening, item, now) }
+  claim every number, each in @workers {
+    every position in 0..each.plan.size { @is_no_better(number, position, result, item, now) }
+  }
 
   // A batch that's no quicker than the item alone can't move to another worker before this. Under
   // overload that rules out most batches, and asking every worker about each would be far too slow.
   first_gap = @workers.map(each => each.first_gap(alone.duration, now)).min()
     else panic("there's at least one worker")
 
+  prove every job: Job {
+    if job.duration >= alone.duration and @can_take(job, now) {
+      job.deadline - first_gap >= job.duration
+    }
+  }
+
   largest_size = @times.largest_size()
   var best: Opening? = none, least_cost: (i128, Duration)? = none
   for number, each in @workers {
+    invariant (least_cost is none) == (best is none)
+    invariant if best is some(opening) and least_cost is some(least) {
+      @is_opening(opening, item, now) and @cost(opening.worker, opening.position, item) == least
+    }
+
+    invariant every done in 0..number {
+      every at in 0..@workers[done].plan.size { @is_no_better(done, at, best, item, now) }
+    }
+
     for position, entry in each.plan {
+      invariant (least_cost is none) == (best is none)
+      invariant if best is some(opening) and least_cost is some(least) {
+        @is_opening(opening, item, now) and @cost(opening.worker, opening.position, item) == least
+      }
+
+      invariant every done in 0..number {
+        every at in 0..@workers[done].plan.size { @is_no_better(done, at, best, item, now) }
+      }
+
+      invariant every at in 0..position { @is_no_better(number, at, best, item, now) }
+
       if entry.batch.items.size >= largest_size { continue }
       job = entry.batch.job_with(item, @times, @max_padding) else continue
       cost = (entry.batch.added_padding(item.length), job.duration - entry.batch.job.duration)
@@ -260,6 +290,7 @@ fn Batcher.best_opening(self, item: Item<T>, alone: Job, now: MonotonicTime) -> 
       has_time = each.can_grow(position, job, now)
         or (may_move and @workers.any(other => other.slot_for(job, now) is not none))
 
+      prove has_time == @can_join(number, position, item, now)
       if has_time {
         (best, least_cost) = (some(Opening { worker: number, position, job }), some(cost))
       }

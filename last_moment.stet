@@ -68,3 +68,14 @@ pub proof fn removing_delays_nothing(jobs: [Job], position: Int, margin: Duratio
   last_moment_of_joined(front, jobs[position..], margin)
   last_moment_of_joined(front, back, margin)
 }
+
+// At least as much extra work can go ahead of a later job as ahead of an earlier one.
+pub proof fn slack_never_falls(jobs: [Job], earlier: Int, later: Int, margin: Duration) {
+  require margin >= 0s, all_take_time(jobs), 0 <= earlier <= later <= jobs.size
+  claim last_moment(jobs[earlier..], margin) - work(jobs[..earlier], margin)
+    <= last_moment(jobs[later..], margin) - work(jobs[..later], margin)
+
+  prove jobs[earlier..] == jobs[earlier..later] + jobs[later..]
+
+  last_moment_of_joined(jobs[earlier..later], jobs[later..], margin)
+}

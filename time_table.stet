@@ -74,4 +74,12 @@ pub fn TimeTable.time(self, size: Int, length: Int) -> Duration? {
   try row.times.get(@lengths.partition_point(each => each < length))
 }
 
-pub fn TimeTable.largest_size(self) -> Int { @rows[@rows.size - 1].size }
+pub fn TimeTable.largest_size(self) -> Int {
+  claim every size: Int {
+    every length: Int {
+      if size > result { @time(size, length) is none }
+    }
+  }
+
+  @rows[@rows.size - 1].size
+}

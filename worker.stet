@@ -6,7 +6,7 @@ import ./batch { Batch, Item, Job, Percent, copies }
 import ./capacity { all_fit, fewer_jobs_fit, is_by_deadline, order_of_deadline_is_best }
 import ./last_moment {
   all_take_time, is_last_moment, last_moment, last_moment_is_last, last_moment_of_joined,
-  removing_delays_nothing, ticks, work,
+  removing_delays_nothing, slack_never_falls, ticks, work,
 }
 import ./time_table { TimeTable }
 
@@ -191,8 +191,30 @@ pub fn Worker.slot_for(self, job: Job, now: MonotonicTime) -> Slot? {
 
 // Returns the earliest that a job of this duration could start without making a planned batch late.
 pub fn Worker.first_gap(self, duration: Duration, now: MonotonicTime) -> MonotonicTime {
+  proved require not @is_behind(now), duration > 0s
+  claim every job: Job {
+    if job.duration >= duration and @can_take(job, now) { job.deadline - result >= job.duration }
+  }
+
   ready = @ready_at(now)
-  ready + @work_before(@plan.partition_point(entry => entry.slack(ready) - @margin < duration))
+  gap = @plan.partition_point(entry => entry.slack(ready) - @margin < duration)
+  prove every job: Job {
+    if job.duration >= duration and @can_take(job, now) {
+      ticks(job.deadline) - job.duration.micros()
+        >= ticks(ready) + work(jobs(@plan)[..gap], @margin)
+    }
+  } by {
+    position = @position_for(job)
+    only_one_place_to_try(self, job, position, now)
+    if position < gap {
+      slack_never_falls(jobs(@plan), position, gap - 1, @margin)
+      slack_never_falls(jobs(@plan), 0, gap - 1, @margin)
+    } else {
+      prove work(jobs(@plan)[..gap], @margin) <= work(jobs(@plan)[..position], @margin)
+    }
+  }
+
+  ready + @work_before(gap)
 }
 
 // Says whether the batch at `position` could become `job`, whose deadline is no later than its own,
