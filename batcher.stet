@@ -5,7 +5,7 @@
 
 pub module
 
-part claim_terms
+part claim_terms, turns
 
 import ./batch { Batch, Job, copies, is_padded_to, job_alone, pads_within }
 import ./last_moment { ticks }
@@ -106,6 +106,9 @@ pub fn Batcher.decide(
   claim rejects_hopeless(result.rejections, old arrivals, now, @times)
   claim every rejection in result.rejections { rejection.has_true_reason(now, @times) }
 
+  // Items take turns, and each is accepted exactly if there's room for it at its turn.
+  claim any stages: Stages<T> { stages.describe(old self, now, old arrivals, result, self) }
+
   // A caller that comes back when it's asked to is on time, and then only arrivals are rejected.
   claim @is_safe_until(result.next_decision)
   claim if (old self).is_on_time(now) { are_among(result.rejections, old arrivals) }
@@ -125,8 +128,13 @@ pub fn Batcher.decide(
         + rejected_copies(result.rejections, item)
   }
 
-  var rejections = @admit_all(@take_overdue(now), now)
+  overdue = @take_overdue(now)
+  spec caught_up = self
+  var rejections = @admit_all(overdue, now)
+  spec overdue_admitted = self
+  spec dropped = rejections.size
   rejections.append(@admit_all(arrivals, now))
+  spec stages = Stages { caught_up, overdue_admitted, arrivals_admitted: self, dropped }
   dispatches = @start_due(now)
   prove every each in @workers {
     each.plan.is_empty() or each.must_start_by(0, each.start_by())
@@ -134,7 +142,9 @@ pub fn Batcher.decide(
     latest_starts_are_last(each)
   }
 
-  Decision { dispatches, rejections, next_decision: @next_decision() }
+  decision = Decision { dispatches, rejections, next_decision: @next_decision() }
+  prove stages.describe(old self, now, old arrivals, decision, self)
+  decision
 }
 
 // Returns a copy of the waiting batches, by worker and then in the order that they'll run.
@@ -170,6 +180,7 @@ fn Batcher.take_overdue(edit self, now: MonotonicTime) -> List<Item<T>> {
 
   claim @is_on_time(now)
   claim @is_replanned(old self)
+  claim @is_caught_up(old self, now) and identical(result, overdue_items(old @workers, now))
 
   var overdue = List<Item<T>>()
   for edit each in @workers { overdue.append(each.take_overdue(now)) }
@@ -195,19 +206,26 @@ fn Batcher.admit_all(
   }
 
   claim are_among(result, old items)
+  claim (old self).admits_all(old items, now, result, self)
 
   items.sort_by(item => (item.deadline, item.length))
   var rejections = List<Rejection<T>>()
   spec sorted = items
+  prove is_in_turn(sorted, old items)
   for at, item in take items {
     invariant every other: Item<T> {
       (old self).waiting_copies(other) + copies(sorted[..at], other)
         == @waiting_copies(other) + rejected_copies(rejections, other)
     }
 
+    invariant (old self).admits(sorted[..at], now, rejections, self)
+
+    spec before = self
     if @admit(item, now) is some(rejection) { rejections.push(rejection) }
+    prove identical(sorted[..at + 1][..at], sorted[..at])
   }
 
+  prove (old self).admits(sorted, now, rejections, self)
   rejections
 }
 
@@ -222,7 +240,9 @@ fn Batcher.admit(edit self, take item: Item<T>, now: MonotonicTime) -> Rejection
       and rejection.has_true_reason(now, @times)
       and identical(self, old self)
   } else {
-    can_finish_alone(old item, now, @times) and @has_gained(old item, old self)
+    can_finish_alone(old item, now, @times)
+      and @has_gained(old item, old self)
+      and (old self).accepts(old item, now, self)
   }
 
   alone = job_alone(item, @times) else return Rejection { item, reason: :too_long }
@@ -348,6 +368,7 @@ fn Batcher.start_due(edit self, now: MonotonicTime) -> List<Dispatch<T>> {
   }
 
   claim every each in @workers { each.can_wait(now) }
+  claim starts_first_batches(result, old @workers, @workers)
   claim every dispatch in result { could_not_wait(dispatch, @workers[dispatch.worker]) }
 
   var dispatches = List<Dispatch<T>>()

@@ -53,6 +53,15 @@ pub spec fn Worker.waiting_copies(self, item: Item<T>) -> Int {
   @batches().sum(each => copies(each.items, item))
 }
 
+// The number of batches, at the front of the plan, whose last moments have been missed.
+pub spec fn Worker.missed(self, now: MonotonicTime) -> Int {
+  @plan.find_where(entry => entry.latest_start >= @ready_at(now)) else @plan.size
+}
+
+pub spec fn Worker.overdue_items(self, now: MonotonicTime) -> [Item<T>] {
+  @batches()[..@missed(now)].flat_map(each => each.items)
+}
+
 // The last moment at which the whole plan can start.
 pub spec fn Worker.start_by(self) -> Int { last_moment(jobs(@plan), @margin) }
 
@@ -375,6 +384,8 @@ pub fn Worker.is_behind(self, now: MonotonicTime) -> Bool {
 // Takes batches off the front of the plan until the rest of it can still be carried out.
 pub fn Worker.take_overdue(edit self, now: MonotonicTime) -> List<Item<T>> {
   claim not @is_behind(now)
+  claim identical(result, (old self).overdue_items(now))
+    and identical(@batches(), (old self).batches()[(old self).missed(now)..])
   claim if not (old self).is_behind(now) { result.is_empty() }
   claim every item: Item<T> {
     (old self).waiting_copies(item) == @waiting_copies(item) + copies(result, item)
@@ -389,6 +400,14 @@ pub fn Worker.take_overdue(edit self, now: MonotonicTime) -> List<Item<T>> {
   var overdue = List<Item<T>>()
   while @is_behind(now) {
     decreases @plan.size
+
+    spec taken = (old @plan).size - @plan.size
+
+    invariant 0 <= taken <= (old self).missed(now)
+    invariant @free_at == old @free_at and @margin == old @margin
+    invariant identical(@batches(), (old self).batches()[taken..])
+    invariant jobs(@plan) == jobs(old @plan)[taken..]
+    invariant identical(overdue, (old self).batches()[..taken].flat_map(each => each.items))
 
     overdue.append(@remove(0).into_items())
   }

@@ -1,0 +1,107 @@
+// What a call of `decide` does with the items, one turn at a time. None of this is compiled.
+
+part of batcher
+
+// The batcher after each stage of a call.
+spec data Stages<T: Owned> {
+  caught_up: Batcher<T>,
+  overdue_admitted: Batcher<T>,
+  arrivals_admitted: Batcher<T>,
+  // How many of the call's rejections are of overdue items.
+  dropped: Int,
+}
+
+// Says whether a call sets aside the batches that missed their starts, gives a turn to each of
+// their items and then to each arrival, and dispatches only from the front of the resulting plans.
+spec fn Stages.describe(
+  self,
+  before: Batcher<T>,
+  now: MonotonicTime,
+  arrivals: [Item<T>],
+  decision: Decision<T>,
+  after: Batcher<T>,
+) -> Bool {
+  overdue = overdue_items(before.workers, now)
+  rejections = decision.rejections
+  0 <= @dropped <= rejections.size
+    and @caught_up.is_caught_up(before, now)
+    and @caught_up.admits_all(overdue, now, rejections[..@dropped], @overdue_admitted)
+    and @overdue_admitted.admits_all(arrivals, now, rejections[@dropped..], @arrivals_admitted)
+    and starts_first_batches(decision.dispatches, @arrivals_admitted.workers, after.workers)
+}
+
+spec fn overdue_items<T: Owned>(workers: [Worker<T>], now: MonotonicTime) -> [Item<T>] {
+  workers.flat_map(each => each.overdue_items(now))
+}
+
+spec fn Batcher.is_caught_up(self, before: Batcher<T>, now: MonotonicTime) -> Bool {
+  @is_replanned(before) and every number, each in before.workers {
+    identical(@workers[number].batches(), each.batches()[each.missed(now)..])
+  }
+}
+
+// Says whether items take their turns by deadline, then by length, then in the order given.
+spec fn Batcher.admits_all(
+  self,
+  items: [Item<T>],
+  now: MonotonicTime,
+  rejections: [Rejection<T>],
+  after: Batcher<T>,
+) -> Bool {
+  opaque
+  any queue: List<Item<T>> {
+    is_in_turn(queue, items) and @admits(queue, now, rejections, after)
+  }
+}
+
+spec fn is_in_turn<T: Owned>(queue: [Item<T>], items: [Item<T>]) -> Bool {
+  queue.sorted((a, b) => goes_first(a, b)) and keeps_ties(queue, items, (a, b) => goes_first(a, b))
+}
+
+spec fn goes_first<T: Owned>(a: Item<T>, b: Item<T>) -> Bool {
+  a.deadline < b.deadline or (a.deadline == b.deadline and a.length < b.length)
+}
+
+// Says whether giving each item its turn leads from this plan to `after`. An item that has room at
+// its turn is accepted. Any other is rejected, and leaves the plan as it was.
+spec fn Batcher.admits(
+  self,
+  queue: [Item<T>],
+  now: MonotonicTime,
+  rejections: [Rejection<T>],
+  after: Batcher<T>,
+) -> Bool {
+  item = queue.last() else return rejections.is_empty() and identical(after, self)
+  earlier = queue[..queue.size - 1]
+  is_rejected = rejections.last() is some(rejection)
+    and identical(rejection.item, item)
+    and not after.has_room(item, now)
+    and @admits(earlier, now, rejections[..rejections.size - 1], after)
+
+  is_rejected or any before: Batcher<T> {
+    @admits(earlier, now, rejections, before) and before.accepts(item, now, after)
+  }
+}
+
+spec fn Batcher.accepts(self, item: Item<T>, now: MonotonicTime, after: Batcher<T>) -> Bool {
+  opaque
+  @has_room(item, now) and after.is_replanned(self) and after.has_gained(item, self)
+}
+
+// Says whether each dispatch was its worker's first batch, and no other batch has changed.
+spec fn starts_first_batches<T: Owned>(
+  dispatches: [Dispatch<T>],
+  before: [Worker<T>],
+  after: [Worker<T>],
+) -> Bool {
+  before.size == after.size
+    and (every dispatch in dispatches {
+      before.get(dispatch.worker) is some(worker)
+        and worker.batches().first() is some(first)
+        and identical(dispatch.items, first.items)
+        and identical(after[dispatch.worker].batches(), worker.batches()[1..])
+    })
+    and every number, each in before {
+      identical(after[number], each) or any dispatch in dispatches { dispatch.worker == number }
+    }
+}
