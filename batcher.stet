@@ -255,6 +255,9 @@ fn Batcher.admit(edit self, take item: Item<T>, now: MonotonicTime) -> Rejection
 
   place = @best_placement(alone, now) else return Rejection { item, reason: :no_room }
   @workers[place.worker].insert(place.slot, Batch.new(item, alone), proof_only(now))
+  prove lacks_batch(old @workers, @workers, place.worker, place.slot.position)
+  prove identical(@workers[place.worker].batches()[place.slot.position].items, [old item])
+  prove gains_batch(old @workers, [old item], @workers)
   none
 }
 
@@ -262,9 +265,7 @@ fn Batcher.admit(edit self, take item: Item<T>, now: MonotonicTime) -> Rejection
 fn Batcher.best_opening(self, item: Item<T>, alone: Job, now: MonotonicTime) -> Opening? {
   proved require @is_on_time(now), alone.duration > 0s
   claim if result is some(opening) { @is_opening(opening, item, now) }
-  claim every number, each in @workers {
-    every position in 0..each.plan.size { @is_no_better(number, position, result, item, now) }
-  }
+  claim @is_best(result, item, now)
 
   // A batch that's no quicker than the item alone can't move to another worker before this. Under
   // overload that rules out most batches, and asking every worker about each would be far too slow.
@@ -327,10 +328,13 @@ fn Batcher.join(edit self, opening: Opening, take item: Item<T>, now: MonotonicT
   proved require @is_opening(opening, item, now)
   claim @is_replanned(old self)
   claim @has_gained(old item, old self)
+  claim grows_batch(old @workers, opening, old item, @workers)
 
   proof taking_allows_swapping(@workers[opening.worker], opening.position, opening.job, now)
   var grown = @workers[opening.worker].remove(opening.position)
   spec original = grown
+  spec others = @workers
+  prove lacks_batch(others, old @workers, opening.worker, opening.position)
   grown.add(item, opening.job)
   prove every other: Item<T> {
     copies(grown.items, other) == copies(original.items, other) + copies([old item], other)
@@ -338,6 +342,12 @@ fn Batcher.join(edit self, opening: Opening, take item: Item<T>, now: MonotonicT
 
   place = @best_placement(opening.job, now) else panic("an opening has a worker with time for it")
   @workers[place.worker].insert(place.slot, grown, proof_only(now))
+  prove lacks_batch(others, @workers, place.worker, place.slot.position)
+  prove identical(
+    @workers[place.worker].batches()[place.slot.position].items,
+    original.items + [old item],
+  )
+  prove gains_batch(others, original.items + [old item], @workers)
 }
 
 // Chooses the worker on which a job, and the batches that it pushes forward, can start latest.

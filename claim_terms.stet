@@ -194,3 +194,10 @@ spec fn Batcher.is_no_better(
     or (best is some(opening)
       and @cost(opening.worker, opening.position, item) <= @cost(number, position, item))
 }
+
+// Says whether no batch that an item could join is better. If `best` is none, it can join none.
+spec fn Batcher.is_best(self, best: Opening?, item: Item<T>, now: MonotonicTime) -> Bool {
+  every number, each in @workers {
+    every position in 0..each.plan.size { @is_no_better(number, position, best, item, now) }
+  }
+}

@@ -83,9 +83,54 @@ spec fn Batcher.admits(
   }
 }
 
+// Says whether an item joins the end of the batch that it adds least to, or starts a batch if it
+// can join none. The other batches keep their items, their workers and their order.
 spec fn Batcher.accepts(self, item: Item<T>, now: MonotonicTime, after: Batcher<T>) -> Bool {
   opaque
-  @has_room(item, now) and after.is_replanned(self) and after.has_gained(item, self)
+  @has_room(item, now)
+    and after.is_replanned(self)
+    and ((@is_best(none, item, now) and gains_batch(@workers, [item], after.workers))
+      or any opening: Opening {
+        @is_opening(opening, item, now)
+          and @is_best(opening, item, now)
+          and grows_batch(@workers, opening, item, after.workers)
+      })
+}
+
+spec fn grows_batch<T: Owned>(
+  before: [Worker<T>],
+  opening: Opening,
+  item: Item<T>,
+  after: [Worker<T>],
+) -> Bool {
+  before.get(opening.worker) is some(worker)
+    and worker.batches().get(opening.position) is some(joined)
+    and any others: List<Worker<T>> {
+      lacks_batch(others, before, opening.worker, opening.position)
+        and gains_batch(others, joined.items + [item], after)
+    }
+}
+
+spec fn gains_batch<T: Owned>(before: [Worker<T>], items: [Item<T>], after: [Worker<T>]) -> Bool {
+  any number, each in after {
+    any position, gained in each.batches() {
+      identical(gained.items, items) and lacks_batch(before, after, number, position)
+    }
+  }
+}
+
+// Says whether `fewer` has all the batches of `more` but this one.
+spec fn lacks_batch<T: Owned>(
+  fewer: [Worker<T>],
+  more: [Worker<T>],
+  number: Int,
+  position: Int,
+) -> Bool {
+  fewer.size == more.size
+    and 0 <= number < more.size
+    and 0 <= position < more[number].plan.size
+    and identical(fewer[number].batches(), more[number].batches().without(position))
+    and every other, each in more { other == number or identical(fewer[other], each) }
 }
 
 // Says whether each dispatch was its worker's first batch, and no other batch has changed.
