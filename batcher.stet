@@ -10,7 +10,9 @@ part claim_terms, turns
 import ./batch { Batch, Job, copies, is_padded_to, job_alone, pads_within }
 import ./last_moment { ticks }
 import ./time_table
-import ./worker { Slot, Worker, latest_starts_are_last, taking_allows_swapping }
+import ./worker {
+  Slot, Worker, idle_worker_has_time, latest_starts_are_last, taking_allows_swapping,
+}
 
 pub type TimeTable = time_table.TimeTable
 pub type Row = time_table.Row
@@ -109,6 +111,11 @@ pub fn Batcher.decide(
   // Items take turns, and each is accepted exactly if there's room for it at its turn.
   claim any stages: Stages<T> { stages.describe(old self, now, old arrivals, result, self) }
 
+  // Whatever counts as room, a call that's on time has room for an arrival on each idle worker.
+  claim if (old self).is_on_time(now) and lacked_room(result.rejections) {
+    (old arrivals).size - result.rejections.size >= (old self).idle_workers(now)
+  }
+
   // A caller that comes back when it's asked to is on time, and then only arrivals are rejected.
   claim @is_safe_until(result.next_decision)
   claim if (old self).is_on_time(now) { are_among(result.rejections, old arrivals) }
@@ -177,6 +184,7 @@ fn Batcher.take_overdue(edit self, now: MonotonicTime) -> List<Item<T>> {
   }
 
   claim if (old self).is_on_time(now) { result.is_empty() }
+  claim @idle_workers(now) >= (old self).idle_workers(now)
 
   claim @is_on_time(now)
   claim @is_replanned(old self)
@@ -207,6 +215,10 @@ fn Batcher.admit_all(
 
   claim are_among(result, old items)
   claim (old self).admits_all(old items, now, result, self)
+  claim @idle_workers(now) >= (old self).idle_workers(now) - ((old items).size - result.size)
+  claim if lacked_room(result) {
+    (old items).size - result.size >= (old self).idle_workers(now)
+  }
 
   items.sort_by(item => (item.deadline, item.length))
   var rejections = List<Rejection<T>>()
@@ -219,6 +231,9 @@ fn Batcher.admit_all(
     }
 
     invariant (old self).admits(sorted[..at], now, rejections, self)
+    invariant rejections.size <= at
+    invariant @idle_workers(now) >= (old self).idle_workers(now) - (at - rejections.size)
+    invariant if lacked_room(rejections) { at - rejections.size >= (old self).idle_workers(now) }
 
     spec before = self
     if @admit(item, now) is some(rejection) { rejections.push(rejection) }
@@ -233,6 +248,8 @@ fn Batcher.admit_all(
 fn Batcher.admit(edit self, take item: Item<T>, now: MonotonicTime) -> Rejection<T>? {
   proved require @is_on_time(now)
   claim (result is none) == (old self).has_room(old item, now)
+  claim @idle_workers(now) >= (old self).idle_workers(now) - 1
+  claim if result is some(rejection) and rejection.reason == :no_room { @idle_workers(now) == 0 }
   claim @is_on_time(now)
   claim @is_replanned(old self)
   claim if result is some(rejection) {
@@ -251,6 +268,12 @@ fn Batcher.admit(edit self, take item: Item<T>, now: MonotonicTime) -> Rejection
   if @best_opening(item, alone, now) is some(opening) {
     @join(opening, item, now)
     return none
+  }
+
+  prove every each in @workers {
+    if each.is_idle(now) { each.can_take(alone, now) }
+  } by {
+    idle_worker_has_time(each, alone, now)
   }
 
   place = @best_placement(alone, now) else return Rejection { item, reason: :no_room }
@@ -329,6 +352,7 @@ fn Batcher.join(edit self, opening: Opening, take item: Item<T>, now: MonotonicT
   claim @is_replanned(old self)
   claim @has_gained(old item, old self)
   claim grows_batch(old @workers, opening, old item, @workers)
+  claim @idle_workers(now) >= (old self).idle_workers(now) - 1
 
   proof taking_allows_swapping(@workers[opening.worker], opening.position, opening.job, now)
   var grown = @workers[opening.worker].remove(opening.position)

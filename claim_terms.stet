@@ -38,6 +38,14 @@ spec fn Rejection.has_true_reason(self, now: MonotonicTime, times: TimeTable) ->
     and (@reason == :no_room) == can_finish_alone(@item, now, times)
 }
 
+spec fn lacked_room<T: Owned>(rejections: [Rejection<T>]) -> Bool {
+  any rejection in rejections { rejection.reason == :no_room }
+}
+
+spec fn Batcher.idle_workers(self, now: MonotonicTime) -> Int {
+  @workers.count(each => each.is_idle(now))
+}
+
 spec fn Batcher.waiting_copies(self, item: Item<T>) -> Int {
   @workers.sum(each => each.waiting_copies(item))
 }

@@ -62,6 +62,11 @@ pub spec fn Worker.overdue_items(self, now: MonotonicTime) -> [Item<T>] {
   @batches()[..@missed(now)].flat_map(each => each.items)
 }
 
+// Says whether the worker has nothing running and nothing planned.
+pub spec fn Worker.is_idle(self, now: MonotonicTime) -> Bool {
+  @plan.is_empty() and @free_at <= now
+}
+
 // The last moment at which the whole plan can start.
 pub spec fn Worker.start_by(self) -> Int { last_moment(jobs(@plan), @margin) }
 
@@ -120,6 +125,13 @@ pub proof fn taking_allows_swapping<T: Owned>(
   claim if worker.can_take(job, now) { worker.can_swap(position, job, now) } by {
     fewer_jobs_fit(jobs(worker.plan), position, job, ticks(worker.ready_at(now)), worker.margin)
   }
+}
+
+pub proof fn idle_worker_has_time<T: Owned>(worker: Worker<T>, job: Job, now: MonotonicTime) {
+  require worker.is_idle(now), 0s < job.duration <= job.deadline - now
+  claim worker.can_take(job, now)
+
+  only_one_place_to_try(worker, job, 0, now)
 }
 
 proof fn only_one_place_to_try<T: Owned>(
