@@ -37,9 +37,23 @@ pub type TimeTable { lengths: List<Int>, rows: List<Row> }
     row.times.size <= @lengths.size and every time in row.times { time > 0s }
   }
 
+spec fn is_well_formed(lengths: [Int], rows: [Row]) -> Bool {
+  rises_from_one(lengths) and rises_from_one(rows.map(row => row.size)) and every row in rows {
+    1 <= row.times.size <= lengths.size and every time in row.times { time > 0s }
+  }
+}
+
+spec fn rises_from_one(numbers: [Int]) -> Bool {
+  numbers.size > 0
+    and numbers[0] >= 1
+    and every at in 1..numbers.size { numbers[at - 1] < numbers[at] }
+}
+
 // Measured times are noisy, so they needn't rise with size or length. They're taken as given.
 pub fn TimeTable.new(take lengths: List<Int>, take rows: List<Row>) -> TimeTable fails TableError {
   claim if succeeds { result.lengths == old lengths and result.rows == old rows }
+  claim succeeds == is_well_formed(old lengths, old rows)
+  claim never panics
 
   if lengths.is_empty() or rows.is_empty() { fail :empty }
 
