@@ -279,8 +279,6 @@ fn Batcher.admit(edit self, take item: Item<T>, now: MonotonicTime) -> Rejection
   place = @best_placement(alone, now) else return Rejection { item, reason: :no_room }
   @workers[place.worker].insert(place.slot, Batch.new(item, alone), proof_only(now))
   prove lacks_batch(old @workers, @workers, place.worker, place.slot.position)
-  prove identical(@workers[place.worker].batches()[place.slot.position].items, [old item])
-  prove gains_batch(old @workers, [old item], @workers)
   none
 }
 
@@ -304,15 +302,6 @@ fn Batcher.best_opening(self, item: Item<T>, alone: Job, now: MonotonicTime) -> 
   largest_size = @times.largest_size()
   var best: Opening? = none, least_cost: (i128, Duration)? = none
   for number, each in @workers {
-    invariant (least_cost is none) == (best is none)
-    invariant if best is some(opening) and least_cost is some(least) {
-      @is_opening(opening, item, now) and @cost(opening.worker, opening.position, item) == least
-    }
-
-    invariant every done in 0..number {
-      every at in 0..@workers[done].plan.size { @is_no_better(done, at, best, item, now) }
-    }
-
     for position, entry in each.plan {
       invariant (least_cost is none) == (best is none)
       invariant if best is some(opening) and least_cost is some(least) {

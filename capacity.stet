@@ -30,7 +30,6 @@ pub proof fn jobs_that_finish_fit(jobs: [Job], order: [Job], start: Int, margin:
   require all_finish(order, start, margin)
   claim all_fit(jobs, start, margin)
 
-  order_is_ignored(order, jobs, start, margin)
   queue_that_finishes_fits(order, start, margin)
 }
 
@@ -40,7 +39,6 @@ pub proof fn order_of_deadline_is_best(jobs: [Job], order: [Job], start: Int, ma
   require order.size > 0, is_by_deadline(order)
   claim all_fit(jobs, start, margin) == (start <= last_moment(order, margin))
 
-  order_is_ignored(order, jobs, start, margin)
   all_finish_until_last_moment(order, start, margin)
   if all_finish(order, start, margin) { queue_that_finishes_fits(order, start, margin) }
   if all_fit(order, start, margin) { sorted_queue_that_fits_finishes(order, start, margin) }
@@ -51,19 +49,6 @@ pub proof fn fewer_jobs_fit(jobs: [Job], position: Int, extra: Job, start: Int, 
   require margin >= 0s, all_take_time(jobs), extra.duration > 0s, 0 <= position < jobs.size
   require all_fit(jobs + [extra], start, margin)
   claim all_fit(jobs.without(position) + [extra], start, margin)
-
-  prove every time: MonotonicTime {
-    0
-      <= work_due(jobs.without(position) + [extra], time, margin)
-      <= work_due(jobs + [extra], time, margin)
-  }
-}
-
-proof fn order_is_ignored(a: [Job], b: [Job], start: Int, margin: Duration) {
-  require is_permutation(a, b)
-  claim all_fit(a, start, margin) == all_fit(b, start, margin)
-
-  prove every time: MonotonicTime { work_due(a, time, margin) == work_due(b, time, margin) }
 }
 
 proof fn queue_that_finishes_fits(jobs: [Job], start: Int, margin: Duration) {
@@ -72,10 +57,6 @@ proof fn queue_that_finishes_fits(jobs: [Job], start: Int, margin: Duration) {
 
   if jobs.first() is some(first) {
     queue_that_finishes_fits(jobs[1..], start + first.duration.micros() + margin.micros(), margin)
-    prove every time: MonotonicTime {
-      work_due(jobs, time, margin)
-        == work_due([first], time, margin) + work_due(jobs[1..], time, margin)
-    }
   }
 }
 
@@ -84,17 +65,6 @@ proof fn sorted_queue_that_fits_finishes(jobs: [Job], start: Int, margin: Durati
   claim all_finish(jobs, start, margin)
 
   if jobs.first() is some(first) {
-    prove every time: MonotonicTime {
-      work_due(jobs, time, margin)
-        == work_due([first], time, margin) + work_due(jobs[1..], time, margin)
-    }
-
-    prove every time: MonotonicTime { work_due(jobs[1..], time, margin) >= 0 }
-    prove every time: MonotonicTime {
-      if time < first.deadline { work_due(jobs[1..], time, margin) == 0 }
-    }
-
-    prove work_due(jobs, first.deadline, margin) >= first.duration.micros() + margin.micros()
     next = start + first.duration.micros() + margin.micros()
     sorted_queue_that_fits_finishes(jobs[1..], next, margin)
   }

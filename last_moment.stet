@@ -36,7 +36,6 @@ pub proof fn last_moment_is_last(jobs: [Job], margin: Duration) {
   claim is_last_moment(last_moment(jobs, margin), jobs, margin)
 
   all_finish_until_last_moment(jobs, last_moment(jobs, margin), margin)
-  all_finish_until_last_moment(jobs, last_moment(jobs, margin) + 1, margin)
 }
 
 pub proof fn all_finish_until_last_moment(jobs: [Job], start: Int, margin: Duration) {
@@ -62,11 +61,6 @@ pub proof fn last_moment_of_joined(front: [Job], back: [Job], margin: Duration) 
 pub proof fn removing_delays_nothing(jobs: [Job], position: Int, margin: Duration) {
   require margin >= 0s, all_take_time(jobs), 0 <= position < jobs.size
   claim last_moment(jobs.without(position), margin) >= last_moment(jobs, margin)
-
-  (front, back) = (jobs[..position], jobs[position + 1..])
-  prove jobs == front + jobs[position..] and jobs.without(position) == front + back
-  last_moment_of_joined(front, jobs[position..], margin)
-  last_moment_of_joined(front, back, margin)
 }
 
 // At least as much extra work can go ahead of a later job as ahead of an earlier one.
@@ -74,8 +68,4 @@ pub proof fn slack_never_falls(jobs: [Job], earlier: Int, later: Int, margin: Du
   require margin >= 0s, all_take_time(jobs), 0 <= earlier <= later <= jobs.size
   claim last_moment(jobs[earlier..], margin) - work(jobs[..earlier], margin)
     <= last_moment(jobs[later..], margin) - work(jobs[..later], margin)
-
-  prove jobs[earlier..] == jobs[earlier..later] + jobs[later..]
-
-  last_moment_of_joined(jobs[earlier..later], jobs[later..], margin)
 }

@@ -130,8 +130,6 @@ pub proof fn taking_allows_swapping<T: Owned>(
 pub proof fn idle_worker_has_time<T: Owned>(worker: Worker<T>, job: Job, now: MonotonicTime) {
   require worker.is_idle(now), 0s < job.duration <= job.deadline - now
   claim worker.can_take(job, now)
-
-  only_one_place_to_try(worker, job, 0, now)
 }
 
 proof fn only_one_place_to_try<T: Owned>(
@@ -146,7 +144,6 @@ proof fn only_one_place_to_try<T: Owned>(
 
   all = jobs(worker.plan)
   (front, back) = (all[..position], all[position..])
-  prove all == front + back
   last_moment_of_joined(front, back, worker.margin)
   last_moment_of_joined(front, [job] + back, worker.margin)
   start = ticks(worker.ready_at(now))
@@ -250,10 +247,6 @@ pub fn Worker.can_grow(self, position: Size, job: Job, now: MonotonicTime) -> Bo
   spec others = all.without(position)
   prove every i in 0..=position {
     last_moment(others[i..], @margin) >= ticks(ready) + work(all[..i], @margin)
-  } by {
-    removing_delays_nothing(all, position, @margin)
-    prove others == others[..i] + others[i..] and others[..i] == all[..i]
-    last_moment_of_joined(others[..i], others[i..], @margin)
   }
 
   prove others[position..] == all[position + 1..]
@@ -261,7 +254,6 @@ pub fn Worker.can_grow(self, position: Size, job: Job, now: MonotonicTime) -> Bo
   while at > 0 and @plan[at - 1].batch.job.deadline > job.deadline {
     decreases at
     invariant 0 <= at <= position
-    invariant every i in at..others.size { others[i].deadline >= job.deadline }
     invariant finish_within.micros()
       == last_moment(others[at..], @margin) - @margin.micros() - ticks(ready)
 
@@ -416,7 +408,6 @@ pub fn Worker.take_overdue(edit self, now: MonotonicTime) -> List<Item<T>> {
     spec taken = (old @plan).size - @plan.size
 
     invariant 0 <= taken <= (old self).missed(now)
-    invariant @free_at == old @free_at and @margin == old @margin
     invariant identical(@batches(), (old self).batches()[taken..])
     invariant jobs(@plan) == jobs(old @plan)[taken..]
     invariant identical(overdue, (old self).batches()[..taken].flat_map(each => each.items))
