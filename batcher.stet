@@ -5,7 +5,7 @@
 
 pub module
 
-part claim_terms, turns
+part claim_terms, room, turns
 
 import ./batch { Batch, Job, copies, is_padded_to, job_alone, pads_within }
 import ./last_moment { ticks }
@@ -111,7 +111,8 @@ pub fn Batcher.decide(
   // Items take turns, and each is accepted exactly if there's room for it at its turn.
   claim any stages: Stages<T> { stages.describe(old self, now, old arrivals, result, self) }
 
-  // Whatever counts as room, a call that's on time has room for an arrival on each idle worker.
+  // Whatever counts as room, a call that's on time only runs out of it if it accepts at least as
+  // many arrivals as there were idle workers.
   claim if (old self).is_on_time(now) and lacked_room(result.rejections) {
     (old arrivals).size - result.rejections.size >= (old self).idle_workers(now)
   }
@@ -235,7 +236,7 @@ fn Batcher.admit_all(
     invariant @idle_workers(now) >= (old self).idle_workers(now) - (at - rejections.size)
     invariant if lacked_room(rejections) { at - rejections.size >= (old self).idle_workers(now) }
 
-    spec before = self
+    spec before = self  // This is the `before` that `admits` asks for.
     if @admit(item, now) is some(rejection) { rejections.push(rejection) }
     prove identical(sorted[..at + 1][..at], sorted[..at])
   }

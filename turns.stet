@@ -97,6 +97,7 @@ spec fn Batcher.accepts(self, item: Item<T>, now: MonotonicTime, after: Batcher<
       })
 }
 
+// Says whether the opening's batch is taken out, and put back on some worker with the item added.
 spec fn grows_batch<T: Owned>(
   before: [Worker<T>],
   opening: Opening,

@@ -2,6 +2,8 @@
 //
 // The plan is in order of deadline, which lets a single worker start as late as any order does.
 
+part worker_terms
+
 import ./batch { Batch, Item, Job, Percent, copies }
 import ./capacity { all_fit, fewer_jobs_fit, is_by_deadline, order_of_deadline_is_best }
 import ./last_moment {
@@ -33,122 +35,6 @@ pub type Worker<T: Owned> {
   claim last_moment(jobs(@plan), @margin) >= 0
   claim is_timed(@plan, @margin)
   claim is_by_deadline(jobs(@plan))
-
-spec fn jobs<T: Owned>(plan: [Entry<T>]) -> [Job] { plan.map(entry => entry.batch.job) }
-
-spec fn is_timed<T: Owned>(plan: [Entry<T>], margin: Margin) -> Bool {
-  every at, entry in plan {
-    ticks(entry.latest_start) == last_moment(jobs(plan)[at..], margin)
-      and entry.work_before.micros() == work(jobs(plan)[..at], margin)
-  }
-}
-
-pub spec fn Worker.obeys(self, times: TimeTable, max_padding: Percent) -> Bool {
-  every each in @batches() { each.obeys(times, max_padding) }
-}
-
-pub spec fn Worker.batches(self) -> [Batch<T>] { @plan.map(entry => entry.batch) }
-
-pub spec fn Worker.waiting_copies(self, item: Item<T>) -> Int {
-  @batches().sum(each => copies(each.items, item))
-}
-
-// The number of batches, at the front of the plan, whose last moments have been missed.
-pub spec fn Worker.missed(self, now: MonotonicTime) -> Int {
-  @plan.find_where(entry => entry.latest_start >= @ready_at(now)) else @plan.size
-}
-
-pub spec fn Worker.overdue_items(self, now: MonotonicTime) -> [Item<T>] {
-  @batches()[..@missed(now)].flat_map(each => each.items)
-}
-
-// Says whether the worker has nothing running and nothing planned.
-pub spec fn Worker.is_idle(self, now: MonotonicTime) -> Bool {
-  @plan.is_empty() and @free_at <= now
-}
-
-// The last moment at which the whole plan can start.
-pub spec fn Worker.start_by(self) -> Int { last_moment(jobs(@plan), @margin) }
-
-// Says whether this is the last moment for the batch at `position`, and those after it.
-pub spec fn Worker.must_start_by(self, position: Int, start: Int) -> Bool {
-  0 <= position < @plan.size and is_last_moment(start, jobs(@plan)[position..], @margin)
-}
-
-pub proof fn latest_starts_are_last<T: Owned>(worker: Worker<T>) {
-  claim every at, entry in worker.plan { worker.must_start_by(at, ticks(entry.latest_start)) } by {
-    last_moment_is_last(jobs(worker.plan)[at..], worker.margin)
-  }
-
-  claim worker.plan.is_empty() or worker.must_start_by(0, worker.start_by())
-}
-
-// Says whether the plan needn't start yet, and can start a whole margin after the worker is free.
-pub spec fn Worker.can_wait(self, now: MonotonicTime) -> Bool {
-  @plan.is_empty()
-    or (@start_by() - @margin.micros() > ticks(now)
-      and @start_by() - @margin.micros() >= ticks(@free_at))
-}
-
-// Says whether a job at this position would meet its deadline, and so would the batches after it.
-pub spec fn Worker.has_time_for(self, job: Job, position: Int, now: MonotonicTime) -> Bool {
-  0 <= position <= @plan.size
-    and min(ticks(job.deadline), last_moment(jobs(@plan)[position..], @margin) - @margin.micros())
-        - job.duration.micros()
-        - work(jobs(@plan)[..position], @margin)
-      >= ticks(@ready_at(now))
-}
-
-// Says whether the plan stays in order of deadline with a job at this position.
-pub spec fn Worker.is_place_for(self, job: Job, position: Int) -> Bool {
-  every at, other in jobs(@plan) { (at < position) == (other.deadline <= job.deadline) }
-}
-
-// Says whether there's an order in which the worker could finish both its plan and this job.
-pub spec fn Worker.can_take(self, job: Job, now: MonotonicTime) -> Bool {
-  all_fit(jobs(@plan) + [job], ticks(@ready_at(now)), @margin)
-}
-
-// Says the same, with the job in place of the batch at `position`.
-pub spec fn Worker.can_swap(self, position: Int, job: Job, now: MonotonicTime) -> Bool {
-  0 <= position < @plan.size
-    and all_fit(jobs(@plan).without(position) + [job], ticks(@ready_at(now)), @margin)
-}
-
-pub proof fn taking_allows_swapping<T: Owned>(
-  worker: Worker<T>,
-  position: Int,
-  job: Job,
-  now: MonotonicTime,
-) {
-  require 0 <= position < worker.plan.size, job.duration > 0s
-  claim if worker.can_take(job, now) { worker.can_swap(position, job, now) } by {
-    fewer_jobs_fit(jobs(worker.plan), position, job, ticks(worker.ready_at(now)), worker.margin)
-  }
-}
-
-pub proof fn idle_worker_has_time<T: Owned>(worker: Worker<T>, job: Job, now: MonotonicTime) {
-  require worker.is_idle(now), 0s < job.duration <= job.deadline - now
-  claim worker.can_take(job, now)
-}
-
-proof fn only_one_place_to_try<T: Owned>(
-  worker: Worker<T>,
-  job: Job,
-  position: Int,
-  now: MonotonicTime,
-) {
-  require not worker.is_behind(now), job.duration > 0s
-  require 0 <= position <= worker.plan.size, worker.is_place_for(job, position)
-  claim worker.can_take(job, now) == worker.has_time_for(job, position, now)
-
-  all = jobs(worker.plan)
-  (front, back) = (all[..position], all[position..])
-  last_moment_of_joined(front, back, worker.margin)
-  last_moment_of_joined(front, [job] + back, worker.margin)
-  start = ticks(worker.ready_at(now))
-  order_of_deadline_is_best(all + [job], front + ([job] + back), start, worker.margin)
-}
 
 // A place in a plan. A batch that's put there may push earlier ones forward, and `reaches_back_to`
 // is when the first of those would start, or else when the batch itself would.
@@ -216,6 +102,8 @@ pub fn Worker.first_gap(self, duration: Duration, now: MonotonicTime) -> Monoton
 
   ready = @ready_at(now)
   gap = @plan.partition_point(entry => entry.slack(ready) - @margin < duration)
+
+  // Such a job's place has enough slack, and no place before the gap has.
   prove every job: Job {
     if job.duration >= duration and @can_take(job, now) {
       ticks(job.deadline) - job.duration.micros()
@@ -262,6 +150,7 @@ pub fn Worker.can_grow(self, position: Size, job: Job, now: MonotonicTime) -> Bo
     finish_within = longest_wait(@plan[at].batch.job, finish_within, ready) - @margin
   }
 
+  // With the job at `at`, the plan is in order of deadline, so no other order could do better.
   spec order = others[..at] + ([job] + others[at..])
   prove others == others[..at] + others[at..] and others[..at] == all[..at]
   proof last_moment_of_joined(others[..at], others[at..], @margin)
