@@ -44,6 +44,13 @@ pub fn Worker.new(margin: Margin) -> Worker<T> { Worker { margin } }
 
 // Returns the earliest start that can be counted on. A start in this very call needs no margin.
 fn Worker.ready_at(self, now: MonotonicTime) -> MonotonicTime {
+  // The claims about room are written in terms of this, so a slip here would change them too.
+  claim if @free_at <= now {
+    result == now
+  } else {
+    ticks(result) == min(ticks(@free_at) + @margin.micros(), ticks(MonotonicTime.distant_future()))
+  }
+
   if @free_at <= now { now } else { @free_at + @margin }
 }
 
