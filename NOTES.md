@@ -14,10 +14,17 @@
 5. Each item comes out exactly once, in a batch or as a rejection.
 6. If I call when I'm asked to, an item that was accepted is never turned away later.
 7. No batch starts while it could safely wait on its worker.
+8. An item is accepted if, at its turn, it can run alone or join a batch without making an accepted item late.
+9. A worker only counts as busy while it's running a batch.
+10. The plan shows each batch's true last moment, and I'm not asked to call before a margin ahead of one.
+11. No call of `decide` panics, since that would lose every waiting item.
 
 ## Other rules
 - Items that arrive in one call are admitted by deadline, then by length, then in the order given.
 - After a late call, items that were already accepted are placed again before that call's arrivals.
+- Among batches that an item pads equally, it joins the one to which it adds the least time, and then the first in `plan()`.
+- A new or grown batch goes to the worker on which it, and any batches that it pushes forward, can start latest. A tie goes to the lowest number.
+- A worker runs its batches in order of deadline. A new or grown batch goes after those that share its deadline.
 - A batch's items are in the order that they joined it, and dispatches are in order of worker.
 - A table's times needn't rise with size or length, since measurements are noisy. They're used as given.
 - A `now` that's earlier than the last one is accepted, and breaks none of the rules above.

@@ -62,11 +62,21 @@ For every call of `decide`, with any table, settings and times:
 - By the table, each dispatched batch finishes by its earliest deadline.
 - An arrival that can't finish in time even alone is rejected in that same call. `:too_late` and `:too_long` are given for just those reasons.
 - Padding is never more of a batch than the chosen share.
-- A worker only gets a batch once its last one has finished, by the table.
+- A worker only gets a batch once its last one has finished, by the table. It counts as busy for just that batch's time, and for no other reason.
 - No item is lost, repeated or made up. Each is either waiting, dispatched or rejected.
-- If you call no later than the margin after `next_decision`, only that call's arrivals can be rejected.
+- Items take turns: first those of any batches that missed their starts, and then the arrivals. Each group goes by deadline, then by length, then in the order given.
+- An item that could finish alone is accepted exactly if there's room at its turn. That means that it can run alone on some worker, or join a batch that some worker then has time for, with that worker's batches in any order and the margins kept. The other batches stay on their workers.
+- An accepted item joins a batch if it can, and then the one to which it adds the least padding, and after that the least time.
+- If you call no later than the margin after `next_decision`, only that call's arrivals can be rejected. Such a call only gives `:no_room` if it accepts at least as many arrivals as there were workers with nothing running or planned.
 - A batch is only dispatched when waiting longer than the margin would make it late, or leave too little time for the rest of its worker's plan.
+- `next_decision` is exactly one margin before the earliest of the waiting batches' last moments.
+- The call returns, and doesn't panic. Running out of memory isn't covered.
 
-The table's lookup is proved to round up as described. The proofs are checked for items that carry an Int or a Text, and the code never looks at that value.
+`plan()` is proved to list every waiting batch once, with its worker, its items and its last moment. Starting then lets it and the later batches on its worker meet their deadlines, and starting a microsecond later doesn't. `TimeTable.new` is proved to refuse exactly the malformed tables, and the table's lookup to round up as described.
 
-These are only tested, mostly by an independent auditor under random traffic (tests/rules.tests): that `:no_room` is given only as described above, which batch and worker are chosen, that `next_decision` is no earlier than it has to be, what `plan()` returns, and the refusal of malformed tables. That `decide` doesn't panic is also only tested. Whenever an item joins a batch, it's checked at run time that some worker still has time for that batch.
+Where the proofs stop:
+- Room and last moments are judged by the plan as it stands. Nothing says that the grouping, or the sharing of batches among workers, is the best possible.
+- They're about the table's times, and not how long your workers really take.
+- They're checked for items that carry an Int, and `decide`'s for a Text too. The code never looks at that value.
+
+These are only tested: which worker a batch goes to, how ties between batches are broken, which error a malformed table gets, and speed (test/load.sh). The first two are checked by an independent auditor under random traffic (tests/rules.tests), which works out each call's rejections and plan for itself. Its callers are on time, late, or have a clock that goes back.
