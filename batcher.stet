@@ -231,6 +231,11 @@ fn Batcher.admit_all(
         == @waiting_copies(other) + rejected_copies(rejections, other)
     }
 
+    // Without this, the proof that hopeless items are rejected needs a very long search.
+    invariant every i in 0..at {
+      can_finish_alone(sorted[i], now, @times) or rejected_copies(rejections, sorted[i]) > 0
+    }
+
     invariant (old self).admits(sorted[..at], now, rejections, self)
     invariant rejections.size <= at
     invariant @idle_workers(now) >= (old self).idle_workers(now) - (at - rejections.size)
@@ -397,6 +402,19 @@ fn Batcher.start_due(edit self, now: MonotonicTime) -> List<Dispatch<T>> {
 
   var dispatches = List<Dispatch<T>>()
   for number, edit each in @workers {
+    // The prover can find these by itself, but slowly.
+    invariant @has_settings_of(old self)
+    invariant every i in number..@workers.size { identical(@workers[i], (old @workers)[i]) }
+    invariant every i in 0..number { @workers[i].can_wait(now) }
+    invariant every dispatch in dispatches {
+      dispatch.worker < number
+        and is_sound(dispatch, now, @times, @max_padding)
+        and could_not_wait(dispatch, @workers[dispatch.worker])
+    }
+
+    invariant keeps_workers_apart(dispatches, now, old @workers, @workers)
+    invariant starts_first_batches(dispatches, old @workers, @workers)
+
     due = each.due_at() else continue
     if due > now { continue }
 
