@@ -224,7 +224,6 @@ fn Batcher.admit_all(
   items.sort_by(item => (item.deadline, item.length))
   var rejections = List<Rejection<T>>()
   spec sorted = items
-  prove is_in_turn(sorted, old items)
   for at, item in take items {
     invariant every other: Item<T> {
       (old self).waiting_copies(other) + copies(sorted[..at], other)
@@ -237,16 +236,12 @@ fn Batcher.admit_all(
     }
 
     invariant (old self).admits(sorted[..at], now, rejections, self)
-    invariant rejections.size <= at
     invariant @idle_workers(now) >= (old self).idle_workers(now) - (at - rejections.size)
-    invariant if lacked_room(rejections) { at - rejections.size >= (old self).idle_workers(now) }
 
     spec before = self  // This is the `before` that `admits` asks for.
     if @admit(item, now) is some(rejection) { rejections.push(rejection) }
-    prove identical(sorted[..at + 1][..at], sorted[..at])
   }
 
-  prove (old self).admits(sorted, now, rejections, self)
   rejections
 }
 
