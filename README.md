@@ -78,5 +78,6 @@ Where the proofs stop:
 - Room and last moments are judged by the plan as it stands. Nothing says that the grouping, or the sharing of batches among workers, is the best possible.
 - They're about the table's times, and not how long your workers really take.
 - They're checked for items that carry an Int, and `decide`'s for a Text too. The code never looks at that value.
+- To rely on there being no panic with your own item type, put `claim never panics` on your function that calls the package, as test/importer.sh does. A program that says `must not panic` can't be released with it, since Stet doesn't accept these proofs for that line.
 
 These are only tested: which worker a batch goes to, how ties between batches are broken, which error a malformed table gets, and speed (test/load.sh). The first two are checked by an independent auditor under random traffic (tests/rules.tests), which works out each call's rejections and plan for itself. Its callers are on time, late, or have a clock that goes back.
