@@ -7,6 +7,7 @@ pub module
 
 part claim_terms, room, turns
 
+import cost
 import ./batch { Batch, Job, copies, is_padded_to, job_alone, pads_within }
 import ./last_moment { ticks }
 import ./time_table
@@ -289,6 +290,9 @@ fn Batcher.best_opening(self, item: Item<T>, alone: Job, now: MonotonicTime) -> 
   claim if result is some(opening) { @is_opening(opening, item, now) }
   claim @is_best(result, item, now)
 
+  // Each waiting batch costs a few binary searches for each worker, however long the plans are.
+  claim cost.steps() <= 500 * @workers.size * (batch_count(@workers) + 1)
+
   // A batch that's no quicker than the item alone can't move to another worker before this. Under
   // overload that rules out most batches, and asking every worker about each would be far too slow.
   first_gap = @workers.map(each => each.first_gap(alone.duration, now)).min()
@@ -317,8 +321,8 @@ fn Batcher.best_opening(self, item: Item<T>, alone: Job, now: MonotonicTime) -> 
 
       if entry.batch.items.size >= largest_size { continue }
       job = entry.batch.job_with(item, @times, @max_padding) else continue
-      cost = (entry.batch.added_padding(item.length), job.duration - entry.batch.job.duration)
-      if least_cost is some(least) and least <= cost { continue }
+      added = (entry.batch.added_padding(item.length), job.duration - entry.batch.job.duration)
+      if least_cost is some(least) and least <= added { continue }
 
       may_move = job.duration < alone.duration or job.deadline - first_gap >= job.duration
       has_time = each.can_grow(position, job, now)
@@ -326,7 +330,7 @@ fn Batcher.best_opening(self, item: Item<T>, alone: Job, now: MonotonicTime) -> 
 
       prove has_time == @can_join(number, position, item, now)
       if has_time {
-        (best, least_cost) = (some(Opening { worker: number, position, job }), some(cost))
+        (best, least_cost) = (some(Opening { worker: number, position, job }), some(added))
       }
     }
   }
