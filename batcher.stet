@@ -307,7 +307,21 @@ fn Batcher.best_opening(self, item: Item<T>, alone: Job, now: MonotonicTime) -> 
   largest_size = @times.largest_size()
   var best: Opening? = none, least_cost: (i128, Duration)? = none
   for number, each in @workers {
+    invariant cost.steps() <= number + @workers.size * (100 + 500 * batch_count(@workers[..number]))
+
+    spec steps_before = cost.steps()
+
+    // This takes a pass over the plan, and most workers have no batch that needs it.
+    var room_to_grow = List<Duration>()
     for position, entry in each.plan {
+      invariant cost.steps() - steps_before
+        <= 300 * @workers.size * position
+          + if room_to_grow.is_empty() { 0 } else { 64 + each.plan.size }
+      invariant room_to_grow.is_empty() or room_to_grow.size == each.plan.size
+      invariant every at, longest in room_to_grow {
+        each.can_grow_to(longest, at, item.deadline, now)
+      }
+
       invariant (least_cost is none) == (best is none)
       invariant if best is some(opening) and least_cost is some(least) {
         @is_opening(opening, item, now) and @cost(opening.worker, opening.position, item) == least
@@ -324,8 +338,9 @@ fn Batcher.best_opening(self, item: Item<T>, alone: Job, now: MonotonicTime) -> 
       added = (entry.batch.added_padding(item.length), job.duration - entry.batch.job.duration)
       if least_cost is some(least) and least <= added { continue }
 
+      if room_to_grow.is_empty() { room_to_grow = each.room_to_grow(item.deadline, now) }
       may_move = job.duration < alone.duration or job.deadline - first_gap >= job.duration
-      has_time = each.can_grow(position, job, now)
+      has_time = job.duration <= room_to_grow[position]
         or (may_move and @workers.any(other => other.slot_for(job, now) is not none))
 
       prove has_time == @can_join(number, position, item, now)

@@ -54,10 +54,10 @@ fn Worker.ready_at(self, now: MonotonicTime) -> MonotonicTime {
   if @free_at <= now { now } else { @free_at + @margin }
 }
 
-fn Worker.position_for(self, job: Job) -> Size {
-  claim result <= @plan.size and @is_place_for(job, result)
+fn Worker.position_for(self, deadline: MonotonicTime) -> Size {
+  claim result <= @plan.size and @is_place_for(deadline, result)
 
-  @plan.partition_point(entry => entry.batch.job.deadline <= job.deadline)
+  @plan.partition_point(entry => entry.batch.job.deadline <= deadline)
 }
 
 fn Worker.work_before(self, position: Size) -> Duration {
@@ -76,24 +76,20 @@ fn Worker.time_left(self, position: Size, ready: MonotonicTime) -> Duration {
   entry.latest_start - ready - @margin
 }
 
-// Returns how long after `ready` a job can start, and still meet its deadline and the limit.
-fn longest_wait(job: Job, finish_within: Duration, ready: MonotonicTime) -> Duration {
-  min(job.deadline - ready, finish_within) - job.duration
-}
-
 // Returns where a job would go, or none if it or a planned batch would be late.
 pub fn Worker.slot_for(self, job: Job, now: MonotonicTime) -> Slot? {
   claim if result is some(slot) and job.duration > 0s { @has_time_for(job, slot.position, now) }
-  claim if result is some(slot) { @is_place_for(job, slot.position) }
+  claim if result is some(slot) { @is_place_for(job.deadline, slot.position) }
   claim if not @is_behind(now) and job.duration > 0s {
     (result is not none) == @can_take(job, now)
   } by {
-    only_one_place_to_try(self, job, @position_for(job), now)
+    only_one_place_to_try(self, job, @position_for(job.deadline), now)
   }
 
   ready = @ready_at(now)
-  position = @position_for(job)
-  slack = longest_wait(job, @time_left(position, ready), ready) - @work_before(position)
+  position = @position_for(job.deadline)
+  finish_within = min(job.deadline - ready, @time_left(position, ready))
+  slack = finish_within - job.duration - @work_before(position)
   if slack < 0s { return none }
 
   first_pushed = @plan[..position].partition_point(entry => entry.slack(ready) <= slack)
@@ -117,7 +113,7 @@ pub fn Worker.first_gap(self, duration: Duration, now: MonotonicTime) -> Monoton
         >= ticks(ready) + work(jobs(@plan)[..gap], @margin)
     }
   } by {
-    position = @position_for(job)
+    position = @position_for(job.deadline)
     only_one_place_to_try(self, job, position, now)
     if position < gap {
       slack_never_falls(jobs(@plan), position, gap - 1, @margin)
@@ -130,47 +126,51 @@ pub fn Worker.first_gap(self, duration: Duration, now: MonotonicTime) -> Monoton
   ready + @work_before(gap)
 }
 
-// Says whether the batch at `position` could become `job`, whose deadline is no later than its own,
-// and stay on this worker. A more urgent job may move ahead of other batches.
-pub fn Worker.can_grow(self, position: Size, job: Job, now: MonotonicTime) -> Bool {
-  proved require not @is_behind(now), position < @plan.size
-  proved require job.duration > 0s, job.deadline <= @plan[position].batch.job.deadline
-  claim result == @can_swap(position, job, now)
+// Returns the longest that each planned batch could take and stay on this worker, if it had to meet
+// this deadline too. One that gets more urgent overtakes the batches that are then less urgent.
+pub fn Worker.room_to_grow(self, deadline: MonotonicTime, now: MonotonicTime) -> List<Duration> {
+  proved require not @is_behind(now)
+  claim result.size == @plan.size
+  claim every position, longest in result { @can_grow_to(longest, position, deadline, now) }
 
   ready = @ready_at(now)
+  first_later = @position_for(deadline)
   spec all = jobs(@plan)
-  spec others = all.without(position)
-  prove every i in 0..=position {
-    last_moment(others[i..], @margin) >= ticks(ready) + work(all[..i], @margin)
+
+  // This is the room for a batch that moves up to `first_later`, ahead of all those seen since.
+  var room_ahead = deadline - ready - @work_before(first_later)
+  var rooms = List<Duration>()
+  rooms.reserve(@plan.size)
+  for position, entry in @plan {
+    invariant rooms.size == position
+    invariant every at, longest in rooms { @can_grow_to(longest, at, deadline, now) }
+    invariant if first_later < @plan.size {
+      max(room_ahead.micros(), 0)
+        == max(@room_ahead(first_later, max(first_later, position), deadline, now), 0)
+    }
+
+    job = entry.batch.job
+    room_in_place = job.deadline - ready - entry.work_before
+    room_behind = @time_left(position + 1, ready) - entry.work_before
+    proof slack_never_falls(all, 0, position, @margin)
+    if position < first_later {
+      proof room_is_exact(self, position, position, job.deadline, now)
+      rooms.push(min(room_in_place, room_behind))
+    } else {
+      proof room_is_exact(self, first_later, position, deadline, now)
+      proof overtaking_one_more(self, first_later, position, deadline, now)
+      rooms.push(min(room_ahead, room_behind))
+      room_ahead = min(room_ahead, room_in_place - job.duration - @margin)
+    }
   }
 
-  prove others[position..] == all[position + 1..]
-  var finish_within = @time_left(position + 1, ready), at = position
-  while at > 0 and @plan[at - 1].batch.job.deadline > job.deadline {
-    decreases at
-    invariant 0 <= at <= position
-    invariant finish_within.micros()
-      == last_moment(others[at..], @margin) - @margin.micros() - ticks(ready)
-
-    at -= 1
-    prove others[at..][1..] == others[at + 1..] and others[at] == @plan[at].batch.job
-    finish_within = longest_wait(@plan[at].batch.job, finish_within, ready) - @margin
-  }
-
-  // With the job at `at`, the plan is in order of deadline, so no other order could do better.
-  spec order = others[..at] + ([job] + others[at..])
-  prove others == others[..at] + others[at..] and others[..at] == all[..at]
-  proof last_moment_of_joined(others[..at], others[at..], @margin)
-  proof last_moment_of_joined(others[..at], [job] + others[at..], @margin)
-  proof removing_delays_nothing(all, position, @margin)
-  proof order_of_deadline_is_best(others + [job], order, ticks(ready), @margin)
-  longest_wait(job, finish_within, ready) >= @work_before(at)
+  rooms
 }
 
 // Adds a batch at a slot that `slot_for` found for it at `now`.
 pub fn Worker.insert(edit self, slot: Slot, take batch: Batch<T>, now: ProofOnly<MonotonicTime>) {
   proved require @has_time_for(batch.job, slot.position, now)
-  proved require @is_place_for(batch.job, slot.position)
+  proved require @is_place_for(batch.job.deadline, slot.position)
   claim identical(
     @batches(),
     (old self).batches()[..slot.position] + [old batch] + (old self).batches()[slot.position..],

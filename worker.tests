@@ -61,10 +61,13 @@ test "a busy worker needs its margin, and an idle one doesn't" {
 
 test "a batch can grow into the spare time, and move ahead if it gets more urgent" {
   worker = worker_with([job(50ms, 100ms), job(40ms, 110ms)])
-  expect worker.can_grow(1, job(60ms, 110ms), at(0s))
-  expect not worker.can_grow(1, job(61ms, 110ms), at(0s))
-  expect worker.can_grow(1, job(50ms, 60ms), at(0s))
-  expect not worker.can_grow(1, job(51ms, 60ms), at(0s))
+  expect worker.room_to_grow(at(110ms), at(0s)) == [70ms, 60ms]
+  expect worker.room_to_grow(at(60ms), at(0s)) == [60ms, 50ms]
+}
+
+test "a batch that moves ahead has to leave time for each batch that it overtakes" {
+  worker = worker_with([job(10ms, 50ms), job(30ms, 55ms), job(10ms, 200ms), job(10ms, 300ms)], 1ms)
+  expect worker.room_to_grow(at(40ms), at(0s)) == [24ms, 39ms, 13ms, 13ms]
 }
 
 test "the first gap is the earliest that's wide enough" {

@@ -60,9 +60,9 @@ pub spec fn Worker.has_time_for(self, job: Job, position: Int, now: MonotonicTim
       >= ticks(@ready_at(now))
 }
 
-// Says whether the plan stays in order of deadline with a job at this position.
-pub spec fn Worker.is_place_for(self, job: Job, position: Int) -> Bool {
-  every at, other in jobs(@plan) { (at < position) == (other.deadline <= job.deadline) }
+// Says whether the plan stays in order of deadline with this one at this position.
+pub spec fn Worker.is_place_for(self, deadline: MonotonicTime, position: Int) -> Bool {
+  every at, other in jobs(@plan) { (at < position) == (other.deadline <= deadline) }
 }
 
 // Says whether there's an order in which the worker could finish both its plan and this job.
@@ -74,6 +74,37 @@ pub spec fn Worker.can_take(self, job: Job, now: MonotonicTime) -> Bool {
 pub spec fn Worker.can_swap(self, position: Int, job: Job, now: MonotonicTime) -> Bool {
   0 <= position < @plan.size
     and all_fit(jobs(@plan).without(position) + [job], ticks(@ready_at(now)), @margin)
+}
+
+// Says whether the batch at `position` could take this long and no longer, if it had to meet this
+// deadline too.
+pub spec fn Worker.can_grow_to(
+  self,
+  longest: Duration,
+  position: Int,
+  deadline: MonotonicTime,
+  now: MonotonicTime,
+) -> Bool {
+  @plan.get(position) is some(entry) and every job: Job {
+    job.duration <= 0s
+      or job.deadline != min(entry.batch.job.deadline, deadline)
+      or @can_swap(position, job, now) == (job.duration <= longest)
+  }
+}
+
+// How long a job at `from` could take, if it has this deadline and the batches up to `to` follow
+// it.
+spec fn Worker.room_ahead(
+  self,
+  from: Int,
+  to: Int,
+  deadline: MonotonicTime,
+  now: MonotonicTime,
+) -> Int {
+  if not (0 <= from <= to <= @plan.size) { return 0 }
+  min(ticks(deadline), last_moment(jobs(@plan)[from..to], @margin) - @margin.micros())
+    - ticks(@ready_at(now))
+    - work(jobs(@plan)[..from], @margin)
 }
 
 pub proof fn latest_starts_are_last<T: Owned>(worker: Worker<T>) {
@@ -109,7 +140,7 @@ proof fn only_one_place_to_try<T: Owned>(
   now: MonotonicTime,
 ) {
   require not worker.is_behind(now), job.duration > 0s
-  require 0 <= position <= worker.plan.size, worker.is_place_for(job, position)
+  require 0 <= position <= worker.plan.size, worker.is_place_for(job.deadline, position)
   claim worker.can_take(job, now) == worker.has_time_for(job, position, now)
 
   all = jobs(worker.plan)
@@ -118,4 +149,58 @@ proof fn only_one_place_to_try<T: Owned>(
   last_moment_of_joined(front, [job] + back, worker.margin)
   start = ticks(worker.ready_at(now))
   order_of_deadline_is_best(all + [job], front + ([job] + back), start, worker.margin)
+}
+
+// A batch that moves up to `place`, in order of deadline, is limited only by the room there and by
+// the batches that were behind it.
+proof fn room_is_exact<T: Owned>(
+  worker: Worker<T>,
+  place: Int,
+  position: Int,
+  deadline: MonotonicTime,
+  now: MonotonicTime,
+) {
+  require not worker.is_behind(now), 0 <= place <= position < worker.plan.size
+  require every at, other in jobs(worker.plan) {
+    if at < place { other.deadline <= deadline } else { other.deadline >= deadline }
+  }
+
+  all = jobs(worker.plan)
+  (margin, start) = (worker.margin, ticks(worker.ready_at(now)))
+  (front, overtaken, back) = (all[..place], all[place..position], all[position + 1..])
+  claim every job: Job {
+    if job.duration > 0s and job.deadline == deadline {
+      worker.can_swap(position, job, now)
+        == (job.duration.micros() <= worker.room_ahead(place, position, deadline, now)
+          and start + work(all[..position], margin) + job.duration.micros() + margin.micros()
+            <= last_moment(back, margin))
+    }
+  } by {
+    prove all == front + all[place..] and all[..position] == front + overtaken
+    prove all.without(position) == front + (overtaken + back)
+    last_moment_of_joined(front, all[place..], margin)
+    last_moment_of_joined(overtaken, back, margin)
+    last_moment_of_joined(front, [job] + (overtaken + back), margin)
+    order = front + ([job] + (overtaken + back))
+    order_of_deadline_is_best(all.without(position) + [job], order, start, margin)
+  }
+}
+
+proof fn overtaking_one_more<T: Owned>(
+  worker: Worker<T>,
+  from: Int,
+  to: Int,
+  deadline: MonotonicTime,
+  now: MonotonicTime,
+) {
+  require 0 <= from <= to < worker.plan.size
+
+  all = jobs(worker.plan)
+  claim worker.room_ahead(from, to + 1, deadline, now) == min(
+    worker.room_ahead(from, to, deadline, now),
+    ticks(all[to].deadline) - ticks(worker.ready_at(now)) - work(all[..to + 1], worker.margin),
+  )
+
+  prove all[from..to + 1] == all[from..to] + [all[to]] and all[..to] == all[..from] + all[from..to]
+  last_moment_of_joined(all[from..to], [all[to]], worker.margin)
 }
