@@ -42,5 +42,10 @@ fn scales(name: Str, now: MonotonicTime, arrivals: [Item<Int>]) -> Bool {
 }
 
 fn main() -> u8 {
-  if scales("an urgent arrival", at(0s), [item_due(35ms)]) { 0 } else { 1 }
+  results = [
+    scales("an urgent arrival", at(0s), [item_due(35ms)]),
+    scales("a call after a long stall", at(1h), []),
+  ]
+
+  if results.has(false) { 1 } else { 0 }
 }
