@@ -4,6 +4,7 @@
 
 part worker_terms
 
+import cost
 import ./batch { Batch, Item, Job, Percent, copies }
 import ./capacity { all_fit, fewer_jobs_fit, is_by_deadline, order_of_deadline_is_best }
 import ./last_moment {
@@ -296,6 +297,9 @@ pub fn Worker.take_overdue(edit self, now: MonotonicTime) -> List<Item<T>> {
   }
 
   claim @free_at == old @free_at and @margin == old @margin
+
+  // Catching up takes a few passes over the plan, and a call that's on time doesn't need any.
+  claim cost.steps() <= if result.is_empty() { 10 } else { 100 * ((old @plan).size + result.size) }
 
   var overdue = List<Item<T>>()
   while @is_behind(now) {
