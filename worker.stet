@@ -301,18 +301,26 @@ pub fn Worker.take_overdue(edit self, now: MonotonicTime) -> List<Item<T>> {
   // Catching up takes a few passes over the plan, and a call that's on time doesn't need any.
   claim cost.steps() <= if result.is_empty() { 10 } else { 100 * ((old @plan).size + result.size) }
 
+  if not @is_behind(now) { return [] }
+
+  ready = @ready_at(now)
+  first_kept = @plan.find_where(entry => entry.latest_start >= ready) else @plan.size
+  var missed = replace(edit @plan, [])
+  @plan = missed.split_off(first_kept)
+  prove jobs(@plan) == jobs(old @plan)[first_kept..]
+  retime(edit @plan, @margin)
+  prove identical((old self).batches(), (old self).batches()[..first_kept] + @batches())
+
   var overdue = List<Item<T>>()
-  while @is_behind(now) {
-    decreases @plan.size
+  for at, entry in take missed {
+    invariant identical(overdue, (old self).batches()[..at].flat_map(each => each.items))
+    invariant every item: Item<T> {
+      copies(overdue, item) == (old self).batches()[..at].sum(each => copies(each.items, item))
+    }
 
-    spec taken = (old @plan).size - @plan.size
+    invariant cost.steps() <= 50 * ((old @plan).size + at + overdue.size)
 
-    invariant 0 <= taken <= (old self).missed(now)
-    invariant identical(@batches(), (old self).batches()[taken..])
-    invariant jobs(@plan) == jobs(old @plan)[taken..]
-    invariant identical(overdue, (old self).batches()[..taken].flat_map(each => each.items))
-
-    overdue.append(@remove(0).into_items())
+    overdue.append(entry.batch.into_items())
   }
 
   overdue
