@@ -248,3 +248,22 @@ test "among batches that it pads equally, an item joins the one to which it adds
   expect batcher.plan().map(planned => planned.items.map(each => each.value)).sorted()
     == [[1], [2, 3]]
 }
+
+test "a batch doesn't start early to make way for another, if some other worker is free" {
+  // Items 1 and 3 have to share a worker, until item 4 hurries item 2 off the other one.
+  var batcher = new_batcher(workers: 2)
+  for each in [item(1, 8, 1s), item(2, 80, 1s), item(3, 90, 1s)] {
+    _ = batcher.decide(at(0s), [each])
+  }
+
+  var decision = batcher.decide(at(0s), [item(4, 80, 50ms)])
+  expect started(decision) == [[2, 4]]
+
+  var starts = List<(Duration, List<Int>)>()
+  while decision.next_decision is some(next) {
+    decision = batcher.decide(next)
+    for values in started(decision) { starts.push((next - at(0s), values)) }
+  }
+
+  expect starts == [(960ms, [3]), (990ms, [1])]
+}
