@@ -100,10 +100,18 @@ pub fn Batcher.decide(
   claim terminates
   claim @has_settings_of(old self)
 
-  // Each batch is in time, within the padding limit, on a free worker, and as late as is safe.
+  // Each batch is in time, within the padding limit, and on a free worker.
   claim every dispatch in result.dispatches { is_sound(dispatch, now, @times, @max_padding) }
   claim keeps_workers_apart(result.dispatches, now, old @workers, @workers)
+
+  // It couldn't have waited on its own worker, or on one that starts nothing in this call.
   claim every dispatch in result.dispatches { could_not_wait(dispatch, @workers[dispatch.worker]) }
+  claim could_not_move(result.dispatches, now, @workers)
+
+  // Whatever counts as waiting, while a worker is idle only a batch's own deadline can start it.
+  claim every dispatch in result.dispatches {
+    every each in @workers { not each.is_idle(now) or is_pressing(dispatch, each.margin) }
+  }
 
   // An item that can't finish even alone comes straight back.
   claim rejects_hopeless(result.rejections, old arrivals, now, @times)

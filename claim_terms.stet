@@ -107,12 +107,36 @@ spec fn are_among<T: Owned>(rejections: [Rejection<T>], items: [Item<T>]) -> Boo
   }
 }
 
-// Says whether delaying a batch by more than the margin would make it late, or leave less than the
-// margin before the rest of its worker's plan.
+// Says whether delaying a batch by more than the margin would make it late.
+spec fn is_pressing<T: Owned>(dispatch: Dispatch<T>, margin: Margin) -> Bool {
+  any item in dispatch.items { item.deadline - dispatch.finishes_at <= margin }
+}
+
+// Says whether that delay would either make it late, or leave less than the margin before the rest
+// of its worker's plan.
 spec fn could_not_wait<T: Owned>(dispatch: Dispatch<T>, after: Worker<T>) -> Bool {
-  (any item in dispatch.items { item.deadline - dispatch.finishes_at <= after.margin })
+  is_pressing(dispatch, after.margin)
     or (not after.plan.is_empty()
       and after.start_by() - ticks(dispatch.finishes_at) <= 2 * after.margin.micros())
+}
+
+// Says whether none of the batches could have waited on a worker that was given no batch.
+spec fn could_not_move<T: Owned>(
+  dispatches: [Dispatch<T>],
+  now: MonotonicTime,
+  after: [Worker<T>],
+) -> Bool {
+  every dispatch in dispatches {
+    every number, each in after {
+      (any other in dispatches { other.worker == number })
+        or (job_of(dispatch, now) is some(job) and not each.can_keep_waiting(job, now))
+    }
+  }
+}
+
+spec fn job_of<T: Owned>(dispatch: Dispatch<T>, now: MonotonicTime) -> Job? {
+  deadline = try dispatch.items.map(item => item.deadline).min()
+  Job { duration: dispatch.finishes_at - now, deadline }
 }
 
 spec fn batch_count<T: Owned>(workers: [Worker<T>]) -> Int { workers.sum(each => each.plan.size) }

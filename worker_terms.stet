@@ -76,6 +76,12 @@ pub spec fn Worker.can_swap(self, position: Int, job: Job, now: MonotonicTime) -
     and all_fit(jobs(@plan).without(position) + [job], ticks(@ready_at(now)), @margin)
 }
 
+// Says whether the worker could finish both its plan and this job, and leave them all to a later
+// call that may be a whole margin late.
+pub spec fn Worker.can_keep_waiting(self, job: Job, now: MonotonicTime) -> Bool {
+  all_fit(jobs(@plan) + [job], max(ticks(now) + 1, ticks(@free_at)) + @margin.micros(), @margin)
+}
+
 // Says whether the batch at `position` could take this long and no longer, if it had to meet this
 // deadline too.
 pub spec fn Worker.can_grow_to(

@@ -78,18 +78,18 @@ fn Auditor.ready(self, worker: Int, now: Int) -> Int {
   if @busy_until[worker] <= now { now } else { @busy_until[worker] + @margin }
 }
 
-// Says whether some worker could run this too, at any place in its queue.
-fn Auditor.fits(self, plan: [Group], extra: Work, now: Int) -> Bool {
-  for worker in 0..@busy_until.size {
-    queue = @queue(plan, worker)
-    for at in 0..=queue.size {
-      var tried = copy queue
-      tried.insert(at, extra)
-      if @all_finish(tried, @ready(worker, now)) { return true }
-    }
-  }
+// Returns the earliest start that can be left to a later call.
+fn Auditor.ready_later(self, worker: Int, now: Int) -> Int {
+  max(@busy_until[worker], now + 1) + @margin
+}
 
-  false
+// Says whether a queue could have this at some place in it too.
+fn Auditor.fits_in(self, queue: [Work], extra: Work, start: Int) -> Bool {
+  any at in 0..=queue.size { @all_finish(queue[..at] + [extra] + queue[at..], start) }
+}
+
+fn Auditor.fits(self, plan: [Group], extra: Work, now: Int) -> Bool {
+  any worker in 0..@busy_until.size { @fits_in(@queue(plan, worker), extra, @ready(worker, now)) }
 }
 
 // Says whether an item could be added to a planned batch, with the rest left on their workers.
@@ -242,6 +242,10 @@ fn Auditor.call(
     @check_dispatch(dispatch, now)
     queue = [@work(dispatch.items)] + @queue(groups(plan), dispatch.worker)
     expect not @all_finish(queue, now + @margin + 1)
+    for worker in 0..@busy_until.size {
+      if started.any(batch => batch.worker == worker) { continue }
+      expect not @fits_in(@queue(groups(plan), worker), queue[0], @ready_later(worker, now))
+    }
   }
 
   @check_plan(plan, decision.next_decision, now)
