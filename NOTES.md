@@ -24,7 +24,8 @@
 - After a late call, items that were already accepted are placed again before that call's arrivals.
 - Among batches that an item pads equally, it joins the one to which it adds the least time, and then the first in `plan()`.
 - A new or grown batch goes to the worker on which it, and any batches that it pushes forward, can start latest. A tie goes to the lowest number.
-- A worker runs its batches in order of deadline. A new or grown batch goes after those that share its deadline.
+- A due batch that can wait elsewhere chooses its worker in the same way, among those that needn't start anything now. If several can move, the one on the lowest-numbered worker goes first.
+- A worker runs its batches in order of deadline. A new, grown or moved batch goes after those that share its deadline.
 - A batch's items are in the order that they joined it, and dispatches are in order of worker.
 - A table's times needn't rise with size or length, since measurements are noisy. They're used as given.
 - A `now` that's earlier than the last one is accepted, and breaks none of the rules above.

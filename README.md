@@ -47,7 +47,7 @@ That prints `essay is too_late` at once, and `worker 0 runs hello, thanks` after
 | `TimeTable.new(lengths, rows)` | Makes a table, or fails if lengths or sizes don't rise, or a row's times are missing, too many or not positive. A row may stop early, to rule out large batches of long items. |
 | `Batcher<T>.new(settings)` | Makes a batcher for items that carry a T of yours. |
 | `decide(now, arrivals)` | Returns `dispatches` to start now, `rejections`, and `next_decision`. Call it when items arrive, and at the `next_decision` that it last returned. That's none once nothing is waiting. |
-| `plan()` | Returns the waiting batches, each with its worker and the last moment at which it can start. |
+| `plan()` | Returns the waiting batches, each with its worker and the last moment at which it can start there. A batch that comes due moves to another worker if that lets it wait longer, so a call may dispatch nothing. |
 
 - **Times.** A size or a length that isn't in the table is rounded up to the next that is. The last row is the largest batch. A worker counts as busy for exactly the table's time from `now`, so use worst-case times that include handing the batch over.
 - **Padding.** A batch is padded to its longest item. Lengths 50 and 100 make a batch of 200, of which 25% is padding.
@@ -68,7 +68,7 @@ For every call of `decide`, with any table, settings and times:
 - An item that could finish alone is accepted exactly if there's room at its turn. That means that it can run alone on some worker, or join a batch that some worker then has time for, with that worker's batches in any order and the margins kept. The other batches stay on their workers.
 - An accepted item joins a batch if it can, and then the one to which it adds the least padding, and after that the least time.
 - If you call no later than the margin after `next_decision`, only that call's arrivals can be rejected. Such a call only gives `:no_room` if it accepts at least as many arrivals as there were workers with nothing running or planned.
-- A batch is only dispatched when waiting longer than the margin would make it late, or leave too little time for the rest of its worker's plan.
+- A batch is only dispatched when waiting longer than the margin would make it late, or leave too little time for the rest of its worker's plan. No other worker could have kept it waiting either, apart from those that start batches in the same call. So while any worker is idle, only a batch's own deadline starts it.
 - `next_decision` is exactly one margin before the earliest of the waiting batches' last moments.
 - The call returns, and doesn't panic. Running out of memory isn't covered.
 

@@ -12,7 +12,8 @@ import ./batch { Batch, Job, copies, is_padded_to, job_alone, pads_within }
 import ./last_moment { ticks }
 import ./time_table
 import ./worker {
-  Slot, Worker, idle_worker_has_time, latest_starts_are_last, taking_allows_swapping,
+  Slot, Worker, idle_worker_can_wait, idle_worker_has_time, latest_starts_are_last,
+  taking_allows_swapping,
 }
 
 pub type TimeTable = time_table.TimeTable
@@ -67,6 +68,9 @@ data Placement { worker: Size, slot: Slot }
 
 // A planned batch that can take one more item, and the job that it would become.
 data Opening { worker: Size, position: Size, job: Job }
+
+// A worker whose first batch is due, and a place on another where that batch could go on waiting.
+data Handover { from: Size, to: Placement }
 
 pub fn Batcher.new(take settings: Settings) -> Batcher<T> {
   claim never panics
@@ -151,13 +155,18 @@ pub fn Batcher.decide(
   spec overdue_admitted = self
   spec dropped = rejections.size
   rejections.append(@admit_all(arrivals, now))
-  spec stages = Stages { caught_up, overdue_admitted, arrivals_admitted: self, dropped }
+  spec arrivals_admitted = self
+  @postpone(now)
+  spec stages = Stages { caught_up, overdue_admitted, arrivals_admitted, postponed: self, dropped }
   dispatches = @start_due(now)
   prove every each in @workers {
     each.plan.is_empty() or each.must_start_by(0, each.start_by())
   } by {
     latest_starts_are_last(each)
   }
+
+  prove could_not_move(dispatches, now, @workers)
+  proof idle_worker_leaves_only_pressing(dispatches, now, @workers)
 
   decision = Decision { dispatches, rejections, next_decision: @next_decision() }
   prove stages.describe(old self, now, old arrivals, decision, self)
@@ -409,6 +418,60 @@ fn Batcher.best_placement(self, job: Job, now: MonotonicTime) -> Placement? {
   best
 }
 
+// A batch may be due only to make way for the next on its worker. Other workers may have gained
+// time since it was placed, so it moves if one of them can keep it waiting.
+fn Batcher.postpone(edit self, now: MonotonicTime) {
+  proved require @is_on_time(now)
+  claim @is_on_time(now)
+  claim @is_replanned(old self)
+  claim (old self).postpones(now, self)
+  claim every item: Item<T> { @waiting_copies(item) == (old self).waiting_copies(item) }
+
+  while @next_handover(now) is some(handover) {
+    decreases @workers.count(each => each.is_due(now))
+    invariant @is_on_time(now) and @is_replanned(old self)
+    invariant every batch: Batch<T> { @batch_copies(batch) == (old self).batch_copies(batch) }
+    invariant every item: Item<T> { @waiting_copies(item) == (old self).waiting_copies(item) }
+    invariant identical(self, old self) or not (old self).is_settled(now)
+
+    moved = @workers[handover.from].remove(0)
+    edit taker = @workers[handover.to.worker]
+    taker.insert(handover.to.slot, moved, proof_only(taker.ready_later(now)))
+  }
+}
+
+// Finds the first due batch that could wait on another worker.
+fn Batcher.next_handover(self, now: MonotonicTime) -> Handover? {
+  claim (result is none) == @is_settled(now)
+  claim if result is some(handover) { @is_handover(handover, now) }
+
+  for from, giver in @workers {
+    if giver.is_due(now) and @best_later_placement(giver.plan[0].batch.job, now) is some(to) {
+      return Handover { from, to }
+    }
+  }
+
+  none
+}
+
+// Chooses as `best_placement` does, among the workers that could keep the job waiting.
+fn Batcher.best_later_placement(self, job: Job, now: MonotonicTime) -> Placement? {
+  proved require job.duration > 0s
+  claim (result is not none) == any each in @workers { each.can_keep_waiting(job, now) }
+  claim if result is some(place) {
+    place.worker < @workers.size and @workers[place.worker].is_later_slot(place.slot, job, now)
+  }
+
+  var best: Placement? = none
+  for number, each in @workers {
+    slot = each.later_slot_for(job, now) else continue
+    if best is some(other) and other.slot.reaches_back_to >= slot.reaches_back_to { continue }
+    best = Placement { worker: number, slot }
+  }
+
+  best
+}
+
 fn Batcher.start_due(edit self, now: MonotonicTime) -> List<Dispatch<T>> {
   proved require @is_on_time(now)
   claim every dispatch in result { is_sound(dispatch, now, @times, @max_padding) }
@@ -421,6 +484,7 @@ fn Batcher.start_due(edit self, now: MonotonicTime) -> List<Dispatch<T>> {
   claim every each in @workers { each.can_wait(now) }
   claim starts_first_batches(result, old @workers, @workers)
   claim every dispatch in result { could_not_wait(dispatch, @workers[dispatch.worker]) }
+  claim every dispatch in result { was_due(dispatch, now, (old @workers)[dispatch.worker]) }
 
   var dispatches = List<Dispatch<T>>()
   for number, edit each in @workers {
@@ -432,13 +496,13 @@ fn Batcher.start_due(edit self, now: MonotonicTime) -> List<Dispatch<T>> {
       dispatch.worker < number
         and is_sound(dispatch, now, @times, @max_padding)
         and could_not_wait(dispatch, @workers[dispatch.worker])
+        and was_due(dispatch, now, (old @workers)[dispatch.worker])
     }
 
     invariant keeps_workers_apart(dispatches, now, old @workers, @workers)
     invariant starts_first_batches(dispatches, old @workers, @workers)
 
-    due = each.due_at() else continue
-    if due > now { continue }
+    if not each.is_due(now) { continue }
 
     started = each.start_next(now)
     dispatches.push(Dispatch {

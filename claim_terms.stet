@@ -134,6 +134,30 @@ spec fn could_not_move<T: Owned>(
   }
 }
 
+proof fn idle_worker_leaves_only_pressing<T: Owned>(
+  dispatches: [Dispatch<T>],
+  now: MonotonicTime,
+  after: [Worker<T>],
+) {
+  require could_not_move(dispatches, now, after)
+  require every dispatch in dispatches {
+    dispatch.worker < after.size and now < dispatch.finishes_at == after[dispatch.worker].free_at
+  }
+
+  claim every dispatch in dispatches {
+    every each in after { not each.is_idle(now) or is_pressing(dispatch, each.margin) }
+  } by {
+    if each.is_idle(now) and job_of(dispatch, now) is some(job) {
+      prove not each.can_keep_waiting(job, now)
+      if job.deadline - dispatch.finishes_at > each.margin { idle_worker_can_wait(each, job, now) }
+    }
+  }
+}
+
+spec fn was_due<T: Owned>(dispatch: Dispatch<T>, now: MonotonicTime, before: Worker<T>) -> Bool {
+  before.is_due(now) and job_of(dispatch, now) == before.plan[0].batch.job
+}
+
 spec fn job_of<T: Owned>(dispatch: Dispatch<T>, now: MonotonicTime) -> Job? {
   deadline = try dispatch.items.map(item => item.deadline).min()
   Job { duration: dispatch.finishes_at - now, deadline }

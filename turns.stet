@@ -7,12 +7,14 @@ spec data Stages<T: Owned> {
   caught_up: Batcher<T>,
   overdue_admitted: Batcher<T>,
   arrivals_admitted: Batcher<T>,
+  postponed: Batcher<T>,
   // How many of the call's rejections are of overdue items.
   dropped: Int,
 }
 
 // Says whether a call sets aside the batches that missed their starts, gives a turn to each of
-// their items and then to each arrival, and dispatches only from the front of the resulting plans.
+// their items and then to each arrival, moves the batches that can wait elsewhere, and dispatches
+// only from the front of the resulting plans.
 spec fn Stages.describe(
   self,
   before: Batcher<T>,
@@ -27,7 +29,8 @@ spec fn Stages.describe(
     and @caught_up.is_caught_up(before, now)
     and @caught_up.admits_all(overdue, now, rejections[..@dropped], @overdue_admitted)
     and @overdue_admitted.admits_all(arrivals, now, rejections[@dropped..], @arrivals_admitted)
-    and starts_first_batches(decision.dispatches, @arrivals_admitted.workers, after.workers)
+    and @arrivals_admitted.postpones(now, @postponed)
+    and starts_first_batches(decision.dispatches, @postponed.workers, after.workers)
 }
 
 spec fn overdue_items<T: Owned>(workers: [Worker<T>], now: MonotonicTime) -> [Item<T>] {
@@ -132,6 +135,33 @@ spec fn lacks_batch<T: Owned>(
     and 0 <= position < more[number].plan.size
     and identical(fewer[number].batches(), more[number].batches().without(position))
     and every other, each in more { other == number or identical(fewer[other], each) }
+}
+
+// Says whether whole batches are moved, and only if need be, until none that's due could wait.
+spec fn Batcher.postpones(self, now: MonotonicTime, after: Batcher<T>) -> Bool {
+  after.is_replanned(self)
+    and after.is_settled(now)
+    and (identical(after, self) or not @is_settled(now))
+    and every batch: Batch<T> { after.batch_copies(batch) == @batch_copies(batch) }
+}
+
+// Says whether no worker could keep any of the batches that are due waiting.
+spec fn Batcher.is_settled(self, now: MonotonicTime) -> Bool {
+  every giver in @workers {
+    not giver.is_due(now)
+      or every each in @workers { not each.can_keep_waiting(giver.plan[0].batch.job, now) }
+  }
+}
+
+spec fn Batcher.is_handover(self, handover: Handover, now: MonotonicTime) -> Bool {
+  @workers.get(handover.from) is some(giver)
+    and giver.is_due(now)
+    and @workers.get(handover.to.worker) is some(taker)
+    and taker.is_later_slot(handover.to.slot, giver.plan[0].batch.job, now)
+}
+
+spec fn Batcher.batch_copies(self, batch: Batch<T>) -> Int {
+  @workers.sum(each => each.batches().count(other => identical(other, batch)))
 }
 
 // Says whether each dispatch was its worker's first batch, and no other batch has changed.

@@ -55,6 +55,11 @@ fn Worker.ready_at(self, now: MonotonicTime) -> MonotonicTime {
   if @free_at <= now { now } else { @free_at + @margin }
 }
 
+// Returns the earliest start that can be counted on if it's left to a later call.
+pub fn Worker.ready_later(self, now: MonotonicTime) -> MonotonicTime {
+  max(now + 1us, @free_at) + @margin
+}
+
 fn Worker.position_for(self, deadline: MonotonicTime) -> Size {
   claim result <= @plan.size and @is_place_for(deadline, result)
 
@@ -95,6 +100,21 @@ pub fn Worker.slot_for(self, job: Job, now: MonotonicTime) -> Slot? {
 
   first_pushed = @plan[..position].partition_point(entry => entry.slack(ready) <= slack)
   Slot { position, reaches_back_to: ready + slack + @work_before(first_pushed) }
+}
+
+// Returns where a job would go, or none unless it and the whole plan could wait for a later call.
+pub fn Worker.later_slot_for(self, job: Job, now: MonotonicTime) -> Slot? {
+  proved require job.duration > 0s
+  claim (result is not none) == @can_keep_waiting(job, now)
+  claim if result is some(slot) { @is_later_slot(slot, job, now) }
+
+  later = @ready_later(now)
+  if @is_behind(later) {
+    proof order_of_deadline_is_best(jobs(@plan), jobs(@plan), ticks(later), @margin)
+    return none
+  }
+
+  @slot_for(job, later)
 }
 
 // Returns the earliest that a job of this duration could start without making a planned batch late.
@@ -194,6 +214,7 @@ pub fn Worker.insert(edit self, slot: Slot, take batch: Batch<T>, now: ProofOnly
 }
 
 pub fn Worker.remove(edit self, position: Size) -> Batch<T> {
+  proved require position < @plan.size
   claim identical(result, (old @plan)[position].batch)
     and identical(@batches(), (old self).batches().without(position))
   claim every item: Item<T> {
@@ -274,6 +295,8 @@ pub fn Worker.due_at(self) -> MonotonicTime? {
   first = try @plan.first()
   max(@free_at, first.latest_start - @margin)
 }
+
+pub fn Worker.is_due(self, now: MonotonicTime) -> Bool { @due_at() is some(due) and due <= now }
 
 // Says whether it's too late to carry out the whole plan.
 pub fn Worker.is_behind(self, now: MonotonicTime) -> Bool {

@@ -82,6 +82,13 @@ pub spec fn Worker.can_keep_waiting(self, job: Job, now: MonotonicTime) -> Bool 
   all_fit(jobs(@plan) + [job], max(ticks(now) + 1, ticks(@free_at)) + @margin.micros(), @margin)
 }
 
+pub spec fn Worker.is_later_slot(self, slot: Slot, job: Job, now: MonotonicTime) -> Bool {
+  later = @ready_later(now)
+  not @is_behind(later)
+    and @has_time_for(job, slot.position, later)
+    and @is_place_for(job.deadline, slot.position)
+}
+
 // Says whether the batch at `position` could take this long and no longer, if it had to meet this
 // deadline too.
 pub spec fn Worker.can_grow_to(
@@ -136,6 +143,12 @@ pub proof fn taking_allows_swapping<T: Owned>(
 pub proof fn idle_worker_has_time<T: Owned>(worker: Worker<T>, job: Job, now: MonotonicTime) {
   require worker.is_idle(now), 0s < job.duration <= job.deadline - now
   claim worker.can_take(job, now)
+}
+
+pub proof fn idle_worker_can_wait<T: Owned>(worker: Worker<T>, job: Job, now: MonotonicTime) {
+  require worker.is_idle(now), job.duration > 0s
+  require ticks(job.deadline) - job.duration.micros() - ticks(now) > worker.margin.micros()
+  claim worker.can_keep_waiting(job, now)
 }
 
 // A job that doesn't fit in order of deadline doesn't fit anywhere.

@@ -112,16 +112,16 @@ fn Auditor.last_start(self, queue: [Work]) -> Int {
   start
 }
 
-// Puts a batch, in order of deadline, on the first of the workers where it and the batches that it
-// pushes forward can start latest.
-fn Auditor.place(self, edit plan: List<Group>, items: [Item<Int>], now: Int) {
+// Returns a batch's place, in order of deadline, on the first of the workers where it and the
+// batches that it pushes forward can start latest. Each worker can begin at its time in `ready`.
+fn Auditor.best_place(self, plan: [Group], items: [Item<Int>], ready: [Int]) -> Place? {
   work = @work(items)
   var places = List<Place>()
-  for worker in 0..@busy_until.size {
+  for worker, start in ready {
     queue = @queue(plan, worker)
     at = queue.count(other => other.deadline <= work.deadline)
     tried = queue[..at] + [work] + queue[at..]
-    if not @all_finish(tried, @ready(worker, now)) { continue }
+    if not @all_finish(tried, start) { continue }
 
     var first = at
     while first > 0 and @last_start(tried[first - 1..]) < @last_start(queue[first - 1..]) {
@@ -132,7 +132,12 @@ fn Auditor.place(self, edit plan: List<Group>, items: [Item<Int>], now: Int) {
     places.push(Place { worker, index, start: @last_start(tried[first..]) })
   }
 
-  best = places.min_by(place => (-place.start, place.worker))
+  places.min_by(place => (-place.start, place.worker))
+}
+
+fn Auditor.place(self, edit plan: List<Group>, items: [Item<Int>], now: Int) {
+  ready = List.filled_by(@busy_until.size, worker => @ready(worker, now))
+  best = @best_place(plan, items, ready)
     else panic("a batch that fits anywhere fits in order of deadline")
   plan.insert(best.index, Group { worker: best.worker, items })
 }
@@ -170,6 +175,25 @@ fn Auditor.take_overdue(self, edit plan: List<Group>, now: Int) -> List<Item<Int
   }
 
   overdue
+}
+
+// Moves the first batch that's due and could wait on another worker, and says whether there was
+// one.
+fn Auditor.hand_over(self, edit plan: List<Group>, now: Int) -> Bool {
+  later = List.filled_by(@busy_until.size, worker => @ready_later(worker, now))
+  for worker, start in later {
+    if @all_finish(@queue(plan, worker), start) { continue }
+
+    first = plan.count(batch => batch.worker < worker)
+    items = plan[first].items
+    best = @best_place(plan, items, later) else continue
+    _ = plan.remove(first)
+    index = if best.index > first { best.index - 1 } else { best.index }
+    plan.insert(index, Group { worker: best.worker, items })
+    return true
+  }
+
+  false
 }
 
 fn Auditor.check_rejection(edit self, rejection: Rejection<Int>, now: Int) {
@@ -233,6 +257,7 @@ fn Auditor.call(
   overdue = @take_overdue(edit expected, now)
   dropped = @admit(edit expected, overdue, now)
   expect rejected == dropped + @admit(edit expected, arrivals, now)
+  while @hand_over(edit expected, now) {}
   started = decision.dispatches.map(batch => Group { worker: batch.worker, items: batch.items })
   expect (started + groups(plan)).sorted_by(batch => batch.worker) == expected
 
