@@ -267,3 +267,15 @@ test "a batch doesn't start early to make way for another, if some other worker 
 
   expect starts == [(960ms, [3]), (990ms, [1])]
 }
+
+test "if only one of two due batches can go on waiting, it's the one on the lower worker" {
+  // Worker 0 gets items 1 and 4, and worker 1 gets 2 and 5. Item 6 hurries item 3 off worker 2.
+  var batcher = new_batcher(workers: 3)
+  for index, length in [7, 8, 80, 9, 10] {
+    _ = batcher.decide(at(0s), [item(index + 1, length, 1s)])
+  }
+
+  expect started(batcher.decide(at(0s), [item(6, 80, 50ms)])) == [[3, 6]]
+  expect started(batcher.decide(at(980ms))) == [[2]]
+  expect started(batcher.decide(at(990ms))) == [[4], [5], [1]]
+}

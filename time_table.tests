@@ -38,6 +38,8 @@ test "a malformed table is refused" {
   expect TimeTable([8], []) fails :empty
   expect TimeTable([0], [row]) fails :length_out_of_order(0)
   expect TimeTable([8, 8], [row]) fails :length_out_of_order(8)
+  expect TimeTable([8, 5], [row]) fails :length_out_of_order(5)
+  expect TimeTable([8], [row, Row { ..row, size: 1 }]) fails :size_out_of_order(1)
   expect TimeTable([8], [row, row]) fails :size_out_of_order(2)
   expect TimeTable([8], [Row { ..row, size: 0 }]) fails :size_out_of_order(0)
   expect TimeTable([8], [Row { ..row, times: [] }]) fails :wrong_number_of_times(2)

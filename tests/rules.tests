@@ -288,9 +288,17 @@ fn random_grid(edit rng: random.Rng) -> List<List<Int>> {
   grid
 }
 
-fn run(seed: Int, may_be_late: Bool = false, may_go_back: Bool = false) {
+// Deadlines are rounded up to a multiple of `deadline_step`.
+fn run(
+  seed: Int,
+  may_be_late: Bool = false,
+  may_go_back: Bool = false,
+  extra_workers: Int = 0,
+  deadline_step: Int = 1,
+) {
   var rng = random.new(seed)
-  (workers, percent, margin) = (rng.between(1, 3), [0, 10, 25, 50, 100][rng.below(5)], rng.below(3))
+  workers = rng.between(1, 3) + extra_workers
+  (percent, margin) = ([0, 10, 25, 50, 100][rng.below(5)], rng.below(3))
   (gap, horizon) = ([2, 6, 30][rng.below(3)], [15, 60, 200][rng.below(3)])
   grid = random_grid(edit rng)
   rows = List.filled_by(sizes.size, at => Row {
@@ -321,7 +329,7 @@ fn run(seed: Int, may_be_late: Bool = false, may_go_back: Bool = false) {
     arrivals = List.filled_by(count, at => Item {
       value: sent + at,
       length: rng.below(11),
-      deadline: moment(now + rng.between(-2, horizon)),
+      deadline: moment((now + rng.between(-2, horizon)).round_up(deadline_step)),
     })
 
     sent += count
@@ -338,4 +346,9 @@ test "the rules hold for a caller that's often late" (seed: u32) { run(seed, may
 
 test "the rules hold for a caller whose clock sometimes goes back" (seed: u32) {
   run(seed, may_be_late: true, may_go_back: true)
+}
+
+// That brings many ties between workers, and batches that come due together.
+test "the rules hold when many items share a deadline, on more workers" (seed: u32) {
+  run(seed, extra_workers: 2, deadline_step: 40)
 }
