@@ -1,10 +1,13 @@
 # Notes
 
 ## Open questions about the spec
+- **Should we turn away an item that fits, to keep batches large under overload?** We don't (rule 8). So once the plan is full, each item that just fits starts a batch with no time to grow. If items all allow the same wait, one burst can halve throughput for as long as the traffic lasts. The alternative is to refuse new batches for a while after a `:no_room`, which gives up rule 8. README tells callers how to do that themselves.
 - **What is a batch padded to?** We pad to its longest item, and not to the table's next length. Otherwise a lone item could break the padding limit and never run.
 - **Is finishing exactly at a deadline in time?** We say yes. With a margin, a batch that starts when it's asked to finishes strictly earlier, unless its items left no time to wait.
 - **What if an item could finish alone, but the workers are taken?** The spec doesn't say. We hand it back at once, so that the caller can go elsewhere. Items that were accepted earlier keep their places, even if the new one is more urgent.
-- **Should a full batch wait too?** The spec says "as late as is safe", so it does. That leaves a worker free for an urgent item now, but idle time can't be won back if a burst comes later.
+- **Should a full batch wait too?** The spec says "as late as is safe", so it does. That leaves a worker free for an urgent item now, but idle time can't be won back if a burst comes later. It also means that there's no way to flush the plan at shutdown, and an item with a far deadline waits until then.
+- **Should a late call use up other batches' margins to save one?** We keep the margins, so that rule 6 holds for the rest. A call that's 1 ms beyond a 20 ms margin can give an accepted item `:no_room`, though starting it would have left 19 ms before the next batch.
+- **Should waiting batches be rearranged to fit a new item?** They aren't. Two short batches on two workers can leave `:no_room` for a long one, though they could have shared a worker. The best arrangement is too costly to find in general.
 
 ## Rules that must always hold
 1. By my table, every batch that I'm told to run finishes by its earliest deadline.
@@ -28,4 +31,5 @@
 - A worker runs its batches in order of deadline. A new, grown or moved batch goes after those that share its deadline.
 - A batch's items are in the order that they joined it, and dispatches are in order of worker.
 - A table's times needn't rise with size or length, since measurements are noisy. They're used as given.
+- A batch grows one item at a time, so a row that stops early rules out that length for the larger rows too. If it's the first row, such items are `:too_long`.
 - A `now` that's earlier than the last one is accepted, and breaks none of the rules above.

@@ -52,10 +52,11 @@ That prints `essay is too_late` at once, and `worker 0 runs hello, thanks` after
 - **Times.** A size or a length that isn't in the table is rounded up to the next that is. The last row is the largest batch. A worker counts as busy for exactly the table's time from `now`, so use worst-case times that include handing the batch over.
 - **Padding.** A batch is padded to its longest item. Lengths 50 and 100 make a batch of 200, of which 25% is padding.
 - **Margin.** This is how late your calls may be, as when a timer fires late. The plan leaves that much spare time before every start. If a call is later still, the batches that missed their starts are formed again, and items that no longer fit are rejected.
-- **Rejections.** An item is `:too_long` if the table has no time for it, and `:too_late` if it can't finish even alone. It gets `:no_room` if it can neither join a batch nor run alone without making an accepted item late.
+- **Rejections.** An item is `:too_long` if the table has no time for it alone, and `:too_late` if it can't finish even alone. It gets `:no_room` if it can neither join a batch nor run alone without making an accepted item late.
 - **Grouping.** An item joins the batch to which it adds the least padding, or else starts a new one. That's greedy, so a full rearrangement could sometimes fit an item that gets `:no_room`.
+- **Overload.** A plan that's full leaves new batches no time to grow, so they stay small and the workers get through less. If your items all allow about the same wait, **that can outlast the overload.** In a simulation, workers that kept up with 3,000 items a second served under 1,500 from one burst onward. So after a `:no_room`, turn arrivals away yourself for about as long as a full batch takes. With a pause of 50 ms, the same workers recovered at once. Varied deadlines suffer less: the benchmark's workers keep up with 3,300 items a second, and serve about 2,500 when they're offered 20,000.
 
-A call takes time in proportion to the number of workers, and each arrival to the number of waiting batches, or more under overload. bench/main.stet measures about 1 µs an item on 8 workers that keep up, 15 µs with 100,000 items waiting, and 65 µs on 128 overloaded workers. Heavy overload also makes batches smaller: workers that keep up with 3,300 items a second serve about 2,500 when they're offered 20,000.
+A call takes time in proportion to the number of workers. Each arrival and each dispatch adds time in proportion to the number of waiting batches, and under overload an arrival may ask every worker about each of those. bench/main.stet measures about 1 µs an item on 8 workers that keep up, 20 µs with 100,000 items waiting in batches of 32, and 75 µs on 128 overloaded workers. Smaller batches make a deep queue dearer: 80,000 items in batches of 4 take about 15 s to admit. Dispatches are timed from `now`, so keep a call short by passing a large backlog in parts.
 
 ## What's proved
 For every call of `decide`, with any table, settings and times:
@@ -74,10 +75,13 @@ For every call of `decide`, with any table, settings and times:
 
 `plan()` is proved to list every waiting batch once, with its worker, its items and its last moment. Starting then lets it and the later batches on its worker meet their deadlines, and starting a microsecond later doesn't. `TimeTable.new` is proved to refuse exactly the malformed tables, and the table's lookup to round up as described.
 
+Two parts of a call have proved limits, in Stet's count of steps. Choosing an item's batch takes steps at most in proportion to the waiting batches times the workers. Taking off a worker's missed batches takes steps at most in proportion to its plan and their items.
+
 Where the proofs stop:
-- Room and last moments are judged by the plan as it stands. Nothing says that the grouping, or the sharing of batches among workers, is the best possible.
+- Room and last moments are judged by the plan as it stands. Nothing says that the grouping, or the sharing of batches among workers, is the best possible. A batch that can't move might still wait longer if others were rearranged.
 - They're about the table's times, and not how long your workers really take.
+- Nothing says how many items get through under overload.
 - They're checked for items that carry an Int, and `decide`'s for a Text too. The code never looks at that value.
 - To rely on there being no panic with your own item type, put `claim never panics` on your function that calls the package, as test/importer.sh does. A program that says `must not panic` can't be released with it, since Stet doesn't accept these proofs for that line.
 
-These are only tested: which worker a batch goes to, how ties between batches are broken, which error a malformed table gets, and speed (test/load.sh). The first two are checked by an independent auditor under random traffic (tests/rules.tests), which works out each call's rejections and plan for itself. Its callers are on time, late, or have a clock that goes back.
+These are only tested: which worker a batch goes or moves to, how ties between batches are broken, which error a malformed table gets, and the speed of a whole call (test/load.sh and test/scaling.stet). The first two are checked by an independent auditor under random traffic (tests/rules.tests), which works out each call's rejections and plan for itself. Its callers are on time, late, or have a clock that goes back, and in one run many items share a deadline.

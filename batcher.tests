@@ -279,3 +279,24 @@ test "if only one of two due batches can go on waiting, it's the one on the lowe
   expect started(batcher.decide(at(980ms))) == [[2]]
   expect started(batcher.decide(at(990ms))) == [[4], [5], [1]]
 }
+
+// Without the pause, this caller goes on losing half its items. NOTES.md asks the owner about that.
+test "a caller that pauses after :no_room, as README advises, recovers from a burst" {
+  // An item every 5 ms is easy in batches of 4, which take 16 ms, and too much in batches of 1.
+  var batcher = new_batcher(), next: MonotonicTime? = none, paused_until = 0s, refused_late = 0
+  for step in 0..400 {
+    now = 5ms * step
+    while next is some(time) and time < at(now) { next = batcher.decide(time).next_decision }
+    if now < paused_until { continue }
+
+    count = if step == 100 { 50 } else { 1 }
+    decision = batcher.decide(at(now), List.filled(count, item(step, 8, now + 100ms)))
+    next = decision.next_decision
+    if decision.rejections.is_empty() { continue }
+
+    paused_until = now + 70ms
+    if step >= 200 { refused_late += decision.rejections.size }
+  }
+
+  expect paused_until > 0s and refused_late == 0
+}
