@@ -12,8 +12,7 @@ import ./batch { Batch, Job, copies, is_padded_to, job_alone, pads_within }
 import ./last_moment { ticks }
 import ./time_table
 import ./worker {
-  Slot, Worker, idle_worker_can_wait, idle_worker_has_time, latest_starts_are_last,
-  taking_allows_swapping,
+  Slot, Worker, idle_worker_has_time, latest_starts_are_last, taking_allows_swapping,
 }
 
 pub type TimeTable = time_table.TimeTable
@@ -397,7 +396,6 @@ fn Batcher.join(edit self, opening: Opening, take item: Item<T>, now: MonotonicT
     @workers[place.worker].batches()[place.slot.position].items,
     original.items + [old item],
   )
-  prove gains_batch(others, original.items + [old item], @workers)
 }
 
 // Chooses the worker on which a job, and the batches that it pushes forward, can start latest.

@@ -146,11 +146,6 @@ proof fn idle_worker_leaves_only_pressing<T: Owned>(
 
   claim every dispatch in dispatches {
     every each in after { not each.is_idle(now) or is_pressing(dispatch, each.margin) }
-  } by {
-    if each.is_idle(now) and job_of(dispatch, now) is some(job) {
-      prove not each.can_keep_waiting(job, now)
-      if job.deadline - dispatch.finishes_at > each.margin { idle_worker_can_wait(each, job, now) }
-    }
   }
 }
 

@@ -253,13 +253,13 @@ fn retime<T: Owned>(edit plan: [Entry<T>], margin: Margin) {
   prove every at in 0..all.size {
     0 <= work(all[..at], margin) <= last_moment(all[at..], margin) <= 1 << 60
   } by {
+    // The whole plan can start, so each batch's last moment leaves time for the work before it.
     last_moment_of_joined(all[..at], all[at..], margin)
     prove all == all[..at] + all[at..]
   }
 
   var total = 0s
   for at in 0..plan.size {
-    invariant every i, entry in plan { identical(entry.batch, (old plan)[i].batch) }
     invariant total.micros() == min(work(all[..at], margin), 1 << 60)
     invariant every i in 0..at { plan[i].work_before.micros() == work(all[..i], margin) }
 

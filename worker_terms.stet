@@ -145,12 +145,6 @@ pub proof fn idle_worker_has_time<T: Owned>(worker: Worker<T>, job: Job, now: Mo
   claim worker.can_take(job, now)
 }
 
-pub proof fn idle_worker_can_wait<T: Owned>(worker: Worker<T>, job: Job, now: MonotonicTime) {
-  require worker.is_idle(now), job.duration > 0s
-  require ticks(job.deadline) - job.duration.micros() - ticks(now) > worker.margin.micros()
-  claim worker.can_keep_waiting(job, now)
-}
-
 // A job that doesn't fit in order of deadline doesn't fit anywhere.
 proof fn only_one_place_to_try<T: Owned>(
   worker: Worker<T>,
@@ -220,6 +214,5 @@ proof fn overtaking_one_more<T: Owned>(
     ticks(all[to].deadline) - ticks(worker.ready_at(now)) - work(all[..to + 1], worker.margin),
   )
 
-  prove all[from..to + 1] == all[from..to] + [all[to]] and all[..to] == all[..from] + all[from..to]
   last_moment_of_joined(all[from..to], [all[to]], worker.margin)
 }
