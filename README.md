@@ -75,8 +75,6 @@ For every call of `decide`, with any table, settings and times:
 
 `plan()` is proved to list every waiting batch once, with its worker, its items and its last moment. Starting then lets it and the later batches on its worker meet their deadlines, and starting a microsecond later doesn't. `TimeTable.new` is proved to refuse exactly the malformed tables, and the table's lookup to round up as described.
 
-Two parts of a call have proved limits, in Stet's count of steps. Choosing an item's batch takes steps at most in proportion to the waiting batches times the workers. Taking off a worker's missed batches takes steps at most in proportion to its plan and their items.
-
 Where the proofs stop:
 - Room and last moments are judged by the plan as it stands. Nothing says that the grouping, or the sharing of batches among workers, is the best possible. A batch that can't move might still wait longer if others were rearranged.
 - They're about the table's times, and not how long your workers really take.
@@ -84,4 +82,4 @@ Where the proofs stop:
 - They're checked for items that carry an Int, and `decide`'s for a Text too. The code never looks at that value.
 - To rely on there being no panic with your own item type, put `claim never panics` on your function that calls the package, as test/importer.sh does. A program that says `must not panic` can't be released with it, since Stet doesn't accept these proofs for that line.
 
-These are only tested: which worker a batch goes or moves to, how ties between batches are broken, which error a malformed table gets, and the speed of a whole call (test/load.sh and test/scaling.stet). The first two are checked by an independent auditor under random traffic (tests/rules.tests), which works out each call's rejections and plan for itself. Its callers are on time, late, or have a clock that goes back, and in one run many items share a deadline.
+These are only tested: which worker a batch goes or moves to, how ties between batches are broken, which error a malformed table gets, and speed (test/load.sh and test/scaling.stet). The first two are checked by an independent auditor under random traffic (tests/rules.tests), which works out each call's rejections and plan for itself. Its callers are on time, late, or have a clock that goes back, and in one run many items share a deadline.

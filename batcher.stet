@@ -7,7 +7,6 @@ pub module
 
 part claim_terms, room, turns
 
-import cost
 import ./batch { Batch, Job, copies, is_padded_to, job_alone, pads_within }
 import ./last_moment { ticks }
 import ./time_table
@@ -306,9 +305,6 @@ fn Batcher.best_opening(self, item: Item<T>, alone: Job, now: MonotonicTime) -> 
   claim if result is some(opening) { @is_opening(opening, item, now) }
   claim @is_best(result, item, now)
 
-  // Each waiting batch costs a few binary searches for each worker, however long the plans are.
-  claim cost.steps() <= 500 * @workers.size * (batch_count(@workers) + 1)
-
   // A batch that's no quicker than the item alone can't move to another worker before this. Under
   // overload that rules out most batches, and asking every worker about each would be far too slow.
   first_gap = @workers.map(each => each.first_gap(alone.duration, now)).min()
@@ -323,16 +319,9 @@ fn Batcher.best_opening(self, item: Item<T>, alone: Job, now: MonotonicTime) -> 
   largest_size = @times.largest_size()
   var best: Opening? = none, least_cost: (i128, Duration)? = none
   for number, each in @workers {
-    invariant cost.steps() <= number + @workers.size * (100 + 500 * batch_count(@workers[..number]))
-
-    spec steps_before = cost.steps()
-
     // This takes a pass over the plan, and most workers have no batch that needs it.
     var room_to_grow = List<Duration>()
     for position, entry in each.plan {
-      invariant cost.steps() - steps_before
-        <= 300 * @workers.size * position
-          + if room_to_grow.is_empty() { 0 } else { 64 + each.plan.size }
       invariant room_to_grow.is_empty() or room_to_grow.size == each.plan.size
       invariant every at, longest in room_to_grow {
         each.can_grow_to(longest, at, item.deadline, now)

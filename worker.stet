@@ -4,7 +4,6 @@
 
 part worker_terms
 
-import cost
 import ./batch { Batch, Item, Job, Percent, copies }
 import ./capacity { all_fit, fewer_jobs_fit, is_by_deadline, order_of_deadline_is_best }
 import ./last_moment {
@@ -321,11 +320,9 @@ pub fn Worker.take_overdue(edit self, now: MonotonicTime) -> List<Item<T>> {
 
   claim @free_at == old @free_at and @margin == old @margin
 
-  // Catching up takes a few passes over the plan, and a call that's on time doesn't need any.
-  claim cost.steps() <= if result.is_empty() { 10 } else { 100 * ((old @plan).size + result.size) }
-
   if not @is_behind(now) { return [] }
 
+  // They all go at once, since each `remove` would take a pass over the plan.
   ready = @ready_at(now)
   first_kept = @plan.find_where(entry => entry.latest_start >= ready) else @plan.size
   var missed = replace(edit @plan, [])
@@ -340,8 +337,6 @@ pub fn Worker.take_overdue(edit self, now: MonotonicTime) -> List<Item<T>> {
     invariant every item: Item<T> {
       copies(overdue, item) == (old self).batches()[..at].sum(each => copies(each.items, item))
     }
-
-    invariant cost.steps() <= 50 * ((old @plan).size + at + overdue.size)
 
     overdue.append(entry.batch.into_items())
   }

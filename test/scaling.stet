@@ -1,51 +1,68 @@
-// Times single calls on a short plan and on one that's 8 times as long. A call whose time is in
-// proportion to the plan takes about 8 times as long, and a quadratic one about 64 times.
-import batcher { Batcher, Item, Row, Settings, TimeTable }
+// Times each kind of call on a short plan, and on one that's 8 times as long. A call whose time is
+// in proportion to the plan takes about 8 times as long, and a quadratic one about 64 times.
+import batcher { Batcher, Item, Row, Settings, TimeTable, WorkerCount }
 
-const short_plan = 500
+// These are the numbers of batches on each worker.
+const short_plan = 400
 const long_plan = 8 * short_plan
 const allowed_ratio = 30
+const worker_counts: List<WorkerCount> = [1, 3]
+
+type Call = urgent_arrival | middling_arrival | patient_arrival | dispatch | late | very_late
 
 fn at(offset: Duration) -> MonotonicTime { MonotonicTime.distant_past() + offset }
 
 fn item_due(due: Duration) -> Item<Int> { Item { value: 0, length: 10, deadline: at(due) } }
 
-// Returns a worker with no time to spare, as under overload. Each of its batches has one item, and
+// Returns workers with no time to spare, as under overload. Each of their batches has one item, and
 // space for more.
-fn fully_booked(batch_count: Int) -> Batcher<Int> {
+fn fully_booked(workers: WorkerCount, plan_size: Int) -> Batcher<Int> {
   times = TimeTable.new([10], [Row { size: 1, times: [10ms] }, Row { size: 4, times: [20ms] }])
-  var batches = Batcher<Int>.new(Settings { times, workers: 1, max_padding_percent: 0, margin: 0s })
-  _ = batches.decide(at(0s), List.filled_by(batch_count + 1, index => item_due(10ms * (index + 1))))
-  if batches.plan().size != batch_count { panic("all but the first item are waiting, each alone") }
+  var batches = Batcher<Int>.new(Settings { times, workers, max_padding_percent: 0, margin: 0s })
+  items = List.filled_by(workers * (plan_size + 1), index => item_due(10ms * (index / workers + 1)))
+  _ = batches.decide(at(0s), items)
+  if batches.plan().size != workers * plan_size { panic("the items are waiting, each alone") }
   batches
 }
 
 // Takes the best of many tries, so that a busy machine doesn't change the answer.
-fn time_of(batches: Batcher<Int>, now: MonotonicTime, arrivals: [Item<Int>]) -> Duration {
+fn time_of(call: Call, batches: Batcher<Int>, plan_size: Int) -> Duration {
+  halfway = 5ms * plan_size
+  now = match call {
+    :urgent_arrival | :middling_arrival | :patient_arrival => 0s
+    :dispatch => 10ms
+    :late => halfway
+    :very_late => 1h
+  }
+
+  arrivals: List<Item<Int>> = match call {
+    :urgent_arrival => [item_due(35ms)]
+    :middling_arrival => [item_due(halfway)]
+    :patient_arrival => [item_due(1h)]
+    :dispatch | :late | :very_late => []
+  }
+
   var best = 1h
   for _ in 0..20 {
     var tried = copy batches
     began = Clock.monotonic()
-    decision = tried.decide(now, arrivals)
+    _ = tried.decide(at(now), arrivals)
     best = min(best, Clock.monotonic() - began)
-    if decision.rejections.is_empty() { panic("each of these calls has to turn items away") }
   }
 
   best
 }
 
-fn scales(name: Str, now: MonotonicTime, arrivals: [Item<Int>]) -> Bool {
-  short = time_of(fully_booked(short_plan), now, arrivals)
-  long = time_of(fully_booked(long_plan), now, arrivals)
-  Console.print("{name}: {short} with {short_plan} batches, and {long} with {long_plan}")
-  long <= short * allowed_ratio
-}
-
 fn main() -> u8 {
-  results = [
-    scales("an urgent arrival", at(0s), [item_due(35ms)]),
-    scales("a call after a long stall", at(1h), []),
-  ]
+  var code: u8 = 0
+  for workers in worker_counts {
+    (few, many) = (fully_booked(workers, short_plan), fully_booked(workers, long_plan))
+    for call in Call.all {
+      (short, long) = (time_of(call, few, short_plan), time_of(call, many, long_plan))
+      Console.print("{call} on {workers.with_noun("worker", "workers")}: {short}, and then {long}")
+      if long > short * allowed_ratio { code = 1 }
+    }
+  }
 
-  if results.has(false) { 1 } else { 0 }
+  code
 }
