@@ -300,3 +300,25 @@ test "a caller that pauses after :no_room, as README advises, recovers from a bu
 
   expect paused_until > 0s and refused_late == 0
 }
+
+test "a worker goes back to serving every item soon after a burst" {
+  // An item every 5 ms is easy in batches of 4, which take 16 ms, and too much in batches of 1.
+  var batcher = new_batcher(padding: 20), next: MonotonicTime? = none
+  var refused = List<(Duration, Reason)>()
+  for step in 0..2000 {
+    now = 5ms * step
+    while next is some(time) and time < at(now) {
+      between = batcher.decide(time)
+      expect rejected(between) == []
+      next = between.next_decision
+    }
+
+    count = if now == 500ms { 50 } else { 1 }
+    decision = batcher.decide(at(now), List.filled(count, item(step, 10, now + 100ms)))
+    next = decision.next_decision
+    for rejection in decision.rejections { refused.push((now, rejection.reason)) }
+  }
+
+  expect (refused.size, refused[refused.size - 1].0) == (45, 515ms)
+  expect refused.count(((_, reason)) => reason == :no_room) == 43
+}
