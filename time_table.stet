@@ -26,7 +26,7 @@ TableError is Shown {
 }
 
 pub type TimeTable { lengths: List<Int>, rows: List<Row> }
-  claim @rows.size > 0
+  claim @rows.size > 0 and @rows[0].size >= 1
   claim every j in 0..@lengths.size {
     every i in 0..j { @lengths[i] < @lengths[j] }
   }
@@ -86,6 +86,18 @@ pub fn TimeTable.time(self, size: Int, length: Int) -> Duration? {
 
   row = try @rows.get(@rows.partition_point(each => each.size < size))
   try row.times.get(@lengths.partition_point(each => each < length))
+}
+
+// Returns the size of a full batch of this length, or 0 if even one item is too long. A batch grows
+// one item at a time, so it can't get past a row that stops early.
+pub fn TimeTable.full_size(self, length: Int) -> Int {
+  claim 0 <= result <= @largest_size()
+  claim every size in 1..=result { @time(size, length) is not none }
+  claim result == @largest_size() or @time(result + 1, length) is none
+
+  column = @lengths.partition_point(each => each < length)
+  reached = @rows.find_where(row => row.times.size <= column) else @rows.size
+  if reached == 0 { 0 } else { @rows[reached - 1].size }
 }
 
 pub fn TimeTable.largest_size(self) -> Int {

@@ -27,6 +27,17 @@ test "there's no time beyond the table, or beyond the end of a short row" {
   expect sample().time(5, 17) is none
 }
 
+test "a full batch is as large as its length can grow" {
+  expect [0, 16, 17, 64, 65].map(length => sample().full_size(length)) == [8, 8, 4, 4, 0]
+}
+
+test "a full batch stops at a short row, even if a later row is longer" {
+  (short, long) = (Row { size: 4, times: [2ms] }, Row { size: 2, times: [1ms, 3ms] })
+  gapped = TimeTable([16, 64], [long, short, Row { ..long, size: 8 }])
+  expect gapped.full_size(16) == 8 and gapped.full_size(64) == 2
+  expect TimeTable([16, 64], [short, Row { ..long, size: 8 }]).full_size(64) == 0
+}
+
 test "a noisy table is taken as given" {
   noisy = TimeTable([8], [Row { size: 1, times: [5ms] }, Row { size: 2, times: [4ms] }])
   expect noisy.time(1, 8) == 5ms and noisy.time(2, 8) == 4ms
