@@ -17,7 +17,7 @@
 5. Each item comes out exactly once, in a batch or as a rejection.
 6. If I call when I'm asked to, an item that was accepted is never turned away later.
 7. No batch starts while it could safely wait, on its worker or on one that starts nothing then.
-8. An item is accepted if, at its turn, it can run alone or join a batch without making an accepted item late.
+8. An item is accepted if, at its turn, it can run alone or join a batch without making an accepted item late. The one exception is an arrival while the batcher is crowded, if no worker is idle, it can join no batch, and there's no room for a full batch of its length. It's only crowded before the deadline of an item that has had `:no_room`.
 9. A worker only counts as busy while it's running a batch.
 10. The plan shows each batch's true last moment, and I'm not asked to call before a margin ahead of one.
 11. No call of `decide` panics, since that would lose every waiting item.

@@ -44,6 +44,7 @@ pub type Reason =
   | too_long  // The table has no time for an item of this length.
   | too_late  // It would miss its deadline even if it started now, alone.
   | no_room   // The workers are taken by items that were accepted before it.
+  | crowded   // It would fit alone, but room is short, and its batch would have no time to fill.
 
 pub data Rejection<T: Owned> { item: Item<T>, reason: Reason }
 
@@ -57,9 +58,18 @@ pub data Decision<T: Owned> {
 // A batch that's waiting. Later arrivals may change any of this.
 pub data Planned<T: Owned> { worker: Size, items: List<Item<T>>, latest_start: MonotonicTime }
 
-pub type Batcher<T: Owned> { times: TimeTable, max_padding: Percent, workers: List<Worker<T>> }
+pub type Batcher<T: Owned> {
+  times: TimeTable,
+  max_padding: Percent,
+  workers: List<Worker<T>>,
+  // The latest deadline of all the items that have had :no_room.
+  crowded_until: MonotonicTime = MonotonicTime.distant_past(),
+}
   claim @workers.size >= 1
   claim every each in @workers { each.obeys(@times, @max_padding) }
+
+// Why an item is taking a turn. An overdue one was accepted, but its batch missed its start.
+type Origin = arrival | overdue
 
 // A place in the plan of one of the workers.
 data Placement { worker: Size, slot: Slot }
@@ -80,7 +90,7 @@ pub fn Batcher.new(take settings: Settings) -> Batcher<T> {
     each.margin == old settings.margin and each.free_at == MonotonicTime.distant_past()
   }
 
-  claim every now: MonotonicTime { result.is_on_time(now) }
+  claim every now: MonotonicTime { result.is_on_time(now) and not result.is_crowded(now) }
 
   Batcher {
     workers: List.filled_by(settings.workers, _ => Worker<T>.new(settings.margin)),
@@ -119,11 +129,20 @@ pub fn Batcher.decide(
   claim rejects_hopeless(result.rejections, old arrivals, now, @times)
   claim every rejection in result.rejections { rejection.has_true_reason(now, @times) }
 
-  // Items take turns, and each is accepted exactly if there's room for it at its turn.
+  // Items take turns, and each is accepted exactly if there's room for it at its turn, unless it's
+  // an arrival that's crowded out.
   claim any stages: Stages<T> { stages.describe(old self, now, old arrivals, result, self) }
 
-  // Whatever counts as room, a call that's on time only runs out of it if it accepts at least as
-  // many arrivals as there were idle workers.
+  // Only :no_room makes the batcher crowded, and it does so until that item's deadline.
+  claim @is_crowded_by(result.rejections, old self)
+
+  // Whatever the turns do, :crowded is only given to arrivals, and only while it's crowded.
+  claim every rejection in result.rejections {
+    rejection.reason != :crowded or (@is_crowded(now) and copies(old arrivals, rejection.item) > 0)
+  }
+
+  // Whatever counts as room, a call that's on time only gives :no_room or :crowded if it accepts at
+  // least as many arrivals as there were idle workers.
   claim if (old self).is_on_time(now) and lacked_room(result.rejections) {
     (old arrivals).size - result.rejections.size >= (old self).idle_workers(now)
   }
@@ -149,10 +168,10 @@ pub fn Batcher.decide(
 
   overdue = @take_overdue(now)
   spec caught_up = self
-  var rejections = @admit_all(overdue, now)
+  var rejections = @admit_all(overdue, :overdue, now)
   spec overdue_admitted = self
   spec dropped = rejections.size
-  rejections.append(@admit_all(arrivals, now))
+  rejections.append(@admit_all(arrivals, :arrival, now))
   spec arrivals_admitted = self
   @postpone(now)
   spec stages = Stages { caught_up, overdue_admitted, arrivals_admitted, postponed: self, dropped }
@@ -218,11 +237,16 @@ fn Batcher.take_overdue(edit self, now: MonotonicTime) -> List<Item<T>> {
 fn Batcher.admit_all(
   edit self,
   take items: List<Item<T>>,
+  origin: Origin,
   now: MonotonicTime,
 ) -> List<Rejection<T>> {
   proved require @is_on_time(now)
   claim @is_on_time(now)
-  claim @is_replanned(old self)
+  claim @has_workers_of(old self) and @is_crowded_by(result, old self)
+  claim every rejection in result {
+    rejection.reason != :crowded or (origin == :arrival and @is_crowded(now))
+  }
+
   claim rejects_hopeless(result, old items, now, @times)
   claim every rejection in result { rejection.has_true_reason(now, @times) }
   claim every item: Item<T> {
@@ -231,7 +255,7 @@ fn Batcher.admit_all(
   }
 
   claim are_among(result, old items)
-  claim (old self).admits_all(old items, now, result, self)
+  claim (old self).admits_all(old items, origin, now, result, self)
   claim @idle_workers(now) >= (old self).idle_workers(now) - ((old items).size - result.size)
   claim if lacked_room(result) {
     (old items).size - result.size >= (old self).idle_workers(now)
@@ -251,32 +275,38 @@ fn Batcher.admit_all(
       can_finish_alone(sorted[i], now, @times) or rejected_copies(rejections, sorted[i]) > 0
     }
 
-    invariant (old self).admits(sorted[..at], now, rejections, self)
+    invariant (old self).admits(sorted[..at], origin, now, rejections, self)
     invariant @idle_workers(now) >= (old self).idle_workers(now) - (at - rejections.size)
 
     spec before = self  // This is the `before` that `admits` asks for.
-    if @admit(item, now) is some(rejection) { rejections.push(rejection) }
+    if @admit(item, origin, now) is some(rejection) { rejections.push(rejection) }
   }
 
   rejections
 }
 
 // Gives an item a place in the plan, or hands it back.
-fn Batcher.admit(edit self, take item: Item<T>, now: MonotonicTime) -> Rejection<T>? {
+fn Batcher.admit(
+  edit self,
+  take item: Item<T>,
+  origin: Origin,
+  now: MonotonicTime,
+) -> Rejection<T>? {
   proved require @is_on_time(now)
-  claim (result is none) == (old self).has_room(old item, now)
+  claim (result is none) == (old self).lets_in(old item, origin, now)
   claim @idle_workers(now) >= (old self).idle_workers(now) - 1
-  claim if result is some(rejection) and rejection.reason == :no_room { @idle_workers(now) == 0 }
+  claim if result is some(rejection) and lacked_room([rejection]) { @idle_workers(now) == 0 }
   claim @is_on_time(now)
-  claim @is_replanned(old self)
+  claim @has_workers_of(old self)
   claim if result is some(rejection) {
     identical(rejection.item, old item)
       and rejection.has_true_reason(now, @times)
-      and identical(self, old self)
+      and (old self).rejects(rejection, origin, now, self)
   } else {
     can_finish_alone(old item, now, @times)
       and @has_gained(old item, old self)
-      and (old self).accepts(old item, now, self)
+      and @crowded_until == old @crowded_until
+      and (old self).accepts(old item, origin, now, self)
   }
 
   alone = job_alone(item, @times) else return Rejection { item, reason: :too_long }
@@ -293,10 +323,32 @@ fn Batcher.admit(edit self, take item: Item<T>, now: MonotonicTime) -> Rejection
     idle_worker_has_time(each, alone, now)
   }
 
-  place = @best_placement(alone, now) else return Rejection { item, reason: :no_room }
+  place = @best_placement(alone, now) else {
+    @crowded_until = max(@crowded_until, item.deadline)
+    return Rejection { item, reason: :no_room }
+  }
+
+  if origin == :arrival and @is_crowded(now) and not @is_worth_a_batch(item, now) {
+    return Rejection { item, reason: :crowded }
+  }
+
   @workers[place.worker].insert(place.slot, Batch.new(item, alone), proof_only(now))
   prove lacks_batch(old @workers, @workers, place.worker, place.slot.position)
   none
+}
+
+fn Batcher.is_crowded(self, now: MonotonicTime) -> Bool { now < @crowded_until }
+
+// Says whether an item may start a batch while the batcher is crowded. Batches that only just fit
+// can't grow, so they would keep the plan full with little work done, long after a burst.
+fn Batcher.is_worth_a_batch(self, item: Item<T>, now: MonotonicTime) -> Bool {
+  proved require @is_on_time(now), @times.time(1, item.length) is not none
+  claim result == (@idle_workers(now) > 0 or @has_room_for_full_batch(item, now))
+
+  duration = @times.time(@times.full_size(item.length), item.length)
+    else panic("the table has a time for a full batch")
+  full = Job { duration, deadline: item.deadline }
+  @workers.any(each => each.is_idle(now) or each.slot_for(full, now) is not none)
 }
 
 // Chooses the batch to which an item adds the least padding, and then the least time.

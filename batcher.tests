@@ -66,9 +66,13 @@ test "an accepted item keeps its place against a more urgent one" {
 test "a running batch keeps its worker" {
   var batcher = new_batcher()
   _ = batcher.decide(at(0s), [item(1, 80, 40ms)])
-  decision = batcher.decide(at(1ms), [item(2, 8, 49ms), item(3, 8, 50ms)])
-  expect rejected(decision) == [(2, :no_room)]
-  expect decision.next_decision == at(40ms)
+  expect rejected(batcher.decide(at(1ms), [item(2, 8, 49ms)])) == [(2, :no_room)]
+
+  // That leaves it crowded, so the item that just fits is given to another.
+  var other = new_batcher()
+  _ = other.decide(at(0s), [item(1, 80, 40ms)])
+  decision = other.decide(at(1ms), [item(3, 8, 50ms)])
+  expect rejected(decision) == [] and decision.next_decision == at(40ms)
 }
 
 test "every call may be late by the margin" {
@@ -280,27 +284,6 @@ test "if only one of two due batches can go on waiting, it's the one on the lowe
   expect started(batcher.decide(at(990ms))) == [[4], [5], [1]]
 }
 
-// Without the pause, this caller goes on losing half its items. NOTES.md asks the owner about that.
-test "a caller that pauses after :no_room, as README advises, recovers from a burst" {
-  // An item every 5 ms is easy in batches of 4, which take 16 ms, and too much in batches of 1.
-  var batcher = new_batcher(), next: MonotonicTime? = none, paused_until = 0s, refused_late = 0
-  for step in 0..400 {
-    now = 5ms * step
-    while next is some(time) and time < at(now) { next = batcher.decide(time).next_decision }
-    if now < paused_until { continue }
-
-    count = if step == 100 { 50 } else { 1 }
-    decision = batcher.decide(at(now), List.filled(count, item(step, 8, now + 100ms)))
-    next = decision.next_decision
-    if decision.rejections.is_empty() { continue }
-
-    paused_until = now + 70ms
-    if step >= 200 { refused_late += decision.rejections.size }
-  }
-
-  expect paused_until > 0s and refused_late == 0
-}
-
 test "a worker goes back to serving every item soon after a burst" {
   // An item every 5 ms is easy in batches of 4, which take 16 ms, and too much in batches of 1.
   var batcher = new_batcher(padding: 20), next: MonotonicTime? = none
@@ -321,4 +304,80 @@ test "a worker goes back to serving every item soon after a burst" {
 
   expect (refused.size, refused[refused.size - 1].0) == (45, 515ms)
   expect refused.count(((_, reason)) => reason == :no_room) == 43
+  expect refused.count(((_, reason)) => reason == :crowded) == 2
+}
+
+// Returns a batcher whose worker is busy until 40 ms, and which is crowded until 45 ms.
+fn crowded_batcher(times: TimeTable = sample_times()) -> Batcher<Int> {
+  var batcher =
+    Batcher<Int>.new(Settings { times, workers: 1, max_padding_percent: 20, margin: 0s })
+  decision = batcher.decide(at(0s), [item(1, 100, 40ms), item(2, 10, 45ms)])
+  expect started(decision) == [[1]] and rejected(decision) == [(2, :no_room)]
+  batcher
+}
+
+fn last_moments(batcher: Batcher<Int>) -> List<(List<Int>, Duration)> {
+  batcher.plan().map(each => (each.items.map(member => member.value), each.latest_start - at(0s)))
+}
+
+test "while it's crowded, an item that only fits alone is turned away" {
+  var batcher = crowded_batcher()
+  decision = batcher.decide(at(5ms), [item(3, 10, 55ms)])
+  expect rejected(decision) == [(3, :crowded)] and decision.next_decision is none
+}
+
+test "crowding starts with the next turn of the same call" {
+  (running, refused, last) = (item(1, 100, 40ms), item(2, 10, 45ms), item(3, 10, 55ms))
+  var crowded = new_batcher(padding: 20), calm = new_batcher(padding: 20)
+  expect rejected(crowded.decide(at(0s), [running, refused, last]))
+    == [(2, :no_room), (3, :crowded)]
+  expect rejected(calm.decide(at(0s), [running, last])) == []
+}
+
+test "while it's crowded, an item with room for a full batch is planned alone, and can be joined" {
+  var batcher = crowded_batcher()
+  expect rejected(batcher.decide(at(5ms), [item(3, 10, 56ms)])) == []
+  expect last_moments(batcher) == [([3], 46ms)]
+  expect batcher.decide(at(6ms), [item(4, 10, 52ms)]).next_decision == at(40ms)
+
+  decision = batcher.decide(at(40ms))
+  expect started(decision) == [[3, 4]] and decision.dispatches[0].finishes_at == at(52ms)
+}
+
+test "while it's crowded, an idle worker takes any item that fits" {
+  var batcher = crowded_batcher()
+  expect started(batcher.decide(at(40ms), [item(3, 10, 50ms)])) == [[3]]
+}
+
+test "crowding ends at the deadline of the item that had no room, and :crowded doesn't prolong it" {
+  var batcher = crowded_batcher()
+  _ = batcher.decide(at(5ms), [item(3, 100, 110ms)])
+  expect last_moments(batcher) == [([3], 70ms)]
+  expect rejected(batcher.decide(at(44ms), [item(4, 10, 55ms)])) == [(4, :crowded)]
+  expect started(batcher.decide(at(45ms), [item(5, 10, 55ms)])) == [[5]]
+}
+
+test "a full batch is only as large as the table lets its length grow" {
+  var batcher = crowded_batcher(
+    TimeTable(
+      [10, 100],
+      [
+        Row { size: 1, times: [10ms, 40ms] },
+        Row { size: 2, times: [12ms, 50ms] },
+        Row { size: 4, times: [16ms] },
+      ],
+    )
+  )
+
+  expect rejected(batcher.decide(at(5ms), [item(3, 100, 89ms)])) == [(3, :crowded)]
+  expect rejected(batcher.decide(at(5ms), [item(4, 100, 90ms)])) == []
+  expect last_moments(batcher) == [([4], 50ms)]
+}
+
+test "an item that's placed again after a late call never gets :crowded" {
+  var batcher = new_batcher(padding: 20)
+  arrivals = [item(1, 10, 62ms), item(2, 10, 62ms), item(3, 10, 72ms)]
+  expect batcher.decide(at(0s), arrivals).next_decision == at(46ms)
+  expect rejected(batcher.decide(at(51ms))) == [(2, :no_room)]
+  expect last_moments(batcher) == [([1], 52ms), ([3], 62ms)]
 }

@@ -35,11 +35,22 @@ spec fn rejects_hopeless<T: Owned>(
 
 spec fn Rejection.has_true_reason(self, now: MonotonicTime, times: TimeTable) -> Bool {
   (@reason == :too_long) == (times.time(1, @item.length) is none)
-    and (@reason == :no_room) == can_finish_alone(@item, now, times)
+    and (@reason is :no_room | :crowded) == can_finish_alone(@item, now, times)
 }
 
 spec fn lacked_room<T: Owned>(rejections: [Rejection<T>]) -> Bool {
-  any rejection in rejections { rejection.reason == :no_room }
+  any rejection in rejections { rejection.reason is :no_room | :crowded }
+}
+
+// Says whether the batcher is crowded just when it was before, and until the deadline of each of
+// these items that had :no_room.
+spec fn Batcher.is_crowded_by(self, rejections: [Rejection<T>], before: Batcher<T>) -> Bool {
+  every time: MonotonicTime {
+    @is_crowded(time)
+      == (before.is_crowded(time) or any rejection in rejections {
+        rejection.reason == :no_room and time < rejection.item.deadline
+      })
+  }
 }
 
 spec fn Batcher.idle_workers(self, now: MonotonicTime) -> Int {
@@ -174,6 +185,11 @@ spec fn lists_plans<T: Owned>(listed: [Planned<T>], workers: [Worker<T>]) -> Boo
 
 // Says whether only the plans differ.
 spec fn Batcher.is_replanned(self, before: Batcher<T>) -> Bool {
+  @has_workers_of(before) and @crowded_until == before.crowded_until
+}
+
+// Says whether the settings are the same, and each worker is busy for just as long.
+spec fn Batcher.has_workers_of(self, before: Batcher<T>) -> Bool {
   @has_settings_of(before)
     and every number, each in @workers { each.free_at == before.workers[number].free_at }
 }

@@ -2,6 +2,25 @@
 
 part of batcher
 
+spec fn Batcher.lets_in(self, item: Item<T>, origin: Origin, now: MonotonicTime) -> Bool {
+  @has_room(item, now) and (origin == :overdue or not @crowds_out(item, now))
+}
+
+// Says whether the batcher is crowded, no worker is idle, the item can join no batch, and there's
+// no room for a full batch of its length. It doesn't call `is_crowded` or `is_idle`, so that a slip
+// in those can't change it too.
+spec fn Batcher.crowds_out(self, item: Item<T>, now: MonotonicTime) -> Bool {
+  now < @crowded_until
+    and (every each in @workers { not each.plan.is_empty() or each.free_at > now })
+    and @is_best(none, item, now)
+    and not @has_room_for_full_batch(item, now)
+}
+
+spec fn Batcher.has_room_for_full_batch(self, item: Item<T>, now: MonotonicTime) -> Bool {
+  @times.time(@times.full_size(item.length), item.length) is some(duration)
+    and @can_take(Job { duration, deadline: item.deadline }, now)
+}
+
 // Says whether an item isn't hopeless, and could run alone on some worker or join some batch.
 spec fn Batcher.has_room(self, item: Item<T>, now: MonotonicTime) -> Bool {
   duration = @times.time(1, item.length) else return false

@@ -27,8 +27,14 @@ spec fn Stages.describe(
   rejections = decision.rejections
   0 <= @dropped <= rejections.size
     and @caught_up.is_caught_up(before, now)
-    and @caught_up.admits_all(overdue, now, rejections[..@dropped], @overdue_admitted)
-    and @overdue_admitted.admits_all(arrivals, now, rejections[@dropped..], @arrivals_admitted)
+    and @caught_up.admits_all(overdue, :overdue, now, rejections[..@dropped], @overdue_admitted)
+    and @overdue_admitted.admits_all(
+      arrivals,
+      :arrival,
+      now,
+      rejections[@dropped..],
+      @arrivals_admitted,
+    )
     and @arrivals_admitted.postpones(now, @postponed)
     and starts_first_batches(decision.dispatches, @postponed.workers, after.workers)
 }
@@ -47,13 +53,14 @@ spec fn Batcher.is_caught_up(self, before: Batcher<T>, now: MonotonicTime) -> Bo
 spec fn Batcher.admits_all(
   self,
   items: [Item<T>],
+  origin: Origin,
   now: MonotonicTime,
   rejections: [Rejection<T>],
   after: Batcher<T>,
 ) -> Bool {
   opaque
   any queue: List<Item<T>> {
-    is_in_turn(queue, items) and @admits(queue, now, rejections, after)
+    is_in_turn(queue, items) and @admits(queue, origin, now, rejections, after)
   }
 }
 
@@ -65,11 +72,12 @@ spec fn goes_first<T: Owned>(a: Item<T>, b: Item<T>) -> Bool {
   a.deadline < b.deadline or (a.deadline == b.deadline and a.length < b.length)
 }
 
-// Says whether giving each item its turn leads from this plan to `after`. An item that has room at
-// its turn is accepted. Any other is rejected, and leaves the plan as it was.
+// Says whether giving each item its turn leads from this plan to `after`. Each is either accepted
+// or rejected, by the batcher as the earlier turns left it.
 spec fn Batcher.admits(
   self,
   queue: [Item<T>],
+  origin: Origin,
   now: MonotonicTime,
   rejections: [Rejection<T>],
   after: Batcher<T>,
@@ -78,19 +86,42 @@ spec fn Batcher.admits(
   earlier = queue[..queue.size - 1]
   is_rejected = rejections.last() is some(rejection)
     and identical(rejection.item, item)
-    and not after.has_room(item, now)
-    and @admits(earlier, now, rejections[..rejections.size - 1], after)
+    and any before: Batcher<T> {
+      @admits(earlier, origin, now, rejections[..rejections.size - 1], before)
+        and before.rejects(rejection, origin, now, after)
+    }
 
   is_rejected or any before: Batcher<T> {
-    @admits(earlier, now, rejections, before) and before.accepts(item, now, after)
+    @admits(earlier, origin, now, rejections, before) and before.accepts(item, origin, now, after)
   }
+}
+
+// Says whether an item isn't let in, and gets :crowded just if there's room for it. The plan stays
+// as it was, and only :no_room changes the crowding.
+spec fn Batcher.rejects(
+  self,
+  rejection: Rejection<T>,
+  origin: Origin,
+  now: MonotonicTime,
+  after: Batcher<T>,
+) -> Bool {
+  not @lets_in(rejection.item, origin, now)
+    and (rejection.reason == :crowded) == @has_room(rejection.item, now)
+    and identical(after, Batcher { ..self, crowded_until: after.crowded_until })
+    and after.is_crowded_by([rejection], self)
 }
 
 // Says whether an item joins the end of the batch that it adds least to, or starts a batch if it
 // can join none. The other batches keep their items, their workers and their order.
-spec fn Batcher.accepts(self, item: Item<T>, now: MonotonicTime, after: Batcher<T>) -> Bool {
+spec fn Batcher.accepts(
+  self,
+  item: Item<T>,
+  origin: Origin,
+  now: MonotonicTime,
+  after: Batcher<T>,
+) -> Bool {
   opaque
-  @has_room(item, now)
+  @lets_in(item, origin, now)
     and after.is_replanned(self)
     and ((@is_best(none, item, now) and gains_batch(@workers, [item], after.workers))
       or any opening: Opening {

@@ -295,6 +295,9 @@ pub fn Worker.due_at(self) -> MonotonicTime? {
   max(@free_at, first.latest_start - @margin)
 }
 
+// Says whether the worker has nothing running and nothing planned.
+pub fn Worker.is_idle(self, now: MonotonicTime) -> Bool { @plan.is_empty() and @free_at <= now }
+
 pub fn Worker.is_due(self, now: MonotonicTime) -> Bool { @due_at() is some(due) and due <= now }
 
 // Says whether it's too late to carry out the whole plan.

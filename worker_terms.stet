@@ -31,11 +31,6 @@ pub spec fn Worker.overdue_items(self, now: MonotonicTime) -> [Item<T>] {
   @batches()[..@missed(now)].flat_map(each => each.items)
 }
 
-// Says whether the worker has nothing running and nothing planned.
-pub spec fn Worker.is_idle(self, now: MonotonicTime) -> Bool {
-  @plan.is_empty() and @free_at <= now
-}
-
 // The last moment at which the whole plan can start.
 pub spec fn Worker.start_by(self) -> Int { last_moment(jobs(@plan), @margin) }
 

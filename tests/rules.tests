@@ -3,7 +3,7 @@
 // trying every choice, which items each call has to reject and where it has to put the others.
 import random
 import ../batcher {
-  Batcher, Decision, Dispatch, Item, Planned, Rejection, Row, Settings, TimeTable,
+  Batcher, Decision, Dispatch, Item, Planned, Reason, Rejection, Row, Settings, TimeTable,
 }
 
 const sizes = [1, 2, 3, 6]
@@ -24,6 +24,7 @@ type Auditor {
   margin: Int,
   busy_until: List<Int>,
   waiting: Map<Int, Item<Int>> = Map(),
+  had_no_room: List<Item<Int>> = [],
 }
 
 fn moment(micros: Int) -> MonotonicTime { MonotonicTime.distant_past() + micros * 1us }
@@ -142,12 +143,33 @@ fn Auditor.place(self, edit plan: List<Group>, items: [Item<Int>], now: Int) {
   plan.insert(best.index, Group { worker: best.worker, items })
 }
 
+// Says whether an arrival that could only start a batch has to be turned away.
+fn Auditor.is_crowded_out(self, plan: [Group], item: Item<Int>, now: Int) -> Bool {
+  var full = List.filled(1, item)
+  while @time(full.size + 1, item.length) is not none { full.push(item) }
+
+  is_any_idle = any worker, until in @busy_until {
+    until <= now and @queue(plan, worker).is_empty()
+  }
+
+  @had_no_room.any(other => now < micros(other.deadline))
+    and not is_any_idle
+    and not @fits(plan, @work(full), now)
+}
+
 // Gives the items their turns, and returns those that get no place.
-fn Auditor.admit(self, edit plan: List<Group>, items: [Item<Int>], now: Int) -> List<Item<Int>> {
-  var rejected = List<Item<Int>>()
+fn Auditor.admit(
+  edit self,
+  edit plan: List<Group>,
+  items: [Item<Int>],
+  now: Int,
+  are_arrivals: Bool,
+) -> List<Rejection<Int>> {
+  var rejected = List<Rejection<Int>>()
   for item in items.sorted_by(each => (each.deadline, each.length)) {
     if @is_hopeless(item, now) {
-      rejected.push(item)
+      reason: Reason = if @time(1, item.length) is none { :too_long } else { :too_late }
+      rejected.push(Rejection { item, reason })
       continue
     }
 
@@ -155,10 +177,13 @@ fn Auditor.admit(self, edit plan: List<Group>, items: [Item<Int>], now: Int) -> 
     if openings.min_by(at => (@cost(plan[at].items, item), at)) is some(at) {
       grown = plan.remove(at).items + [item]
       @place(edit plan, grown, now)
-    } else if @fits(plan, @work([item]), now) {
-      @place(edit plan, [item], now)
+    } else if not @fits(plan, @work([item]), now) {
+      rejected.push(Rejection { item, reason: :no_room })
+      @had_no_room.push(item)
+    } else if are_arrivals and @is_crowded_out(plan, item, now) {
+      rejected.push(Rejection { item, reason: :crowded })
     } else {
-      rejected.push(item)
+      @place(edit plan, [item], now)
     }
   }
 
@@ -194,16 +219,6 @@ fn Auditor.hand_over(self, edit plan: List<Group>, now: Int) -> Bool {
   }
 
   false
-}
-
-fn Auditor.check_rejection(edit self, rejection: Rejection<Int>, now: Int) {
-  item = rejection.item
-  expect @waiting.swap_remove(item.value) == item
-  match @time(1, item.length) {
-    none => expect rejection.reason == :too_long
-    some(time) if now + time > micros(item.deadline) => expect rejection.reason == :too_late
-    some(_) => expect rejection.reason == :no_room
-  }
 }
 
 fn Auditor.check_dispatch(edit self, dispatch: Dispatch<Int>, now: Int) {
@@ -255,14 +270,14 @@ fn Auditor.call(
   }
 
   overdue = @take_overdue(edit expected, now)
-  dropped = @admit(edit expected, overdue, now)
-  expect rejected == dropped + @admit(edit expected, arrivals, now)
+  dropped = @admit(edit expected, overdue, now, are_arrivals: false)
+  expect decision.rejections == dropped + @admit(edit expected, arrivals, now, are_arrivals: true)
   while @hand_over(edit expected, now) {}
   started = decision.dispatches.map(batch => Group { worker: batch.worker, items: batch.items })
   expect (started + groups(plan)).sorted_by(batch => batch.worker) == expected
 
   if is_on_time { expect rejected.all(item => arrivals.has(item)) }
-  for rejection in decision.rejections { @check_rejection(rejection, now) }
+  for item in rejected { expect @waiting.swap_remove(item.value) == item }
   for dispatch in decision.dispatches {
     @check_dispatch(dispatch, now)
     queue = [@work(dispatch.items)] + @queue(groups(plan), dispatch.worker)
