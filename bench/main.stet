@@ -9,12 +9,23 @@ data Load {
   gap: Duration,
   soonest: Duration,
   latest: Duration,
+  // This many of the items arrive together, a quarter of the way through.
+  burst: Int = 0,
 }
 
 const loads: List<Load> = [
   Load { name: "light", items: 200_000, workers: 8, gap: 1ms, soonest: 100ms, latest: 1s },
   Load { name: "busy", items: 200_000, workers: 8, gap: 300us, soonest: 100ms, latest: 1s },
   Load { name: "overloaded", items: 200_000, workers: 8, gap: 50us, soonest: 100ms, latest: 1s },
+  Load {
+    name: "burst",
+    items: 200_000,
+    workers: 8,
+    gap: 333us,
+    soonest: 300ms,
+    latest: 300ms,
+    burst: 5_000,
+  },
   Load { name: "many workers", items: 200_000, workers: 128, gap: 5us, soonest: 100ms, latest: 1s },
   Load { name: "deep queue", items: 100_000, workers: 8, gap: 0s, soonest: 1m, latest: 1h },
   Load {
@@ -55,8 +66,9 @@ fn run(load: Load) {
       now = arrives_at
       deadline = now + 1us * rng.between(load.soonest.micros(), load.latest.micros())
       arrivals.push(Item { value: sent, length: rng.between(1, 512), deadline })
-      arrives_at += 1us * rng.between(0, 2 * load.gap.micros())
       sent += 1
+      is_in_burst = 0 < sent - load.items / 4 < load.burst
+      if not is_in_burst { arrives_at += 1us * rng.between(0, 2 * load.gap.micros()) }
     }
 
     decision = batches.decide(now, arrivals)
