@@ -54,3 +54,21 @@ test "workers that kept up before a burst keep up again soon after it" (seed: u1
   expect losses[..2].sum() == 0
   expect losses[5..].sum() == 0
 }
+
+// The first question in NOTES.md is about this. Each batch has room to fill when it's let in, but
+// the one ahead of it then waits until its last moment, and uses that room up.
+test "near capacity and with short waits, a burst's losses can still go on" {
+  rows = [(1, 10ms), (2, 11ms), (4, 13ms)].map(((size, time)) => Row { size, times: [time] })
+  settings = Settings {
+    times: TimeTable([10], rows),
+    workers: 2,
+    max_padding_percent: 0,
+    margin: 0s,
+  }
+
+  traffic = Traffic { settings, gap: 1800us, wait: 27ms }
+  expect traffic.losses(100, 278, 1).sum() == 0
+
+  // The last 50 rounds have 800 items.
+  expect traffic.losses(100, 278, 20)[50..].sum() == 282
+}
