@@ -1,13 +1,7 @@
 # Notes
 
 ## Open questions about the spec
-- **Should we turn away an item that fits, to keep batches large under overload?** We don't (rule 8). So once the plan is full, each item that just fits starts a batch with no time to grow. If items all allow the same wait, one burst can halve throughput for as long as the traffic lasts. The alternative is to refuse new batches for a while after a `:no_room`, which gives up rule 8. README tells callers how to do that themselves.
-- **What is a batch padded to?** We pad to its longest item, and not to the table's next length. Otherwise a lone item could break the padding limit and never run.
-- **Is finishing exactly at a deadline in time?** We say yes. With a margin, a batch that starts when it's asked to finishes strictly earlier, unless its items left no time to wait.
-- **What if an item could finish alone, but the workers are taken?** The spec doesn't say. We hand it back at once, so that the caller can go elsewhere. Items that were accepted earlier keep their places, even if the new one is more urgent.
-- **Should a full batch wait too?** The spec says "as late as is safe", so it does. That leaves a worker free for an urgent item now, but idle time can't be won back if a burst comes later. It also means that there's no way to flush the plan at shutdown, and an item with a far deadline waits until then.
-- **Should a late call use up other batches' margins to save one?** We keep the margins, so that rule 6 holds for the rest. A call that's 1 ms beyond a 20 ms margin can give an accepted item `:no_room`, though starting it would have left 19 ms before the next batch.
-- **Should waiting batches be rearranged to fit a new item?** They aren't. Two short batches on two workers can leave `:no_room` for a long one, though they could have shared a worker. The best arrangement is too costly to find in general.
+- **Should a crowded batcher set time aside for a batch to fill?** The owner's rule says not to, so we don't. But then the batch ahead can wait until its last moment and use that time up, and a few steady loads with short waits still never recover. Two workers, whose batches of 1, 2 and 4 take 10, 11 and 13 ms, serve an item every 1.8 ms that's due 27 ms later. After a burst of 20 they lose 35% of the items for good (tests/bursts.tests).
 
 ## Rules that must always hold
 1. By my table, every batch that I'm told to run finishes by its earliest deadline.
@@ -23,6 +17,12 @@
 11. No call of `decide` panics, since that would lose every waiting item.
 
 ## Other rules
+- A batch is padded to its longest item, and not to the table's next length.
+- Finishing exactly at a deadline is in time.
+- An item with no room comes back at once. Accepted items keep their places, even if it's more urgent, and waiting batches aren't rearranged to fit it.
+- Full batches wait too, and there's no way to flush the plan at shutdown.
+- A late call keeps the other batches' margins, even if using them would save an accepted item.
+- Crowding starts with the turn after a `:no_room`, even in the same call, and even if that item had been accepted before a late call. No other rejection starts or prolongs it.
 - Items that arrive in one call are admitted by deadline, then by length, then in the order given.
 - After a late call, items that were already accepted are placed again before that call's arrivals.
 - Among batches that an item pads equally, it joins the one to which it adds the least time, and then the first in `plan()`.
@@ -31,5 +31,5 @@
 - A worker runs its batches in order of deadline. A new, grown or moved batch goes after those that share its deadline.
 - A batch's items are in the order that they joined it, and dispatches are in order of worker.
 - A table's times needn't rise with size or length, since measurements are noisy. They're used as given.
-- A batch grows one item at a time, so a row that stops early rules out that length for the larger rows too. If it's the first row, such items are `:too_long`.
-- A `now` that's earlier than the last one is accepted, and breaks none of the rules above.
+- A batch grows one item at a time, so a row that stops early rules out that length for the larger rows too. A full batch stops there too. If it's the first row, such items are `:too_long`.
+- A `now` that's earlier than the last one is accepted, and breaks none of the rules above. It can find the batcher crowded again, since only `now` is compared with the deadlines.

@@ -52,11 +52,12 @@ That prints `essay is too_late` at once, and `worker 0 runs hello, thanks` after
 - **Times.** A size or a length that isn't in the table is rounded up to the next that is. The last row is the largest batch. A worker counts as busy for exactly the table's time from `now`, so use worst-case times that include handing the batch over.
 - **Padding.** A batch is padded to its longest item. Lengths 50 and 100 make a batch of 200, of which 25% is padding.
 - **Margin.** This is how late your calls may be, as when a timer fires late. The plan leaves that much spare time before every start. If a call is later still, the batches that missed their starts are formed again, and items that no longer fit are rejected.
-- **Rejections.** An item is `:too_long` if the table has no time for it alone, and `:too_late` if it can't finish even alone. It gets `:no_room` if it can neither join a batch nor run alone without making an accepted item late.
+- **Rejections.** An item is `:too_long` if the table has no time for it alone, and `:too_late` if it can't finish even alone. It gets `:no_room` if it can neither join a batch nor run alone without making an accepted item late. One that would fit alone may get `:crowded`.
 - **Grouping.** An item joins the batch to which it adds the least padding, or else starts a new one. That's greedy, so a full rearrangement could sometimes fit an item that gets `:no_room`.
-- **Overload.** A plan that's full leaves new batches no time to grow, so they stay small and the workers get through less. If your items all allow about the same wait, **that can outlast the overload.** In a simulation, workers that kept up with 3,000 items a second served under 1,500 from one burst onward. So after a `:no_room`, turn arrivals away yourself for about as long as a full batch takes. With a pause of 50 ms, the same workers recovered at once. Varied deadlines suffer less: the benchmark's workers keep up with 3,300 items a second, and serve about 2,500 when they're offered 20,000.
+- **Crowding.** A `:no_room` makes the batcher crowded until that item's deadline. Meanwhile, an arrival that can join a batch still does. One that could only start a batch gets `:crowded`, unless some worker has nothing running or planned, or has room for a full batch of that length by the item's deadline. A full batch is the largest that the table lets that length grow to. That's only a test for getting in, so the item is planned as a batch of one, and no time is set aside. Items that were already accepted never get `:crowded`.
+- **Overload.** Crowding keeps batches large, so you needn't pause after a rejection. The benchmark's workers keep up with 3,300 items a second, and serve about 3,100 when they're offered 20,000. At 3,000 a second, each due in 300 ms, a burst of 5,000 costs about 4,500 items, and then they serve every item again. Recovery isn't guaranteed: a few steady loads with short waits, mostly near the workers' capacity, go on losing items after a burst. NOTES.md has one that loses 35%.
 
-A call takes time in proportion to the number of workers. Each arrival and each dispatch adds time in proportion to the number of waiting batches, and under overload an arrival may ask every worker about each of those. bench/main.stet measures about 1 µs an item on 8 workers that keep up, 20 µs with 100,000 items waiting in batches of 32, and 75 µs on 128 overloaded workers. Smaller batches make a deep queue dearer: 80,000 items in batches of 4 take about 15 s to admit. Dispatches are timed from `now`, so keep a call short by passing a large backlog in parts.
+A call takes time in proportion to the number of workers. Each arrival and each dispatch adds time in proportion to the number of waiting batches, and under overload an arrival may ask every worker about each of those. bench/main.stet measures about 1 µs an item on 8 workers that keep up, 20 µs with 100,000 items waiting in batches of 32, and 65 µs on 128 overloaded workers. Smaller batches make a deep queue dearer: 80,000 items in batches of 4 take about 15 s to admit. Dispatches are timed from `now`, so keep a call short by passing a large backlog in parts.
 
 ## What's proved
 For every call of `decide`, with any table, settings and times:
@@ -66,20 +67,22 @@ For every call of `decide`, with any table, settings and times:
 - A worker only gets a batch once its last one has finished, by the table. It counts as busy for just that batch's time, and for no other reason.
 - No item is lost, repeated or made up. Each is either waiting, dispatched or rejected.
 - Items take turns: first those of any batches that missed their starts, and then the arrivals. Each group goes by deadline, then by length, then in the order given.
-- An item that could finish alone is accepted exactly if there's room at its turn. That means that it can run alone on some worker, or join a batch that some worker then has time for, with that worker's batches in any order and the margins kept. The other batches stay on their workers.
+- An item that could finish alone is accepted exactly if there's room at its turn, unless it gets `:crowded`. Room means that it can run alone on some worker, or join a batch that some worker then has time for, with that worker's batches in any order and the margins kept. The other batches stay on their workers. An item without room gets `:no_room`, and no rejection changes the plan.
+- An item with room gets `:crowded` exactly if it's an arrival, and at its turn the batcher is crowded, no worker is idle, it can join no batch, and no worker has room for a full batch of its length.
+- The batcher is crowded just when `now` is before the deadline of some item that has had `:no_room`. So until one has, no item with room is turned away.
 - An accepted item joins a batch if it can, and then the one to which it adds the least padding, and after that the least time.
-- If you call no later than the margin after `next_decision`, only that call's arrivals can be rejected. Such a call only gives `:no_room` if it accepts at least as many arrivals as there were workers with nothing running or planned.
+- If you call no later than the margin after `next_decision`, only that call's arrivals can be rejected. Such a call only gives `:no_room` or `:crowded` if it accepts at least as many arrivals as there were workers with nothing running or planned.
 - A batch is only dispatched when waiting longer than the margin would make it late, or leave too little time for the rest of its worker's plan. No other worker could have kept it waiting either, apart from those that start batches in the same call. So while any worker is idle, only a batch's own deadline starts it.
 - `next_decision` is exactly one margin before the earliest of the waiting batches' last moments.
 - The call returns, and doesn't panic. Running out of memory isn't covered.
 
-`plan()` is proved to list every waiting batch once, with its worker, its items and its last moment. Starting then lets it and the later batches on its worker meet their deadlines, and starting a microsecond later doesn't. `TimeTable.new` is proved to refuse exactly the malformed tables, and the table's lookup to round up as described.
+`plan()` is proved to list every waiting batch once, with its worker, its items and its last moment. Starting then lets it and the later batches on its worker meet their deadlines, and starting a microsecond later doesn't. `TimeTable.new` is proved to refuse exactly the malformed tables, the table's lookup to round up as described, and a full batch to be the largest that a length can grow to.
 
 Where the proofs stop:
 - Room and last moments are judged by the plan as it stands. Nothing says that the grouping, or the sharing of batches among workers, is the best possible. A batch that can't move might still wait longer if others were rearranged.
 - They're about the table's times, and not how long your workers really take.
-- Nothing says how many items get through under overload.
+- Nothing says how many items get through under overload, or that losses end after a burst.
 - They're checked for items that carry an Int, and `decide`'s for a Text too. The code never looks at that value.
 - To rely on there being no panic with your own item type, put `claim never panics` on your function that calls the package, as test/importer.sh does. A program that says `must not panic` can't be released with it, since Stet doesn't accept these proofs for that line.
 
-These are only tested: which worker a batch goes or moves to, how ties between batches are broken, which error a malformed table gets, and speed (test/load.sh and test/scaling.stet). The first two are checked by an independent auditor under random traffic (tests/rules.tests), which works out each call's rejections and plan for itself. Its callers are on time, late, or have a clock that goes back, and in one run many items share a deadline.
+These are only tested: which worker a batch goes or moves to, how ties between batches are broken, which error a malformed table gets, and speed (test/load.sh and test/scaling.stet). The first two are checked by an independent auditor under random traffic (tests/rules.tests), which works out each call's rejections and plan for itself. Its callers are on time, late, or have a clock that goes back, and in one run many items share a deadline. Recovery from a burst is only tested too, on the benchmark and on drawn loads of one length at up to 70% of the workers' capacity (tests/bursts.tests).
