@@ -55,8 +55,8 @@ test "workers that kept up before a burst keep up again soon after it" (seed: u1
   expect losses[5..].sum() == 0
 }
 
-// The first question in NOTES.md is about this. Each batch has room to fill when it's let in, but
-// the one ahead of it then waits until its last moment, and uses that room up.
+// README.md warns of this. Each batch has room to fill when it's let in, but the one ahead of it
+// then waits until its last moment, and uses that room up.
 test "near capacity and with short waits, a burst's losses can still go on" {
   rows = [(1, 10ms), (2, 11ms), (4, 13ms)].map(((size, time)) => Row { size, times: [time] })
   settings = Settings {
