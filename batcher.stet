@@ -87,7 +87,7 @@ pub fn Batcher.new(take settings: Settings) -> Batcher<T> {
     and result.max_padding == old settings.max_padding_percent
   claim result.workers.size == old settings.workers
   claim every each in result.workers {
-    each.margin == old settings.margin and each.free_at == MonotonicTime.distant_past()
+    each.margin == old settings.margin and each.status.free_at == MonotonicTime.distant_past()
   }
 
   claim every now: MonotonicTime { result.is_on_time(now) and not result.is_crowded(now) }
@@ -547,7 +547,7 @@ fn Batcher.start_due(edit self, now: MonotonicTime) -> List<Dispatch<T>> {
     dispatches.push(Dispatch {
       worker: number,
       padded_length: started.padded_length,
-      finishes_at: each.free_at,
+      finishes_at: each.status.free_at,
       items: started.into_items(),
     })
   }

@@ -89,12 +89,12 @@ spec fn keeps_workers_apart<T: Owned>(
     })
     and (every dispatch in dispatches {
       dispatch.worker < before.size
-        and before[dispatch.worker].free_at <= now
-        and after[dispatch.worker].free_at == dispatch.finishes_at
+        and before[dispatch.worker].status.free_at <= now
+        and after[dispatch.worker].status.free_at == dispatch.finishes_at
     })
     and every number in 0..before.size {
-      after[number].free_at >= before[number].free_at
-        and (after[number].free_at == before[number].free_at
+      after[number].status.free_at >= before[number].status.free_at
+        and (after[number].status.free_at == before[number].status.free_at
           or any dispatch in dispatches { dispatch.worker == number })
     }
 }
@@ -152,7 +152,8 @@ proof fn idle_worker_leaves_only_pressing<T: Owned>(
 ) {
   require could_not_move(dispatches, now, after)
   require every dispatch in dispatches {
-    dispatch.worker < after.size and now < dispatch.finishes_at == after[dispatch.worker].free_at
+    dispatch.worker < after.size
+      and now < dispatch.finishes_at == after[dispatch.worker].status.free_at
   }
 
   claim every dispatch in dispatches {
@@ -188,10 +189,10 @@ spec fn Batcher.is_replanned(self, before: Batcher<T>) -> Bool {
   @has_workers_of(before) and @crowded_until == before.crowded_until
 }
 
-// Says whether the settings are the same, and each worker is busy for just as long.
+// Says whether the settings are the same, and so is each worker's status.
 spec fn Batcher.has_workers_of(self, before: Batcher<T>) -> Bool {
   @has_settings_of(before)
-    and every number, each in @workers { each.free_at == before.workers[number].free_at }
+    and every number, each in @workers { each.status == before.workers[number].status }
 }
 
 spec fn Batcher.has_settings_of(self, before: Batcher<T>) -> Bool {

@@ -10,6 +10,7 @@ import ./last_moment {
   all_take_time, is_last_moment, last_moment, last_moment_is_last, last_moment_of_joined,
   removing_delays_nothing, slack_never_falls, ticks, work,
 }
+import ./status { Status }
 import ./time_table { TimeTable }
 
 pub type Margin = Duration where it >= 0s
@@ -29,7 +30,7 @@ pub type Worker<T: Owned> {
   // Every start may be this late. It's kept before each batch, since the delays of batches that run
   // back to back add up.
   pub readonly margin: Margin,
-  pub readonly free_at: MonotonicTime = MonotonicTime.distant_past(),
+  pub status: Status = Status {},
   pub readonly plan: List<Entry<T>> = [],
 }
   claim last_moment(jobs(@plan), @margin) >= 0
@@ -45,18 +46,19 @@ pub fn Worker.new(margin: Margin) -> Worker<T> { Worker { margin } }
 // Returns the earliest start that can be counted on. A start in this very call needs no margin.
 fn Worker.ready_at(self, now: MonotonicTime) -> MonotonicTime {
   // The claims about room are written in terms of this, so a slip here would change them too.
-  claim if @free_at <= now {
+  claim if @status.free_at <= now {
     result == now
   } else {
-    ticks(result) == min(ticks(@free_at) + @margin.micros(), ticks(MonotonicTime.distant_future()))
+    ticks(result)
+      == min(ticks(@status.free_at) + @margin.micros(), ticks(MonotonicTime.distant_future()))
   }
 
-  if @free_at <= now { now } else { @free_at + @margin }
+  if @status.free_at <= now { now } else { @status.free_at + @margin }
 }
 
 // Returns the earliest start that can be counted on if it's left to a later call.
 pub fn Worker.ready_later(self, now: MonotonicTime) -> MonotonicTime {
-  max(now + 1us, @free_at) + @margin
+  max(now + 1us, @status.free_at) + @margin
 }
 
 fn Worker.position_for(self, deadline: MonotonicTime) -> Size {
@@ -200,7 +202,7 @@ pub fn Worker.insert(edit self, slot: Slot, take batch: Batch<T>, now: ProofOnly
   }
 
   claim if not (old self).is_behind(now) { not @is_behind(now) }
-  claim @free_at == old @free_at and @margin == old @margin
+  claim @status == old @status and @margin == old @margin
 
   spec front = jobs(@plan)[..slot.position]
   spec back = jobs(@plan)[slot.position..]
@@ -231,7 +233,7 @@ pub fn Worker.remove(edit self, position: Size) -> Batch<T> {
     @start_by() >= (old self).start_by() + result.job.duration.micros() + @margin.micros()
   }
 
-  claim @free_at == old @free_at and @margin == old @margin
+  claim @status == old @status and @margin == old @margin
 
   spec before = jobs(@plan)
   entry = @plan.remove(position)
@@ -288,15 +290,17 @@ fn retime<T: Owned>(edit plan: [Entry<T>], margin: Margin) {
 pub fn Worker.due_at(self) -> MonotonicTime? {
   claim (result is none) == @plan.is_empty()
   claim if result is some(due) {
-    ticks(due) == max(ticks(@free_at), @start_by() - @margin.micros())
+    ticks(due) == max(ticks(@status.free_at), @start_by() - @margin.micros())
   }
 
   first = try @plan.first()
-  max(@free_at, first.latest_start - @margin)
+  max(@status.free_at, first.latest_start - @margin)
 }
 
 // Says whether the worker has nothing running and nothing planned.
-pub fn Worker.is_idle(self, now: MonotonicTime) -> Bool { @plan.is_empty() and @free_at <= now }
+pub fn Worker.is_idle(self, now: MonotonicTime) -> Bool {
+  @plan.is_empty() and @status.free_at <= now
+}
 
 pub fn Worker.is_due(self, now: MonotonicTime) -> Bool { @due_at() is some(due) and due <= now }
 
@@ -321,7 +325,7 @@ pub fn Worker.take_overdue(edit self, now: MonotonicTime) -> List<Item<T>> {
     any before in (old self).batches() { identical(each, before) }
   }
 
-  claim @free_at == old @free_at and @margin == old @margin
+  claim @status == old @status and @margin == old @margin
 
   if not @is_behind(now) { return [] }
 
@@ -349,9 +353,9 @@ pub fn Worker.take_overdue(edit self, now: MonotonicTime) -> List<Item<T>> {
 
 // Takes the first batch off the plan, and counts the worker as busy with it from now.
 pub fn Worker.start_next(edit self, now: MonotonicTime) -> Batch<T> {
-  proved require not @plan.is_empty(), @free_at <= now, not @is_behind(now)
+  proved require not @plan.is_empty(), @status.free_at <= now, not @is_behind(now)
   claim identical(result, (old @plan)[0].batch) and identical(@batches(), (old self).batches()[1..])
-  claim @free_at - now == result.job.duration and @free_at <= result.job.deadline
+  claim @status.free_at - now == result.job.duration and @status.free_at <= result.job.deadline
   claim @margin == old @margin
   claim @can_wait(now)
   claim (old self).start_by()
@@ -359,6 +363,6 @@ pub fn Worker.start_next(edit self, now: MonotonicTime) -> Batch<T> {
       - result.job.duration.micros()
 
   batch = @remove(0)
-  @free_at = now + batch.job.duration
+  @status.free_at = now + batch.job.duration
   batch
 }

@@ -43,7 +43,7 @@ pub spec fn Worker.must_start_by(self, position: Int, start: Int) -> Bool {
 pub spec fn Worker.can_wait(self, now: MonotonicTime) -> Bool {
   @plan.is_empty()
     or (@start_by() - @margin.micros() > ticks(now)
-      and @start_by() - @margin.micros() >= ticks(@free_at))
+      and @start_by() - @margin.micros() >= ticks(@status.free_at))
 }
 
 // Says whether a job at this position would meet its deadline, and so would the batches after it.
@@ -74,7 +74,11 @@ pub spec fn Worker.can_swap(self, position: Int, job: Job, now: MonotonicTime) -
 // Says whether the worker could finish both its plan and this job, and leave them all to a later
 // call that may be a whole margin late.
 pub spec fn Worker.can_keep_waiting(self, job: Job, now: MonotonicTime) -> Bool {
-  all_fit(jobs(@plan) + [job], max(ticks(now) + 1, ticks(@free_at)) + @margin.micros(), @margin)
+  all_fit(
+    jobs(@plan) + [job],
+    max(ticks(now) + 1, ticks(@status.free_at)) + @margin.micros(),
+    @margin,
+  )
 }
 
 pub spec fn Worker.is_later_slot(self, slot: Slot, job: Job, now: MonotonicTime) -> Bool {
