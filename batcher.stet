@@ -1,14 +1,16 @@
 // Forms batches as late as is safe, from a table of processing times and each item's own deadline.
 //
 // A Batcher reads no clock and runs nothing. Call `decide` whenever items arrive, and at the time
-// that it last asked for.
+// that it last asked for. To tell it what the workers really do, call `decide_with_reports`
+// instead.
 
 pub module
 
-part claim_terms, room, turns
+part claim_terms, reports, room, turns
 
 import ./batch { Batch, Job, copies, is_padded_to, job_alone, pads_within }
 import ./last_moment { ticks }
+import ./status
 import ./time_table
 import ./worker {
   Slot, Worker, idle_worker_has_time, latest_starts_are_last, taking_allows_swapping,
@@ -21,6 +23,7 @@ pub type Item<T: Owned> = batch.Item<T>
 pub type Percent = batch.Percent
 pub type WorkerCount = Int where it >= 1
 pub type Margin = worker.Margin
+pub type Report = status.Report
 
 pub data Settings {
   times: TimeTable,
@@ -55,6 +58,17 @@ pub data Decision<T: Owned> {
   next_decision: MonotonicTime?,
 }
 
+// A Decision for a caller that reports. It's a type of its own because other callers compare a
+// Decision or a Dispatch and take it apart, so a new field in either would break them.
+pub data NumberedDecision<T: Owned> {
+  // Each comes after its number, which counts from 1 across all workers and all calls.
+  dispatches: List<(Int, Dispatch<T>)>,
+  rejections: List<Rejection<T>>,
+  next_decision: MonotonicTime?,
+  // The ends that didn't count, and the reports on workers that don't exist, in the order given.
+  ignored: List<Report>,
+}
+
 // A batch that's waiting. Later arrivals may change any of this.
 pub data Planned<T: Owned> { worker: Size, items: List<Item<T>>, latest_start: MonotonicTime }
 
@@ -64,6 +78,7 @@ pub type Batcher<T: Owned> {
   workers: List<Worker<T>>,
   // The latest deadline of all the items that have had :no_room.
   crowded_until: MonotonicTime = MonotonicTime.distant_past(),
+  last_dispatch: Int = 0,
 }
   claim @workers.size >= 1
   claim every each in @workers { each.obeys(@times, @max_padding) }
@@ -188,6 +203,25 @@ pub fn Batcher.decide(
   decision = Decision { dispatches, rejections, next_decision: @next_decision() }
   prove stages.describe(old self, now, old arrivals, decision, self)
   decision
+}
+
+// Applies the reports in the order given, and then decides as `decide` does.
+pub fn Batcher.decide_with_reports(
+  edit self,
+  now: MonotonicTime,
+  reports: [Report],
+  take arrivals: List<Item<T>> = [],
+) -> NumberedDecision<T> {
+  ignored = @hear_all(reports)
+  Decision { dispatches, rejections, next_decision } = @decide(now, arrivals)
+
+  var numbered = List<(Int, Dispatch<T>)>()
+  for dispatch in take dispatches {
+    number = @workers[dispatch.worker].status.unended else panic("the batch has only just started")
+    numbered.push((number, dispatch))
+  }
+
+  NumberedDecision { dispatches: numbered, rejections, next_decision, ignored }
 }
 
 // Returns a copy of the waiting batches, by worker and then in the order that they'll run.
@@ -543,7 +577,8 @@ fn Batcher.start_due(edit self, now: MonotonicTime) -> List<Dispatch<T>> {
 
     if not each.is_due(now) { continue }
 
-    started = each.start_next(now)
+    @last_dispatch = number_after(@last_dispatch)
+    started = each.start_next(@last_dispatch, now)
     dispatches.push(Dispatch {
       worker: number,
       padded_length: started.padded_length,

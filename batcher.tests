@@ -381,3 +381,10 @@ test "an item that's placed again after a late call never gets :crowded" {
   expect rejected(batcher.decide(at(51ms))) == [(2, :no_room)]
   expect last_moments(batcher) == [([1], 52ms), ([3], 62ms)]
 }
+
+test "when the numbers run out, they start again" {
+  var batcher = new_batcher(workers: 2)
+  batcher.last_dispatch = Int.max_value() - 1
+  decision = batcher.decide_with_reports(at(0s), [], [item(1, 8, 10ms), item(2, 9, 10ms)])
+  expect decision.dispatches.map(each => each.0) == [Int.max_value(), 1]
+}

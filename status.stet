@@ -1,6 +1,21 @@
-// What's known about a real worker, from the batches that it was given.
+// What's known about a real worker, from the batches that it was given and the caller's reports.
+
+pub type Report =
+  | ended(dispatch: Int)  // The batch with this number is over, however it went.
 
 pub data Status {
   // The worker counts as busy until then.
   free_at: MonotonicTime = MonotonicTime.distant_past(),
+  // The number of its latest dispatch, unless that has been reported ended.
+  unended: Int? = none,
+}
+
+// Frees the worker, and returns true, if this is the first report of its latest dispatch's end.
+pub fn Status.end(edit self, dispatch: Int) -> Bool {
+  if @unended != dispatch { return false }
+
+  // This isn't `now`, or a clock that went back would find the worker busy again.
+  @free_at = MonotonicTime.distant_past()
+  @unended = none
+  true
 }

@@ -351,8 +351,8 @@ pub fn Worker.take_overdue(edit self, now: MonotonicTime) -> List<Item<T>> {
   overdue
 }
 
-// Takes the first batch off the plan, and counts the worker as busy with it from now.
-pub fn Worker.start_next(edit self, now: MonotonicTime) -> Batch<T> {
+// Takes the first batch off the plan, and counts the worker as busy with that dispatch from now.
+pub fn Worker.start_next(edit self, number: Int, now: MonotonicTime) -> Batch<T> {
   proved require not @plan.is_empty(), @status.free_at <= now, not @is_behind(now)
   claim identical(result, (old @plan)[0].batch) and identical(@batches(), (old self).batches()[1..])
   claim @status.free_at - now == result.job.duration and @status.free_at <= result.job.deadline
@@ -364,5 +364,6 @@ pub fn Worker.start_next(edit self, now: MonotonicTime) -> Batch<T> {
 
   batch = @remove(0)
   @status.free_at = now + batch.job.duration
+  @status.unended = number
   batch
 }

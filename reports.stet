@@ -1,0 +1,32 @@
+// How the caller's reports reach the workers.
+
+part of batcher
+
+// Applies the reports in order, and returns those that were ignored.
+fn Batcher.hear_all(edit self, reports: [Report]) -> List<Report> {
+  var ignored = List<Report>()
+  for report in reports {
+    if not @hear(report) { ignored.push(report) }
+  }
+
+  ignored
+}
+
+// Returns false if the report is ignored.
+fn Batcher.hear(edit self, report: Report) -> Bool {
+  match report {
+    :ended(dispatch) => {
+      var counts = false
+      for edit each in @workers {
+        if each.status.end(dispatch) { counts = true }
+      }
+
+      return counts
+    }
+  }
+}
+
+// No program lives to use up the numbers, but `decide` is proved never to panic, so they go round.
+fn number_after(number: Int) -> Int {
+  if number == Int.max_value() { 1 } else { number + 1 }
+}
