@@ -83,7 +83,7 @@ pub type Batcher<T: Owned> {
   claim @workers.size >= 1
   claim every each in @workers { each.obeys(@times, @max_padding) }
 
-// Why an item is taking a turn. An overdue one was accepted, but its batch missed its start.
+// Why an item is taking a turn. An overdue one was accepted, but its batch can't start in time.
 type Origin = arrival | overdue
 
 // A place in the plan of one of the workers.

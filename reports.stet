@@ -23,7 +23,14 @@ fn Batcher.hear(edit self, report: Report) -> Bool {
 
       return counts
     }
+
+    :busy(number, until) => {
+      edit each = @workers.get(number) else return false
+      each.status.keep_busy(until)
+    }
   }
+
+  true
 }
 
 // No program lives to use up the numbers, but `decide` is proved never to panic, so they go round.

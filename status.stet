@@ -1,7 +1,8 @@
 // What's known about a real worker, from the batches that it was given and the caller's reports.
 
 pub type Report =
-  | ended(dispatch: Int)  // The batch with this number is over, however it went.
+  | ended(dispatch: Int)                     // The batch with this number is over, however it went.
+  | busy(worker: Int, until: MonotonicTime)  // It's busy at least that long.
 
 pub data Status {
   // The worker counts as busy until then.
@@ -19,3 +20,5 @@ pub fn Status.end(edit self, dispatch: Int) -> Bool {
   @unended = none
   true
 }
+
+pub fn Status.keep_busy(edit self, until: MonotonicTime) { @free_at = max(@free_at, until) }

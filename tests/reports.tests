@@ -1,5 +1,5 @@
 // What reports do, as a caller sees it.
-import ../batcher { Batcher, Item, Margin, NumberedDecision, Reason, Settings, WorkerCount }
+import ../batcher { Batcher, Item, Margin, NumberedDecision, Reason, Report, Settings, WorkerCount }
 import ../helpers { at, item, sample_times }
 
 fn new_batcher(workers: WorkerCount = 1, margin: Margin = 0s) -> Batcher<Int> {
@@ -20,6 +20,13 @@ fn rejected(decision: NumberedDecision<Int>) -> List<(Int, Reason)> {
   decision.rejections.map(rejection => (rejection.item.value, rejection.reason))
 }
 
+// Returns each waiting batch's worker, items and last moment.
+fn planned(batcher: Batcher<Int>) -> List<(Int, List<Int>, Duration)> {
+  batcher.plan().map(batch => {
+    (Int(batch.worker), batch.items.map(each => each.value), batch.latest_start - at(0s))
+  })
+}
+
 test "dispatches are numbered across all workers, and those from `decide` count too" {
   var batcher = new_batcher(workers: 2)
   expect started(batcher.decide_with_reports(at(0s), [], [long_item(), item(1, 10, 10ms)]))
@@ -32,6 +39,9 @@ test "an early end is room at once, but batches still wait until their last mome
   var batcher = new_batcher()
   _ = batcher.decide(at(0s), [long_item()])
   var untold = copy batcher
+  if each(false, true) {
+    _ = batcher.decide_with_reports(at(10ms), [:busy(0, at(90ms))])
+  }
 
   arrivals = [item(1, 10, 30ms), item(2, 100, 200ms)]
   decision = batcher.decide_with_reports(at(20ms), [:ended(1)], arrivals)
@@ -64,4 +74,47 @@ test "a worker that an end has freed stays free if the clock goes back" {
   _ = batcher.decide(at(0s), [long_item()])
   _ = batcher.decide_with_reports(at(20ms), [:ended(1)])
   expect started(batcher.decide_with_reports(at(15ms), [], [item(1, 10, 25ms)])) == [(2, 0, [1])]
+}
+
+test "a busy worker's batch is formed again, and a shorter busy takes nothing back" {
+  var batcher = new_batcher()
+  _ = batcher.decide(at(0s), [item(1, 10, 62ms), item(2, 10, 62ms), item(3, 10, 72ms)])
+  expect planned(batcher) == [(0, [1, 2, 3], 46ms)]
+
+  expect rejected(batcher.decide_with_reports(at(10ms), [:busy(0, at(51ms))])) == [(2, :no_room)]
+  expect planned(batcher) == [(0, [1], 52ms), (0, [3], 62ms)]
+
+  decision = batcher.decide_with_reports(at(11ms), [:busy(0, at(20ms))], [item(4, 10, 40ms)])
+  expect decision.ignored == [] and rejected(decision) == [(4, :no_room)]
+}
+
+test "a batch needs its margin after a worker that's reported busy" {
+  var batcher = new_batcher(margin: 2ms)
+  expect batcher.decide(at(0s), [item(1, 10, 50ms)]).next_decision == at(38ms)
+
+  harmless = batcher.decide_with_reports(at(10ms), [:busy(0, at(38ms))])
+  expect harmless.next_decision == at(38ms) and planned(batcher) == [(0, [1], 40ms)]
+
+  decision = batcher.decide_with_reports(at(11ms), [:busy(0, at(39ms))])
+  expect rejected(decision) == [(1, :no_room)] and decision.next_decision is none
+}
+
+test "an end only undoes the reports that came before it, even if it's repeated" {
+  var batcher = new_batcher()
+  _ = batcher.decide(at(0s), [long_item()])
+  var other = copy batcher
+
+  (busy, arrivals) = (Report.busy(0, at(90ms)), [item(1, 10, 30ms)])
+  expect started(batcher.decide_with_reports(at(20ms), [busy, :ended(1)], arrivals)).size == 1
+
+  decision = other.decide_with_reports(at(20ms), [:ended(1), busy, :ended(1)], arrivals)
+  expect rejected(decision) == [(1, :no_room)] and decision.ignored == [:ended(1)]
+}
+
+test "a report on a worker that doesn't exist changes nothing" {
+  var batcher = new_batcher(workers: 2)
+  number = each(Int.min_value(), -1, 2, Int.max_value())
+  reports: List<Report> = [:busy(number, at(1h))]
+  decision = batcher.decide_with_reports(at(0s), reports, [long_item(), item(1, 10, 10ms)])
+  expect decision.ignored == reports and started(decision).size == 2
 }
