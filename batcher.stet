@@ -46,7 +46,7 @@ pub data Dispatch<T: Owned> {
 pub type Reason =
   | too_long  // The table has no time for an item of this length.
   | too_late  // It would miss its deadline even if it started now, alone.
-  | no_room   // The workers are taken by items that were accepted before it.
+  | no_room   // The workers are down, busy, or taken by items that were accepted before it.
   | crowded   // It would fit alone, but room is short, and its batch would have no time to fill.
 
 pub data Rejection<T: Owned> { item: Item<T>, reason: Reason }

@@ -28,6 +28,11 @@ fn Batcher.hear(edit self, report: Report) -> Bool {
       edit each = @workers.get(number) else return false
       each.status.keep_busy(until)
     }
+
+    :down(number) | :up(number) => {
+      edit each = @workers.get(number) else return false
+      each.status.is_down = report is :down(_)
+    }
   }
 
   true

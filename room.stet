@@ -11,7 +11,9 @@ spec fn Batcher.lets_in(self, item: Item<T>, origin: Origin, now: MonotonicTime)
 // in those can't change it too.
 spec fn Batcher.crowds_out(self, item: Item<T>, now: MonotonicTime) -> Bool {
   now < @crowded_until
-    and (every each in @workers { not each.plan.is_empty() or each.status.free_at > now })
+    and (every each in @workers {
+      not each.plan.is_empty() or each.status.free_at > now or each.status.is_down
+    })
     and @is_best(none, item, now)
     and not @has_room_for_full_batch(item, now)
 }

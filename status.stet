@@ -3,12 +3,15 @@
 pub type Report =
   | ended(dispatch: Int)                     // The batch with this number is over, however it went.
   | busy(worker: Int, until: MonotonicTime)  // It's busy at least that long.
+  | down(worker: Int)                        // It can take no batch until it's reported up.
+  | up(worker: Int)
 
 pub data Status {
   // The worker counts as busy until then.
   free_at: MonotonicTime = MonotonicTime.distant_past(),
   // The number of its latest dispatch, unless that has been reported ended.
   unended: Int? = none,
+  is_down: Bool = false,
 }
 
 // Frees the worker, and returns true, if this is the first report of its latest dispatch's end.

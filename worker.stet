@@ -44,15 +44,19 @@ pub data Slot { position: Size, reaches_back_to: MonotonicTime }
 pub fn Worker.new(margin: Margin) -> Worker<T> { Worker { margin } }
 
 // Returns the earliest start that can be counted on. A start in this very call needs no margin.
+// A worker that's down is never ready, so it has room for nothing, and its whole plan is overdue.
 fn Worker.ready_at(self, now: MonotonicTime) -> MonotonicTime {
   // The claims about room are written in terms of this, so a slip here would change them too.
-  claim if @status.free_at <= now {
+  claim if @status.is_down {
+    result == MonotonicTime.distant_future()
+  } else if @status.free_at <= now {
     result == now
   } else {
     ticks(result)
       == min(ticks(@status.free_at) + @margin.micros(), ticks(MonotonicTime.distant_future()))
   }
 
+  if @status.is_down { return MonotonicTime.distant_future() }
   if @status.free_at <= now { now } else { @status.free_at + @margin }
 }
 
@@ -297,9 +301,9 @@ pub fn Worker.due_at(self) -> MonotonicTime? {
   max(@status.free_at, first.latest_start - @margin)
 }
 
-// Says whether the worker has nothing running and nothing planned.
+// Says whether the worker is up, and has nothing running and nothing planned.
 pub fn Worker.is_idle(self, now: MonotonicTime) -> Bool {
-  @plan.is_empty() and @status.free_at <= now
+  @plan.is_empty() and @status.free_at <= now and not @status.is_down
 }
 
 pub fn Worker.is_due(self, now: MonotonicTime) -> Bool { @due_at() is some(due) and due <= now }

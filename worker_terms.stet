@@ -74,11 +74,12 @@ pub spec fn Worker.can_swap(self, position: Int, job: Job, now: MonotonicTime) -
 // Says whether the worker could finish both its plan and this job, and leave them all to a later
 // call that may be a whole margin late.
 pub spec fn Worker.can_keep_waiting(self, job: Job, now: MonotonicTime) -> Bool {
-  all_fit(
-    jobs(@plan) + [job],
-    max(ticks(now) + 1, ticks(@status.free_at)) + @margin.micros(),
-    @margin,
-  )
+  not @status.is_down
+    and all_fit(
+      jobs(@plan) + [job],
+      max(ticks(now) + 1, ticks(@status.free_at)) + @margin.micros(),
+      @margin,
+    )
 }
 
 pub spec fn Worker.is_later_slot(self, slot: Slot, job: Job, now: MonotonicTime) -> Bool {

@@ -55,8 +55,9 @@ test "an end only counts for a worker's latest dispatch, and only once" {
   _ = batcher.decide(at(0s), [long_item(), item(1, 10, 50ms)])
   expect started(batcher.decide_with_reports(at(40ms), [])) == [(2, 0, [1])]
 
-  stale = batcher.decide_with_reports(at(42ms), [:ended(1), :ended(7)], [item(2, 10, 55ms)])
-  expect stale.ignored == [:ended(1), :ended(7)] and rejected(stale) == [(2, :no_room)]
+  reports: List<Report> = [:ended(1), :ended(7), :down(1)]
+  stale = batcher.decide_with_reports(at(42ms), reports, [item(2, 10, 55ms)])
+  expect stale.ignored == reports and rejected(stale) == [(2, :no_room)]
 
   repeated = batcher.decide_with_reports(at(44ms), [:ended(2), :ended(2)], [item(3, 10, 54ms)])
   expect repeated.ignored == [:ended(2)] and started(repeated) == [(3, 0, [3])]
@@ -114,7 +115,74 @@ test "an end only undoes the reports that came before it, even if it's repeated"
 test "a report on a worker that doesn't exist changes nothing" {
   var batcher = new_batcher(workers: 2)
   number = each(Int.min_value(), -1, 2, Int.max_value())
-  reports: List<Report> = [:busy(number, at(1h))]
+  reports: List<Report> = [:busy(number, at(1h)), :down(number), :up(number), :down(number)]
   decision = batcher.decide_with_reports(at(0s), reports, [long_item(), item(1, 10, 10ms)])
   expect decision.ignored == reports and started(decision).size == 2
+}
+
+test "a batch leaves a worker that's down, and none waits there until it's up" {
+  var batcher = new_batcher(workers: 2)
+  _ = batcher.decide(at(0s), [item(1, 10, 100ms)])
+  expect planned(batcher) == [(0, [1], 90ms)]
+  expect rejected(batcher.decide_with_reports(at(10ms), [:down(0)])) == []
+  expect planned(batcher) == [(1, [1], 90ms)]
+  expect batcher.decide(at(20ms), [item(2, 100, 95ms)]).next_decision == at(50ms)
+
+  var other = copy batcher
+  expect started(batcher.decide_with_reports(at(50ms), [])) == [(1, 1, [2])]
+  expect started(other.decide_with_reports(at(50ms), [:up(0)])) == []
+  expect planned(other) == [(0, [2], 55ms), (1, [1], 90ms)]
+}
+
+test "a worker that's down loses its waiting items, and stays busy for as long as it was" {
+  var batcher = new_batcher()
+  _ = batcher.decide(at(0s), [long_item(), item(1, 10, 500ms)])
+  expect rejected(batcher.decide_with_reports(at(5ms), [:down(0), :up(0)])) == []
+  expect planned(batcher) == [(0, [1], 490ms)]
+
+  down = batcher.decide_with_reports(at(10ms), [:down(0)])
+  expect rejected(down) == [(1, :no_room)] and started(down) == [] and down.next_decision is none
+
+  var other = copy batcher
+  arrivals = [item(2, 10, 45ms), item(3, 10, 55ms)]
+  expect rejected(batcher.decide_with_reports(at(15ms), [:up(0)], arrivals))
+    == [(2, :no_room), (3, :crowded)]
+
+  ended = other.decide_with_reports(at(15ms), [:ended(1)], arrivals)
+  expect rejected(ended) == [(2, :no_room), (3, :no_room)] and ended.ignored == []
+}
+
+test "a worker that's down isn't idle" {
+  var batcher = new_batcher(workers: 2)
+  first = batcher.decide_with_reports(at(0s), [:down(1)], [long_item(), item(1, 10, 45ms)])
+  expect started(first) == [(1, 0, [0])] and rejected(first) == [(1, :no_room)]
+  expect rejected(batcher.decide_with_reports(at(5ms), [], [item(2, 10, 55ms)])) == [(2, :crowded)]
+  expect started(batcher.decide_with_reports(at(6ms), [:up(1)], [item(3, 10, 16ms)]))
+    == [(2, 1, [3])]
+}
+
+test "while every worker is down, an item that could finish alone has no room" {
+  var batcher = new_batcher(workers: 2)
+  patient = Item { value: 3, length: 10, deadline: MonotonicTime.distant_future() }
+  arrivals = [item(1, 10, 9ms), item(2, 101, 1s), patient]
+  decision = batcher.decide_with_reports(at(0s), [:down(0), :down(1)], arrivals)
+  expect rejected(decision) == [(1, :too_late), (2, :too_long), (3, :no_room)]
+}
+
+test "down and up may be repeated, and the last one stands" {
+  var batcher = new_batcher()
+  reports: List<Report> = [:up(0), :down(0), :down(0), :up(0)]
+  decision = batcher.decide_with_reports(at(0s), reports, [long_item()])
+  expect decision.ignored == [] and started(decision) == [(1, 0, [0])]
+}
+
+test "the items of a down worker and of a late call take turns as one group, before arrivals" {
+  var batcher = new_batcher(workers: 2)
+  _ = batcher.decide(at(0s), [item(1, 10, 105ms)])
+  _ = batcher.decide(at(0s), [item(2, 100, 100ms), item(3, 100, 101ms)])
+  expect planned(batcher) == [(0, [1], 95ms), (1, [2, 3], 50ms)]
+
+  decision = batcher.decide_with_reports(at(60ms), [:down(0)], [item(4, 10, 70ms)])
+  expect started(decision) == [(1, 1, [2])]
+  expect rejected(decision) == [(3, :no_room), (1, :no_room), (4, :no_room)]
 }
