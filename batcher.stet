@@ -23,6 +23,7 @@ pub type Item<T: Owned> = batch.Item<T>
 pub type Percent = batch.Percent
 pub type WorkerCount = Int where it >= 1
 pub type Margin = worker.Margin
+pub type Allowance = status.Allowance
 pub type Report = status.Report
 
 pub data Settings {
@@ -33,6 +34,9 @@ pub data Settings {
   // How late your calls of `decide` may be. It has no default, since 0s only suits a simulated
   // clock. On a real one, every timer would fire just after its batch's last moment.
   margin: Margin,
+  // By setting this, you promise to report every batch's end. A call that finds a worker's time up,
+  // and its end not reported, then counts it as busy for this much longer.
+  overrun_allowance: Allowance? = none,
 }
 
 // A batch to start now. Workers are numbered from 0.
@@ -75,6 +79,7 @@ pub data Planned<T: Owned> { worker: Size, items: List<Item<T>>, latest_start: M
 pub type Batcher<T: Owned> {
   times: TimeTable,
   max_padding: Percent,
+  overrun_allowance: Allowance?,
   workers: List<Worker<T>>,
   // The latest deadline of all the items that have had :no_room.
   crowded_until: MonotonicTime = MonotonicTime.distant_past(),
@@ -110,14 +115,16 @@ pub fn Batcher.new(take settings: Settings) -> Batcher<T> {
   Batcher {
     workers: List.filled_by(settings.workers, _ => Worker<T>.new(settings.margin)),
     max_padding: settings.max_padding_percent,
+    overrun_allowance: settings.overrun_allowance,
     times: settings.times,
   }
 }
 
 // Accepts or rejects each arrival, and returns the batches that can't wait any longer.
 //
-// If the call is later than the margin allows, the batches that missed their starts are formed
-// again, and any of their items that no longer fit are rejected.
+// If the call is later than the margin allows, or a worker is down or busy for longer than planned,
+// the batches that can't start in time are formed again, and any of their items that no longer fit
+// are rejected.
 pub fn Batcher.decide(
   edit self,
   now: MonotonicTime,
@@ -181,6 +188,7 @@ pub fn Batcher.decide(
         + rejected_copies(result.rejections, item)
   }
 
+  @allow_for_overruns(now)
   overdue = @take_overdue(now)
   spec caught_up = self
   var rejections = @admit_all(overdue, :overdue, now)

@@ -1,4 +1,4 @@
-// How the caller's reports reach the workers.
+// How the caller's reports, and any ends that it hasn't reported, change the workers' statuses.
 
 part of batcher
 
@@ -36,6 +36,11 @@ fn Batcher.hear(edit self, report: Report) -> Bool {
   }
 
   true
+}
+
+fn Batcher.allow_for_overruns(edit self, now: MonotonicTime) {
+  allowance = @overrun_allowance else return
+  for edit each in @workers { each.status.allow_for_overrun(now, allowance) }
 }
 
 // No program lives to use up the numbers, but `decide` is proved never to panic, so they go round.

@@ -6,6 +6,8 @@ pub type Report =
   | down(worker: Int)                        // It can take no batch until it's reported up.
   | up(worker: Int)
 
+pub type Allowance = Duration where it > 0s
+
 pub data Status {
   // The worker counts as busy until then.
   free_at: MonotonicTime = MonotonicTime.distant_past(),
@@ -25,3 +27,8 @@ pub fn Status.end(edit self, dispatch: Int) -> Bool {
 }
 
 pub fn Status.keep_busy(edit self, until: MonotonicTime) { @free_at = max(@free_at, until) }
+
+// Keeps the worker busy for a while longer, if its time is up and its batch hasn't ended.
+pub fn Status.allow_for_overrun(edit self, now: MonotonicTime, allowance: Allowance) {
+  if @free_at <= now and @unended is not none { @free_at = now + allowance }
+}

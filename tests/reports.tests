@@ -1,9 +1,21 @@
-// What reports do, as a caller sees it.
-import ../batcher { Batcher, Item, Margin, NumberedDecision, Reason, Report, Settings, WorkerCount }
+// What reports and the overrun allowance do, as a caller sees it.
+import ../batcher {
+  Allowance, Batcher, Item, Margin, NumberedDecision, Reason, Report, Settings, WorkerCount,
+}
 import ../helpers { at, item, sample_times }
 
-fn new_batcher(workers: WorkerCount = 1, margin: Margin = 0s) -> Batcher<Int> {
-  Batcher<Int>.new(Settings { times: sample_times(), workers, max_padding_percent: 20, margin })
+fn new_batcher(
+  workers: WorkerCount = 1,
+  margin: Margin = 0s,
+  allowance: Allowance? = none,
+) -> Batcher<Int> {
+  Batcher<Int>.new(Settings {
+    times: sample_times(),
+    workers,
+    max_padding_percent: 20,
+    margin,
+    overrun_allowance: allowance,
+  })
 }
 
 // If this arrives at 0, it's dispatch 1, on worker 0, until 40 ms.
@@ -186,3 +198,55 @@ test "the items of a down worker and of a late call take turns as one group, bef
   expect started(decision) == [(1, 1, [2])]
   expect rejected(decision) == [(3, :no_room), (1, :no_room), (4, :no_room)]
 }
+
+// Returns a batcher that's running the long item, with one item planned for 40 ms and one for 110.
+fn back_to_back(workers: WorkerCount) -> Batcher<Int> {
+  var batcher = new_batcher(workers, allowance: 5ms)
+  decision = batcher.decide(at(0s), [long_item(), item(1, 10, 50ms), item(2, 100, 150ms)])
+  expect decision.dispatches.size == 1 and decision.next_decision == at(40ms)
+  batcher
+}
+
+test "a worker that overruns is given nothing more, and asks for no extra calls" {
+  var batcher = back_to_back(workers: 1)
+  first = batcher.decide_with_reports(at(40ms), [])
+  expect rejected(first) == [(1, :no_room)] and started(first) == []
+  expect first.next_decision == at(110ms)
+
+  second = batcher.decide_with_reports(at(110ms), [])
+  expect rejected(second) == [(2, :no_room)] and started(second) == []
+  expect second.next_decision is none
+}
+
+test "an end that's reported in the same call is no overrun" {
+  var batcher = back_to_back(workers: 1)
+  expect started(batcher.decide_with_reports(at(40ms), [:ended(1)])) == [(2, 0, [1])]
+}
+
+test "a batch that was waiting for a worker that overruns goes to another" {
+  var batcher = back_to_back(workers: 2)
+  expect started(batcher.decide_with_reports(at(40ms), [])) == [(2, 1, [1])]
+}
+
+test "the allowance counts from now, and only once the worker's time is up" {
+  var batcher = new_batcher(allowance: 5ms)
+  _ = batcher.decide(at(0s), [long_item()])
+  expect batcher.decide(at(39ms), [item(1, 10, 50ms)]).rejections == []
+
+  // The second of these calls finds it still busy from the first.
+  expect batcher.decide(at(60ms)).rejections.size == 1
+  expect batcher.decide(at(64ms), [item(2, 10, 75ms)]).rejections == []
+  expect batcher.decide(at(65ms)).rejections.size == 1
+}
+
+test "a worker that comes back up still needs its last batch reported ended" {
+  var batcher = new_batcher(allowance: 5ms)
+  _ = batcher.decide(at(0s), [long_item()])
+  _ = batcher.decide_with_reports(at(10ms), [:down(0)])
+  expect rejected(batcher.decide_with_reports(at(1s), [:up(0)], [item(1, 10, 1010ms)]))
+    == [(1, :no_room)]
+  expect started(batcher.decide_with_reports(at(1s), [:ended(1)], [item(2, 10, 1010ms)]))
+    == [(2, 0, [2])]
+}
+
+expect Allowance.of(0s) is none and Allowance.of(1us) is not none
