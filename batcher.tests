@@ -172,7 +172,7 @@ test "the plan shows each batch's last moment, without the margin" {
   ]
 }
 
-data Call { now: MonotonicTime, arrivals: List<Item<Int>> }
+data Call { now: MonotonicTime, reports: List<Report>, arrivals: List<Item<Int>> }
 
 // Generated values lean toward the ends of their ranges, and these clocks may run backward.
 test "extreme times and margins lose no item" (
@@ -181,6 +181,7 @@ test "extreme times and margins lose no item" (
   margin: Margin,
   padding: Percent,
   has_two_workers: Bool,
+  overrun_allowance: Allowance?,
   calls: List<Call>,
 ) {
   (quick, slow) = (max(short.abs(), 1us), max(long.abs(), 1us))
@@ -189,13 +190,20 @@ test "extreme times and margins lose no item" (
     [Row { size: 1, times: [quick, slow] }, Row { size: 3, times: [slow, quick] }],
   )
   workers = if has_two_workers { 2 } else { 1 }
-  var batcher = Batcher<Int>.new(Settings { times, workers, max_padding_percent: padding, margin })
+  var batcher = Batcher<Int>.new(Settings {
+    times,
+    workers,
+    max_padding_percent: padding,
+    margin,
+    overrun_allowance,
+  })
+
   var waiting = 0
   for call in calls {
-    decision = batcher.decide(call.now, call.arrivals)
+    decision = batcher.decide_with_reports(call.now, call.reports, call.arrivals)
     waiting += call.arrivals.size
       - decision.rejections.size
-      - started(decision).sum(values => values.size)
+      - decision.dispatches.sum(((_, dispatch)) => dispatch.items.size)
     expect batcher.plan().sum(planned => planned.items.size) == waiting
   }
 }

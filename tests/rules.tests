@@ -3,11 +3,12 @@
 // trying every choice, which items each call has to reject and where it has to put the others.
 import random
 import ../batcher {
-  Batcher, Decision, Dispatch, Item, Planned, Reason, Rejection, Row, Settings, TimeTable,
+  Batcher, Decision, Dispatch, Item, Planned, Reason, Rejection, Report, Row, Settings, TimeTable,
 }
 
 const sizes = [1, 2, 3, 6]
 const lengths = [2, 5, 9]
+const after_every_deadline = 1_000_000
 
 // A batch as the auditor sees it.
 data Work { duration: Int, deadline: Int }
@@ -25,6 +26,11 @@ type Auditor {
   busy_until: List<Int>,
   waiting: Map<Int, Item<Int>> = Map(),
   had_no_room: List<Item<Int>> = [],
+  allowance: Int?,
+  // The worker of each dispatch so far, from number 1 on.
+  given_to: List<Int> = [],
+  ended: Set<Int> = Set(),
+  down: Set<Int> = Set(),
 }
 
 fn moment(micros: Int) -> MonotonicTime { MonotonicTime.distant_past() + micros * 1us }
@@ -76,11 +82,13 @@ fn Auditor.queue(self, plan: [Group], worker: Int) -> List<Work> {
 }
 
 fn Auditor.ready(self, worker: Int, now: Int) -> Int {
+  if @down.has(worker) { return after_every_deadline }
   if @busy_until[worker] <= now { now } else { @busy_until[worker] + @margin }
 }
 
 // Returns the earliest start that can be left to a later call.
 fn Auditor.ready_later(self, worker: Int, now: Int) -> Int {
+  if @down.has(worker) { return after_every_deadline }
   max(@busy_until[worker], now + 1) + @margin
 }
 
@@ -149,7 +157,7 @@ fn Auditor.is_crowded_out(self, plan: [Group], item: Item<Int>, now: Int) -> Boo
   while @time(full.size + 1, item.length) is not none { full.push(item) }
 
   is_any_idle = any worker, until in @busy_until {
-    until <= now and @queue(plan, worker).is_empty()
+    until <= now and @queue(plan, worker).is_empty() and not @down.has(worker)
   }
 
   @had_no_room.any(other => now < micros(other.deadline))
@@ -188,6 +196,49 @@ fn Auditor.admit(
   }
 
   rejected
+}
+
+fn Auditor.latest_dispatch(self, worker: Int) -> Int? {
+  (try @given_to.find_last_where(other => other == worker)) + 1
+}
+
+fn Auditor.owes_an_end(self, worker: Int) -> Bool {
+  @allowance is not none and @latest_dispatch(worker) is some(number) and not @ended.has(number)
+}
+
+fn Auditor.counts(self, report: Report) -> Bool {
+  match report {
+    :ended(number) => @given_to.get(number - 1) is some(worker)
+      and @latest_dispatch(worker) == number
+      and not @ended.has(number)
+    :busy(worker, _) | :down(worker) | :up(worker) => 0 <= worker < @busy_until.size
+  }
+}
+
+// Applies the reports and then the allowance, and returns the reports that change nothing.
+fn Auditor.hear(edit self, reports: [Report], now: Int) -> List<Report> {
+  var ignored = List<Report>()
+  for report in reports {
+    match report {
+      _ if not @counts(report) => ignored.push(report)
+      :ended(number) => {
+        @ended.add(number)
+        @busy_until[@given_to[number - 1]] = 0
+      }
+
+      :busy(worker, until) => @busy_until[worker] = max(@busy_until[worker], micros(until))
+      :down(worker) => @down.add(worker)
+      :up(worker) => @down.retain(other => other != worker)
+    }
+  }
+
+  for worker in 0..@busy_until.size {
+    if @busy_until[worker] <= now and @owes_an_end(worker) and @allowance is some(allowance) {
+      @busy_until[worker] = now + allowance
+    }
+  }
+
+  ignored
 }
 
 // Takes batches off the front of each worker's queue until the rest can finish.
@@ -230,7 +281,9 @@ fn Auditor.check_dispatch(edit self, dispatch: Dispatch<Int>, now: Int) {
   expect dispatch.padded_length == longest(dispatch.items)
   expect not @pads_too_much(dispatch.items)
   expect @busy_until[dispatch.worker] <= now
+  expect not @down.has(dispatch.worker) and not @owes_an_end(dispatch.worker)
   @busy_until[dispatch.worker] = now + work.duration
+  @given_to.push(dispatch.worker)
 }
 
 fn Auditor.check_plan(self, plan: [Planned<Int>], next_decision: MonotonicTime?, now: Int) {
@@ -251,16 +304,46 @@ fn Auditor.check_plan(self, plan: [Planned<Int>], next_decision: MonotonicTime?,
   expect due.all(time => time > now)
 }
 
+// Hears the reports, makes the call, and checks its dispatches' numbers and what it ignored.
+fn Auditor.decide(
+  edit self,
+  edit batcher: Batcher<Int>,
+  now: Int,
+  reports: [Report],
+  arrivals: [Item<Int>],
+) -> Decision<Int> {
+  ignored = @hear(reports, now)
+  if reports.is_empty() { return batcher.decide(moment(now), arrivals) }
+
+  numbered = batcher.decide_with_reports(moment(now), reports, arrivals)
+  expect numbered.ignored == ignored
+  for at, (number, _) in numbered.dispatches { expect number == @given_to.size + at + 1 }
+
+  Decision {
+    dispatches: numbered.dispatches.map(each => each.1),
+    rejections: numbered.rejections,
+    next_decision: numbered.next_decision,
+  }
+}
+
 // Makes one call, and checks all that it did.
 fn Auditor.call(
   edit self,
   edit batcher: Batcher<Int>,
   now: Int,
+  reports: [Report],
   arrivals: [Item<Int>],
   is_on_time: Bool,
 ) -> Decision<Int> {
   var expected = groups(batcher.plan())
-  decision = batcher.decide(moment(now), arrivals)
+  was_busy_until = copy @busy_until
+  decision = @decide(edit batcher, now, reports, arrivals)
+  let_down = expected
+    .filter(batch => {
+      @down.has(batch.worker) or @busy_until[batch.worker] > max(was_busy_until[batch.worker], now)
+    })
+    .flat_map(batch => batch.items)
+
   plan = batcher.plan()
   rejected = decision.rejections.map(rejection => rejection.item)
 
@@ -276,7 +359,10 @@ fn Auditor.call(
   started = decision.dispatches.map(batch => Group { worker: batch.worker, items: batch.items })
   expect (started + groups(plan)).sorted_by(batch => batch.worker) == expected
 
-  if is_on_time { expect rejected.all(item => arrivals.has(item)) }
+  if is_on_time {
+    expect rejected.all(item => arrivals.has(item) or let_down.has(item))
+  }
+
   for item in rejected { expect @waiting.swap_remove(item.value) == item }
   for dispatch in decision.dispatches {
     @check_dispatch(dispatch, now)
@@ -303,6 +389,19 @@ fn random_grid(edit rng: random.Rng) -> List<List<Int>> {
   grid
 }
 
+// Most ends are of recent dispatches. Some are stale, repeated or ahead of their batches, and some
+// of the workers don't exist.
+fn Auditor.random_report(self, edit rng: random.Rng, now: Int) -> Report {
+  workers = @busy_until.size
+  worker = if rng.chance(0.1) { [-1, workers][rng.below(2)] } else { rng.below(workers) }
+  match rng.below(10) {
+    0 => :down(worker)
+    1..=3 => :up(worker)
+    4 => :busy(worker, moment(now + rng.between(-3, 20)))
+    else => :ended(@given_to.size + 1 - rng.below(workers + 2))
+  }
+}
+
 // Deadlines are rounded up to a multiple of `deadline_step`.
 fn run(
   seed: Int,
@@ -310,6 +409,8 @@ fn run(
   may_go_back: Bool = false,
   extra_workers: Int = 0,
   deadline_step: Int = 1,
+  has_reports: Bool = false,
+  allowance: Int? = none,
 ) {
   var rng = random.new(seed)
   workers = rng.between(1, 3) + extra_workers
@@ -327,9 +428,10 @@ fn run(
     workers,
     max_padding_percent: percent,
     margin: margin * 1us,
+    overrun_allowance: if allowance is some(time) { time * 1us } else { none },
   })
 
-  var auditor = Auditor { grid, percent, margin, busy_until: List.filled(workers, 0) }
+  var auditor = Auditor { grid, percent, margin, busy_until: List.filled(workers, 0), allowance }
 
   var now = 0, sent = 0, asked_for: Int? = none
   while sent < 80 or asked_for is not none {
@@ -349,7 +451,11 @@ fn run(
 
     sent += count
     is_on_time = now <= (asked_for else now) + margin
-    asked_for = auditor.call(edit batcher, now, arrivals, is_on_time).next_decision.map(micros)
+    var reports = List<Report>()
+    while has_reports and rng.chance(0.5) { reports.push(auditor.random_report(edit rng, now)) }
+
+    decision = auditor.call(edit batcher, now, reports, arrivals, is_on_time)
+    asked_for = decision.next_decision.map(micros)
   }
 
   expect auditor.waiting.is_empty()
@@ -366,4 +472,17 @@ test "the rules hold for a caller whose clock sometimes goes back" (seed: u32) {
 // That brings many ties between workers, and batches that come due together.
 test "the rules hold when many items share a deadline, on more workers" (seed: u32) {
   run(seed, extra_workers: 2, deadline_step: 40)
+}
+
+type SmallAllowance = Int where 1 <= it <= 12
+
+test "the rules hold for a caller that reports" (seed: u32, allowance: SmallAllowance?) {
+  run(seed, has_reports: true, allowance: allowance)
+}
+
+test "the rules hold for a caller that reports, and is late or has a clock that goes back" (
+  seed: u32,
+  allowance: SmallAllowance?,
+) {
+  run(seed, may_be_late: true, may_go_back: true, has_reports: true, allowance: allowance)
 }
