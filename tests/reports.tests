@@ -239,6 +239,19 @@ test "the allowance counts from now, and only once the worker's time is up" {
   expect batcher.decide(at(65ms)).rejections.size == 1
 }
 
+test "an item waits for a hung worker until its last moment, and then needs room elsewhere" {
+  var batcher = new_batcher(workers: 2, allowance: 5ms)
+  _ = batcher.decide(at(0s), [long_item()])
+  _ = batcher.decide(at(50ms), [item(1, 100, 200ms)])
+  expect planned(batcher) == [(0, [1], 160ms)]
+
+  var other = copy batcher
+  expect started(other.decide_with_reports(at(160ms), [])) == [(2, 1, [1])]
+
+  expect started(batcher.decide_with_reports(at(121ms), [], [item(2, 100, 161ms)])) == [(2, 1, [2])]
+  expect rejected(batcher.decide_with_reports(at(160ms), [])) == [(1, :no_room)]
+}
+
 test "a worker that comes back up still needs its last batch reported ended" {
   var batcher = new_batcher(allowance: 5ms)
   _ = batcher.decide(at(0s), [long_item()])
