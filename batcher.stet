@@ -10,7 +10,7 @@ part claim_terms, reports, room, turns
 
 import ./batch { Batch, Job, copies, is_padded_to, job_alone, pads_within }
 import ./last_moment { ticks }
-import ./status
+import ./status { Status }
 import ./time_table
 import ./worker {
   Slot, Worker, idle_worker_has_time, latest_starts_are_last, taking_allows_swapping,
@@ -105,9 +105,13 @@ pub fn Batcher.new(take settings: Settings) -> Batcher<T> {
   claim every item: Item<T> { result.waiting_copies(item) == 0 }
   claim identical(result.times, old settings.times)
     and result.max_padding == old settings.max_padding_percent
+  claim result.overrun_allowance == old settings.overrun_allowance and result.last_dispatch == 0
   claim result.workers.size == old settings.workers
   claim every each in result.workers {
-    each.margin == old settings.margin and each.status.free_at == MonotonicTime.distant_past()
+    each.margin == old settings.margin
+      and each.status.free_at == MonotonicTime.distant_past()
+      and each.status.unended is none
+      and not each.status.is_down
   }
 
   claim every now: MonotonicTime { result.is_on_time(now) and not result.is_crowded(now) }
@@ -134,9 +138,19 @@ pub fn Batcher.decide(
   claim terminates
   claim @has_settings_of(old self)
 
-  // Each batch is in time, within the padding limit, and on a free worker.
+  // Overruns are allowed for first. That changes nothing unless the allowance is set.
+  spec start = (old self).with_overruns(now)
+  claim @overrun_allowance is not none or identical(start, old self)
+
+  // Each batch is in time, within the padding limit, and on a worker that's up and free.
   claim every dispatch in result.dispatches { is_sound(dispatch, now, @times, @max_padding) }
-  claim keeps_workers_apart(result.dispatches, now, old @workers, @workers)
+  claim keeps_workers_apart(result.dispatches, now, start.workers, @workers)
+  claim @has_numbered(result.dispatches, old @last_dispatch)
+
+  // Whatever counts as busy, with the allowance set a worker's last batch was reported ended.
+  claim every dispatch in result.dispatches {
+    @overrun_allowance is none or (old @workers)[dispatch.worker].status.unended is none
+  }
 
   // It couldn't have waited on its own worker, or on one that starts nothing in this call.
   claim every dispatch in result.dispatches { could_not_wait(dispatch, @workers[dispatch.worker]) }
@@ -153,7 +167,7 @@ pub fn Batcher.decide(
 
   // Items take turns, and each is accepted exactly if there's room for it at its turn, unless it's
   // an arrival that's crowded out.
-  claim any stages: Stages<T> { stages.describe(old self, now, old arrivals, result, self) }
+  claim any stages: Stages<T> { stages.describe(start, now, old arrivals, result, self) }
 
   // Only :no_room makes the batcher crowded, and it does so until that item's deadline.
   claim @is_crowded_by(result.rejections, old self)
@@ -165,13 +179,18 @@ pub fn Batcher.decide(
 
   // Whatever counts as room, a call that's on time only gives :no_room or :crowded if it accepts at
   // least as many arrivals as there were idle workers.
-  claim if (old self).is_on_time(now) and lacked_room(result.rejections) {
-    (old arrivals).size - result.rejections.size >= (old self).idle_workers(now)
+  claim if start.is_on_time(now) and lacked_room(result.rejections) {
+    (old arrivals).size - result.rejections.size >= start.idle_workers(now)
   }
 
-  // A caller that comes back when it's asked to is on time, and then only arrivals are rejected.
+  // A caller that comes back when it's asked to is on time, and then only arrivals are rejected,
+  // unless an item's own worker is held up.
   claim @is_safe_until(result.next_decision)
-  claim if (old self).is_on_time(now) { are_among(result.rejections, old arrivals) }
+  claim if start.is_on_time(now) { are_among(result.rejections, old arrivals) }
+  claim every rejection in result.rejections {
+    copies(old arrivals, rejection.item) > 0 or start.is_held_up(rejection.item, now)
+  }
+
   claim if result.next_decision is some(next) { next > now }
   claim (result.next_decision is none) == every each in @workers { each.plan.is_empty() }
 
@@ -209,7 +228,7 @@ pub fn Batcher.decide(
   proof idle_worker_leaves_only_pressing(dispatches, now, @workers)
 
   decision = Decision { dispatches, rejections, next_decision: @next_decision() }
-  prove stages.describe(old self, now, old arrivals, decision, self)
+  prove stages.describe(start, now, old arrivals, decision, self)
   decision
 }
 
@@ -262,6 +281,7 @@ fn Batcher.take_overdue(edit self, now: MonotonicTime) -> List<Item<T>> {
   }
 
   claim if (old self).is_on_time(now) { result.is_empty() }
+  claim every item in result { (old self).is_held_up(item, now) }
   claim @idle_workers(now) >= (old self).idle_workers(now)
 
   claim @is_on_time(now)
@@ -557,6 +577,7 @@ fn Batcher.start_due(edit self, now: MonotonicTime) -> List<Dispatch<T>> {
   proved require @is_on_time(now)
   claim every dispatch in result { is_sound(dispatch, now, @times, @max_padding) }
   claim keeps_workers_apart(result, now, old @workers, @workers)
+  claim @has_numbered(result, old @last_dispatch)
   claim @has_settings_of(old self)
   claim every item: Item<T> {
     (old self).waiting_copies(item) == @waiting_copies(item) + dispatched_copies(result, item)
@@ -581,6 +602,7 @@ fn Batcher.start_due(edit self, now: MonotonicTime) -> List<Dispatch<T>> {
     }
 
     invariant keeps_workers_apart(dispatches, now, old @workers, @workers)
+    invariant @has_numbered(dispatches, old @last_dispatch)
     invariant starts_first_batches(dispatches, old @workers, @workers)
 
     if not each.is_due(now) { continue }

@@ -75,8 +75,8 @@ spec fn dispatched_copies<T: Owned>(dispatches: [Dispatch<T>], item: Item<T>) ->
   dispatches.sum(dispatch => copies(dispatch.items, item))
 }
 
-// Says whether only idle workers were given batches, one each, and are busy until those finish, and
-// the other workers are busy for just as long as they were.
+// Says whether only workers that were up and free were given batches, one each, and are busy until
+// those finish, and the other workers' statuses are as they were.
 spec fn keeps_workers_apart<T: Owned>(
   dispatches: [Dispatch<T>],
   now: MonotonicTime,
@@ -90,13 +90,40 @@ spec fn keeps_workers_apart<T: Owned>(
     and (every dispatch in dispatches {
       dispatch.worker < before.size
         and before[dispatch.worker].status.free_at <= now
+        and not before[dispatch.worker].status.is_down
         and after[dispatch.worker].status.free_at == dispatch.finishes_at
+        and after[dispatch.worker].status.unended is not none
     })
     and every number in 0..before.size {
       after[number].status.free_at >= before[number].status.free_at
-        and (after[number].status.free_at == before[number].status.free_at
+        and after[number].status.is_down == before[number].status.is_down
+        and (after[number].status == before[number].status
           or any dispatch in dispatches { dispatch.worker == number })
     }
+}
+
+// Says whether the dispatches take the next numbers, unless those run out, and their workers keep
+// them.
+spec fn Batcher.has_numbered(self, dispatches: [Dispatch<T>], last: Int) -> Bool {
+  last + dispatches.size > Int.max_value()
+    or (@last_dispatch == last + dispatches.size and every at, dispatch in dispatches {
+      @workers.get(dispatch.worker)?.status.unended is some(number) and number == last + at + 1
+    })
+}
+
+// The batcher once each worker that has overrun is given the allowance, if one is set.
+spec fn Batcher.with_overruns(self, now: MonotonicTime) -> Batcher<T> {
+  Batcher {
+    ..self,
+    workers: @workers.map(
+      each => each.with_status(each.status.with_overrun(now, @overrun_allowance))
+    ),
+  }
+}
+
+// Says whether an item is waiting for a worker that can no longer start its whole plan in time.
+spec fn Batcher.is_held_up(self, item: Item<T>, now: MonotonicTime) -> Bool {
+  any each in @workers { each.is_behind(now) and each.waiting_copies(item) > 0 }
 }
 
 spec fn Batcher.is_on_time(self, now: MonotonicTime) -> Bool {
@@ -189,15 +216,17 @@ spec fn Batcher.is_replanned(self, before: Batcher<T>) -> Bool {
   @has_workers_of(before) and @crowded_until == before.crowded_until
 }
 
-// Says whether the settings are the same, and so is each worker's status.
+// Says whether the settings are the same, and so are the numbering and each worker's status.
 spec fn Batcher.has_workers_of(self, before: Batcher<T>) -> Bool {
   @has_settings_of(before)
+    and @last_dispatch == before.last_dispatch
     and every number, each in @workers { each.status == before.workers[number].status }
 }
 
 spec fn Batcher.has_settings_of(self, before: Batcher<T>) -> Bool {
   identical(@times, before.times)
     and @max_padding == before.max_padding
+    and @overrun_allowance == before.overrun_allowance
     and @workers.size == before.workers.size
     and every number, each in @workers { each.margin == before.workers[number].margin }
 }

@@ -39,6 +39,8 @@ fn Batcher.hear(edit self, report: Report) -> Bool {
 }
 
 fn Batcher.allow_for_overruns(edit self, now: MonotonicTime) {
+  claim identical(self, (old self).with_overruns(now))
+
   allowance = @overrun_allowance else return
   for edit each in @workers { each.status.allow_for_overrun(now, allowance) }
 }

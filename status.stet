@@ -32,3 +32,10 @@ pub fn Status.keep_busy(edit self, until: MonotonicTime) { @free_at = max(@free_
 pub fn Status.allow_for_overrun(edit self, now: MonotonicTime, allowance: Allowance) {
   if @free_at <= now and @unended is not none { @free_at = now + allowance }
 }
+
+// The rest is what the claims are written in, and isn't compiled.
+
+pub spec fn Status.with_overrun(self, now: MonotonicTime, allowance: Allowance?) -> Status {
+  extra = allowance else return self
+  if now < @free_at or @unended is none { self } else { Status { ..self, free_at: now + extra } }
+}

@@ -360,6 +360,7 @@ pub fn Worker.start_next(edit self, number: Int, now: MonotonicTime) -> Batch<T>
   proved require not @plan.is_empty(), @status.free_at <= now, not @is_behind(now)
   claim identical(result, (old @plan)[0].batch) and identical(@batches(), (old self).batches()[1..])
   claim @status.free_at - now == result.job.duration and @status.free_at <= result.job.deadline
+  claim @status.unended == number and not @status.is_down and not old @status.is_down
   claim @margin == old @margin
   claim @can_wait(now)
   claim (old self).start_by()

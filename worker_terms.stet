@@ -16,6 +16,8 @@ pub spec fn Worker.obeys(self, times: TimeTable, max_padding: Percent) -> Bool {
   every each in @batches() { each.obeys(times, max_padding) }
 }
 
+pub spec fn Worker.with_status(self, status: Status) -> Worker<T> { Worker { ..self, status } }
+
 pub spec fn Worker.batches(self) -> [Batch<T>] { @plan.map(entry => entry.batch) }
 
 pub spec fn Worker.waiting_copies(self, item: Item<T>) -> Int {
