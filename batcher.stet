@@ -239,11 +239,69 @@ pub fn Batcher.decide_with_reports(
   reports: [Report],
   take arrivals: List<Item<T>> = [],
 ) -> NumberedDecision<T> {
+  claim never panics
+  claim terminates
+
+  // The reports take effect first. Then the answer is that of one call of `decide`.
+  spec heard = (old self).with_reports(reports)
+  spec answer = result.without_numbers()
+  claim result.ignored == (old self).ignored_among(reports)
+  claim before Batcher<T>.decide(batcher, time, items) {
+    identical(batcher, heard) and time == now and identical(items, old arrivals)
+  }
+
+  claim Batcher.decide.calls.size == 1
+  claim any Batcher<T>.decide() returned decision { identical(decision, answer) }
+
+  // What `decide` claims of the batcher afterward still holds.
+  spec start = heard.with_overruns(now)
+  claim @has_settings_of(old self) and @is_crowded_by(answer.rejections, old self)
+  claim keeps_workers_apart(answer.dispatches, now, start.workers, @workers)
+  claim @has_numbered(answer.dispatches, old @last_dispatch)
+  claim @is_safe_until(answer.next_decision)
+  claim any stages: Stages<T> { stages.describe(start, now, old arrivals, answer, self) }
+
+  // The numbers count on from the last, and each is the one that will free its worker.
+  claim every at, numbered in result.dispatches {
+    @workers[numbered.1.worker].status.unended == numbered.0
+      and (numbered.0 == old @last_dispatch + at + 1
+        or old @last_dispatch + result.dispatches.size > Int.max_value())
+  }
+
+  // A worker that's down gets no batch.
+  claim every (_, dispatch) in result.dispatches {
+    not (old @workers)[dispatch.worker].status.ends_up_down(dispatch.worker, reports)
+  }
+
+  // Nor does one that was busy or, with the allowance set, one whose last batch hadn't been
+  // reported ended, unless this call reports the end of that very batch.
+  claim every (_, dispatch) in result.dispatches {
+    before = (old @workers)[dispatch.worker].status
+    (before.free_at <= now and (@overrun_allowance is none or before.unended is none))
+      or (before.unended is some(latest) and reports.has(:ended(latest)))
+  }
+
+  // If the call is on time, an accepted item is only turned away if its own worker is down, or is
+  // busy for longer than it was going to be.
+  claim if (old self).is_on_time(now) {
+    every rejection in result.rejections {
+      copies(old arrivals, rejection.item) > 0 or any number, each in old @workers {
+        status = start.workers[number].status
+        each.waiting_copies(rejection.item) > 0
+          and (status.is_down or status.free_at > max(each.status.free_at, now))
+      }
+    }
+  }
+
   ignored = @hear_all(reports)
   Decision { dispatches, rejections, next_decision } = @decide(now, arrivals)
 
   var numbered = List<(Int, Dispatch<T>)>()
-  for dispatch in take dispatches {
+  spec plain = dispatches
+  for at, dispatch in take dispatches {
+    invariant identical(numbered.map(each => each.1), plain[..at])
+    invariant every each in numbered { @workers[each.1.worker].status.unended == each.0 }
+
     number = @workers[dispatch.worker].status.unended else panic("the batch has only just started")
     numbered.push((number, dispatch))
   }

@@ -4,8 +4,19 @@ part of batcher
 
 // Applies the reports in order, and returns those that were ignored.
 fn Batcher.hear_all(edit self, reports: [Report]) -> List<Report> {
+  claim identical(self, (old self).with_reports(reports))
+  claim result == (old self).ignored_among(reports)
+
   var ignored = List<Report>()
-  for report in reports {
+  for at, report in reports {
+    invariant identical(self, Batcher { ..old self, workers: @workers })
+      and @workers.size == (old @workers).size
+    invariant every number, each in old @workers {
+      identical(@workers[number], each.with_status(each.status.with_reports(number, reports[..at])))
+    }
+
+    invariant ignored == (old self).ignored_among(reports[..at])
+
     if not @hear(report) { ignored.push(report) }
   }
 
@@ -14,6 +25,9 @@ fn Batcher.hear_all(edit self, reports: [Report]) -> List<Report> {
 
 // Returns false if the report is ignored.
 fn Batcher.hear(edit self, report: Report) -> Bool {
+  claim identical(self, (old self).with_reports([report]))
+  claim result == any number, each in old @workers { each.status.is_subject_of(report, number) }
+
   match report {
     :ended(dispatch) => {
       var counts = false

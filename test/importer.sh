@@ -24,6 +24,7 @@ fn main() {
   value = Request { prompt: "hello", temperature: 0.5 }
   _ = batches.decide(now, [Item { value, length: 5, deadline: now + 1s }])
   _ = batches.plan()
+  _ = batches.decide_with_reports(now, [:ended(1), :busy(0, now + 9ms), :down(1), :up(1)])
 }
 END
 stet prove --thorough

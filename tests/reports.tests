@@ -262,4 +262,14 @@ test "a worker that comes back up still needs its last batch reported ended" {
     == [(2, 0, [2])]
 }
 
+unique type Ticket { seat: Int }
+
+test "a caller can report even if its items can't be copied" {
+  settings = Settings { times: sample_times(), workers: 1, max_padding_percent: 20, margin: 0s }
+  var batcher = Batcher<Ticket>.new(settings)
+  arrival = Item { value: Ticket { seat: 7 }, length: 10, deadline: at(10ms) }
+  decision = batcher.decide_with_reports(at(0s), [:up(0)], [arrival])
+  expect decision.dispatches[0].1.items[0].value.seat == 7
+}
+
 expect Allowance.of(0s) is none and Allowance.of(1us) is not none
