@@ -1,6 +1,6 @@
 // Times each kind of call on a short plan, and on one that's 8 times as long. A call whose time is
 // in proportion to the plan takes about 8 times as long, and a quadratic one about 64 times.
-import batcher { Batcher, Item, Row, Settings, TimeTable, WorkerCount }
+import batcher { Batcher, Item, Report, Row, Settings, TimeTable, WorkerCount }
 
 // These are the numbers of batches on each worker.
 const short_plan = 400
@@ -8,7 +8,16 @@ const long_plan = 8 * short_plan
 const allowed_ratio = 30
 const worker_counts: List<WorkerCount> = [1, 3]
 
-type Call = urgent_arrival | middling_arrival | patient_arrival | dispatch | late | very_late
+type Call =
+  | urgent_arrival
+  | middling_arrival
+  | patient_arrival
+  | dispatch
+  | late
+  | very_late
+  | early_end
+  | short_delay
+  | all_down
 
 fn at(offset: Duration) -> MonotonicTime { MonotonicTime.distant_past() + offset }
 
@@ -26,10 +35,11 @@ fn fully_booked(workers: WorkerCount, plan_size: Int) -> Batcher<Int> {
 }
 
 // Takes the best of many tries, so that a busy machine doesn't change the answer.
-fn time_of(call: Call, batches: Batcher<Int>, plan_size: Int) -> Duration {
+fn time_of(call: Call, batches: Batcher<Int>, workers: Int, plan_size: Int) -> Duration {
   halfway = 5ms * plan_size
   now = match call {
     :urgent_arrival | :middling_arrival | :patient_arrival => 0s
+    :early_end | :short_delay | :all_down => 1ms
     :dispatch => 10ms
     :late => halfway
     :very_late => 1h
@@ -37,16 +47,28 @@ fn time_of(call: Call, batches: Batcher<Int>, plan_size: Int) -> Duration {
 
   arrivals: List<Item<Int>> = match call {
     :urgent_arrival => [item_due(35ms)]
-    :middling_arrival => [item_due(halfway)]
+    :middling_arrival | :early_end => [item_due(halfway)]
     :patient_arrival => [item_due(1h)]
-    :dispatch | :late | :very_late => []
+    :dispatch | :late | :very_late | :short_delay | :all_down => []
+  }
+
+  reports: List<Report> = match call {
+    :early_end => [:ended(1)]
+    :short_delay => [:busy(0, at(15ms))]
+    :all_down => List.filled_by(workers, number => Report.down(number))
+    else => []
   }
 
   var best = 1h
   for _ in 0..20 {
     var tried = copy batches
     began = Clock.monotonic()
-    _ = tried.decide(at(now), arrivals)
+    if reports.is_empty() {
+      _ = tried.decide(at(now), arrivals)
+    } else {
+      _ = tried.decide_with_reports(at(now), reports, arrivals)
+    }
+
     best = min(best, Clock.monotonic() - began)
   }
 
@@ -58,7 +80,8 @@ fn main() -> u8 {
   for workers in worker_counts {
     (few, many) = (fully_booked(workers, short_plan), fully_booked(workers, long_plan))
     for call in Call.all {
-      (short, long) = (time_of(call, few, short_plan), time_of(call, many, long_plan))
+      (short, long) =
+        (time_of(call, few, workers, short_plan), time_of(call, many, workers, long_plan))
       Console.print("{call} on {workers.with_noun("worker", "workers")}: {short}, and then {long}")
       if long > short * allowed_ratio { code = 1 }
     }
