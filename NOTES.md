@@ -28,12 +28,9 @@ None.
 - Crowding starts with the turn after a `:no_room`, even in the same call, and even if that item had been accepted before. No other rejection starts or prolongs it.
 - A crowded batcher sets no time aside for a batch to fill. The owner has settled that.
 - Items that arrive in one call are admitted by deadline, then by length, then in the order given.
-- A call applies its reports in the order given, then the allowance, and only then looks at the plan. So down and then up in one call disturbs nothing.
-- Batches that can no longer start in time, margins included, come off the front of their worker's plan, and a worker that's down loses all of its batches. Their items are placed again before that call's arrivals, in one group, whether the cause was a report, an overrun or a late call.
+- Items that were already accepted are placed again in one group, whether the cause was a report, an overrun or a late call. Whether a batch can still start in time is judged with its margin.
 - While every worker is down, an item that could finish alone gets `:no_room`.
-- Freed time is room at once, but batches still wait until their last moments.
-- Down and up don't change how long a worker counts as busy, and an end doesn't bring a worker up.
-- A report is only ignored if it's an end that doesn't count, or names a worker that doesn't exist. A repeated down or up, or a busy that adds no time, isn't.
+- A worker that overruns is chosen for new and moved batches like any other that's busy.
 - An end counts however late it comes, so long as its worker has had no other batch since.
 - Among batches that an item pads equally, it joins the one to which it adds the least time, and then the first in `plan()`.
 - A new or grown batch goes to the worker on which it, and any batches that it pushes forward, can start latest. A tie goes to the lowest number.

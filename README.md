@@ -1,5 +1,5 @@
 # batcher
-A Stet package that forms batches as late as is safe. You give it a table of processing times, a number of workers, and items that each have a length and a deadline. It groups similar lengths, holds each batch until its last moment, and tells you what to start, what to turn away and when to ask again. It reads no clock and runs nothing itself.
+A Stet package that forms batches as late as is safe. You give it a table of processing times, a number of workers, and items that each have a length and a deadline. It groups similar lengths, holds each batch until its last moment, and tells you what to start, what to turn away and when to ask again. You can also report what the workers really do. It reads no clock and runs nothing itself.
 
 Add it with `stet add PATH/TO/THIS/FOLDER local/batcher`, and then:
 
@@ -47,32 +47,97 @@ That prints `essay is too_late` at once, and `worker 0 runs hello, thanks` after
 | `TimeTable.new(lengths, rows)` | Makes a table, or fails if lengths or sizes don't rise, or a row's times are missing, too many or not positive. A row may stop early, to rule out large batches of long items. |
 | `Batcher<T>.new(settings)` | Makes a batcher for items that carry a T of yours. |
 | `decide(now, arrivals)` | Returns `dispatches` to start now, `rejections`, and `next_decision`. Call it when items arrive, and at the `next_decision` that it last returned. That's none once nothing is waiting. |
+| `decide_with_reports(now, reports, arrivals)` | Applies the reports, and then does the same. Each of its `dispatches` comes with its number, and it also returns the reports that were `ignored`. |
 | `plan()` | Returns the waiting batches, each with its worker and the last moment at which it can start there. A batch that comes due moves to another worker if that lets it wait longer, so a call may dispatch nothing. |
 
-- **Times.** A size or a length that isn't in the table is rounded up to the next that is. The last row is the largest batch. A worker counts as busy for exactly the table's time from `now`, so use worst-case times that include handing the batch over.
+- **Times.** A size or a length that isn't in the table is rounded up to the next that is. The last row is the largest batch. Unless you report otherwise or set the overrun allowance, a worker counts as busy for exactly the table's time from `now`. Use worst-case times that include handing the batch over.
 - **Padding.** A batch is padded to its longest item. Lengths 50 and 100 make a batch of 200, of which 25% is padding.
 - **Margin.** This is how late your calls may be, as when a timer fires late. The plan leaves that much spare time before every start. If a call is later still, the batches that missed their starts are formed again, and items that no longer fit are rejected.
 - **Rejections.** An item is `:too_long` if the table has no time for it alone, and `:too_late` if it can't finish even alone. It gets `:no_room` if it can neither join a batch nor run alone without making an accepted item late. One that would fit alone may get `:crowded`.
 - **Grouping.** An item joins the batch to which it adds the least padding, or else starts a new one. That's greedy, so a full rearrangement could sometimes fit an item that gets `:no_room`.
-- **Crowding.** A `:no_room` makes the batcher crowded until that item's deadline. Meanwhile, an arrival that can join a batch still does. One that could only start a batch gets `:crowded`, unless some worker has nothing running or planned, or has room for a full batch of that length by the item's deadline. A full batch is the largest that the table lets that length grow to. That's only a test for getting in, so the item is planned as a batch of one, and no time is set aside. Items that were already accepted never get `:crowded`.
+- **Crowding.** A `:no_room` makes the batcher crowded until that item's deadline. Meanwhile, an arrival that can join a batch still does. One that could only start a batch gets `:crowded`, unless some worker that's up has nothing running or planned, or has room for a full batch of that length by the item's deadline. A full batch is the largest that the table lets that length grow to. That's only a test for getting in, so the item is planned as a batch of one, and no time is set aside. Items that were already accepted never get `:crowded`.
 - **Overload.** Crowding keeps batches large, so you needn't pause after a rejection. The benchmark's workers keep up with 3,300 items a second, and serve about 3,100 when they're offered 20,000. At 3,000 a second, each due in 300 ms, a burst of 5,000 costs about 4,500 items, and then they serve every item again. Recovery isn't guaranteed: a few steady loads with short waits, mostly near the workers' capacity, go on losing items after a burst. Two workers, whose batches of 1, 2 and 4 take 10, 11 and 13 ms, serve an item every 1.8 ms that's due 27 ms later. After a burst of 20 they lose 35% of the items for good.
 
 A call takes time in proportion to the number of workers. Each arrival and each dispatch adds time in proportion to the number of waiting batches, and under overload an arrival may ask every worker about each of those. bench/main.stet measures about 1 µs an item on 8 workers that keep up, 20 µs with 100,000 items waiting in batches of 32, and 65 µs on 128 overloaded workers. Smaller batches make a deep queue dearer: 80,000 items in batches of 4 take about 15 s to admit. Dispatches are timed from `now`, so keep a call short by passing a large backlog in parts.
 
+## Reporting what the workers do
+This caller is its own worker, and reports each batch's end as soon as it comes:
+
+```stet
+import local/batcher { Batcher, Item, Report, Row, Settings, TimeTable }
+
+fn main() {
+  var batches = Batcher<Text>.new(Settings {
+    times: TimeTable.new([32], [Row { size: 1, times: [200ms] }]),
+    workers: 1,
+    max_padding_percent: 20,
+    margin: 20ms,
+    overrun_allowance: 10ms,  // This is a promise to report every batch's end.
+  })
+
+  now = Clock.monotonic()
+  var decision = batches.decide_with_reports(now, [], [
+    Item { value: "hello", length: 12, deadline: now + 300ms },
+    Item { value: "thanks", length: 15, deadline: now + 600ms },
+  ])
+
+  loop {
+    for rejection in decision.rejections {
+      Console.print("{rejection.item.value} is {rejection.reason}")
+    }
+
+    var reports = List<Report>()
+    for (number, dispatch) in decision.dispatches {
+      Console.print("batch {number} is {dispatch.items.map(item => item.value).join(", ")}")
+      _ = Timer.sleep(120ms)  // The real work goes here. Report its end even if it fails.
+      reports.push(:ended(number))
+    }
+
+    if reports.is_empty() {
+      wake_at = decision.next_decision else break
+      _ = Timer.sleep(wake_at - Clock.monotonic())
+    }
+
+    decision = batches.decide_with_reports(Clock.monotonic(), reports)
+  }
+}
+```
+
+That prints `batch 1 is hello` after 80 ms, and `batch 2 is thanks` after 380 ms. If your workers run alongside you, call whenever one has something to report, as well as for arrivals and at `next_decision`.
+
+| Report | What it does |
+|-|-|
+| `:ended(number)` | That batch is over, however it went. Its worker stops counting as busy, even if it was reported busy for longer. It only counts for a worker's latest dispatch, and only once. |
+| `:busy(worker, until)` | The worker counts as busy until then, unless it already does for longer. |
+| `:down(worker)` | It's given no batch, has no room, can't keep a batch waiting, and isn't idle. |
+| `:up(worker)` | It's no longer down. |
+
+- **Order.** Reports take effect in the order given, before anything else, so down and then up in one call disturbs nothing. Down and up don't change how long a worker counts as busy, and may be repeated. An end doesn't bring a worker up.
+- **Numbers.** Dispatches count from 1 across all workers, including any that `decide` returned. After 2^63 − 1 they would start again.
+- **Ignored.** An end that doesn't count, or a report on a worker that doesn't exist, changes nothing and comes back in `ignored`.
+- **The plan.** Freed time is room at once, but batches still wait until their last moments. Batches that can no longer start in time come off their worker's plan, and a worker that's down loses all of its batches. Their items take turns again before the arrivals, and any that don't fit get `:too_late` or `:no_room`. That `:no_room` starts crowding, as any does. Dispatched items never come back, so send them again if their worker dies.
+- **Overruns.** With `overrun_allowance` set, a call that finds a worker's time up, and its batch not reported ended, counts it as busy until `now` plus the allowance. That can happen any number of times, and asks for no extra calls. Pass on every end that you know of in each call, since a batch that's planned right behind another loses its place if that end is missing. A worker that died in a batch needs that batch reported ended, as well as being reported up.
+- **A hung worker that's never reported down.** With the allowance set it's given no more batches, but it always looks about to be free, so items go on being planned on it, even while other workers are idle. They wait there until about their last moments, and then take turns again. Each goes to another worker if one has room by then, and otherwise gets `:no_room`, or `:too_late` if your call is late. So none waits for ever, but you hear too late to do much about it, and more are lost than if you had reported the worker down. Without the allowance, it counts as free once the table's time is up. Its items are dispatched to it, and never come back.
+
+Each end takes time in proportion to the number of workers, and each item that's placed again costs as much as an arrival. With 100,000 items waiting on 8 workers, a call that reports one down takes about 0.3 s.
+
 ## What's proved
-For every call of `decide`, with any table, settings and times:
+A call of `decide_with_reports` applies its reports just as the table above says, returns exactly the ignored ones in order, and otherwise gives the answer of one call of `decide`. That first applies the allowance, just as described, and changes nothing by it if none is set. For both calls, with any table, settings, times and reports:
 - By the table, each dispatched batch finishes by its earliest deadline.
 - An arrival that can't finish in time even alone is rejected in that same call. `:too_late` and `:too_long` are given for just those reasons.
 - Padding is never more of a batch than the chosen share.
-- A worker only gets a batch once its last one has finished, by the table. It counts as busy for just that batch's time, and for no other reason.
+- A worker only gets a batch when it doesn't count as busy. It then counts as busy for just that batch's time, and only reports and the allowance change that.
+- A worker that's down is never given a batch. With the allowance set, neither is one whose last batch hasn't been reported ended.
+- Only the first report of the end of a worker's latest dispatch frees it early.
+- Dispatches are numbered 1, 2, 3 and so on in the order returned, until the numbers run out.
 - No item is lost, repeated or made up. Each is either waiting, dispatched or rejected.
-- Items take turns: first those of any batches that missed their starts, and then the arrivals. Each group goes by deadline, then by length, then in the order given.
-- An item that could finish alone is accepted exactly if there's room at its turn, unless it gets `:crowded`. Room means that it can run alone on some worker, or join a batch that some worker then has time for, with that worker's batches in any order and the margins kept. The other batches stay on their workers. An item without room gets `:no_room`, and no rejection changes the plan.
+- Items take turns: first those of any batches that can no longer start in time, and then the arrivals. Each group goes by deadline, then by length, then in the order given.
+- An item that could finish alone is accepted exactly if there's room at its turn, unless it gets `:crowded`. Room means that it can run alone on some worker that's up, or join a batch that such a worker then has time for, with that worker's batches in any order and the margins kept. The other batches stay on their workers. An item without room gets `:no_room`, and no rejection changes the plan.
 - An item with room gets `:crowded` exactly if it's an arrival, and at its turn the batcher is crowded, no worker is idle, it can join no batch, and no worker has room for a full batch of its length.
 - The batcher is crowded just when `now` is before the deadline of some item that has had `:no_room`. So until one has, no item with room is turned away.
 - An accepted item joins a batch if it can, and then the one to which it adds the least padding, and after that the least time.
-- If you call no later than the margin after `next_decision`, only that call's arrivals can be rejected. Such a call only gives `:no_room` or `:crowded` if it accepts at least as many arrivals as there were workers with nothing running or planned.
-- A batch is only dispatched when waiting longer than the margin would make it late, or leave too little time for the rest of its worker's plan. No other worker could have kept it waiting either, apart from those that start batches in the same call. So while any worker is idle, only a batch's own deadline starts it.
+- If you call no later than the margin after `next_decision`, an accepted item is only rejected if its own worker is down, or is busy for longer than planned. If every batch can still start in time, the call only gives `:no_room` or `:crowded` if it accepts at least as many arrivals as there were idle workers. Those are up, and have nothing running or planned.
+- A batch is only dispatched when waiting longer than the margin would make it late, or leave too little time for the rest of its worker's plan. No other worker that's up could have kept it waiting either, apart from those that start batches in the same call. So while any worker is idle, only a batch's own deadline starts it.
 - `next_decision` is exactly one margin before the earliest of the waiting batches' last moments.
 - The call returns, and doesn't panic. Running out of memory isn't covered.
 
@@ -80,9 +145,9 @@ For every call of `decide`, with any table, settings and times:
 
 Where the proofs stop:
 - Room and last moments are judged by the plan as it stands. Nothing says that the grouping, or the sharing of batches among workers, is the best possible. A batch that can't move might still wait longer if others were rearranged.
-- They're about the table's times, and not how long your workers really take.
+- They're about the table's times and your reports, and not what your workers really do.
 - Nothing says how many items get through under overload, or that losses end after a burst.
 - They're checked for items that carry an Int, and `decide`'s for a Text too. The code never looks at that value.
 - To rely on there being no panic with your own item type, put `claim never panics` on your function that calls the package, as test/importer.sh does. A program that says `must not panic` can't be released with it, since Stet doesn't accept these proofs for that line.
 
-These are only tested: which worker a batch goes or moves to, how ties between batches are broken, which error a malformed table gets, and speed (test/load.sh and test/scaling.stet). The first two are checked by an independent auditor under random traffic (tests/rules.tests), which works out each call's rejections and plan for itself. Its callers are on time, late, or have a clock that goes back, and in one run many items share a deadline. Recovery from a burst is only tested too, on the benchmark and on drawn loads of one length at up to 70% of the workers' capacity (tests/bursts.tests).
+These are only tested: which worker a batch goes or moves to, how ties between batches are broken, which error a malformed table gets, and speed (test/load.sh and test/scaling.stet). The first two are checked by an independent auditor under random traffic (tests/rules.tests), which works out each call's rejections and plan for itself. Its callers are on time, late, or have a clock that goes back, and in one run many items share a deadline. Others make random reports, with and without the allowance. What becomes of a hung worker's items over many calls is only tested (tests/real_workers.tests). Recovery from a burst is only tested too, on the benchmark and on drawn loads of one length at up to 70% of the workers' capacity (tests/bursts.tests).
