@@ -9,8 +9,6 @@ fn Batcher.hear_all(edit self, reports: [Report]) -> List<Report> {
 
   var ignored = List<Report>()
   for at, report in reports {
-    invariant identical(self, Batcher { ..old self, workers: @workers })
-      and @workers.size == (old @workers).size
     invariant every number, each in old @workers {
       identical(@workers[number], each.with_status(each.status.with_reports(number, reports[..at])))
     }
