@@ -1,14 +1,19 @@
 # Notes
 
 ## Open questions about the spec
-None.
+**Is it right that a picked item sometimes stays?** The ticket on cancelling has every picked item leave, and the rest of its batch wait on as one batch. That can break a rule below:
+- The rest can be over the padding limit (rule 3). Lengths 100, 100 and 50 are 17% padding, and without one 100 they're 25%.
+- The table can have no time for the rest, if a smaller row stops early (rule 1).
+- The rest can take longer, since a table's times needn't rise, and so make an accepted item late (rules 1 and 6).
+
+The rules win. In just those cases the item isn't handed back, and is still on its way. The other choice is to split the rest into new batches where there's room. That would cancel more items, but it takes more of the workers' time, and the ticket keeps the rest together.
 
 ## Rules that must always hold
 1. By my table, every batch that I'm told to run finishes by its earliest deadline.
 2. An item that can't finish in time even alone comes straight back.
 3. Padding is never more of a batch than the share that I chose.
 4. No worker is given a batch while it counts as busy.
-5. Each item comes out exactly once, in a batch or as a rejection.
+5. Each item comes out exactly once, in a batch, as a rejection or as cancelled. So one that's handed back as cancelled is never dispatched, rejected or handed back again.
 6. If I call when I'm asked to, an accepted item is only turned away because the worker that it was waiting for has gone down, or is busy for longer than planned.
 7. No batch starts while it could safely wait, on its worker or on one that's up and starts nothing then.
 8. An item is accepted if, at its turn, it can run alone or join a batch without making an accepted item late. A worker that's down has no room, and isn't idle. The one exception is an arrival while the batcher is crowded, if no worker is idle, it can join no batch, and there's no room for a full batch of its length. It's only crowded before the deadline of an item that has had `:no_room`.
@@ -17,7 +22,10 @@ None.
 11. No call panics, since that would lose every waiting item.
 12. A worker that's down is never given a batch. With the allowance set, neither is one whose last batch I haven't reported ended.
 13. A stale or repeated report of an end never frees a worker.
-14. A program that makes no reports and sets no allowance gets the answers that it got before there were any.
+14. A program that makes no reports and sets no allowance gets the answers that it got before there were any. One that never cancels gets the answers that it got before it could.
+15. Only items that I pick are ever cancelled.
+16. A waiting item that I pick is handed back, unless what's left would break one of these rules.
+17. Cancelling dispatches and rejects nothing, doesn't change how long a worker counts as busy, and doesn't end crowding.
 
 ## Other rules
 - A batch is padded to its longest item, and not to the table's next length.
@@ -35,8 +43,11 @@ None.
 - Among batches that an item pads equally, it joins the one to which it adds the least time, and then the first in `plan()`.
 - A new or grown batch goes to the worker on which it, and any batches that it pushes forward, can start latest. A tie goes to the lowest number.
 - A due batch that can wait elsewhere chooses its worker in the same way, among those that needn't start anything now. If several can move, the one on the lowest-numbered worker goes first.
-- A worker runs its batches in order of deadline. A new, grown or moved batch goes after those that share its deadline.
+- A worker runs its batches in order of deadline. A new, grown, shrunk or moved batch goes after those that share its deadline. Batches that shrink in one call, and end up sharing a deadline, keep their order.
 - A batch's items are in the order that they joined it, and dispatches are in order of worker.
 - A table's times needn't rise with size or length, since measurements are noisy. They're used as given.
 - A batch grows one item at a time, so a row that stops early rules out that length for the larger rows too. A full batch stops there too. If it's the first row, such items are `:too_long`.
 - A `now` that's earlier than the last one is accepted, and breaks none of the rules above. It can find the batcher crowded again, since only `now` is compared with the deadlines. A worker that an end has freed stays free.
+- If a batch's picked items can't all leave together, each that can leave by itself does, in the batch's order. The batches are gone through again until no more can leave, so time that a later batch frees counts for an earlier one. That's greedy, and another choice might cancel more.
+- A cancellation that slows a batch may bring its worker's next start forward, but has to leave a whole margin after `now`, and after the worker is free. The decision that follows may be that late.
+- If a worker has already missed a start, rule 6 no longer covers its items, so a slower batch is no reason to keep a picked item there. The exception is a last moment that would fall before the clock's start, which the plan couldn't show.
