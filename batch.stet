@@ -22,6 +22,10 @@ pub type Batch<T: Owned> {
   claim any item in @items { @job.deadline == item.deadline }
   claim @job.duration > 0s
 
+// Says for each of a batch's items whether it leaves. The job is that of the rest, if there are
+// any.
+pub data Cut { leaving: List<Bool>, job: Job? }
+
 pub spec fn copies<T: Owned>(items: [Item<T>], item: Item<T>) -> Int {
   items.count(each => identical(each, item))
 }
@@ -81,11 +85,14 @@ pub fn Batch.job_with(self, item: Item<T>, times: TimeTable, max_padding: Percen
   prove 0 <= @total_length <= @items.size * @padded_length
   size = @items.size + 1
   padded_length = max(@padded_length, item.length)
-  area = i128(size) * padded_length
-  padding = area - (@total_length + item.length)
-  if padding * 100 > area * max_padding { return none }
+  if pads_too_much(size, padded_length, @total_length + item.length, max_padding) { return none }
 
   Job { duration: try times.time(size, padded_length), deadline: min(@job.deadline, item.deadline) }
+}
+
+fn pads_too_much(size: Int, padded_length: Size, total_length: i128, max_padding: Percent) -> Bool {
+  area = i128(size) * padded_length
+  (area - total_length) * 100 > area * max_padding
 }
 
 // The job has to come from `job_with`.
@@ -96,6 +103,47 @@ pub fn Batch.add(edit self, take item: Item<T>, job: Job) {
   @total_length += item.length
   @job = job
   @items.push(item)
+}
+
+// Returns the cut that takes these items out, or none if the rest couldn't be a batch. Fewer items
+// can have a larger share of padding, and their row of the table may stop early.
+pub fn Batch.cut(self, take leaving: List<Bool>, times: TimeTable, max_padding: Percent) -> Cut? {
+  proved require leaving.size == @items.size
+
+  var size = 0, padded_length: Size = 0, total_length: i128 = 0
+  var deadline = MonotonicTime.distant_future()
+  for at, item in @items {
+    if leaving[at] { continue }
+    size += 1
+    padded_length = max(padded_length, item.length)
+    total_length += item.length
+    deadline = min(deadline, item.deadline)
+  }
+
+  if size == 0 { return Cut { leaving, job: none } }
+  if pads_too_much(size, padded_length, total_length, max_padding) { return none }
+
+  Cut { leaving, job: Job { duration: try times.time(size, padded_length), deadline } }
+}
+
+// Returns the items that leave, and the batch of the rest. The cut has to come from `cut`.
+pub fn Batch.split(take self, cut: Cut) -> (List<Item<T>>, Batch<T>?) {
+  proved require cut.leaving.size == @items.size
+
+  var gone = List<Item<T>>(), items = List<Item<T>>()
+  var padded_length: Size = 0, total_length: i128 = 0
+  for at, item in take @into_items() {
+    if cut.leaving[at] {
+      gone.push(item)
+    } else {
+      padded_length = max(padded_length, item.length)
+      total_length += item.length
+      items.push(item)
+    }
+  }
+
+  job = cut.job else return (gone, none)
+  (gone, Batch { items, padded_length, total_length, job })
 }
 
 pub fn Batch.into_items(take self) -> List<Item<T>> { @items }

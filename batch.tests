@@ -47,3 +47,41 @@ test "the largest lengths don't overflow" {
   expect batch.job_with(item(2, 0, 1s), times, 1) is not none
   expect batch.job_with(item(2, 0, 1s), times, 0) is none
 }
+
+test "what's left after a cut has its own length, time and deadline, and keeps its order" {
+  times = sample_times()
+  batch = batch_of(item(1, 8, 99ms), [item(2, 11, 80ms), item(3, 9, 90ms)], times)
+  cut = batch.cut([false, true, false], times, 20) else panic("the rest can be a batch")
+  (gone, rest) = batch.split(cut)
+  expect gone == [item(2, 11, 80ms)]
+  expect rest == batch_of(item(1, 8, 99ms), [item(3, 9, 90ms)], times)
+  expect rest?.job == Job { duration: 12ms, deadline: at(90ms) }
+}
+
+test "a cut can take every item" {
+  times = sample_times()
+  batch = batch_of(item(1, 8, 1s), [item(2, 9, 1s)], times)
+  (gone, rest) = batch.split(batch.cut([true, true], times, 0) else panic("nothing is left"))
+  expect gone.map(each => each.value) == [1, 2] and rest is none
+}
+
+test "there's no cut that leaves too much padding" {
+  times = sample_times()
+  batch = batch_of(item(1, 100, 1s), [item(2, 100, 1s), item(3, 50, 1s)], times)
+  expect batch.cut([true, false, false], times, 25) is not none
+  expect batch.cut([true, false, false], times, 24) is none
+  expect batch.cut([true, true, false], times, 0) is not none
+}
+
+test "there's no cut that leaves a batch which the table has no time for" {
+  rows: List<Row> = [
+    Row { size: 1, times: [1ms, 2ms] },
+    Row { size: 2, times: [3ms] },
+    Row { size: 3, times: [4ms, 5ms] },
+  ]
+
+  times = TimeTable([10, 11], rows)
+  batch = batch_of(item(1, 10, 1s), [item(2, 10, 1s), item(3, 11, 1s)], times)
+  expect batch.cut([true, false, false], times, 100) is none
+  expect batch.cut([false, false, true], times, 100) is not none
+}
