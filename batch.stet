@@ -105,6 +105,8 @@ pub fn Batch.add(edit self, take item: Item<T>, job: Job) {
   @items.push(item)
 }
 
+pub fn Batch.uncut(self) -> Cut { Cut { leaving: List.filled(@items.size, false), job: @job } }
+
 // Returns the cut that takes these items out, or none if the rest couldn't be a batch. Fewer items
 // can have a larger share of padding, and their row of the table may stop early.
 pub fn Batch.cut(self, take leaving: List<Bool>, times: TimeTable, max_padding: Percent) -> Cut? {

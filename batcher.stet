@@ -2,7 +2,7 @@
 //
 // A Batcher reads no clock and runs nothing. Call `decide` whenever items arrive, and at the time
 // that it last asked for. To tell it what the workers really do, call `decide_with_reports`
-// instead.
+// instead. To take out items that are no longer wanted, call `cancel`.
 
 pub module
 
@@ -71,6 +71,13 @@ pub data NumberedDecision<T: Owned> {
   next_decision: MonotonicTime?,
   // The ends that didn't count, and the reports on workers that don't exist, in the order given.
   ignored: List<Report>,
+}
+
+pub data Cancellation<T: Owned> {
+  // These are in the order that they had in the plan. Any other waiting item is still on its way.
+  cancelled: List<Item<T>>,
+  // This replaces the time that you had. If it has already come, ask for a decision at once.
+  next_decision: MonotonicTime?,
 }
 
 // A batch that's waiting. Later arrivals may change any of this.
@@ -307,6 +314,19 @@ pub fn Batcher.decide_with_reports(
   }
 
   NumberedDecision { dispatches: numbered, rejections, next_decision, ignored }
+}
+
+// Hands back the waiting items whose values are picked. It dispatches and rejects nothing.
+//
+// A picked item stays if the rest of its batch would have too much padding, would have no time in
+// the table, or would take longer than its worker can spare.
+pub fn Batcher.cancel(edit self, now: MonotonicTime, picks: pure fn(T) -> Bool) -> Cancellation<T> {
+  var cancelled = List<Item<T>>()
+  for edit each in @workers {
+    cancelled.append(each.cancel(picks, now, @times, @max_padding))
+  }
+
+  Cancellation { cancelled, next_decision: @next_decision() }
 }
 
 // Returns a copy of the waiting batches, by worker and then in the order that they'll run.
