@@ -16,7 +16,8 @@ pub fn Worker.cancel(
   @apply_cuts(@choose_cuts(picked, now, times, max_padding))
 }
 
-// Returns a cut for each batch, which takes out its picked items if they can go.
+// Returns a cut for each batch, which takes out picked items until no more can go. One that leaves
+// may free the time or the padding that kept another, so the plan is gone through again.
 fn Worker.choose_cuts(
   self,
   picked: [List<Bool>],
@@ -25,13 +26,58 @@ fn Worker.choose_cuts(
   max_padding: Percent,
 ) -> List<Cut> {
   var cuts = @plan.map(entry => entry.batch.uncut())
-  for at, entry in @plan {
-    if picked[at] == cuts[at].leaving { continue }
-    cut = entry.batch.cut(picked[at], times, max_padding) else continue
-    if @has_time_for_cut(cuts, at, cut, now) { cuts[at] = cut }
+  loop {
+    var has_changed = false
+    for at in 0..@plan.size {
+      if @deepen(edit cuts, at, picked[at], now, times, max_padding) { has_changed = true }
+    }
+
+    if not has_changed { return cuts }
+  }
+}
+
+// Adds all of a batch's picked items to its cut, or else each that can go by itself. Returns false
+// if it adds none.
+fn Worker.deepen(
+  self,
+  edit cuts: [Cut],
+  at: Size,
+  picked: [Bool],
+  now: MonotonicTime,
+  times: TimeTable,
+  max_padding: Percent,
+) -> Bool {
+  if picked == cuts[at].leaving { return false }
+  if @allowed_cut(cuts, at, picked, now, times, max_padding) is some(cut) {
+    cuts[at] = cut
+    return true
   }
 
-  cuts
+  var has_changed = false
+  for index, is_picked in picked {
+    if not is_picked or cuts[at].leaving[index] { continue }
+    var leaving = copy cuts[at].leaving
+    leaving[index] = true
+    cuts[at] = @allowed_cut(cuts, at, leaving, now, times, max_padding) else continue
+    has_changed = true
+  }
+
+  has_changed
+}
+
+// Returns a deeper cut for the batch at `at`, or none if the rest couldn't be a batch or there
+// wouldn't be time for it.
+fn Worker.allowed_cut(
+  self,
+  cuts: [Cut],
+  at: Size,
+  take leaving: List<Bool>,
+  now: MonotonicTime,
+  times: TimeTable,
+  max_padding: Percent,
+) -> Cut? {
+  cut = try @plan[at].batch.cut(leaving, times, max_padding)
+  if @has_time_for_cut(cuts, at, cut, now) { cut } else { none }
 }
 
 // Says whether the plan could still be carried out with this cut in place of the one at `at`.

@@ -215,3 +215,29 @@ test "once a start has been missed, a slower batch keeps no item" {
   expect cancel(edit batcher, 45ms, [1]) == ([1], 40ms)
   expect planned(batcher) == [(0, [2], 36ms), (0, [3], 56ms)]
 }
+
+test "an item that has to stay doesn't keep the others that were picked from its batch" {
+  var batcher = new_batcher()
+  arrivals = [item(1, 100, 200ms), item(2, 100, 201ms), item(3, 75, 202ms), item(4, 50, 203ms)]
+  _ = batcher.decide(at(0s), arrivals)
+  expect cancel(edit batcher, 1ms, [1, 3]) == ([3], 130ms)
+  expect planned(batcher) == [(0, [1, 2, 4], 130ms)]
+}
+
+test "picked items leave together even if none could leave by itself" {
+  var batcher = new_batcher()
+  _ = batcher.decide(at(0s), [item(1, 100, 200ms), item(2, 100, 200ms), item(3, 50, 201ms)])
+  expect cancel(edit batcher, 1ms, [1, 2]) == ([1, 2], 161ms)
+}
+
+test "time that a later batch frees lets an earlier one get slower in the same call" {
+  var batcher = nearly_full()
+  expect cancel(edit batcher, 1ms, [3, 1]) == ([1, 3], 50ms)
+}
+
+test "of two batches that would get slower, the first takes the spare time" {
+  var batcher = new_batcher(times: noisy_times())
+  _ = batcher.decide(at(0s), List.filled_by(4, value => item(value, 10, 35ms)))
+  expect cancel(edit batcher, 0s, [2, 0]) == ([0], 3ms)
+  expect planned(batcher) == [(0, [2, 3], 3ms), (0, [1], 15ms)]
+}
