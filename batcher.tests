@@ -172,7 +172,13 @@ test "the plan shows each batch's last moment, without the margin" {
   ]
 }
 
-data Call { now: MonotonicTime, reports: List<Report>, arrivals: List<Item<Int>> }
+data Call {
+  now: MonotonicTime,
+  reports: List<Report>,
+  arrivals: List<Item<Int>>,
+  // When to cancel the items with even values, after the decision.
+  cancel_at: MonotonicTime?,
+}
 
 // Generated values lean toward the ends of their ranges, and these clocks may run backward.
 test "extreme times and margins lose no item" (
@@ -204,6 +210,10 @@ test "extreme times and margins lose no item" (
     waiting += call.arrivals.size
       - decision.rejections.size
       - decision.dispatches.sum(((_, dispatch)) => dispatch.items.size)
+    if call.cancel_at is some(now) {
+      waiting -= batcher.cancel(now, value => value % 2 == 0).cancelled.size
+    }
+
     expect batcher.plan().sum(planned => planned.items.size) == waiting
   }
 }

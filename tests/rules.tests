@@ -286,22 +286,18 @@ fn Auditor.check_dispatch(edit self, dispatch: Dispatch<Int>, now: Int) {
   @given_to.push(dispatch.worker)
 }
 
-fn Auditor.check_plan(self, plan: [Planned<Int>], next_decision: MonotonicTime?, now: Int) {
+// Checks that the plan has just the waiting items, and each batch's true last moment.
+fn Auditor.check_plan(self, plan: [Planned<Int>]) {
   expect plan.flat_map(batch => batch.items.map(item => item.value)).sorted()
     == @waiting.keys().sorted()
 
-  var due = List<Int>()
   for worker in 0..@busy_until.size {
     queue = @queue(groups(plan), worker)
     for at, batch in plan.filter(each => each.worker == worker) {
       start = micros(batch.latest_start)
       expect @all_finish(queue[at..], start) and not @all_finish(queue[at..], start + 1)
-      due.push(start - @margin)
     }
   }
-
-  expect next_decision.map(micros) == due.min()
-  expect due.all(time => time > now)
 }
 
 // Hears the reports, makes the call, and checks its dispatches' numbers and what it ignored.
@@ -374,8 +370,92 @@ fn Auditor.call(
     }
   }
 
-  @check_plan(plan, decision.next_decision, now)
+  @check_plan(plan)
+  due = plan.map(batch => micros(batch.latest_start) - @margin)
+  expect decision.next_decision.map(micros) == due.min()
+  expect due.all(time => time > now)
   decision
+}
+
+// Returns the plan once these items have left, as the ticket words it: one batch at a time, and
+// whether or not the rest could run.
+fn without(plan: [Group], gone: [Int]) -> List<Group> {
+  var after = copy plan
+  for batch in plan {
+    items = batch.items.filter(item => not gone.has(item.value))
+    if items == batch.items { continue }
+
+    after.retain(other => other != batch)
+    deadline = items.map(item => item.deadline).min() else continue
+    at = after.count(other => {
+      other.worker < batch.worker
+        or (other.worker == batch.worker and other.items.any(item => item.deadline <= deadline))
+    })
+
+    after.insert(at, Group { worker: batch.worker, items })
+  }
+
+  after
+}
+
+// Says whether these items could leave without breaking a rule.
+fn Auditor.may_leave(self, plan: [Group], gone: [Int], now: Int) -> Bool {
+  after = without(plan, gone)
+  are_batches = after.all(batch => {
+    @time(batch.items.size, longest(batch.items)) is not none and not @pads_too_much(batch.items)
+  })
+
+  are_batches and every worker, until in @busy_until {
+    (was, is_now) = (@queue(plan, worker), @queue(after, worker))
+    if was.is_empty() or not @all_finish(was, @ready(worker, now)) {
+      @all_finish(is_now, 0)
+    } else {
+      @all_finish(is_now, max(now, until) + @margin) or @all_finish(is_now, @last_start(was))
+    }
+  }
+}
+
+// Returns the picked items that have to be handed back. That's all of them, if they can all leave.
+fn Auditor.leavers(self, plan: [Group], picked: [Int], now: Int) -> List<Int> {
+  if @may_leave(plan, picked, now) { return picked }
+
+  var gone = List<Int>()
+  loop {
+    count = gone.size
+    for batch in plan {
+      left = batch.items.map(item => item.value).filter(id => picked.has(id) and not gone.has(id))
+      for tried in [left] + left.map(id => List.filled(1, id)) {
+        if not gone.has(tried.first() else continue) and @may_leave(plan, gone + tried, now) {
+          gone.append(tried)
+        }
+      }
+    }
+
+    if gone.size == count { return gone }
+  }
+}
+
+// Cancels, checks all that it did, and returns the next decision time.
+fn Auditor.cancel(edit self, edit batcher: Batcher<Int>, now: Int, picked: [Int]) -> Int? {
+  before = groups(batcher.plan())
+  answer = batcher.cancel(moment(now), value => picked.has(value))
+  for item in answer.cancelled {
+    expect picked.has(item.value) and @waiting.swap_remove(item.value) == item
+  }
+
+  gone = @leavers(before, picked, now)
+  expect answer.cancelled
+    == before.flat_map(batch => batch.items).filter(item => gone.has(item.value))
+  expect groups(batcher.plan()) == without(before, gone)
+
+  // Only a plan that has missed its start can be due before its worker is free.
+  due = batcher.plan().map(batch => {
+    max(micros(batch.latest_start) - @margin, @busy_until[batch.worker])
+  })
+
+  @check_plan(batcher.plan())
+  expect answer.next_decision.map(micros) == due.min()
+  due.min()
 }
 
 // The times mostly rise, but they're noisy, and the last row may be short.
@@ -411,12 +491,17 @@ fn run(
   deadline_step: Int = 1,
   has_reports: Bool = false,
   allowance: Int? = none,
+  cancels: Bool = false,
 ) {
   var rng = random.new(seed)
   workers = rng.between(1, 3) + extra_workers
   (percent, margin) = ([0, 10, 25, 50, 100][rng.below(5)], rng.below(3))
   (gap, horizon) = ([2, 6, 30][rng.below(3)], [15, 60, 200][rng.below(3)])
-  grid = random_grid(edit rng)
+  var grid = random_grid(edit rng)
+
+  // A batch that shrinks may need a row that it never grew through at its present length.
+  if cancels and rng.chance(0.3) { grid[rng.between(1, 2)].truncate(2) }
+
   rows = List.filled_by(sizes.size, at => Row {
     size: sizes[at],
     times: grid[at].map(time => time * 1us),
@@ -442,6 +527,20 @@ fn run(
 
     if may_go_back and sent < 80 and rng.chance(0.2) { now = max(now - rng.below(horizon), 0) }
 
+    is_on_time = now <= (asked_for else now) + margin
+    if cancels and rng.chance(0.3) {
+      share = [0.1, 0.3, 0.7][rng.below(3)]
+      picked = List.filled_by(sent + 3, value => value).filter(_ => rng.chance(share))
+      next = auditor.cancel(edit batcher, now, picked)
+
+      // A caller that's on time is left on time. A late one goes on to ask for a decision.
+      if is_on_time {
+        if next is some(time) { expect time >= min(asked_for else now, now) }
+        asked_for = next
+        continue
+      }
+    }
+
     count = if sent < 80 { [0, 1, 1, 1, 5][rng.below(5)] } else { 0 }
     arrivals = List.filled_by(count, at => Item {
       value: sent + at,
@@ -450,7 +549,6 @@ fn run(
     })
 
     sent += count
-    is_on_time = now <= (asked_for else now) + margin
     var reports = List<Report>()
     while has_reports and rng.chance(0.5) { reports.push(auditor.random_report(edit rng, now)) }
 
@@ -485,4 +583,24 @@ test "the rules hold for a caller that reports, and is late or has a clock that 
   allowance: SmallAllowance?,
 ) {
   run(seed, may_be_late: true, may_go_back: true, has_reports: true, allowance: allowance)
+}
+
+test "the rules hold for a caller that cancels" (seed: u32) { run(seed, cancels: true) }
+
+test "the rules hold for a caller that cancels items which share deadlines" (seed: u32) {
+  run(seed, deadline_step: 40, cancels: true)
+}
+
+test "the rules hold for a caller that cancels, reports, and is late or has a clock that goes back" (
+  seed: u32,
+  allowance: SmallAllowance?,
+) {
+  run(
+    seed,
+    may_be_late: true,
+    may_go_back: true,
+    has_reports: true,
+    allowance: allowance,
+    cancels: true,
+  )
 }
