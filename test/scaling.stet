@@ -18,10 +18,15 @@ type Call =
   | early_end
   | short_delay
   | all_down
+  | cancel_one
+  | cancel_half
 
 fn at(offset: Duration) -> MonotonicTime { MonotonicTime.distant_past() + offset }
 
-fn item_due(due: Duration) -> Item<Int> { Item { value: 0, length: 10, deadline: at(due) } }
+// An item's value is its deadline, in tens of milliseconds.
+fn item_due(due: Duration) -> Item<Int> {
+  Item { value: due.ms() / 10, length: 10, deadline: at(due) }
+}
 
 // Returns workers with no time to spare, as under overload. Each of their batches has one item, and
 // space for more.
@@ -39,7 +44,7 @@ fn time_of(call: Call, batches: Batcher<Int>, workers: Int, plan_size: Int) -> D
   halfway = 5ms * plan_size
   now = match call {
     :urgent_arrival | :middling_arrival | :patient_arrival => 0s
-    :early_end | :short_delay | :all_down => 1ms
+    :early_end | :short_delay | :all_down | :cancel_one | :cancel_half => 1ms
     :dispatch => 10ms
     :late => halfway
     :very_late => 1h
@@ -49,7 +54,7 @@ fn time_of(call: Call, batches: Batcher<Int>, workers: Int, plan_size: Int) -> D
     :urgent_arrival => [item_due(35ms)]
     :middling_arrival | :early_end => [item_due(halfway)]
     :patient_arrival => [item_due(1h)]
-    :dispatch | :late | :very_late | :short_delay | :all_down => []
+    :dispatch | :late | :very_late | :short_delay | :all_down | :cancel_one | :cancel_half => []
   }
 
   reports: List<Report> = match call {
@@ -63,7 +68,11 @@ fn time_of(call: Call, batches: Batcher<Int>, workers: Int, plan_size: Int) -> D
   for _ in 0..20 {
     var tried = copy batches
     began = Clock.monotonic()
-    if reports.is_empty() {
+    if call == :cancel_one {
+      _ = tried.cancel(at(now), value => value == plan_size / 2)
+    } else if call == :cancel_half {
+      _ = tried.cancel(at(now), value => value % 2 == 0)
+    } else if reports.is_empty() {
       _ = tried.decide(at(now), arrivals)
     } else {
       _ = tried.decide_with_reports(at(now), reports, arrivals)
