@@ -38,6 +38,40 @@ pub spec fn pads_within<T: Owned>(items: [Item<T>], length: Int, percent: Int) -
   (items.size * length - items.sum(item => item.length)) * 100 <= items.size * length * percent
 }
 
+// The items that have this mark, in their order.
+pub spec fn marked<T: Owned>(items: [Item<T>], marks: [Bool], mark: Bool) -> [Item<T>] {
+  claim result.size <= items.size
+  claim every item in result {
+    any at, each in items { marks.get(at) == mark and identical(each, item) }
+  }
+
+  claim every at, each in items { marks.get(at) != mark or copies(result, each) > 0 }
+
+  last = items.last() else return []
+  earlier = marked(items[..items.size - 1], marks, mark)
+  if marks.get(items.size - 1) == mark { earlier + [last] } else { earlier }
+}
+
+// Says whether the items that stay would keep to the table and the padding limit, with this job.
+pub spec fn Batch.is_cut(self, cut: Cut, times: TimeTable, max_padding: Percent) -> Bool {
+  rest = marked(@items, cut.leaving, false)
+  cut.leaving.size == @items.size
+    and if cut.job is some(job) {
+      is_due_at(rest, job.deadline) and job.duration > 0s and any length: Size {
+        is_padded_to(rest, length)
+          and times.time(rest.size, length) == job.duration
+          and pads_within(rest, length, max_padding)
+      }
+    } else {
+      rest.is_empty()
+    }
+}
+
+pub spec fn is_due_at<T: Owned>(items: [Item<T>], deadline: MonotonicTime) -> Bool {
+  (every item in items { deadline <= item.deadline })
+    and any item in items { deadline == item.deadline }
+}
+
 // Says whether the batch has the table's time, and no more padding than is allowed.
 pub spec fn Batch.obeys(self, times: TimeTable, max_padding: Percent) -> Bool {
   times.time(@items.size, @padded_length) == @job.duration
@@ -107,14 +141,36 @@ pub fn Batch.add(edit self, take item: Item<T>, job: Job) {
 
 pub fn Batch.uncut(self) -> Cut { Cut { leaving: List.filled(@items.size, false), job: @job } }
 
+pub proof fn uncut_keeps_all<T: Owned>(items: [Item<T>], leaving: [Bool]) {
+  require leaving.size >= items.size, not leaving.has(true)
+  claim identical(marked(items, leaving, false), items) and marked(items, leaving, true).is_empty()
+}
+
 // Returns the cut that takes these items out, or none if the rest couldn't be a batch. Fewer items
 // can have a larger share of padding, and their row of the table may stop early.
 pub fn Batch.cut(self, take leaving: List<Bool>, times: TimeTable, max_padding: Percent) -> Cut? {
   proved require leaving.size == @items.size
+  claim if result is some(cut) {
+    cut.leaving == old leaving and @is_cut(cut, times, max_padding)
+  }
+
+  claim every cut: Cut {
+    if cut.leaving == old leaving and @is_cut(cut, times, max_padding) { result == cut }
+  }
 
   var size = 0, padded_length: Size = 0, total_length: i128 = 0
   var deadline = MonotonicTime.distant_future()
   for at, item in @items {
+    spec rest = marked(@items[..at], leaving, false)
+
+    invariant size == rest.size and total_length == rest.sum(each => each.length)
+    invariant 0 <= total_length <= size * padded_length
+    invariant if size == 0 {
+      padded_length == 0 and deadline == MonotonicTime.distant_future()
+    } else {
+      is_padded_to(rest, padded_length) and is_due_at(rest, deadline)
+    }
+
     if leaving[at] { continue }
     size += 1
     padded_length = max(padded_length, item.length)
@@ -128,13 +184,39 @@ pub fn Batch.cut(self, take leaving: List<Bool>, times: TimeTable, max_padding: 
   Cut { leaving, job: Job { duration: try times.time(size, padded_length), deadline } }
 }
 
-// Returns the items that leave, and the batch of the rest. The cut has to come from `cut`.
-pub fn Batch.split(take self, cut: Cut) -> (List<Item<T>>, Batch<T>?) {
-  proved require cut.leaving.size == @items.size
+// Returns the items that leave, and the batch of the rest.
+pub fn Batch.split(
+  take self,
+  cut: Cut,
+  times: ProofOnly<TimeTable>,
+  max_padding: ProofOnly<Percent>,
+) -> (List<Item<T>>, Batch<T>?) {
+  proved require @is_cut(cut, times, max_padding)
+  claim if result.1 is some(rest) { rest.obeys(times, max_padding) }
+  claim identical(result.0, marked(old @items, cut.leaving, true))
+  claim result.1?.job == cut.job
+  claim if result.1 is some(rest) {
+    identical(rest.items, marked(old @items, cut.leaving, false))
+  }
 
+  claim every item: Item<T> {
+    copies(old @items, item)
+      == copies(result.0, item) + copies(marked(old @items, cut.leaving, false), item)
+  }
+
+  spec all = @items
   var gone = List<Item<T>>(), items = List<Item<T>>()
   var padded_length: Size = 0, total_length: i128 = 0
   for at, item in take @into_items() {
+    invariant identical(gone, marked(all[..at], cut.leaving, true))
+    invariant identical(items, marked(all[..at], cut.leaving, false))
+    invariant total_length == items.sum(each => each.length)
+    invariant 0 <= total_length <= items.size * padded_length
+    invariant if items.is_empty() { padded_length == 0 } else { is_padded_to(items, padded_length) }
+    invariant every other: Item<T> {
+      copies(all[..at], other) == copies(gone, other) + copies(items, other)
+    }
+
     if cut.leaving[at] {
       gone.push(item)
     } else {

@@ -52,7 +52,7 @@ test "what's left after a cut has its own length, time and deadline, and keeps i
   times = sample_times()
   batch = batch_of(item(1, 8, 99ms), [item(2, 11, 80ms), item(3, 9, 90ms)], times)
   cut = batch.cut([false, true, false], times, 20) else panic("the rest can be a batch")
-  (gone, rest) = batch.split(cut)
+  (gone, rest) = batch.split(cut, proof_only(times), proof_only(20))
   expect gone == [item(2, 11, 80ms)]
   expect rest == batch_of(item(1, 8, 99ms), [item(3, 9, 90ms)], times)
   expect rest?.job == Job { duration: 12ms, deadline: at(90ms) }
@@ -61,7 +61,8 @@ test "what's left after a cut has its own length, time and deadline, and keeps i
 test "a cut can take every item" {
   times = sample_times()
   batch = batch_of(item(1, 8, 1s), [item(2, 9, 1s)], times)
-  (gone, rest) = batch.split(batch.cut([true, true], times, 0) else panic("nothing is left"))
+  cut = batch.cut([true, true], times, 0) else panic("nothing is left")
+  (gone, rest) = batch.split(cut, proof_only(times), proof_only(0))
   expect gone.map(each => each.value) == [1, 2] and rest is none
 }
 

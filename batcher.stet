@@ -321,9 +321,66 @@ pub fn Batcher.decide_with_reports(
 // A picked item stays if the rest of its batch would have too much padding, would have no time in
 // the table, or would take longer than its worker can spare.
 pub fn Batcher.cancel(edit self, now: MonotonicTime, picks: pure fn(T) -> Bool) -> Cancellation<T> {
+  claim never panics
+  claim terminates
+
+  // Only the plans change, so workers count as busy, and the batcher as crowded, just as before.
+  claim @is_replanned(old self)
+
+  // Only picked items are handed back. Each is one that was waiting, and no longer is.
+  claim every item in result.cancelled { picks(item.value) }
+  claim every item: Item<T> {
+    (old self).waiting_copies(item) == @waiting_copies(item) + copies(result.cancelled, item)
+  }
+
+  // Each worker in turn gives up picked items until no more can go, and keeps the rest.
+  claim any given: GivenUp<T> {
+    identical(result.cancelled, given.by_worker.flat_map(items => items))
+      and given.by_worker.size == @workers.size
+      and every number, each in old @workers {
+        each.cancels(picks, now, @times, @max_padding, given.by_worker[number], @workers[number])
+      }
+  }
+
+  // Whatever may leave, no batch is left to run just for items that were picked.
+  claim every each in @workers { each.is_wanted(picks) }
+
+  // Nor is a caller that's on time made late. It's asked to call no sooner than
+  // it was before, or else than now, and may then be a margin late.
+  claim every asked: MonotonicTime? {
+    if (old self).is_on_time(now) and (old self).is_safe_until(asked) {
+      @is_safe_until(result.next_decision)
+    }
+  } by {
+    safe_plans_keep_margins(old self, asked)
+  }
+
+  claim if (old self).is_on_time(now) and result.next_decision is some(next) {
+    (old self).next_decision() is some(was) and next >= min(was, now)
+  }
+
+  // That's a margin before the earliest last moment, though never before that worker is free.
+  claim (result.next_decision is none) == every each in @workers { each.plan.is_empty() }
+  claim if result.next_decision is some(next) {
+    (any each in @workers { not each.plan.is_empty() and ticks(next) == each.asks_at() })
+      and every each in @workers { each.plan.is_empty() or ticks(next) <= each.asks_at() }
+  }
+
   var cancelled = List<Item<T>>()
-  for edit each in @workers {
-    cancelled.append(each.cancel(picks, now, @times, @max_padding))
+  spec var given = GivenUp<T> { by_worker: [] }
+  for number, edit each in @workers {
+    invariant given.by_worker.size == number
+      and identical(cancelled, given.by_worker.flat_map(items => items))
+    invariant every i in 0..number {
+      (old @workers)[i].cancels(picks, now, @times, @max_padding, given.by_worker[i], @workers[i])
+    }
+
+    invariant every i in number..@workers.size { identical(@workers[i], (old @workers)[i]) }
+    invariant every i in 0..number { @workers[i].start_by() >= (old @workers)[i].start_kept(now) }
+
+    gone = each.cancel(picks, now, @times, @max_padding)
+    spec given = GivenUp { by_worker: given.by_worker + [gone] }
+    cancelled.append(gone)
   }
 
   Cancellation { cancelled, next_decision: @next_decision() }

@@ -168,6 +168,18 @@ spec fn Batcher.is_safe_until(self, next_decision: MonotonicTime?) -> Bool {
   }
 }
 
+proof fn safe_plans_keep_margins<T: Owned>(batcher: Batcher<T>, asked: MonotonicTime?) {
+  require batcher.is_safe_until(asked)
+  claim every each in batcher.workers {
+    each.plan.is_empty()
+      or (not each.status.is_down
+        and each.start_by() >= ticks(each.status.free_at) + each.margin.micros())
+  } by {
+    prove not each.is_behind(MonotonicTime.distant_past())
+    prove not each.is_behind(MonotonicTime.distant_past() + each.margin)
+  }
+}
+
 spec fn are_among<T: Owned>(rejections: [Rejection<T>], items: [Item<T>]) -> Bool {
   every rejection in rejections {
     any item in items { identical(item, rejection.item) }
@@ -239,6 +251,9 @@ spec fn lists_plans<T: Owned>(listed: [Planned<T>], workers: [Worker<T>]) -> Boo
     }
   }
 }
+
+// The items that a cancellation takes from each worker.
+spec data GivenUp<T: Owned> { by_worker: List<List<Item<T>>> }
 
 // Says whether only the plans differ.
 spec fn Batcher.is_replanned(self, before: Batcher<T>) -> Bool {

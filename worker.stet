@@ -2,9 +2,9 @@
 //
 // The plan is in order of deadline, which lets a single worker start as late as any order does.
 
-part cuts, worker_terms
+part cut_terms, cuts, worker_terms
 
-import ./batch { Batch, Cut, Item, Job, Percent, copies }
+import ./batch { Batch, Cut, Item, Job, Percent, copies, marked, uncut_keeps_all }
 import ./capacity { all_fit, fewer_jobs_fit, is_by_deadline, order_of_deadline_is_best }
 import ./last_moment {
   all_take_time, is_last_moment, last_moment, last_moment_is_last, last_moment_of_joined,

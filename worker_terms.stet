@@ -36,6 +36,10 @@ pub spec fn Worker.overdue_items(self, now: MonotonicTime) -> [Item<T>] {
 // The last moment at which the whole plan can start.
 pub spec fn Worker.start_by(self) -> Int { last_moment(jobs(@plan), @margin) }
 
+pub spec fn Worker.asks_at(self) -> Int {
+  max(ticks(@status.free_at), @start_by() - @margin.micros())
+}
+
 // Says whether this is the last moment for the batch at `position`, and those after it.
 pub spec fn Worker.must_start_by(self, position: Int, start: Int) -> Bool {
   0 <= position < @plan.size and is_last_moment(start, jobs(@plan)[position..], @margin)

@@ -25,6 +25,7 @@ fn main() {
   _ = batches.decide(now, [Item { value, length: 5, deadline: now + 1s }])
   _ = batches.plan()
   _ = batches.decide_with_reports(now, [:ended(1), :busy(0, now + 9ms), :down(1), :up(1)])
+  _ = batches.cancel(now, request => request.prompt == "hello")
 }
 END
 stet prove --thorough
