@@ -164,7 +164,6 @@ pub fn Batch.cut(self, take leaving: List<Bool>, times: TimeTable, max_padding: 
     spec rest = marked(@items[..at], leaving, false)
 
     invariant size == rest.size and total_length == rest.sum(each => each.length)
-    invariant 0 <= total_length <= size * padded_length
     invariant if size == 0 {
       padded_length == 0 and deadline == MonotonicTime.distant_future()
     } else {
@@ -208,9 +207,7 @@ pub fn Batch.split(
   var gone = List<Item<T>>(), items = List<Item<T>>()
   var padded_length: Size = 0, total_length: i128 = 0
   for at, item in take @into_items() {
-    invariant identical(gone, marked(all[..at], cut.leaving, true))
     invariant identical(items, marked(all[..at], cut.leaving, false))
-    invariant total_length == items.sum(each => each.length)
     invariant 0 <= total_length <= items.size * padded_length
     invariant if items.is_empty() { padded_length == 0 } else { is_padded_to(items, padded_length) }
     invariant every other: Item<T> {

@@ -371,11 +371,12 @@ pub fn Batcher.cancel(edit self, now: MonotonicTime, picks: pure fn(T) -> Bool) 
   for number, edit each in @workers {
     invariant given.by_worker.size == number
       and identical(cancelled, given.by_worker.flat_map(items => items))
+
+    // The prover can find this one by itself, but it says what `given` holds.
     invariant every i in 0..number {
       (old @workers)[i].cancels(picks, now, @times, @max_padding, given.by_worker[i], @workers[i])
     }
 
-    invariant every i in number..@workers.size { identical(@workers[i], (old @workers)[i]) }
     invariant every i in 0..number { @workers[i].start_by() >= (old @workers)[i].start_kept(now) }
 
     gone = each.cancel(picks, now, @times, @max_padding)

@@ -174,8 +174,6 @@ proof fn deepest_cut_leaves_unpicked<T: Owned>(
     (batch, whole) = (worker.plan[at].batch, Cut { leaving: picked, job: none })
     easier_job_fits(cuts, at, whole, worker.start_kept(now), worker.margin)
     prove marked(batch.items, picked, false).is_empty()
-    prove batch.is_cut(whole, times, max_padding)
-    prove worker.may_leave(cuts, at, picked, now, times, max_padding)
   }
 }
 
@@ -194,24 +192,6 @@ proof fn marks_follow_picks<T: Owned>(
   require picked == items.map(item => picks(item.value)), is_within(cut.leaving, picked)
   require cut.job is none or picked.has(false)
   claim follows_picks(items, cut, picks)
-
-  if picked.find(false) is some(index) {
-    prove not picks(items[index].value)
-    prove copies(marked(items, cut.leaving, false), items[index]) > 0
-  }
-}
-
-proof fn cuts_take_time<T: Owned>(
-  worker: Worker<T>,
-  cuts: [Cut],
-  now: MonotonicTime,
-  times: TimeTable,
-  max_padding: Percent,
-) {
-  require worker.allows(cuts, now, times, max_padding)
-  claim all_take_time(jobs_left(cuts))
-
-  prove every at, cut in cuts { worker.plan[at].batch.is_cut(cut, times, max_padding) }
 }
 
 proof fn deeper_cut_is_due_no_sooner<T: Owned>(
@@ -228,13 +208,8 @@ proof fn deeper_cut_is_due_no_sooner<T: Owned>(
   }
 
   if after.job is some(job) {
-    prove any at, item in batch.items { not after.leaving[at] and item.deadline == job.deadline }
     prove every at, item in batch.items {
       after.leaving[at] or (before.job is some(earlier) and earlier.deadline <= item.deadline)
-    } by {
-      if not after.leaving[at] {
-        prove copies(marked(batch.items, before.leaving, false), item) > 0
-      }
     }
   }
 }
@@ -256,6 +231,5 @@ proof fn reordering_keeps_batches<T: Owned>(plan: [Entry<T>], rests: [Batch<T>])
       == rests.sum(each => copies(each.items, item))
   }
 
-  permutation_map(batches(plan), rests, each => each.job)
   prove jobs(plan) == batches(plan).map(each => each.job)
 }

@@ -65,7 +65,6 @@ fn Worker.choose_cuts(
     spec before = cuts
     var has_changed = false
     for at in 0..@plan.size {
-      invariant @allows(cuts, now, times, max_padding)
       invariant every i, marks in picked { is_within(cuts[i].leaving, marks) }
       invariant if has_changed { staying(cuts) < staying(before) } else { cuts == before }
       invariant has_changed
@@ -146,7 +145,6 @@ fn Worker.allowed_cut(
   }
 
   cut = try @plan[at].batch.cut(leaving, times, max_padding)
-  proof cuts_take_time(self, cuts, now, times, max_padding)
   proof deeper_cut_is_due_no_sooner(@plan[at].batch, cuts[at], cut, times, max_padding)
   if @has_time_for_cut(cuts, at, cut, now) { cut } else { none }
 }
@@ -173,7 +171,6 @@ fn Worker.has_time_for_cut(self, cuts: [Cut], at: Size, cut: Cut, now: Monotonic
   if cut.job is some(slower) { queue.push(slower) }
   queue.append(cuts[at + 1..].filter_map(each => each.job))
   prove cuts.with_item_at(at, cut) == cuts[..at] + [cut] + cuts[at + 1..]
-  prove queue == jobs_left(cuts.with_item_at(at, cut))
   can_start_at(queue, @start_to_keep(now), @margin)
 }
 
@@ -202,7 +199,6 @@ fn can_start_at(take queue: List<Job>, start: MonotonicTime, margin: Margin) -> 
       == last_moment(queue[at..], margin) - margin.micros() - ticks(start)
     invariant at == queue.size or last_moment(queue[at..], margin) >= ticks(start)
 
-    prove queue[at..][1..] == queue[at + 1..] and queue[at..][0] == job
     proof slack_never_falls(queue, 0, at, margin)
     slack = min(job.deadline - start, finish_by) - job.duration
     if slack < 0s { return false }
@@ -236,6 +232,8 @@ fn Worker.apply_cuts(
   }
 
   spec was = @plan
+
+  // The batches that are left, in their old order.
   spec var rests = List<Batch<T>>()
   var cancelled = List<Item<T>>(), plan = List<Entry<T>>(), shrunk = List<Entry<T>>()
   for at, entry in take replace(edit @plan, []) {
@@ -243,18 +241,14 @@ fn Worker.apply_cuts(
       rests.count_of(each) == batches(plan).count_of(each) + batches(shrunk).count_of(each)
     }
 
-    invariant every each in rests { each.obeys(times, max_padding) }
+    // These two say what has been built so far, though the prover can find them by itself.
+    invariant identical(cancelled, leavers(was[..at], cuts))
     invariant every each in rests { is_a_rest(each, was, cuts) }
+
+    invariant every each in rests { each.obeys(times, max_padding) }
     invariant rests.map(each => each.job) == jobs_left(cuts[..at])
     invariant every items: List<Item<T>> {
       rests.count(each => identical(each.items, items)) == left_with(was[..at], cuts, items)
-    }
-
-    invariant identical(cancelled, leavers(was[..at], cuts))
-    invariant every item in cancelled {
-      any i in 0..at {
-        copies(marked(was[i].batch.items, cuts[i].leaving, true), item) > 0
-      }
     }
 
     invariant every item: Item<T> {
@@ -266,7 +260,6 @@ fn Worker.apply_cuts(
     prove entry.batch.is_cut(cuts[at], times, max_padding) and entry.batch.obeys(times, max_padding)
     if not cuts[at].leaving.has(true) {
       proof uncut_keeps_all(entry.batch.items, cuts[at].leaving)
-      prove cuts[at].job == entry.batch.job
       spec rests = rests + [entry.batch]
       plan.push(entry)
       continue
