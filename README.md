@@ -1,5 +1,5 @@
 # batcher
-A Stet package that forms batches as late as is safe. You give it a table of processing times, a number of workers, and items that each have a length and a deadline. It groups similar lengths, holds each batch until its last moment, and tells you what to start, what to turn away and when to ask again. You can also report what the workers really do. It reads no clock and runs nothing itself.
+A Stet package that forms batches as late as is safe. You give it a table of processing times, a number of workers, and items that each have a length and a deadline. It groups similar lengths, holds each batch until its last moment, and tells you what to start, what to turn away and when to ask again. You can also report what the workers really do, and cancel items that are still waiting. It reads no clock and runs nothing itself.
 
 Add it with `stet add PATH/TO/THIS/FOLDER local/batcher`, and then:
 
@@ -46,8 +46,9 @@ That prints `essay is too_late` at once, and `worker 0 runs hello, thanks` after
 |-|-|
 | `TimeTable.new(lengths, rows)` | Makes a table, or fails if lengths or sizes don't rise, or a row's times are missing, too many or not positive. A row may stop early, to rule out large batches of long items. |
 | `Batcher<T>.new(settings)` | Makes a batcher for items that carry a T of yours. |
-| `decide(now, arrivals)` | Returns `dispatches` to start now, `rejections`, and `next_decision`. Call it when items arrive, and at the `next_decision` that it last returned. That's none once nothing is waiting. |
+| `decide(now, arrivals)` | Returns `dispatches` to start now, `rejections`, and `next_decision`. Call it when items arrive, and at the `next_decision` that you were last given. That's none once nothing is waiting. |
 | `decide_with_reports(now, reports, arrivals)` | Applies the reports, and then does the same. Each of its `dispatches` comes with its number, and it also returns the reports that were `ignored`. |
+| `cancel(now, picks)` | Takes out the waiting items whose values you pick, and returns them as `cancelled`, with a new `next_decision`. A few may have to stay. |
 | `plan()` | Returns the waiting batches, each with its worker and the last moment at which it can start there. A batch that comes due moves to another worker if that lets it wait longer, so a call may dispatch nothing. |
 
 - **Times.** A size or a length that isn't in the table is rounded up to the next that is. The last row is the largest batch. Unless you report otherwise or set the overrun allowance, a worker counts as busy for exactly the table's time from `now`. Use worst-case times that include handing the batch over.
@@ -121,6 +122,57 @@ That prints `batch 1 is hello` after 80 ms, and `batch 2 is thanks` after 380 ms
 
 Each end takes time in proportion to the number of workers, and each item that's placed again costs as much as an arrival. With 100,000 items waiting on 8 workers, a call that reports one down takes about 0.3 s.
 
+## Cancelling
+`cancel` takes a function that says whether a value is picked, so one call can pick any number of items:
+
+```stet
+import local/batcher { Batcher, Item, Row, Settings, TimeTable }
+
+data Request { id: Int, prompt: Text }
+
+fn main() {
+  times = TimeTable.new([32], [Row { size: 1, times: [40ms] }, Row { size: 4, times: [60ms] }])
+  settings = Settings { times, workers: 1, max_padding_percent: 20, margin: 20ms }
+  var batches = Batcher<Request>.new(settings)
+
+  now = Clock.monotonic()
+  _ = batches.decide(now, [
+    Item { value: Request { id: 1, prompt: "hello" }, length: 12, deadline: now + 300ms },
+    Item { value: Request { id: 2, prompt: "thanks" }, length: 15, deadline: now + 600ms },
+  ])
+
+  // Only those that come back are cancelled. Any other waiting item is still on its way.
+  hung_up = Set.of([1, 7])
+  cancellation = batches.cancel(Clock.monotonic(), request => hung_up.has(request.id))
+  for item in cancellation.cancelled { Console.print("{item.value.prompt} is cancelled") }
+
+  // This replaces the time that `decide` gave. If it has already come, there's no wait.
+  var next_decision = cancellation.next_decision
+  while next_decision is some(wake_at) {
+    _ = Timer.sleep(wake_at - Clock.monotonic())
+    decision = batches.decide(Clock.monotonic())
+    for rejection in decision.rejections {
+      Console.print("{rejection.item.value.prompt} is {rejection.reason}")
+    }
+
+    for dispatch in decision.dispatches {
+      Console.print("running {dispatch.items.map(item => item.value.prompt).join(", ")}")
+    }
+
+    next_decision = decision.next_decision
+  }
+}
+```
+
+That prints `hello is cancelled` at once, and `running thanks` after 540 ms.
+
+- **What comes back.** Items are handed back in the order that `plan()` had them. Picking one that isn't waiting does nothing, and no pick is remembered. Your function may be asked about an item more than once, and can't have effects.
+- **The rest of a batch** keeps its order and its worker, and takes the padded length, time and deadline of the items that are left. It goes after any batches that share its deadline. An empty batch goes, and batches don't merge. Freed time is room at once.
+- **Nothing else happens.** The call dispatches and rejects nothing, even if a batch is due or has missed its start. It doesn't apply the overrun allowance, or end crowding.
+- **A picked item can have to stay.** It stays if the rest of its batch would be over the padding limit, or would have no time in the table. By a table whose times don't always rise the rest can also take longer, and the item stays if its worker can't spare that time and keep its margin, unless that worker has already missed a start. Lengths 100, 100 and 50 are 17% padding, but 25% without one 100, so at a limit of 20% that item stays. It's then dispatched or rejected like any other, unless you pick it again once its batch has changed. The batch's other picked items still go if they can, and a batch whose items are all picked always goes. With the benchmark's table and lengths, about 6% of the items that were picked one at a time had to stay.
+
+A call looks at every waiting item. With 100,000 waiting it takes about 1 ms to cancel one, and 6 ms to cancel half, so pick many in one call if you can. Each batch that would get slower adds a pass over its worker's plan: 20,000 such batches on one worker take 2 to 8 s.
+
 ## What's proved
 A call of `decide_with_reports` applies its reports just as the table above says, returns exactly the ignored ones in order, and otherwise gives the answer of one call of `decide`. That first applies the allowance, just as described, and changes nothing by it if none is set. For both calls, with any table, settings, times and reports:
 - By the table, each dispatched batch finishes by its earliest deadline.
@@ -130,7 +182,7 @@ A call of `decide_with_reports` applies its reports just as the table above says
 - A worker that's down is never given a batch. With the allowance set, neither is one whose last batch hasn't been reported ended.
 - Only the first report of the end of a worker's latest dispatch frees it early.
 - Dispatches are numbered 1, 2, 3 and so on in the order returned, until the numbers run out.
-- No item is lost, repeated or made up. Each is either waiting, dispatched or rejected.
+- No item is lost, repeated or made up. Each that was waiting or arrives is then either waiting, dispatched or rejected.
 - Items take turns: first those of any batches that can no longer start in time, and then the arrivals. Each group goes by deadline, then by length, then in the order given.
 - An item that could finish alone is accepted exactly if there's room at its turn, unless it gets `:crowded`. Room means that it can run alone on some worker that's up, or join a batch that such a worker then has time for, with that worker's batches in any order and the margins kept. The other batches stay on their workers. An item without room gets `:no_room`, and no rejection changes the plan.
 - An item with room gets `:crowded` exactly if it's an arrival, and at its turn the batcher is crowded, no worker is idle, it can join no batch, and no worker has room for a full batch of its length.
@@ -141,13 +193,21 @@ A call of `decide_with_reports` applies its reports just as the table above says
 - `next_decision` is exactly one margin before the earliest of the waiting batches' last moments.
 - The call returns, and doesn't panic. Running out of memory isn't covered.
 
+For `cancel`, with any table, settings and times:
+- Only items that you pick are handed back. Each was waiting and no longer is, so no later call can dispatch it, reject it or hand it back, unless you send it again. Every other item is still waiting.
+- Items come back in the order of the plan. The rest of each batch is still one batch, in the same order and on the same worker, with the table's time and within the padding limit. Each plan is still in order of deadline.
+- Picked items only stay in a batch if they could leave it neither all together nor any one alone, for the reasons above. No batch is left with only picked items.
+- How long workers count as busy, the crowding and the numbering don't change.
+- `next_decision` is one margin before the earliest last moment, but not before that batch's worker is free. If you were on time, it's no sooner than the time that you had, or else than `now`, and a call up to a margin after it is on time too.
+- The call returns, and doesn't panic, unless your function does.
+
 `plan()` is proved to list every waiting batch once, with its worker, its items and its last moment. Starting then lets it and the later batches on its worker meet their deadlines, and starting a microsecond later doesn't. `TimeTable.new` is proved to refuse exactly the malformed tables, the table's lookup to round up as described, and a full batch to be the largest that a length can grow to.
 
 Where the proofs stop:
 - Room and last moments are judged by the plan as it stands. Nothing says that the grouping, or the sharing of batches among workers, is the best possible. A batch that can't move might still wait longer if others were rearranged.
 - They're about the table's times and your reports, and not what your workers really do.
 - Nothing says how many items get through under overload, or that losses end after a burst.
-- They're checked for items that carry an Int, and `decide`'s for a Text too. The code never looks at that value.
+- They're checked for items that carry an Int, and `decide`'s for a Text too. The code never looks at that value, except to pass it to your function in `cancel`.
 - To rely on there being no panic with your own item type, put `claim never panics` on your function that calls the package, as test/importer.sh does. A program that says `must not panic` can't be released with it, since Stet doesn't accept these proofs for that line.
 
-These are only tested: which worker a batch goes or moves to, how ties between batches are broken, which error a malformed table gets, and speed (test/load.sh and test/scaling.stet). The first two are checked by an independent auditor under random traffic (tests/rules.tests), which works out each call's rejections and plan for itself. Its callers are on time, late, or have a clock that goes back, and in one run many items share a deadline. Others make random reports, with and without the allowance. What becomes of a hung worker's items over many calls is only tested (tests/real_workers.tests). Recovery from a burst is only tested too, on the benchmark and on drawn loads of one length at up to 70% of the workers' capacity (tests/bursts.tests).
+These are only tested: which worker a batch goes or moves to, how ties between batches are broken, that every picked item goes whenever they could all go together, which error a malformed table gets, and speed (test/load.sh and test/scaling.stet). The first three are checked by an independent auditor under random traffic (tests/rules.tests), which works out each call's rejections and plan for itself. Its callers are on time, late, or have a clock that goes back, and in one run many items share a deadline. Others make random reports, with and without the allowance, or cancel at random. What becomes of a hung worker's items over many calls is only tested (tests/real_workers.tests). Recovery from a burst is only tested too, on the benchmark and on drawn loads of one length at up to 70% of the workers' capacity (tests/bursts.tests).
