@@ -174,7 +174,9 @@ That prints `hello is cancelled` at once, and `running thanks` after 540 ms.
 A call looks at every waiting item. With 100,000 waiting it takes about 1 ms to cancel one, and 6 ms to cancel half, so pick many in one call if you can. Each batch that would get slower adds a pass over its worker's plan: 20,000 such batches on one worker take 2 to 8 s.
 
 ## What's proved
-A call of `decide_with_reports` applies its reports just as the table above says, returns exactly the ignored ones in order, and otherwise gives the answer of one call of `decide`. That first applies the allowance, just as described, and changes nothing by it if none is set. For both calls, with any table, settings, times and reports:
+`decide_with_reports` applies its reports just as the table of reports says, returns exactly the ignored ones in order, and then answers as `decide` would. `decide` begins by applying the overrun allowance as described, if one is set.
+
+For both calls, with any table, settings, times and reports:
 - By the table, each dispatched batch finishes by its earliest deadline.
 - An arrival that can't finish in time even alone is rejected in that same call. `:too_late` and `:too_long` are given for just those reasons.
 - Padding is never more of a batch than the chosen share.
@@ -184,11 +186,12 @@ A call of `decide_with_reports` applies its reports just as the table above says
 - Dispatches are numbered 1, 2, 3 and so on in the order returned, until the numbers run out.
 - No item is lost, repeated or made up. Each that was waiting or arrives is then either waiting, dispatched or rejected.
 - Items take turns: first those of any batches that can no longer start in time, and then the arrivals. Each group goes by deadline, then by length, then in the order given.
-- An item that could finish alone is accepted exactly if there's room at its turn, unless it gets `:crowded`. Room means that it can run alone on some worker that's up, or join a batch that such a worker then has time for, with that worker's batches in any order and the margins kept. The other batches stay on their workers. An item without room gets `:no_room`, and no rejection changes the plan.
+- An item that could finish alone is accepted exactly if there's room at its turn, unless it gets `:crowded`. Room means that some worker that's up has time for it, either alone or added to a waiting batch, and can keep its margins. That worker's batches may run in any order, but no other batch changes worker. An item without room gets `:no_room`, and no rejection changes the plan.
 - An item with room gets `:crowded` exactly if it's an arrival, and at its turn the batcher is crowded, no worker is idle, it can join no batch, and no worker has room for a full batch of its length.
 - The batcher is crowded just when `now` is before the deadline of some item that has had `:no_room`. So until one has, no item with room is turned away.
 - An accepted item joins a batch if it can, and then the one to which it adds the least padding, and after that the least time.
-- If you call no later than the margin after `next_decision`, an accepted item is only rejected if its own worker is down, or is busy for longer than planned. If every batch can still start in time, the call only gives `:no_room` or `:crowded` if it accepts at least as many arrivals as there were idle workers. Those are up, and have nothing running or planned.
+- If you call no later than the margin after `next_decision`, an accepted item is only rejected if its own worker is down, or is busy for longer than planned.
+- If every batch can still start in time, a call that gives `:no_room` or `:crowded` accepts at least one arrival for each idle worker. An idle worker is up, and has nothing running or planned.
 - A batch is only dispatched when waiting longer than the margin would make it late, or leave too little time for the rest of its worker's plan. No other worker that's up could have kept it waiting either, apart from those that start batches in the same call. So while any worker is idle, only a batch's own deadline starts it.
 - `next_decision` is exactly one margin before the earliest of the waiting batches' last moments.
 - The call returns, and doesn't panic. Running out of memory isn't covered.
@@ -196,18 +199,29 @@ A call of `decide_with_reports` applies its reports just as the table above says
 For `cancel`, with any table, settings and times:
 - Only items that you pick are handed back. Each was waiting and no longer is, so no later call can dispatch it, reject it or hand it back, unless you send it again. Every other item is still waiting.
 - Items come back in the order of the plan. The rest of each batch is still one batch, in the same order and on the same worker, with the table's time and within the padding limit. Each plan is still in order of deadline.
-- Picked items only stay in a batch if they could leave it neither all together nor any one alone, for the reasons above. No batch is left with only picked items.
+- A picked item only stays for the reasons under Cancelling. It couldn't leave by itself, or along with all the other picked items in its batch. No batch is left with only items that this call picked.
 - How long workers count as busy, the crowding and the numbering don't change.
-- `next_decision` is one margin before the earliest last moment, but not before that batch's worker is free. If you were on time, it's no sooner than the time that you had, or else than `now`, and a call up to a margin after it is on time too.
+- `next_decision` is one margin before the earliest last moment, but not before that batch's worker is free.
+- If you cancel on time, every waiting batch can still start in time, so long as you call within the margin after the new `next_decision`. That may be sooner than the time that you had, but is then no sooner than `now`.
 - The call returns, and doesn't panic, unless your function does.
 
 `plan()` is proved to list every waiting batch once, with its worker, its items and its last moment. Starting then lets it and the later batches on its worker meet their deadlines, and starting a microsecond later doesn't. `TimeTable.new` is proved to refuse exactly the malformed tables, the table's lookup to round up as described, and a full batch to be the largest that a length can grow to.
 
 Where the proofs stop:
 - Room and last moments are judged by the plan as it stands. Nothing says that the grouping, or the sharing of batches among workers, is the best possible. A batch that can't move might still wait longer if others were rearranged.
-- They're about the table's times and your reports, and not what your workers really do.
+- Once a worker has missed a start, cancelling isn't safe for its other items. If the rest of a batch takes longer, an item that you didn't pick, and that would have been served, can then be rejected.
+- Nothing says how long a call takes. By a table whose times don't always rise, one `cancel` on a long, full plan can take minutes (REVIEWS.md).
+- The proofs are about the table's times and your reports, and not what your workers really do.
 - Nothing says how many items get through under overload, or that losses end after a burst.
-- They're checked for items that carry an Int, and `decide`'s for a Text too. The code never looks at that value, except to pass it to your function in `cancel`.
+- The proofs are checked for items that carry an Int, and `decide`'s for a Text too. The code never looks at that value, except to pass it to your function in `cancel`.
 - To rely on there being no panic with your own item type, put `claim never panics` on your function that calls the package, as test/importer.sh does. A program that says `must not panic` can't be released with it, since Stet doesn't accept these proofs for that line.
 
-These are only tested: which worker a batch goes or moves to, how ties between batches are broken, that every picked item goes whenever they could all go together, which error a malformed table gets, and speed (test/load.sh and test/scaling.stet). The first three are checked by an independent auditor under random traffic (tests/rules.tests), which works out each call's rejections and plan for itself. Its callers are on time, late, or have a clock that goes back, and in one run many items share a deadline. Others make random reports, with and without the allowance, or cancel at random. What becomes of a hung worker's items over many calls is only tested (tests/real_workers.tests). Recovery from a burst is only tested too, on the benchmark and on drawn loads of one length at up to 70% of the workers' capacity (tests/bursts.tests).
+These are only tested:
+- Which worker a batch goes or moves to, and how ties between batches are broken, including a shrunk batch's place among equal deadlines.
+- That when the picked items of several batches could all leave together, they all do.
+- Which error a malformed table gets.
+- What becomes of a hung worker's items over many calls (tests/real_workers.tests).
+- Recovery from a burst, on the benchmark and on drawn loads of one length at up to 70% of the workers' capacity (tests/bursts.tests).
+- Speed, for tables whose times rise (test/load.sh and test/scaling.stet).
+
+The first two are checked under random traffic by an independent auditor (tests/rules.tests), which works out each call's rejections and plan for itself. Its callers are on time, late, or have a clock that goes back, and in some runs many items share a deadline. Others make random reports, with and without the allowance, or cancel at random.
