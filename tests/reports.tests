@@ -181,6 +181,30 @@ test "while every worker is down, an item that could finish alone has no room" {
   expect rejected(decision) == [(1, :too_late), (2, :too_long), (3, :no_room)]
 }
 
+test "an outage of every worker doesn't start crowding" {
+  var batcher = new_batcher()
+  _ = batcher.decide(at(0s), [item(1, 10, 24h)])
+  expect rejected(batcher.decide_with_reports(at(1ms), [:down(0)])) == [(1, :no_room)]
+  _ = batcher.decide_with_reports(at(2ms), [:up(0)])
+  expect batcher.decide(at(1000ms), [item(2, 100, 1500ms)]).rejections == []
+
+  decision = batcher.decide(at(1000ms), [item(3, 10, 1012ms)])
+  expect decision.rejections == [] and decision.next_decision == at(1002ms)
+}
+
+test "crowding runs on through an outage of every worker, but no longer for it" {
+  var batcher = new_batcher()
+  first = batcher.decide_with_reports(at(0s), [], [item(1, 100, 40ms), item(2, 10, 20ms)])
+  expect rejected(first) == [(1, :no_room)]
+  expect rejected(batcher.decide_with_reports(at(2ms), [:down(0)])) == [(2, :no_room)]
+  expect rejected(batcher.decide_with_reports(at(3ms), [], [item(3, 10, 5s)])) == [(3, :no_room)]
+  expect rejected(batcher.decide_with_reports(at(4ms), [:up(0)], [item(4, 100, 500ms)])) == []
+  expect rejected(batcher.decide_with_reports(at(39ms), [], [item(5, 10, 51ms)])) == [(5, :crowded)]
+
+  decision = batcher.decide(at(40ms), [item(6, 10, 52ms)])
+  expect decision.rejections == [] and decision.next_decision == at(42ms)
+}
+
 test "down and up may be repeated, and the last one stands" {
   var batcher = new_batcher()
   reports: List<Report> = [:up(0), :down(0), :down(0), :up(0)]
