@@ -179,6 +179,9 @@ pub fn Batcher.decide(
   // Only :no_room makes the batcher crowded, and it does so until that item's deadline.
   claim @is_crowded_by(result.rejections, old self)
 
+  // Whatever is turned away, a call that finds every worker down leaves the crowding as it was.
+  claim if @workers.all(each => each.status.is_down) { @crowded_until == old @crowded_until }
+
   // Whatever the turns do, :crowded is only given to arrivals, and only while it's crowded.
   claim every rejection in result.rejections {
     rejection.reason != :crowded or (@is_crowded(now) and copies(old arrivals, rejection.item) > 0)

@@ -25,7 +25,8 @@ type Auditor {
   margin: Int,
   busy_until: List<Int>,
   waiting: Map<Int, Item<Int>> = Map(),
-  had_no_room: List<Item<Int>> = [],
+  // The items that have had :no_room while some worker was up.
+  crowding: List<Item<Int>> = [],
   allowance: Int?,
   // The worker of each dispatch so far, from number 1 on.
   given_to: List<Int> = [],
@@ -160,7 +161,7 @@ fn Auditor.is_crowded_out(self, plan: [Group], item: Item<Int>, now: Int) -> Boo
     until <= now and @queue(plan, worker).is_empty() and not @down.has(worker)
   }
 
-  @had_no_room.any(other => now < micros(other.deadline))
+  @crowding.any(other => now < micros(other.deadline))
     and not is_any_idle
     and not @fits(plan, @work(full), now)
 }
@@ -187,7 +188,7 @@ fn Auditor.admit(
       @place(edit plan, grown, now)
     } else if not @fits(plan, @work([item]), now) {
       rejected.push(Rejection { item, reason: :no_room })
-      @had_no_room.push(item)
+      if @down.size < @busy_until.size { @crowding.push(item) }
     } else if are_arrivals and @is_crowded_out(plan, item, now) {
       rejected.push(Rejection { item, reason: :crowded })
     } else {
