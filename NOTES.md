@@ -16,7 +16,7 @@ The rules win. In just those cases the item isn't handed back, and is still on i
 5. Each item comes out exactly once, in a batch, as a rejection or as cancelled. So one that's handed back as cancelled is never dispatched, rejected or handed back again.
 6. If I call when I'm asked to, an accepted item is only turned away because the worker that it was waiting for has gone down, or is busy for longer than planned.
 7. No batch starts while it could safely wait, on its worker or on one that's up and starts nothing then.
-8. An item is accepted if, at its turn, it can run alone or join a batch without making an accepted item late. A worker that's down has no room, and isn't idle. The one exception is an arrival while the batcher is crowded, if no worker is idle, it can join no batch, and there's no room for a full batch of its length. It's only crowded before the deadline of an item that has had `:no_room`.
+8. An item is accepted if, at its turn, it can run alone or join a batch without making an accepted item late. A worker that's down has no room, and isn't idle. The one exception is an arrival while the batcher is crowded, if no worker is idle, it can join no batch, and there's no room for a full batch of its length. It's only crowded before the deadline of an item that has had `:no_room` while some worker was up.
 9. A worker only counts as busy for its batch's time by the table, until a time that I've reported, or for the overrun allowance. Reporting the end of its latest dispatch frees it from all three.
 10. The plan shows each batch's true last moment, and I'm not asked to call before a margin ahead of one.
 11. No call panics, since that would lose every waiting item.
@@ -26,6 +26,7 @@ The rules win. In just those cases the item isn't handed back, and is still on i
 15. Only items that I pick are ever cancelled.
 16. A waiting item that I pick is handed back, unless what's left would break one of these rules.
 17. Cancelling dispatches and rejects nothing, doesn't change how long a worker counts as busy, and doesn't end crowding.
+18. An item that's turned away while every worker is down never makes the batcher crowded.
 
 ## Other rules
 - A batch is padded to its longest item, and not to the table's next length.

@@ -56,7 +56,7 @@ That prints `essay is too_late` at once, and `worker 0 runs hello, thanks` after
 - **Margin.** This is how late your calls may be, as when a timer fires late. The plan leaves that much spare time before every start. If a call is later still, the batches that missed their starts are formed again, and items that no longer fit are rejected.
 - **Rejections.** An item is `:too_long` if the table has no time for it alone, and `:too_late` if it can't finish even alone. It gets `:no_room` if it can neither join a batch nor run alone without making an accepted item late. One that would fit alone may get `:crowded`.
 - **Grouping.** An item joins the batch to which it adds the least padding, or else starts a new one. That's greedy, so a full rearrangement could sometimes fit an item that gets `:no_room`.
-- **Crowding.** A `:no_room` makes the batcher crowded until that item's deadline. Meanwhile, an arrival that can join a batch still does. One that could only start a batch gets `:crowded`, unless some worker that's up has nothing running or planned, or has room for a full batch of that length by the item's deadline. A full batch is the largest that the table lets that length grow to. That's only a test for getting in, so the item is planned as a batch of one, and no time is set aside. Items that were already accepted never get `:crowded`.
+- **Crowding.** A `:no_room` makes the batcher crowded until that item's deadline, unless every worker is down at the time. While it's crowded, an arrival that can join a batch still does. One that could only start a batch gets `:crowded`, unless some worker that's up has nothing running or planned, or has room for a full batch of that length by the item's deadline. A full batch is the largest that the table lets that length grow to. That's only a test for getting in, so the item is planned as a batch of one, and no time is set aside. Items that were already accepted never get `:crowded`.
 - **Overload.** Crowding keeps batches large, so you needn't pause after a rejection. The benchmark's workers keep up with 3,300 items a second, and serve about 3,100 when they're offered 20,000. At 3,000 a second, each due in 300 ms, a burst of 5,000 costs about 4,500 items, and then they serve every item again. Recovery isn't guaranteed: a few steady loads with short waits, mostly near the workers' capacity, go on losing items after a burst. Two workers, whose batches of 1, 2 and 4 take 10, 11 and 13 ms, serve an item every 1.8 ms that's due 27 ms later. After a burst of 20 they lose 35% of the items for good.
 
 A call takes time in proportion to the number of workers. Each arrival and each dispatch adds time in proportion to the number of waiting batches, and under overload an arrival may ask every worker about each of those. bench/main.stet measures about 1 µs an item on 8 workers that keep up, 20 µs with 100,000 items waiting in batches of 32, and 65 µs on 128 overloaded workers. Smaller batches make a deep queue dearer: 80,000 items in batches of 4 take about 15 s to admit. Dispatches are timed from `now`, so keep a call short by passing a large backlog in parts.
@@ -116,7 +116,7 @@ That prints `batch 1 is hello` after 80 ms, and `batch 2 is thanks` after 380 ms
 - **Order.** Reports take effect in the order given, before anything else, so down and then up in one call disturbs nothing. Down and up don't change how long a worker counts as busy, and may be repeated. An end doesn't bring a worker up.
 - **Numbers.** Dispatches count from 1 across all workers, including any that `decide` returned. After 2^63 − 1 they would start again.
 - **Ignored.** An end that doesn't count, or a report on a worker that doesn't exist, changes nothing and comes back in `ignored`.
-- **The plan.** Freed time is room at once, but batches still wait until their last moments. Batches that can no longer start in time come off their worker's plan, and a worker that's down loses all of its batches. Their items take turns again before the arrivals, and any that don't fit get `:too_late` or `:no_room`. That `:no_room` starts crowding, as any does. Dispatched items never come back, so send them again if their worker dies.
+- **The plan.** Freed time is room at once, but batches still wait until their last moments. Batches that can no longer start in time come off their worker's plan, and a worker that's down loses all of its batches. Their items take turns again before the arrivals, and any that don't fit get `:too_late` or `:no_room`. That `:no_room` starts crowding, as any does, unless every worker is down. Crowding that had already begun runs on through an outage. Dispatched items never come back, so send them again if their worker dies.
 - **Overruns.** With `overrun_allowance` set, a call that finds a worker's time up, and its batch not reported ended, counts it as busy until `now` plus the allowance. That can happen any number of times, and asks for no extra calls. Pass on every end that you know of in each call, since a batch that's planned right behind another loses its place if that end is missing. A worker that died in a batch needs that batch reported ended, as well as being reported up.
 - **A hung worker that's never reported down.** With the allowance set it's given no more batches, but it always looks about to be free, so items go on being planned on it, even while other workers are idle. They wait there until about their last moments, and then take turns again. Each goes to another worker if one has room by then, and otherwise gets `:no_room`, or `:too_late` if your call is late. So none waits for ever, but you hear too late to do much about it, and more are lost than if you had reported the worker down. Without the allowance, it counts as free once the table's time is up. Its items are dispatched to it, and never come back.
 
@@ -188,7 +188,7 @@ For both calls, with any table, settings, times and reports:
 - Items take turns: first those of any batches that can no longer start in time, and then the arrivals. Each group goes by deadline, then by length, then in the order given.
 - An item that could finish alone is accepted exactly if there's room at its turn, unless it gets `:crowded`. Room means that some worker that's up has time for it, either alone or added to a waiting batch, and can keep its margins. That worker's batches may run in any order, but no other batch changes worker. An item without room gets `:no_room`, and no rejection changes the plan.
 - An item with room gets `:crowded` exactly if it's an arrival, and at its turn the batcher is crowded, no worker is idle, it can join no batch, and no worker has room for a full batch of its length.
-- The batcher is crowded just when `now` is before the deadline of some item that has had `:no_room`. So until one has, no item with room is turned away.
+- The batcher is crowded just when `now` is before the deadline of some item that has had `:no_room` while a worker was up. So until one has, no item with room is turned away, and a call that finds every worker down leaves the crowding as it was.
 - An accepted item joins a batch if it can, and then the one to which it adds the least padding, and after that the least time.
 - If you call no later than the margin after `next_decision`, an accepted item is only rejected if its own worker is down, or is busy for longer than planned.
 - If every batch can still start in time, a call that gives `:no_room` or `:crowded` accepts at least one arrival for each idle worker. An idle worker is up, and has nothing running or planned.

@@ -88,7 +88,7 @@ pub type Batcher<T: Owned> {
   max_padding: Percent,
   overrun_allowance: Allowance?,
   workers: List<Worker<T>>,
-  // The latest deadline of all the items that have had :no_room.
+  // The latest deadline of all the items that have had :no_room while some worker was up.
   crowded_until: MonotonicTime = MonotonicTime.distant_past(),
   last_dispatch: Int = 0,
 }
@@ -176,7 +176,7 @@ pub fn Batcher.decide(
   // an arrival that's crowded out.
   claim any stages: Stages<T> { stages.describe(start, now, old arrivals, result, self) }
 
-  // Only :no_room makes the batcher crowded, and it does so until that item's deadline.
+  // Only :no_room while some worker is up makes the batcher crowded, until that item's deadline.
   claim @is_crowded_by(result.rejections, old self)
 
   // Whatever is turned away, a call that finds every worker down leaves the crowding as it was.
@@ -265,7 +265,8 @@ pub fn Batcher.decide_with_reports(
 
   // What `decide` claims of the batcher afterward still holds.
   spec start = heard.with_overruns(now)
-  claim @has_settings_of(old self) and @is_crowded_by(answer.rejections, old self)
+  claim @has_settings_of(old self) and @is_crowded_by(answer.rejections, heard)
+  claim if @workers.all(each => each.status.is_down) { @crowded_until == old @crowded_until }
   claim keeps_workers_apart(answer.dispatches, now, start.workers, @workers)
   claim @has_numbered(answer.dispatches, old @last_dispatch)
   claim @is_safe_until(answer.next_decision)
@@ -525,7 +526,11 @@ fn Batcher.admit(
   }
 
   place = @best_placement(alone, now) else {
-    @crowded_until = max(@crowded_until, item.deadline)
+    // An outage of every worker says nothing about how much work there is.
+    if @workers.any(each => not each.status.is_down) {
+      @crowded_until = max(@crowded_until, item.deadline)
+    }
+
     return Rejection { item, reason: :no_room }
   }
 

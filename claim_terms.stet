@@ -43,14 +43,18 @@ spec fn lacked_room<T: Owned>(rejections: [Rejection<T>]) -> Bool {
 }
 
 // Says whether the batcher is crowded just when it was before, and until the deadline of each of
-// these items that had :no_room.
+// these items that had :no_room while some worker was up.
 spec fn Batcher.is_crowded_by(self, rejections: [Rejection<T>], before: Batcher<T>) -> Bool {
   every time: MonotonicTime {
     @is_crowded(time)
       == (before.is_crowded(time) or any rejection in rejections {
-        rejection.reason == :no_room and time < rejection.item.deadline
+        rejection.reason == :no_room and time < rejection.item.deadline and before.has_worker_up()
       })
   }
+}
+
+spec fn Batcher.has_worker_up(self) -> Bool {
+  any each in @workers { not each.status.is_down }
 }
 
 spec fn Batcher.idle_workers(self, now: MonotonicTime) -> Int {
