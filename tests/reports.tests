@@ -223,6 +223,41 @@ test "the items of a down worker and of a late call take turns as one group, bef
   expect rejected(decision) == [(3, :no_room), (1, :no_room), (4, :no_room)]
 }
 
+// Returns a batcher whose worker 0 has a batch that's over the padding limit until it's complete.
+fn mixed_batch() -> Batcher<Int> {
+  var batcher = new_batcher(workers: 2)
+  _ = batcher.decide(at(0s), [item(1, 100, 200ms), item(2, 100, 200ms)])
+  _ = batcher.decide(at(1ms), [item(3, 50, 199ms)])
+  expect planned(batcher) == [(0, [1, 2, 3], 129ms)]
+  batcher
+}
+
+test "a batch moves whole from a worker that's down or busy" {
+  var batcher = mixed_batch()
+  report = each(Report.down(0), Report.busy(0, at(130ms)))
+  expect rejected(batcher.decide_with_reports(at(125ms), [report])) == []
+  expect started(batcher.decide_with_reports(at(129ms), [])) == [(1, 1, [1, 2, 3])]
+}
+
+test "a batch moves whole from a worker that has hung" {
+  var batcher = new_batcher(workers: 2, allowance: 5ms)
+  _ = batcher.decide(at(0s), [item(0, 10, 10ms)])
+  _ = batcher.decide(at(100ms), [item(1, 100, 300ms), item(2, 100, 300ms)])
+  _ = batcher.decide(at(101ms), [item(3, 50, 299ms)])
+  expect planned(batcher) == [(0, [1, 2, 3], 229ms)]
+
+  decision = batcher.decide_with_reports(at(229ms), [])
+  expect started(decision) == [(2, 1, [1, 2, 3])] and rejected(decision) == []
+  expect decision.dispatches[0].1.finishes_at == at(299ms)
+}
+
+test "the items of a batch that fits nowhere whole take turns" {
+  var batcher = mixed_batch()
+  expect rejected(batcher.decide_with_reports(at(125ms), [:down(0), :busy(1, at(140ms))]))
+    == [(1, :no_room), (2, :no_room)]
+  expect started(batcher.decide_with_reports(at(159ms), [])) == [(1, 1, [3])]
+}
+
 // Returns a batcher that's running the long item, with one item planned for 40 ms and one for 110.
 fn back_to_back(workers: WorkerCount) -> Batcher<Int> {
   var batcher = new_batcher(workers, allowance: 5ms)
