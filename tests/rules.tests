@@ -243,15 +243,29 @@ fn Auditor.hear(edit self, reports: [Report], now: Int) -> List<Report> {
 }
 
 // Takes batches off the front of each worker's queue until the rest can finish.
-fn Auditor.take_overdue(self, edit plan: List<Group>, now: Int) -> List<Item<Int>> {
-  var overdue = List<Item<Int>>()
+fn Auditor.take_overdue(self, edit plan: List<Group>, now: Int) -> List<Group> {
+  var overdue = List<Group>()
   for worker in 0..@busy_until.size {
     while not @all_finish(@queue(plan, worker), @ready(worker, now)) {
-      overdue.append(plan.remove(plan.count(batch => batch.worker < worker)).items)
+      overdue.push(plan.remove(plan.count(batch => batch.worker < worker)))
     }
   }
 
   overdue
+}
+
+// Moves each batch whose worker is down or busy to wherever it fits whole. Returns the items of the
+// others, in the order of the plan.
+fn Auditor.move_whole(self, edit plan: List<Group>, overdue: [Group], now: Int) -> List<Item<Int>> {
+  var moved = List<Group>()
+  for batch in overdue.sorted_by(each => @work(each.items).deadline) {
+    if not @down.has(batch.worker) and @busy_until[batch.worker] <= now { continue }
+    if not @fits(plan, @work(batch.items), now) { continue }
+    @place(edit plan, batch.items, now)
+    moved.push(batch)
+  }
+
+  overdue.filter(batch => not moved.has(batch)).flat_map(batch => batch.items)
 }
 
 // Moves the first batch that's due and could wait on another worker, and says whether there was
@@ -350,7 +364,8 @@ fn Auditor.call(
   }
 
   overdue = @take_overdue(edit expected, now)
-  dropped = @admit(edit expected, overdue, now, are_arrivals: false)
+  unmoved = @move_whole(edit expected, overdue, now)
+  dropped = @admit(edit expected, unmoved, now, are_arrivals: false)
   expect decision.rejections == dropped + @admit(edit expected, arrivals, now, are_arrivals: true)
   while @hand_over(edit expected, now) {}
   started = decision.dispatches.map(batch => Group { worker: batch.worker, items: batch.items })
@@ -577,6 +592,14 @@ type SmallAllowance = Int where 1 <= it <= 12
 
 test "the rules hold for a caller that reports" (seed: u32, allowance: SmallAllowance?) {
   run(seed, has_reports: true, allowance: allowance)
+}
+
+// Batches that come off their plans together then often tie, and so do their items.
+test "the rules hold for a caller that reports, when many items share a deadline" (
+  seed: u32,
+  allowance: SmallAllowance?,
+) {
+  run(seed, extra_workers: 2, deadline_step: 40, has_reports: true, allowance: allowance)
 }
 
 test "the rules hold for a caller that reports, and is late or has a clock that goes back" (
