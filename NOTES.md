@@ -27,6 +27,7 @@ The rules win. In just those cases the item isn't handed back, and is still on i
 16. A waiting item that I pick is handed back, unless what's left would break one of these rules.
 17. Cancelling dispatches and rejects nothing, doesn't change how long a worker counts as busy, and doesn't end crowding.
 18. An item that's turned away while every worker is down never makes the batcher crowded.
+19. No item is turned away because its worker is down or busy, if at its batch's turn some worker has room for that whole batch.
 
 ## Other rules
 - A batch is padded to its longest item, and not to the table's next length.
@@ -37,7 +38,8 @@ The rules win. In just those cases the item isn't handed back, and is still on i
 - Crowding starts with the turn after a `:no_room`, even in the same call, and even if that item had been accepted before. No other rejection starts or prolongs it.
 - A crowded batcher sets no time aside for a batch to fill. The owner has settled that.
 - Items that arrive in one call are admitted by deadline, then by length, then in the order given.
-- Items that were already accepted are placed again in one group, whether the cause was a report, an overrun or a late call. Whether a batch can still start in time is judged with its margin.
+- The items of batches that don't move whole are placed again in one group, whether the cause was a report, an overrun or a late call. Ties keep the order of the plan. Whether a batch can still start in time is judged with its margin.
+- A batch that moves whole may go back to its own worker, if the others that came off have left room. It may take room that the items of a late call would have had. One that fits nowhere at its turn gets no second try.
 - While every worker is down, an item that could finish alone gets `:no_room`.
 - A worker that overruns is chosen for new and moved batches like any other that's busy.
 - An end counts however late it comes, so long as its worker has had no other batch since.

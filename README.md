@@ -116,9 +116,9 @@ That prints `batch 1 is hello` after 80 ms, and `batch 2 is thanks` after 380 ms
 - **Order.** Reports take effect in the order given, before anything else, so down and then up in one call disturbs nothing. Down and up don't change how long a worker counts as busy, and may be repeated. An end doesn't bring a worker up.
 - **Numbers.** Dispatches count from 1 across all workers, including any that `decide` returned. After 2^63 − 1 they would start again.
 - **Ignored.** An end that doesn't count, or a report on a worker that doesn't exist, changes nothing and comes back in `ignored`.
-- **The plan.** Freed time is room at once, but batches still wait until their last moments. Batches that can no longer start in time come off their worker's plan, and a worker that's down loses all of its batches. Their items take turns again before the arrivals, and any that don't fit get `:too_late` or `:no_room`. That `:no_room` starts crowding, as any does, unless every worker is down. Crowding that had already begun runs on through an outage. Dispatched items never come back, so send them again if their worker dies.
+- **The plan.** Freed time is room at once, but batches still wait until their last moments. Batches that can no longer start in time come off their worker's plan, and a worker that's down loses all of its batches. If that worker is down or counts as busy, each such batch first moves whole, with its items in the same order, if any worker has room for it. These batches go by deadline and then in the order of the plan, choose their workers as new batches do, and aren't hindered by crowding. The items of the other batches then take turns again, before the arrivals, and any that don't fit get `:too_late` or `:no_room`. That `:no_room` starts crowding, as any does, unless every worker is down. Crowding that had already begun runs on through an outage. Dispatched items never come back, so send them again if their worker dies.
 - **Overruns.** With `overrun_allowance` set, a call that finds a worker's time up, and its batch not reported ended, counts it as busy until `now` plus the allowance. That can happen any number of times, and asks for no extra calls. Pass on every end that you know of in each call, since a batch that's planned right behind another loses its place if that end is missing. A worker that died in a batch needs that batch reported ended, as well as being reported up.
-- **A hung worker that's never reported down.** With the allowance set it's given no more batches, but it always looks about to be free, so items go on being planned on it, even while other workers are idle. They wait there until about their last moments, and then take turns again. Each goes to another worker if one has room by then, and otherwise gets `:no_room`, or `:too_late` if your call is late. So none waits for ever, but you hear too late to do much about it, and more are lost than if you had reported the worker down. Without the allowance, it counts as free once the table's time is up. Its items are dispatched to it, and never come back.
+- **A hung worker that's never reported down.** With the allowance set it's given no more batches, but it always looks about to be free, so items go on being planned on it, even while other workers are idle. They wait there until about their last moments. Each batch then moves whole if a worker has room for it. If none has, its items take turns again, and any that don't fit get `:no_room`, or `:too_late` if your call is late. So none waits for ever, but you hear too late to do much about it, and more are lost than if you had reported the worker down. Without the allowance, it counts as free once the table's time is up. Its items are dispatched to it, and never come back.
 
 Each end takes time in proportion to the number of workers, and each item that's placed again costs as much as an arrival. With 100,000 items waiting on 8 workers, a call that reports one down takes about 0.3 s.
 
@@ -185,7 +185,8 @@ For both calls, with any table, settings, times and reports:
 - Only the first report of the end of a worker's latest dispatch frees it early.
 - Dispatches are numbered 1, 2, 3 and so on in the order returned, until the numbers run out.
 - No item is lost, repeated or made up. Each that was waiting or arrives is then either waiting, dispatched or rejected.
-- Items take turns: first those of any batches that can no longer start in time, and then the arrivals. Each group goes by deadline, then by length, then in the order given.
+- A batch that can no longer start in time on a worker that's down or busy moves whole, in the same order, exactly if some worker has room for it at its turn. Those turns come first, by deadline and then in the order of the plan. Once they're over, no worker has room for any such batch that didn't move.
+- Then items take turns: first those of the other batches that can no longer start in time, and then the arrivals. Each group goes by deadline, then by length, then in the order given.
 - An item that could finish alone is accepted exactly if there's room at its turn, unless it gets `:crowded`. Room means that some worker that's up has time for it, either alone or added to a waiting batch, and can keep its margins. That worker's batches may run in any order, but no other batch changes worker. An item without room gets `:no_room`, and no rejection changes the plan.
 - An item with room gets `:crowded` exactly if it's an arrival, and at its turn the batcher is crowded, no worker is idle, it can join no batch, and no worker has room for a full batch of its length.
 - The batcher is crowded just when `now` is before the deadline of some item that has had `:no_room` while a worker was up. So until one has, no item with room is turned away, and a call that finds every worker down leaves the crowding as it was.

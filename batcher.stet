@@ -13,7 +13,7 @@ import ./last_moment { ticks }
 import ./status { Status }
 import ./time_table
 import ./worker {
-  Slot, Worker, idle_worker_has_time, latest_starts_are_last, taking_allows_swapping,
+  Overdue, Slot, Worker, idle_worker_has_time, latest_starts_are_last, taking_allows_swapping,
 }
 
 pub type TimeTable = time_table.TimeTable
@@ -133,9 +133,9 @@ pub fn Batcher.new(take settings: Settings) -> Batcher<T> {
 
 // Accepts or rejects each arrival, and returns the batches that can't wait any longer.
 //
-// If the call is later than the margin allows, or a worker is down or busy for longer than planned,
-// the batches that can't start in time are formed again, and any of their items that no longer fit
-// are rejected.
+// If a worker is down or busy for longer than planned, its batches that can't start in time move
+// whole where there's room. Those that can't, and those that the call is too late for, are formed
+// again, and any of their items that no longer fit are rejected.
 pub fn Batcher.decide(
   edit self,
   now: MonotonicTime,
@@ -172,8 +172,8 @@ pub fn Batcher.decide(
   claim rejects_hopeless(result.rejections, old arrivals, now, @times)
   claim every rejection in result.rejections { rejection.has_true_reason(now, @times) }
 
-  // Items take turns, and each is accepted exactly if there's room for it at its turn, unless it's
-  // an arrival that's crowded out.
+  // A stranded batch moves whole exactly if there's room for it at its turn. Then items take turns,
+  // and each is accepted exactly if there's room for it, unless it's an arrival that's crowded out.
   claim any stages: Stages<T> { stages.describe(start, now, old arrivals, result, self) }
 
   // Only :no_room while some worker is up makes the batcher crowded, until that item's deadline.
@@ -220,13 +220,32 @@ pub fn Batcher.decide(
   @allow_for_overruns(now)
   overdue = @take_overdue(now)
   spec caught_up = self
-  var rejections = @admit_all(overdue, :overdue, now)
+  unmoved = @move_whole(overdue, now)
+  spec moved = self
+  spec broken_up = unmoved
+  var rejections = @admit_all(unmoved, :overdue, now)
   spec overdue_admitted = self
   spec dropped = rejections.size
   rejections.append(@admit_all(arrivals, :arrival, now))
   spec arrivals_admitted = self
+  prove moved.has_worker_up() == (old self).has_worker_up()
+  prove overdue_admitted.has_worker_up() == (old self).has_worker_up()
+  prove @is_crowded_by(rejections, old self)
+  prove every item in broken_up { start.is_held_up(item, now) } by {
+    prove copies(broken_up, item) > 0
+  }
+
   @postpone(now)
-  spec stages = Stages { caught_up, overdue_admitted, arrivals_admitted, postponed: self, dropped }
+  spec stages = Stages {
+    caught_up,
+    moved,
+    overdue_admitted,
+    arrivals_admitted,
+    postponed: self,
+    broken_up,
+    dropped,
+  }
+
   dispatches = @start_due(now)
   prove every each in @workers {
     each.plan.is_empty() or each.must_start_by(0, each.start_by())
@@ -415,23 +434,91 @@ pub fn Batcher.plan<T: Owned + Copy>(self) -> List<Planned<T>> {
   planned
 }
 
-fn Batcher.take_overdue(edit self, now: MonotonicTime) -> List<Item<T>> {
+fn Batcher.take_overdue(edit self, now: MonotonicTime) -> List<Overdue<T>> {
   claim every item: Item<T> {
-    (old self).waiting_copies(item) == @waiting_copies(item) + copies(result, item)
+    (old self).waiting_copies(item) == @waiting_copies(item) + overdue_copies(result, item)
   }
 
   claim if (old self).is_on_time(now) { result.is_empty() }
-  claim every item in result { (old self).is_held_up(item, now) }
+  claim every item: Item<T> {
+    overdue_copies(result, item) == 0 or (old self).is_held_up(item, now)
+  }
+
+  claim every each in result { each.batch.obeys(@times, @max_padding) }
   claim @idle_workers(now) >= (old self).idle_workers(now)
 
   claim @is_on_time(now)
   claim @is_replanned(old self)
-  claim @is_caught_up(old self, now) and identical(result, overdue_items(old @workers, now))
+  claim @is_caught_up(old self, now) and identical(result, overdue_batches(old @workers, now))
 
-  var overdue = List<Item<T>>()
-  for edit each in @workers { overdue.append(each.take_overdue(now)) }
+  var overdue = List<Overdue<T>>()
+  for number, edit each in @workers {
+    invariant identical(overdue, overdue_batches((old @workers)[..number], now))
+
+    overdue.append(each.take_overdue(number, now))
+  }
 
   overdue
+}
+
+// Moves each stranded batch whole if there's room for it, the most urgent first. Returns the items
+// of all the other batches, in the order that the plan had them.
+fn Batcher.move_whole(
+  edit self,
+  take overdue: List<Overdue<T>>,
+  now: MonotonicTime,
+) -> List<Item<T>> {
+  proved require @is_on_time(now), every each in overdue { each.batch.obeys(@times, @max_padding) }
+  claim @is_on_time(now) and @is_replanned(old self)
+  claim if (old overdue).is_empty() { result.is_empty() and identical(self, old self) }
+  claim every item: Item<T> { copies(result, item) <= overdue_copies(old overdue, item) }
+  claim every item: Item<T> {
+    (old self).waiting_copies(item) + overdue_copies(old overdue, item)
+      == @waiting_copies(item) + copies(result, item)
+  }
+
+  claim (old self).moves_all(old overdue, now, result, self)
+
+  overdue.sort_by(each => each.batch.job.deadline)
+  var unmoved = List<Overdue<T>>()
+  spec queue = overdue
+  for at, each in take overdue {
+    invariant @is_on_time(now) and @is_replanned(old self)
+    invariant (old self).moves(queue[..at], now, unmoved, self)
+    invariant @has_no_room_for(unmoved, now)
+    invariant every item: Item<T> {
+      overdue_copies(unmoved, item) <= overdue_copies(queue[..at], item)
+    }
+
+    invariant every item: Item<T> {
+      (old self).waiting_copies(item) + overdue_copies(queue[..at], item)
+        == @waiting_copies(item) + overdue_copies(unmoved, item)
+    }
+
+    spec before = self  // This is the `before` that `moves` asks for.
+    if each.is_stranded and @best_placement(each.batch.job, now) is some(place) {
+      @workers[place.worker].insert(place.slot, each.batch, proof_only(now))
+      prove lacks_batch(before.workers, @workers, place.worker, place.slot.position)
+    } else {
+      unmoved.push(each)
+    }
+  }
+
+  // Each worker's plan was in order of deadline, so this undoes the first sort.
+  spec by_deadline = unmoved
+  unmoved.sort_by(each => each.worker)
+  spec turns = Moves { queue, unmoved: by_deadline, by_worker: unmoved }
+  var items = List<Item<T>>()
+  for at, each in take unmoved {
+    invariant identical(items, turns.by_worker[..at].flat_map(other => other.batch.items))
+    invariant every item: Item<T> {
+      copies(items, item) == overdue_copies(turns.by_worker[..at], item)
+    }
+
+    items.append(each.batch.into_items())
+  }
+
+  items
 }
 
 // Admits the most urgent items first, and those with one deadline in order of length, so that
@@ -728,6 +815,7 @@ fn Batcher.start_due(edit self, now: MonotonicTime) -> List<Dispatch<T>> {
   }
 
   claim every each in @workers { each.can_wait(now) }
+  claim @keeps_margins()
   claim starts_first_batches(result, old @workers, @workers)
   claim every dispatch in result { could_not_wait(dispatch, @workers[dispatch.worker]) }
   claim every dispatch in result { was_due(dispatch, now, (old @workers)[dispatch.worker]) }
@@ -765,6 +853,7 @@ fn Batcher.start_due(edit self, now: MonotonicTime) -> List<Dispatch<T>> {
 }
 
 fn Batcher.next_decision(self) -> MonotonicTime? {
+  claim if @keeps_margins() { @is_safe_until(result) }
   claim (result is none) == every each in @workers { each.plan.is_empty() }
   claim if result is some(next) {
     (any each in @workers { each.due_at() == next }) and every each in @workers {

@@ -75,6 +75,10 @@ spec fn rejected_copies<T: Owned>(rejections: [Rejection<T>], item: Item<T>) -> 
   rejections.count(rejection => identical(rejection.item, item))
 }
 
+spec fn overdue_copies<T: Owned>(overdue: [Overdue<T>], item: Item<T>) -> Int {
+  overdue.sum(each => copies(each.batch.items, item))
+}
+
 spec fn dispatched_copies<T: Owned>(dispatches: [Dispatch<T>], item: Item<T>) -> Int {
   dispatches.sum(dispatch => copies(dispatch.items, item))
 }
@@ -172,9 +176,20 @@ spec fn Batcher.is_safe_until(self, next_decision: MonotonicTime?) -> Bool {
   }
 }
 
+// Says whether each plan is on a worker that's up, and can start a whole margin after that's free.
+spec fn Batcher.keeps_margins(self) -> Bool {
+  every each in @workers {
+    each.plan.is_empty()
+      or (not each.status.is_down
+        and each.start_by() >= ticks(each.status.free_at) + each.margin.micros())
+  }
+}
+
 proof fn safe_plans_keep_margins<T: Owned>(batcher: Batcher<T>, asked: MonotonicTime?) {
   require batcher.is_safe_until(asked)
-  claim every each in batcher.workers {
+  claim batcher.keeps_margins()
+
+  prove every each in batcher.workers {
     each.plan.is_empty()
       or (not each.status.is_down
         and each.start_by() >= ticks(each.status.free_at) + each.margin.micros())

@@ -5,16 +5,19 @@ part of batcher
 // The batcher after each stage of a call.
 spec data Stages<T: Owned> {
   caught_up: Batcher<T>,
+  moved: Batcher<T>,
   overdue_admitted: Batcher<T>,
   arrivals_admitted: Batcher<T>,
   postponed: Batcher<T>,
+  // The items of the overdue batches that didn't move whole.
+  broken_up: List<Item<T>>,
   // How many of the call's rejections are of overdue items.
   dropped: Int,
 }
 
-// Says whether a call sets aside the batches that missed their starts, gives a turn to each of
-// their items and then to each arrival, moves the batches that can wait elsewhere, and dispatches
-// only from the front of the resulting plans.
+// Says whether a call sets aside the batches that can't start in time, moves the stranded ones that
+// fit whole, gives a turn to each item of the rest and then to each arrival, moves the batches that
+// can wait elsewhere, and dispatches only from the front of the resulting plans.
 spec fn Stages.describe(
   self,
   before: Batcher<T>,
@@ -23,11 +26,11 @@ spec fn Stages.describe(
   decision: Decision<T>,
   after: Batcher<T>,
 ) -> Bool {
-  overdue = overdue_items(before.workers, now)
   rejections = decision.rejections
   0 <= @dropped <= rejections.size
     and @caught_up.is_caught_up(before, now)
-    and @caught_up.admits_all(overdue, :overdue, now, rejections[..@dropped], @overdue_admitted)
+    and @caught_up.moves_all(overdue_batches(before.workers, now), now, @broken_up, @moved)
+    and @moved.admits_all(@broken_up, :overdue, now, rejections[..@dropped], @overdue_admitted)
     and @overdue_admitted.admits_all(
       arrivals,
       :arrival,
@@ -39,14 +42,78 @@ spec fn Stages.describe(
     and starts_first_batches(decision.dispatches, @postponed.workers, after.workers)
 }
 
-spec fn overdue_items<T: Owned>(workers: [Worker<T>], now: MonotonicTime) -> [Item<T>] {
-  workers.flat_map(each => each.overdue_items(now))
+spec fn overdue_batches<T: Owned>(workers: [Worker<T>], now: MonotonicTime) -> [Overdue<T>] {
+  last = workers.last() else return []
+  number = workers.size - 1
+  overdue_batches(workers[..number], now) + last.overdue(number, now)
 }
 
 spec fn Batcher.is_caught_up(self, before: Batcher<T>, now: MonotonicTime) -> Bool {
   @is_replanned(before) and every number, each in before.workers {
     identical(@workers[number].batches(), each.batches()[each.missed(now)..])
   }
+}
+
+// Says whether batches take their turns by deadline and then in the order given, and the items of
+// those that don't move are listed by worker.
+spec fn Batcher.moves_all(
+  self,
+  overdue: [Overdue<T>],
+  now: MonotonicTime,
+  broken_up: [Item<T>],
+  after: Batcher<T>,
+) -> Bool {
+  opaque
+  any turns: Moves<T> {
+    is_sorting(turns.queue, overdue, (a, b) => a.batch.job.deadline < b.batch.job.deadline)
+      and @moves(turns.queue, now, turns.unmoved, after)
+      and after.has_no_room_for(turns.unmoved, now)
+      and is_sorting(turns.by_worker, turns.unmoved, (a, b) => a.worker < b.worker)
+      and identical(broken_up, turns.by_worker.flat_map(each => each.batch.items))
+  }
+}
+
+spec data Moves<T: Owned> {
+  queue: List<Overdue<T>>,
+  unmoved: List<Overdue<T>>,
+  by_worker: List<Overdue<T>>,
+}
+
+spec fn is_sorting<T: Owned>(
+  sorted: [Overdue<T>],
+  given: [Overdue<T>],
+  before: pure fn(Overdue<T>, Overdue<T>) -> Bool,
+) -> Bool {
+  sorted.sorted(before) and keeps_ties(sorted, given, before)
+}
+
+// Says whether giving each batch its turn leads from this plan to `after`. One that's stranded is
+// added whole to some worker's plan if any has room, and no other batch changes.
+spec fn Batcher.moves(
+  self,
+  queue: [Overdue<T>],
+  now: MonotonicTime,
+  unmoved: [Overdue<T>],
+  after: Batcher<T>,
+) -> Bool {
+  last = queue.last() else return unmoved.is_empty() and identical(after, self)
+  earlier = queue[..queue.size - 1]
+  stays = unmoved.last() is some(other)
+    and identical(other, last)
+    and @moves(earlier, now, unmoved[..unmoved.size - 1], after)
+    and not (last.is_stranded and after.can_take(last.batch.job, now))
+
+  stays
+    or (last.is_stranded and any before: Batcher<T> {
+      @moves(earlier, now, unmoved, before)
+        and after.is_replanned(before)
+        and gains_batch(before.workers, last.batch.items, after.workers)
+    })
+}
+
+// Whatever the order of the turns, no batch should be broken up while there's still room for it.
+spec fn Batcher.has_no_room_for(self, unmoved: [Overdue<T>], now: MonotonicTime) -> Bool {
+  every each in unmoved { not (each.is_stranded and @can_take(each.batch.job, now)) }
 }
 
 // Says whether items take their turns by deadline, then by length, then in the order given.

@@ -41,6 +41,10 @@ pub type Worker<T: Owned> {
 // is when the first of those would start, or else when the batch itself would.
 pub data Slot { position: Size, reaches_back_to: MonotonicTime }
 
+// A batch that has come off the plan of the worker with this number. It's stranded if that worker
+// is down or counts as busy, and otherwise the call was too late for it.
+pub data Overdue<T: Owned> { batch: Batch<T>, worker: Int, is_stranded: Bool }
+
 pub fn Worker.new(margin: Margin) -> Worker<T> { Worker { margin } }
 
 // Returns the earliest start that can be counted on. A start in this very call needs no margin.
@@ -205,6 +209,16 @@ pub fn Worker.insert(edit self, slot: Slot, take batch: Batch<T>, now: ProofOnly
     @waiting_copies(item) == (old self).waiting_copies(item) + copies(old batch.items, item)
   }
 
+  // It makes no room for anything else.
+  claim every other: Job {
+    every start: Int {
+      if other.duration > 0s and @fits_from(start, other) { (old self).fits_from(start, other) }
+    }
+  } by {
+    fewer_jobs_fit(jobs(@plan), slot.position, other, start, @margin)
+    prove jobs(@plan).without(slot.position) == jobs(old @plan)
+  }
+
   claim if not (old self).is_behind(now) { not @is_behind(now) }
   claim @status == old @status and @margin == old @margin
 
@@ -316,13 +330,14 @@ pub fn Worker.is_behind(self, now: MonotonicTime) -> Bool {
 }
 
 // Takes batches off the front of the plan until the rest of it can still be carried out.
-pub fn Worker.take_overdue(edit self, now: MonotonicTime) -> List<Item<T>> {
+pub fn Worker.take_overdue(edit self, worker: Size, now: MonotonicTime) -> List<Overdue<T>> {
   claim not @is_behind(now)
-  claim identical(result, (old self).overdue_items(now))
+  claim identical(result, (old self).overdue(worker, now))
     and identical(@batches(), (old self).batches()[(old self).missed(now)..])
   claim if not (old self).is_behind(now) { result.is_empty() }
   claim every item: Item<T> {
-    (old self).waiting_copies(item) == @waiting_copies(item) + copies(result, item)
+    (old self).waiting_copies(item)
+      == @waiting_copies(item) + result.sum(each => copies(each.batch.items, item))
   }
 
   claim every each in @batches() {
@@ -342,14 +357,12 @@ pub fn Worker.take_overdue(edit self, now: MonotonicTime) -> List<Item<T>> {
   retime(edit @plan, @margin)
   prove identical((old self).batches(), (old self).batches()[..first_kept] + @batches())
 
-  var overdue = List<Item<T>>()
+  is_stranded = @status.is_down or @status.free_at > now
+  var overdue = List<Overdue<T>>()
   for at, entry in take missed {
-    invariant identical(overdue, (old self).batches()[..at].flat_map(each => each.items))
-    invariant every item: Item<T> {
-      copies(overdue, item) == (old self).batches()[..at].sum(each => copies(each.items, item))
-    }
+    invariant identical(overdue, (old self).overdue(worker, now)[..at])
 
-    overdue.append(entry.batch.into_items())
+    overdue.push(Overdue { batch: entry.batch, worker, is_stranded })
   }
 
   overdue

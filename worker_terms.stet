@@ -29,8 +29,10 @@ pub spec fn Worker.missed(self, now: MonotonicTime) -> Int {
   @plan.find_where(entry => entry.latest_start >= @ready_at(now)) else @plan.size
 }
 
-pub spec fn Worker.overdue_items(self, now: MonotonicTime) -> [Item<T>] {
-  @batches()[..@missed(now)].flat_map(each => each.items)
+pub spec fn Worker.overdue(self, number: Int, now: MonotonicTime) -> [Overdue<T>] {
+  worker = Size.of(number) else return []
+  is_stranded = @status.is_down or now < @status.free_at
+  @batches()[..@missed(now)].map(batch => Overdue { batch, worker, is_stranded })
 }
 
 // The last moment at which the whole plan can start.
@@ -68,7 +70,11 @@ pub spec fn Worker.is_place_for(self, deadline: MonotonicTime, position: Int) ->
 
 // Says whether there's an order in which the worker could finish both its plan and this job.
 pub spec fn Worker.can_take(self, job: Job, now: MonotonicTime) -> Bool {
-  all_fit(jobs(@plan) + [job], ticks(@ready_at(now)), @margin)
+  @fits_from(ticks(@ready_at(now)), job)
+}
+
+pub spec fn Worker.fits_from(self, start: Int, job: Job) -> Bool {
+  all_fit(jobs(@plan) + [job], start, @margin)
 }
 
 // Says the same, with the job in place of the batch at `position`.
@@ -81,11 +87,7 @@ pub spec fn Worker.can_swap(self, position: Int, job: Job, now: MonotonicTime) -
 // call that may be a whole margin late.
 pub spec fn Worker.can_keep_waiting(self, job: Job, now: MonotonicTime) -> Bool {
   not @status.is_down
-    and all_fit(
-      jobs(@plan) + [job],
-      max(ticks(now) + 1, ticks(@status.free_at)) + @margin.micros(),
-      @margin,
-    )
+    and @fits_from(max(ticks(now) + 1, ticks(@status.free_at)) + @margin.micros(), job)
 }
 
 pub spec fn Worker.is_later_slot(self, slot: Slot, job: Job, now: MonotonicTime) -> Bool {

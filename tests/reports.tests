@@ -214,13 +214,24 @@ test "down and up may be repeated, and the last one stands" {
 
 test "the items of a down worker and of a late call take turns as one group, before arrivals" {
   var batcher = new_batcher(workers: 2)
+  _ = batcher.decide(at(0s), [item(1, 10, 105ms), item(5, 10, 69ms)])
+  _ = batcher.decide(at(0s), [item(2, 100, 100ms), item(3, 100, 101ms)])
+  expect planned(batcher) == [(0, [5, 1], 57ms), (1, [2, 3], 50ms)]
+
+  decision = batcher.decide_with_reports(at(60ms), [:down(0)], [item(4, 10, 70ms)])
+  expect started(decision) == [(1, 1, [2])]
+  expect rejected(decision) == [(5, :too_late), (3, :no_room), (1, :no_room), (4, :no_room)]
+}
+
+test "a down worker's batch moves before the items of a late call take their turns" {
+  var batcher = new_batcher(workers: 2)
   _ = batcher.decide(at(0s), [item(1, 10, 105ms)])
   _ = batcher.decide(at(0s), [item(2, 100, 100ms), item(3, 100, 101ms)])
   expect planned(batcher) == [(0, [1], 95ms), (1, [2, 3], 50ms)]
 
-  decision = batcher.decide_with_reports(at(60ms), [:down(0)], [item(4, 10, 70ms)])
-  expect started(decision) == [(1, 1, [2])]
-  expect rejected(decision) == [(3, :no_room), (1, :no_room), (4, :no_room)]
+  decision = batcher.decide_with_reports(at(60ms), [:down(0)])
+  expect rejected(decision) == [(2, :no_room), (3, :no_room)]
+  expect planned(batcher) == [(1, [1], 95ms)]
 }
 
 // Returns a batcher whose worker 0 has a batch that's over the padding limit until it's complete.
