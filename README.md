@@ -59,7 +59,7 @@ That prints `essay is too_late` at once, and `worker 0 runs hello, thanks` after
 - **Crowding.** A `:no_room` makes the batcher crowded until that item's deadline, unless every worker is down at the time. While it's crowded, an arrival that can join a batch still does. One that could only start a batch gets `:crowded`, unless some worker that's up has nothing running or planned, or has room for a full batch of that length by the item's deadline. A full batch is the largest that the table lets that length grow to. That's only a test for getting in, so the item is planned as a batch of one, and no time is set aside. Items that were already accepted never get `:crowded`.
 - **Overload.** Crowding keeps batches large, so you needn't pause after a rejection. The benchmark's workers keep up with 3,300 items a second, and serve about 3,100 when they're offered 20,000. At 3,000 a second, each due in 300 ms, a burst of 5,000 costs about 4,500 items, and then they serve every item again. Recovery isn't guaranteed: a few steady loads with short waits, mostly near the workers' capacity, go on losing items after a burst. Two workers, whose batches of 1, 2 and 4 take 10, 11 and 13 ms, serve an item every 1.8 ms that's due 27 ms later. After a burst of 20 they lose 35% of the items for good.
 
-A call takes time in proportion to the number of workers. Each arrival and each dispatch adds time in proportion to the number of waiting batches, and under overload an arrival may ask every worker about each of those. bench/main.stet measures about 1 µs an item on 8 workers that keep up, 20 µs with 100,000 items waiting in batches of 32, and 65 µs on 128 overloaded workers. Smaller batches make a deep queue dearer: 80,000 items in batches of 4 take about 15 s to admit. Dispatches are timed from `now`, so keep a call short by passing a large backlog in parts.
+A call takes time in proportion to the number of workers. Each arrival and each batch that comes due adds time in proportion to the number of workers and of waiting batches, and under overload an arrival may ask every worker about each of those. bench/main.stet measures about 1 µs an item on 8 workers that keep up, 20 µs with 100,000 items waiting in batches of 32, and 65 µs on 128 overloaded workers. Smaller batches make a deep queue dearer: 80,000 items in batches of 4 take about 15 s to admit. Dispatches are timed from `now`, so keep a call short by passing a large backlog in parts.
 
 ## Reporting what the workers do
 This caller is its own worker, and reports each batch's end as soon as it comes:
