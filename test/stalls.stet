@@ -42,7 +42,27 @@ fn decides_after_gain(is_by_report: Bool) -> Bool {
   is_quick("decide after a {if is_by_report { "report" } else { "cancel" }}", began, 500ms)
 }
 
+// One item leaves each pair of a full plan. The other is due later, but takes longer by itself.
+fn cancels_half_of_pairs(pairs: Int, alone: Duration, later_by: Duration) -> Bool {
+  var batches = new_batcher(1, [Row { size: 1, times: [alone] }, Row { size: 2, times: [10ms] }])
+  for i in 1..=pairs {
+    due = 10ms * i + 1ms
+    _ = batches.decide(at(0s), [item(2 * i, due), item(2 * i + 1, due + later_by)])
+  }
+
+  began = Clock.monotonic()
+  answer = batches.cancel(at(0s), value => value % 2 == 0)
+  if answer.cancelled.size != pairs { panic("every picked item is handed back") }
+  is_quick("cancel from {pairs} pairs", began, 1s)
+}
+
 fn main() -> u8 {
-  results = [decides_after_gain(is_by_report: true), decides_after_gain(is_by_report: false)]
+  results = [
+    decides_after_gain(is_by_report: true),
+    decides_after_gain(is_by_report: false),
+    cancels_half_of_pairs(4000, alone: 10.1ms, later_by: 400ms),
+    cancels_half_of_pairs(2000, alone: 10.01ms, later_by: 20ms),
+  ]
+
   if results.has(false) { 1 } else { 0 }
 }
