@@ -51,6 +51,6 @@ The rules win. In just those cases the item isn't handed back, and is still on i
 - A table's times needn't rise with size or length, since measurements are noisy. They're used as given.
 - A batch grows one item at a time, so a row that stops early rules out that length for the larger rows too. A full batch stops there too. If it's the first row, such items are `:too_long`.
 - A `now` that's earlier than the last one is accepted, and breaks none of the rules above. It can find the batcher crowded again, since only `now` is compared with the deadlines. A worker that an end has freed stays free.
-- If a batch's picked items can't all leave together, each that can leave by itself does, in the batch's order. The batches are gone through again until no more can leave, so time that a later batch frees counts for an earlier one. That's greedy, and another choice might cancel more.
+- If a batch's picked items can't all leave together, each that can leave by itself does, in the batch's order. If a worker hasn't time for all its batches to shrink, those that would be due latest are tried first, and ties go in the order of the plan. The batches are gone through again until no more can leave, so time that one frees counts for the others. That's greedy, and another choice might cancel more.
 - A cancellation that slows a batch may bring its worker's next start forward, but has to leave a whole margin after `now`, and after the worker is free. The decision that follows may be that late.
 - If a worker has already missed a start, rule 6 no longer covers its items, so a slower batch is no reason to keep a picked item there. The exception is a last moment that would fall before the clock's start, which the plan couldn't show.

@@ -183,6 +183,19 @@ pub fn Batch.cut(self, take leaving: List<Bool>, times: TimeTable, max_padding: 
   Cut { leaving, job: Job { duration: try times.time(size, padded_length), deadline } }
 }
 
+// Returns the deadlines of the items that would stay, earliest first.
+pub fn Batch.deadlines_left(self, leaving: [Bool]) -> List<MonotonicTime> {
+  proved require leaving.size == @items.size
+
+  var deadlines = List<MonotonicTime>()
+  for at, item in @items {
+    if not leaving[at] { deadlines.push(item.deadline) }
+  }
+
+  deadlines.sort()
+  deadlines
+}
+
 // Returns the items that leave, and the batch of the rest.
 pub fn Batch.split(
   take self,
@@ -190,7 +203,7 @@ pub fn Batch.split(
   times: ProofOnly<TimeTable>,
   max_padding: ProofOnly<Percent>,
 ) -> (List<Item<T>>, Batch<T>?) {
-  proved require @is_cut(cut, times, max_padding)
+  proved require @is_cut(cut, times, max_padding), @obeys(times, max_padding)
   claim if result.1 is some(rest) { rest.obeys(times, max_padding) }
   claim identical(result.0, marked(old @items, cut.leaving, true))
   claim result.1?.job == cut.job
@@ -201,6 +214,11 @@ pub fn Batch.split(
   claim every item: Item<T> {
     copies(old @items, item)
       == copies(result.0, item) + copies(marked(old @items, cut.leaving, false), item)
+  }
+
+  if not cut.leaving.has(true) {
+    proof uncut_keeps_all(@items, cut.leaving)
+    return ([], self)
   }
 
   spec all = @items

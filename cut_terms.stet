@@ -3,14 +3,18 @@
 
 part of worker
 
-spec fn jobs_left(cuts: [Cut]) -> [Job] { cuts.filter_map(cut => cut.job) }
-
 spec fn batches<T: Owned>(plan: [Entry<T>]) -> [Batch<T>] { plan.map(entry => entry.batch) }
 
 // The earliest that a cancellation may make the plan have to start.
 pub spec fn Worker.start_kept(self, now: MonotonicTime) -> Int {
   if @is_behind(now) { return 0 }
   min(@start_by(), max(ticks(now), ticks(@status.free_at)) + @margin.micros())
+}
+
+spec fn Worker.starts_kept(self, now: MonotonicTime) -> [MonotonicTime] {
+  first = @plan.first() else return []
+  kept = min(first.latest_start, max(now, @status.free_at) + @margin)
+  @plan.map(_ => if @is_behind(now) { MonotonicTime.distant_past() } else { kept })
 }
 
 // Says whether each batch has a cut that leaves a proper batch, and there's time for all of those.
@@ -23,7 +27,35 @@ spec fn Worker.allows(
 ) -> Bool {
   cuts.size == @plan.size
     and (every at, entry in @plan { entry.batch.is_cut(cuts[at], times, max_padding) })
-    and all_fit(jobs_left(cuts), @start_kept(now), @margin)
+    and leaves_time(cuts, @starts_kept(now), @margin)
+}
+
+// Says whether a draft takes only picked items out of this plan, and has places for deeper cuts.
+spec fn Worker.is_drafted(
+  self,
+  draft: Draft,
+  picked: [List<Bool>],
+  now: MonotonicTime,
+  times: TimeTable,
+  max_padding: Percent,
+) -> Bool {
+  draft.cuts.size == picked.size == @plan.size
+    and draft.earliest == @starts_kept(now)
+    and draft.margin == @margin
+    and every at, entry in @plan {
+      cut = draft.cuts[at]
+      entry.batch.is_cut(cut, times, max_padding)
+        and is_within(cut.leaving, picked[at])
+        and (cut.leaving == picked[at] or can_shrink(entry.batch, at, draft.places))
+    }
+}
+
+spec fn can_shrink<T: Owned>(batch: Batch<T>, position: Int, places: [Place]) -> Bool {
+  every item in batch.items {
+    any place in places {
+      place.deadline == item.deadline and place.has_shrunk and place.position == position
+    }
+  }
 }
 
 // Says whether these items could leave the batch at `at`, with the other cuts as they are.
@@ -39,7 +71,7 @@ spec fn Worker.may_leave(
   0 <= at < cuts.size and @plan.get(at) is some(entry) and any cut: Cut {
     cut.leaving == leaving
       and entry.batch.is_cut(cut, times, max_padding)
-      and all_fit(jobs_left(cuts.with_item_at(at, cut)), @start_kept(now), @margin)
+      and leaves_time(cuts.with_item_at(at, cut), @starts_kept(now), @margin)
   }
 }
 
@@ -84,12 +116,38 @@ spec fn left_with<T: Owned>(plan: [Entry<T>], cuts: [Cut], items: [Item<T>]) -> 
   if is_match { earlier + 1 } else { earlier }
 }
 
-spec fn is_a_rest<T: Owned>(batch: Batch<T>, plan: [Entry<T>], cuts: [Cut]) -> Bool {
+// Says whether this is what's left of one of the batches, and can start as late as that has to.
+spec fn is_a_rest<T: Owned>(
+  rest: Entry<T>,
+  plan: [Entry<T>],
+  cuts: [Cut],
+  earliest: [MonotonicTime],
+) -> Bool {
   any at, entry in plan {
     cuts.get(at) is some(cut)
       and cut.job is not none
-      and identical(batch.items, marked(entry.batch.items, cut.leaving, false))
+      and identical(rest.batch.items, marked(entry.batch.items, cut.leaving, false))
+      and earliest.get(at) is some(start)
+      and rest.latest_start >= start
   }
+}
+
+// Says whether each batch that's left is listed once, with its place.
+spec fn lists_rests<T: Owned>(rests: [Rest<T>], plan: [Entry<T>], cuts: [Cut]) -> Bool {
+  plan.size <= cuts.size
+    and (every j in 0..rests.size {
+      every i in 0..j { rests[i].place.position != rests[j].place.position }
+    })
+    and (every rest in rests {
+      at = rest.place.position
+      at < plan.size
+        and place_of(cuts[at], at) == rest.place
+        and cuts[at].job == rest.batch.job
+        and identical(rest.batch.items, marked(plan[at].batch.items, cuts[at].leaving, false))
+    })
+    and every at in 0..plan.size {
+      cuts[at].job is none or any rest in rests { rest.place.position == at }
+    }
 }
 
 // Says whether the items that leave are handed back in the order of the plan, and the rest of each
@@ -137,22 +195,28 @@ pub spec fn Worker.cancels(
   }
 }
 
-// A job that takes no longer, and is due no sooner, fits wherever the one before did.
-proof fn easier_job_fits(cuts: [Cut], at: Int, cut: Cut, start: Int, margin: Duration) {
-  require margin >= 0s, 0 <= at < cuts.size, all_take_time(jobs_left(cuts))
-  require all_fit(jobs_left(cuts), start, margin)
-  require if cut.job is some(job) {
-    cuts[at].job is some(before)
-      and 0s < job.duration <= before.duration
-      and job.deadline >= before.deadline
+proof fn uncut_plan_leaves_time<T: Owned>(worker: Worker<T>, cuts: [Cut], now: MonotonicTime) {
+  require cuts.size == worker.plan.size
+  require every at, entry in worker.plan {
+    cuts[at].job == entry.batch.job and not cuts[at].leaving.has(true)
   }
 
-  claim all_fit(jobs_left(cuts.with_item_at(at, cut)), start, margin)
-}
+  claim leaves_time(cuts, worker.starts_kept(now), worker.margin)
 
-proof fn same_jobs_left(cuts: [Cut], all: [Job]) {
-  require cuts.size == all.size, every at, job in all { cuts[at].job == job }
-  claim jobs_left(cuts) == all
+  (all, earliest) = (jobs(worker.plan), worker.starts_kept(now))
+  order = range_list(0, all.size).map(position => Booking {
+    place: Place { deadline: all[position].deadline, has_shrunk: false, position },
+    duration: all[position].duration,
+    earliest: earliest[position],
+  })
+
+  prove jobs_of(order) == all
+  prove every at in 0..cuts.size { order[at].place.position == at }
+  prove every at, entry in worker.plan { entry.latest_start >= earliest[at] } by {
+    slack_never_falls(all, 0, at, worker.margin)
+  }
+
+  order_decides(order, cuts, earliest, worker.margin)
 }
 
 // A whole batch can always go.
@@ -172,7 +236,7 @@ proof fn deepest_cut_leaves_unpicked<T: Owned>(
 
   if not picked.has(false) {
     (batch, whole) = (worker.plan[at].batch, Cut { leaving: picked, job: none })
-    easier_job_fits(cuts, at, whole, worker.start_kept(now), worker.margin)
+    whole_batch_can_go(cuts, at, whole, worker.starts_kept(now), worker.margin)
     prove marked(batch.items, picked, false).is_empty()
   }
 }
@@ -194,42 +258,48 @@ proof fn marks_follow_picks<T: Owned>(
   claim follows_picks(items, cut, picks)
 }
 
-proof fn deeper_cut_is_due_no_sooner<T: Owned>(
-  batch: Batch<T>,
-  before: Cut,
-  after: Cut,
-  times: TimeTable,
-  max_padding: Percent,
+proof fn sorting_keeps_rests<T: Owned>(
+  sorted: [Rest<T>],
+  rests: [Rest<T>],
+  plan: [Entry<T>],
+  cuts: [Cut],
 ) {
-  require batch.is_cut(before, times, max_padding), batch.is_cut(after, times, max_padding)
-  require is_within(before.leaving, after.leaving)
-  claim if after.job is some(job) {
-    job.duration > 0s and before.job is some(earlier) and job.deadline >= earlier.deadline
-  }
-
-  if after.job is some(job) {
-    prove every at, item in batch.items {
-      after.leaving[at] or (before.job is some(earlier) and earlier.deadline <= item.deadline)
-    }
-  }
-}
-
-proof fn reordering_keeps_batches<T: Owned>(plan: [Entry<T>], rests: [Batch<T>]) {
-  require is_permutation(batches(plan), rests)
-  claim is_permutation(jobs(plan), rests.map(each => each.job))
+  require is_permutation(sorted, rests), lists_rests(rests, plan, cuts)
+  claim lists_rests(sorted, plan, cuts)
   claim every items: List<Item<T>> {
-    batches(plan).count(each => identical(each.items, items))
-      == rests.count(each => identical(each.items, items))
-  }
-
-  claim every entry in plan {
-    any each in rests { identical(each, entry.batch) }
+    sorted.map(each => each.batch).count(each => identical(each.items, items))
+      == rests.count(each => identical(each.batch.items, items))
   }
 
   claim every item: Item<T> {
-    batches(plan).sum(each => copies(each.items, item))
-      == rests.sum(each => copies(each.items, item))
+    sorted.map(each => each.batch).sum(each => copies(each.items, item))
+      == rests.sum(each => copies(each.batch.items, item))
+  }
+}
+
+proof fn sorted_rests_are_safe<T: Owned>(
+  rests: [Rest<T>],
+  plan: [Entry<T>],
+  cuts: [Cut],
+  earliest: [MonotonicTime],
+  margin: Margin,
+) {
+  require lists_rests(rests, plan, cuts), rests.sorted((a, b) => a.place < b.place)
+  require plan.size == cuts.size == earliest.size, leaves_time(cuts, earliest, margin)
+
+  all = rests.map(each => each.batch.job)
+  claim is_by_deadline(all) and last_moment(all, margin) >= 0
+  claim every at, rest in rests {
+    last_moment(all[at..], margin) >= ticks(earliest[rest.place.position])
   }
 
-  prove jobs(plan) == batches(plan).map(each => each.job)
+  order = rests.map(rest => Booking {
+    place: rest.place,
+    duration: rest.batch.job.duration,
+    earliest: earliest.get(rest.place.position) else MonotonicTime.distant_past(),
+  })
+
+  prove jobs_of(order) == all
+  prove every at, rest in rests { order[at].place == rest.place }
+  order_decides(order, cuts, earliest, margin)
 }

@@ -2,6 +2,9 @@
 
 part of worker
 
+// What's left of a batch, and where it goes.
+data Rest<T: Owned> { batch: Batch<T>, place: Place }
+
 // Takes out the picked items that can leave, and returns them in the order of the plan.
 pub fn Worker.cancel(
   edit self,
@@ -50,162 +53,227 @@ fn Worker.choose_cuts(
     is_within(result[at].leaving, marks) and @is_deepest(result, at, marks, now, times, max_padding)
   }
 
-  var cuts = @plan.map(entry => entry.batch.uncut())
-  prove every at, entry in @plan { entry.batch.is_cut(cuts[at], times, max_padding) } by {
-    uncut_keeps_all(entry.batch.items, cuts[at].leaving)
-  }
-
-  proof same_jobs_left(cuts, jobs(@plan))
-  proof order_of_deadline_is_best(jobs(@plan), jobs(@plan), @start_kept(now), @margin)
+  var draft = @first_draft(picked, now, times, max_padding)
   loop {
-    decreases staying(cuts)
-    invariant @allows(cuts, now, times, max_padding)
-    invariant every at, marks in picked { is_within(cuts[at].leaving, marks) }
+    decreases staying(draft.cuts)
+    invariant @is_drafted(draft, picked, now, times, max_padding) and draft.is_in_time()
 
-    spec before = cuts
+    spec before = draft.cuts
     var has_changed = false
-    for at in 0..@plan.size {
-      invariant every i, marks in picked { is_within(cuts[i].leaving, marks) }
-      invariant if has_changed { staying(cuts) < staying(before) } else { cuts == before }
-      invariant has_changed
-        or every i in 0..at { @is_deepest(before, i, picked[i], now, times, max_padding) }
+    visits = @order_of_visits(draft.cuts, picked)
+    for index, at in visits {
+      invariant @is_drafted(draft, picked, now, times, max_padding) and draft.is_in_time()
+      invariant if has_changed {
+        staying(draft.cuts) < staying(before)
+      } else {
+        draft.cuts == before
+      }
 
-      if @deepen(edit cuts, at, picked[at], now, times, max_padding) { has_changed = true }
+      invariant has_changed
+        or every i in visits[..index] { @is_deepest(before, i, picked[i], now, times, max_padding) }
+
+      if @deepen(edit draft, at, picked, proof_only(now), times, max_padding) { has_changed = true }
     }
 
-    if not has_changed { return cuts }
+    if not has_changed { return draft.cuts }
   }
+}
+
+// Takes all the picked items out of each batch whose rest can still be one. If there isn't time for
+// all of that, it takes none out.
+fn Worker.first_draft(
+  self,
+  picked: [List<Bool>],
+  now: MonotonicTime,
+  times: TimeTable,
+  max_padding: Percent,
+) -> Draft {
+  proved require @obeys(times, max_padding), picked.size == @plan.size > 0
+  proved require every at, entry in @plan { picked[at].size == entry.batch.items.size }
+  claim @is_drafted(result, picked, now, times, max_padding) and result.is_in_time()
+
+  var cuts = List<Cut>()
+  for at, entry in @plan {
+    invariant cuts.size == at and every i, cut in cuts {
+      @plan[i].batch.is_cut(cut, times, max_padding) and is_within(cut.leaving, picked[i])
+    }
+
+    batch = entry.batch
+    cut = if picked[at].has(true) { batch.cut(picked[at], times, max_padding) } else { none }
+    proof uncut_keeps_all(batch.items, batch.uncut().leaving)
+    cuts.push(cut else batch.uncut())
+  }
+
+  hopeful = @draft(cuts, picked, now, proof_only(times), proof_only(max_padding))
+  if hopeful.is_in_time() { return hopeful }
+
+  uncut = @plan.map(entry => entry.batch.uncut())
+  prove every at, entry in @plan { entry.batch.is_cut(uncut[at], times, max_padding) } by {
+    uncut_keeps_all(entry.batch.items, uncut[at].leaving)
+  }
+
+  proof uncut_plan_leaves_time(self, uncut, now)
+  @draft(uncut, picked, now, proof_only(times), proof_only(max_padding))
+}
+
+// Returns a draft with these cuts, and a place for each deadline that a deeper one could give.
+fn Worker.draft(
+  self,
+  take cuts: List<Cut>,
+  picked: [List<Bool>],
+  now: MonotonicTime,
+  times: ProofOnly<TimeTable>,
+  max_padding: ProofOnly<Percent>,
+) -> Draft {
+  proved require cuts.size == picked.size == @plan.size, not @plan.is_empty()
+  proved require every at, entry in @plan {
+    entry.batch.is_cut(cuts[at], times, max_padding) and is_within(cuts[at].leaving, picked[at])
+  }
+
+  claim result.cuts == old cuts and @is_drafted(result, picked, now, times, max_padding)
+
+  var spare = List<Place>()
+  for position, entry in @plan {
+    invariant every place in spare { place.position < cuts.size }
+    invariant every at in 0..position {
+      cuts[at].leaving == picked[at] or can_shrink(@plan[at].batch, at, spare)
+    }
+
+    if cuts[position].leaving == picked[position] { continue }
+    spare.append(entry.batch.items.map(item => Place {
+      deadline: item.deadline,
+      has_shrunk: true,
+      position,
+    }))
+  }
+
+  Draft.new(cuts, @starts_to_keep(now), @margin, spare)
+}
+
+// Lists the batches that still have picked items, by the deadlines that cuts would give them.
+//
+// A batch that gets slower only frees time before its new deadline, and only needs more from then
+// on. So the latest go first, or each pass over the plan might only make way for one more.
+fn Worker.order_of_visits(self, cuts: [Cut], picked: [List<Bool>]) -> List<Size> {
+  proved require cuts.size == picked.size == @plan.size
+  proved require every at, entry in @plan {
+    cuts[at].leaving.size == picked[at].size == entry.batch.items.size
+  }
+
+  claim every at in result { at < @plan.size }
+  claim every at, cut in cuts {
+    cut.leaving == picked[at] or any other in result { other == at }
+  }
+
+  var visits = List<(MonotonicTime, Size)>()
+  for at, entry in @plan {
+    invariant every visit in visits { visit.1 < @plan.size }
+    invariant every i in 0..at {
+      cuts[i].leaving == picked[i] or any visit in visits { visit.1 == i }
+    }
+
+    if cuts[at].leaving == picked[at] { continue }
+
+    // These are its deadlines without all its picked items, and without just its most urgent one.
+    deepest = entry.batch.deadlines_left(picked[at]).first() else MonotonicTime.distant_future()
+    visits.push((deepest, at))
+    if entry.batch.deadlines_left(cuts[at].leaving).get(1) is some(next) and next < deepest {
+      visits.push((next, at))
+    }
+  }
+
+  visits.sort_with((a, b) => a.0 > b.0)
+  visits.map(visit => visit.1)
 }
 
 // Adds all of a batch's picked items to its cut, or else each that can go by itself. Returns false
 // if it adds none.
 fn Worker.deepen(
   self,
-  edit cuts: [Cut],
+  edit draft: Draft,
   at: Size,
-  picked: [Bool],
-  now: MonotonicTime,
+  picked: [List<Bool>],
+  now: ProofOnly<MonotonicTime>,
   times: TimeTable,
   max_padding: Percent,
 ) -> Bool {
-  proved require @allows(cuts, now, times, max_padding), at < cuts.size
-  proved require is_within(cuts[at].leaving, picked)
-  claim @allows(cuts, now, times, max_padding) and is_within(cuts[at].leaving, picked)
-  claim cuts == (old cuts).with_item_at(at, cuts[at])
+  proved require @is_drafted(draft, picked, now, times, max_padding), draft.is_in_time()
+  proved require at < @plan.size
+  claim @is_drafted(draft, picked, now, times, max_padding) and draft.is_in_time()
   claim if result {
-    staying(cuts) < staying(old cuts)
+    staying(draft.cuts) < staying(old draft.cuts)
   } else {
-    cuts == old cuts and @is_deepest(cuts, at, picked, now, times, max_padding)
+    draft.cuts == old draft.cuts
+      and @is_deepest(draft.cuts, at, picked[at], now, times, max_padding)
   }
 
-  if picked == cuts[at].leaving { return false }
-  if @allowed_cut(cuts, at, picked, now, times, max_padding) is some(cut) {
-    cuts[at] = cut
+  if picked[at] == draft.cuts[at].leaving { return false }
+  if @try_leaving(edit draft, at, picked[at], proof_only(picked), now, times, max_padding) {
     return true
   }
 
+  spec was = draft.cuts
   var has_changed = false
-  for index, is_picked in picked {
-    invariant @allows(cuts, now, times, max_padding) and is_within(cuts[at].leaving, picked)
-    invariant cuts == (old cuts).with_item_at(at, cuts[at])
-    invariant if has_changed { staying(cuts) < staying(old cuts) } else { cuts == old cuts }
+  for index, is_picked in picked[at] {
+    invariant @is_drafted(draft, picked, now, times, max_padding) and draft.is_in_time()
+    invariant if has_changed { staying(draft.cuts) < staying(was) } else { draft.cuts == was }
     invariant has_changed or every i in 0..index {
-      marks = (old cuts)[at].leaving
+      marks = was[at].leaving
       marks[i]
-        or not picked[i]
-        or not @may_leave(old cuts, at, marks.with_item_at(i, true), now, times, max_padding)
+        or not picked[at][i]
+        or not @may_leave(was, at, marks.with_item_at(i, true), now, times, max_padding)
     }
 
-    if not is_picked or cuts[at].leaving[index] { continue }
-    var leaving = copy cuts[at].leaving
+    if not is_picked or draft.cuts[at].leaving[index] { continue }
+    var leaving = copy draft.cuts[at].leaving
     leaving[index] = true
-    cuts[at] = @allowed_cut(cuts, at, leaving, now, times, max_padding) else continue
-    has_changed = true
+    if @try_leaving(edit draft, at, leaving, proof_only(picked), now, times, max_padding) {
+      has_changed = true
+    }
   }
 
   has_changed
 }
 
-// Returns a deeper cut for the batch at `at`, or none if the rest couldn't be a batch or there
-// wouldn't be time for it.
-fn Worker.allowed_cut(
+// Deepens the cut of the batch at `at`, unless the rest couldn't be a batch or there wouldn't be
+// time for it.
+fn Worker.try_leaving(
   self,
-  cuts: [Cut],
+  edit draft: Draft,
   at: Size,
   take leaving: List<Bool>,
-  now: MonotonicTime,
+  picked: ProofOnly<[List<Bool>]>,
+  now: ProofOnly<MonotonicTime>,
   times: TimeTable,
   max_padding: Percent,
-) -> Cut? {
-  proved require @allows(cuts, now, times, max_padding), at < cuts.size
-  proved require is_within(cuts[at].leaving, leaving)
-  claim (result is not none) == @may_leave(cuts, at, old leaving, now, times, max_padding)
-  claim if result is some(cut) {
-    cut.leaving == old leaving and @allows(cuts.with_item_at(at, cut), now, times, max_padding)
+) -> Bool {
+  proved require @is_drafted(draft, picked, now, times, max_padding), draft.is_in_time()
+  proved require at < @plan.size, leaving != draft.cuts[at].leaving
+  proved require is_within(draft.cuts[at].leaving, leaving), is_within(leaving, picked[at])
+  claim @is_drafted(draft, picked, now, times, max_padding) and draft.is_in_time()
+  claim result == @may_leave(old draft.cuts, at, old leaving, now, times, max_padding)
+  claim if result {
+    staying(draft.cuts) < staying(old draft.cuts)
+  } else {
+    draft.cuts == old draft.cuts
   }
 
-  cut = try @plan[at].batch.cut(leaving, times, max_padding)
-  proof deeper_cut_is_due_no_sooner(@plan[at].batch, cuts[at], cut, times, max_padding)
-  if @has_time_for_cut(cuts, at, cut, now) { cut } else { none }
+  cut = @plan[at].batch.cut(leaving, times, max_padding) else return false
+  prove draft.cuts[at].leaving != picked[at] and cut.leaving.has(true)
+  prove has_place(cut, at, draft.places)
+  draft.try_cut(at, cut)
 }
 
-// Says whether the plan could still be carried out with this cut in place of the one at `at`.
-fn Worker.has_time_for_cut(self, cuts: [Cut], at: Size, cut: Cut, now: MonotonicTime) -> Bool {
-  proved require at < cuts.size, not @plan.is_empty(), all_take_time(jobs_left(cuts))
-  proved require all_fit(jobs_left(cuts), @start_kept(now), @margin)
-  proved require if cut.job is some(job) {
-    job.duration > 0s and cuts[at].job is some(before) and job.deadline >= before.deadline
-  }
-
-  claim result == all_fit(jobs_left(cuts.with_item_at(at, cut)), @start_kept(now), @margin)
-
-  // Fewer items are never due sooner, but a table's times needn't rise, so they may take longer.
-  is_slower =
-    cut.job is some(job) and cuts[at].job is some(before) and job.duration > before.duration
-  if not is_slower {
-    proof easier_job_fits(cuts, at, cut, @start_kept(now), @margin)
-    return true
-  }
-
-  var queue = cuts[..at].filter_map(each => each.job)
-  if cut.job is some(slower) { queue.push(slower) }
-  queue.append(cuts[at + 1..].filter_map(each => each.job))
-  prove cuts.with_item_at(at, cut) == cuts[..at] + [cut] + cuts[at + 1..]
-  can_start_at(queue, @start_to_keep(now), @margin)
-}
-
-// Returns the time before which a cancellation mustn't make the plan have to start. It starts
-// nothing itself, and the call that does may be a margin late.
-fn Worker.start_to_keep(self, now: MonotonicTime) -> MonotonicTime {
+// Returns for each batch the time before which a cancellation mustn't make it have to start. It
+// starts nothing itself, and the call that does may be a margin late.
+fn Worker.starts_to_keep(self, now: MonotonicTime) -> List<MonotonicTime> {
   proved require not @plan.is_empty()
-  claim ticks(result) == @start_kept(now)
+  claim result == @starts_kept(now)
 
   // A caller that has missed a start is no longer promised that this plan will be carried out.
-  if @is_behind(now) { return MonotonicTime.distant_past() }
+  if @is_behind(now) { return List.filled(@plan.size, MonotonicTime.distant_past()) }
 
-  min(@plan[0].latest_start, max(now, @status.free_at) + @margin)
-}
-
-// Says whether jobs that run in order of deadline from `start` all finish in time.
-fn can_start_at(take queue: List<Job>, start: MonotonicTime, margin: Margin) -> Bool {
-  proved require all_take_time(queue), not queue.is_empty()
-  claim result == all_fit(old queue, ticks(start), margin)
-
-  queue.sort_by(job => job.deadline)
-  proof order_of_deadline_is_best(old queue, queue, ticks(start), margin)
-  var finish_by = MonotonicTime.distant_future() - start
-  for at, job in reverse queue {
-    invariant finish_by.micros()
-      == last_moment(queue[at..], margin) - margin.micros() - ticks(start)
-    invariant at == queue.size or last_moment(queue[at..], margin) >= ticks(start)
-
-    proof slack_never_falls(queue, 0, at, margin)
-    slack = min(job.deadline - start, finish_by) - job.duration
-    if slack < 0s { return false }
-    finish_by = slack - margin
-  }
-
-  true
+  List.filled(@plan.size, min(@plan[0].latest_start, max(now, @status.free_at) + @margin))
 }
 
 // Makes all the cuts at once, since each `remove` and `insert` would take a pass over the plan.
@@ -218,9 +286,11 @@ fn Worker.apply_cuts(
 ) -> List<Item<T>> {
   proved require @obeys(times, max_padding), @allows(cuts, now, times, max_padding)
   claim @obeys(times, max_padding) and @status == old @status and @margin == old @margin
-  claim @start_by() >= (old self).start_kept(now)
   claim (old self).is_cut_to(cuts, result, self)
-  claim every each in @plan { is_a_rest(each.batch, old @plan, cuts) }
+  claim every each in @plan {
+    is_a_rest(each, old @plan, cuts, (old self).starts_kept(now))
+  }
+
   claim every item in result {
     any at, entry in old @plan {
       copies(marked(entry.batch.items, cuts[at].leaving, true), item) > 0
@@ -232,64 +302,49 @@ fn Worker.apply_cuts(
   }
 
   spec was = @plan
-
-  // The batches that are left, in their old order.
-  spec var rests = List<Batch<T>>()
-  var cancelled = List<Item<T>>(), plan = List<Entry<T>>(), shrunk = List<Entry<T>>()
+  var cancelled = List<Item<T>>(), rests = List<Rest<T>>()
   for at, entry in take replace(edit @plan, []) {
-    invariant every each: Batch<T> {
-      rests.count_of(each) == batches(plan).count_of(each) + batches(shrunk).count_of(each)
-    }
-
-    // These two say what has been built so far, though the prover can find them by itself.
+    // These say what has been built so far.
     invariant identical(cancelled, leavers(was[..at], cuts))
-    invariant every each in rests { is_a_rest(each, was, cuts) }
+    invariant lists_rests(rests, was[..at], cuts)
 
-    invariant every each in rests { each.obeys(times, max_padding) }
-    invariant rests.map(each => each.job) == jobs_left(cuts[..at])
+    invariant every each in rests { each.batch.obeys(times, max_padding) }
     invariant every items: List<Item<T>> {
-      rests.count(each => identical(each.items, items)) == left_with(was[..at], cuts, items)
+      rests.count(each => identical(each.batch.items, items)) == left_with(was[..at], cuts, items)
     }
 
     invariant every item: Item<T> {
       was[..at].sum(each => copies(each.batch.items, item))
-        == rests.sum(each => copies(each.items, item)) + copies(cancelled, item)
+        == rests.sum(each => copies(each.batch.items, item)) + copies(cancelled, item)
     }
 
     prove identical(was[..at + 1][..at], was[..at]) and identical(was[..at + 1][at], entry)
     prove entry.batch.is_cut(cuts[at], times, max_padding) and entry.batch.obeys(times, max_padding)
-    if not cuts[at].leaving.has(true) {
-      proof uncut_keeps_all(entry.batch.items, cuts[at].leaving)
-      spec rests = rests + [entry.batch]
-      plan.push(entry)
-      continue
-    }
-
-    Entry { batch: whole, latest_start, work_before } = take entry
-    (gone, rest) = whole.split(cuts[at], times, max_padding)
+    (gone, rest) = entry.batch.split(cuts[at], times, max_padding)
     cancelled.append(gone)
-    if take rest is some(batch) {
-      spec rests = rests + [batch]
-      shrunk.push(Entry { batch, latest_start, work_before })
+    if take rest is some(batch) and place_of(cuts[at], at) is some(place) {
+      rests.push(Rest { batch, place })
     }
   }
 
-  // The sort is stable, so a batch that has shrunk goes after the others that share its deadline.
-  plan.append(shrunk)
-  prove is_permutation(batches(plan), rests)
-  plan.sort_by(entry => entry.batch.job.deadline)
-  proof reordering_keeps_batches(plan, rests)
-  prove is_permutation(jobs(plan), jobs_left(cuts))
-  prove last_moment(jobs(plan), @margin) >= (old self).start_kept(now) by {
-    if plan.size > 0 {
-      order_of_deadline_is_best(jobs_left(cuts), jobs(plan), (old self).start_kept(now), @margin)
-    }
+  spec unsorted = rests
+  rests.sort_by(each => each.place)
+  spec sorted = rests
+  proof sorting_keeps_rests(sorted, unsorted, was, cuts)
+  proof sorted_rests_are_safe(sorted, was, cuts, (old self).starts_kept(now), @margin)
+
+  var plan = List<Entry<T>>()
+  for at, each in take rests {
+    invariant identical(batches(plan), sorted[..at].map(other => other.batch))
+
+    plan.push(Entry { batch: each.batch, latest_start: each.place.deadline, work_before: 0s })
   }
 
-  spec sorted = plan
+  prove identical(batches(plan), sorted.map(each => each.batch))
+  prove jobs(plan) == sorted.map(each => each.batch.job)
   retime(edit plan, @margin)
-  prove identical(batches(plan), batches(sorted))
-  proof reordering_keeps_batches(plan, rests)
+  prove identical(batches(plan), sorted.map(each => each.batch))
+  prove every at, entry in plan { identical(entry.batch, sorted[at].batch) }
   @plan = plan
   cancelled
 }

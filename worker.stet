@@ -6,6 +6,10 @@ part cut_terms, cuts, worker_terms
 
 import ./batch { Batch, Cut, Item, Job, Percent, copies, marked, uncut_keeps_all }
 import ./capacity { all_fit, fewer_jobs_fit, is_by_deadline, order_of_deadline_is_best }
+import ./draft {
+  Booking, Draft, Place, has_place, is_order_of, jobs_of, leaves_time, order_decides, place_of,
+  whole_batch_can_go,
+}
 import ./last_moment {
   all_take_time, is_last_moment, last_moment, last_moment_is_last, last_moment_of_joined,
   removing_delays_nothing, slack_never_falls, ticks, work,

@@ -241,3 +241,10 @@ test "of two batches that would get slower, the first takes the spare time" {
   expect cancel(edit batcher, 0s, [2, 0]) == ([0], 3ms)
   expect planned(batcher) == [(0, [2, 3], 3ms), (0, [1], 15ms)]
 }
+
+test "of two batches that would get slower, the one that would be due later takes the spare time" {
+  var batcher = new_batcher(times: noisy_times())
+  _ = batcher.decide(at(0s), List.filled_by(4, value => item(value, 10, 32ms + 1ms * value)))
+  expect cancel(edit batcher, 0s, [0, 2]) == ([2], 3ms)
+  expect planned(batcher) == [(0, [0, 1], 3ms), (0, [3], 15ms)]
+}

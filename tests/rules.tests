@@ -431,24 +431,21 @@ fn Auditor.may_leave(self, plan: [Group], gone: [Int], now: Int) -> Bool {
   }
 }
 
-// Returns the picked items that have to be handed back. That's all of them, if they can all leave.
-fn Auditor.leavers(self, plan: [Group], picked: [Int], now: Int) -> List<Int> {
-  if @may_leave(plan, picked, now) { return picked }
+// Checks that the items which have gone could leave, and that no other picked item could have too.
+fn Auditor.check_leavers(self, plan: [Group], picked: [Int], gone: [Int], now: Int) {
+  expect @may_leave(plan, gone, now)
 
-  var gone = List<Int>()
-  loop {
-    count = gone.size
-    for batch in plan {
-      left = batch.items.map(item => item.value).filter(id => picked.has(id) and not gone.has(id))
-      for tried in [left] + left.map(id => List.filled(1, id)) {
-        if not gone.has(tried.first() else continue) and @may_leave(plan, gone + tried, now) {
-          gone.append(tried)
-        }
-      }
-    }
+  staying = plan.map(batch => {
+    batch.items.map(item => item.value).filter(id => picked.has(id) and not gone.has(id))
+  })
 
-    if gone.size == count { return gone }
+  // That's by itself, with the others in its batch, or with all the others.
+  for left in staying {
+    for id in left { expect not @may_leave(plan, gone + [id], now) }
+    expect left.is_empty() or not @may_leave(plan, gone + left, now)
   }
+
+  expect staying.all(left => left.is_empty()) or not @may_leave(plan, picked, now)
 }
 
 // Cancels, checks all that it did, and returns the next decision time.
@@ -459,7 +456,8 @@ fn Auditor.cancel(edit self, edit batcher: Batcher<Int>, now: Int, picked: [Int]
     expect picked.has(item.value) and @waiting.swap_remove(item.value) == item
   }
 
-  gone = @leavers(before, picked, now)
+  gone = answer.cancelled.map(item => item.value)
+  @check_leavers(before, picked, gone, now)
   expect answer.cancelled
     == before.flat_map(batch => batch.items).filter(item => gone.has(item.value))
   expect groups(batcher.plan()) == without(before, gone)
