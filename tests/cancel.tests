@@ -216,6 +216,42 @@ test "once a start has been missed, a slower batch keeps no item" {
   expect planned(batcher) == [(0, [2], 36ms), (0, [3], 56ms)]
 }
 
+// Returns a batcher with two pairs that run back to back, from 18 ms and from 30.
+fn two_pairs() -> Batcher<Int> {
+  times = TimeTable.new([10], [Row { size: 1, times: [20ms] }, Row { size: 2, times: [12ms] }])
+  var batcher = new_batcher(times: times)
+  arrivals = [item(1, 10, 30ms), item(2, 10, 30ms), item(3, 10, 42ms), item(4, 10, 42ms)]
+  expect batcher.decide(at(0s), arrivals).next_decision == at(18ms)
+  batcher
+}
+
+test "a late cancel doesn't slow a batch that can still start in time" {
+  var batcher = two_pairs()
+  expect cancel(edit batcher, 23ms, [1, 2, 3]) == ([1, 2], 30ms)
+  expect started(batcher.decide(at(30ms))) == [[3, 4]]
+}
+
+test "a late cancel may slow a batch that can't" {
+  var batcher = two_pairs()
+  expect cancel(edit batcher, 23ms, [1, 3]).0 == [1]
+  expect rejected(batcher.decide(at(23ms))) == [(2, :too_late)]
+  expect started(batcher.decide(at(30ms))) == [[3, 4]]
+}
+
+// This needs no noise in the table.
+test "the rest of a batch that has missed its start doesn't push another past its own" {
+  var batcher = new_batcher()
+  _ = batcher.decide(at(0s), [item(1, 10, 20ms), item(2, 10, 65ms), item(3, 100, 60ms)])
+  expect planned(batcher) == [(0, [1, 2], 8ms), (0, [3], 20ms)]
+  var sooner = copy batcher
+
+  expect cancel(edit batcher, 16ms, [1]).0 == []
+  _ = batcher.decide(at(16ms))
+  expect started(batcher.decide(at(20ms))) == [[3]]
+
+  expect cancel(edit sooner, 15ms, [1]) == ([1], 15ms)
+}
+
 test "an item that has to stay doesn't keep the others that were picked from its batch" {
   var batcher = new_batcher()
   arrivals = [item(1, 100, 200ms), item(2, 100, 201ms), item(3, 75, 202ms), item(4, 50, 203ms)]
