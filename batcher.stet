@@ -376,6 +376,17 @@ pub fn Batcher.cancel(edit self, now: MonotonicTime, picks: pure fn(T) -> Bool) 
   // Whatever may leave, no batch is left to run just for items that were picked.
   claim every each in @workers { each.is_wanted(picks) }
 
+  // However late the call is, no item misses its start unless it already had. That still holds at
+  // any decision within the margin that wouldn't have cost its worker another start anyway.
+  claim every number, each in old @workers { each.misses_no_more(@workers[number], now, now) }
+  claim every number, each in old @workers {
+    every later: MonotonicTime {
+      if later - now <= each.margin and each.is_as_punctual(later, now) {
+        each.misses_no_more(@workers[number], now, later)
+      }
+    }
+  }
+
   // Nor is a caller that's on time made late. It's asked to call no sooner than
   // it was before, or else than now, and may then be a margin late.
   claim every asked: MonotonicTime? {

@@ -17,6 +17,25 @@ spec fn Worker.starts_kept(self, now: MonotonicTime) -> [MonotonicTime] {
   @plan.map(_ => if @is_behind(now) { MonotonicTime.distant_past() } else { kept })
 }
 
+// Says whether every item that's too late for its start in `after`, at a later time, was already.
+pub spec fn Worker.misses_no_more(
+  self,
+  after: Worker<T>,
+  now: MonotonicTime,
+  later: MonotonicTime,
+) -> Bool {
+  every rest in after.plan {
+    rest.latest_start >= after.ready_at(later) or every item in rest.batch.items {
+      any entry in @plan { entry.latest_start < @ready_at(now) and copies(entry.batch.items, item) > 0 }
+    }
+  }
+}
+
+// Says whether every batch that can start in time now still could at a later time.
+pub spec fn Worker.is_as_punctual(self, later: MonotonicTime, now: MonotonicTime) -> Bool {
+  every entry in @plan { entry.latest_start < @ready_at(now) or entry.latest_start >= @ready_at(later) }
+}
+
 // Says whether each batch has a cut that leaves a proper batch, and there's time for all of those.
 spec fn Worker.allows(
   self,

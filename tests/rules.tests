@@ -421,13 +421,18 @@ fn Auditor.may_leave(self, plan: [Group], gone: [Int], now: Int) -> Bool {
     @time(batch.items.size, longest(batch.items)) is not none and not @pads_too_much(batch.items)
   })
 
+  var punctual = copy plan
+  _ = @take_overdue(edit punctual, now)
+  kept = punctual.flat_map(batch => batch.items)
+
+  // From the first batch that could still start in time, it's as if the worker had missed nothing.
   are_batches and every worker, until in @busy_until {
-    (was, is_now) = (@queue(plan, worker), @queue(after, worker))
-    if was.is_empty() or not @all_finish(was, @ready(worker, now)) {
-      @all_finish(is_now, 0)
-    } else {
-      @all_finish(is_now, max(now, until) + @margin) or @all_finish(is_now, @last_start(was))
-    }
+    (was, is_now) = (@queue(punctual, worker), @queue(after, worker))
+    first =
+      after.filter(batch => batch.worker == worker).find_where(batch => kept.has(batch.items[0]))
+    rest = is_now[(first else is_now.size)..]
+    @all_finish(is_now, 0)
+      and (@all_finish(rest, max(now, until) + @margin) or @all_finish(rest, @last_start(was)))
   }
 }
 
@@ -461,6 +466,12 @@ fn Auditor.cancel(edit self, edit batcher: Batcher<Int>, now: Int, picked: [Int]
   expect answer.cancelled
     == before.flat_map(batch => batch.items).filter(item => gone.has(item.value))
   expect groups(batcher.plan()) == without(before, gone)
+
+  // Whatever may leave, a decision now would only take items off the plan that it would have
+  // anyway.
+  var (was, is_now) = (copy before, groups(batcher.plan()))
+  missed = @take_overdue(edit was, now).flat_map(batch => batch.items)
+  expect @take_overdue(edit is_now, now).all(batch => batch.items.all(item => missed.has(item)))
 
   // Only a plan that has missed its start can be due before its worker is free.
   due = batcher.plan().map(batch => {
@@ -496,6 +507,21 @@ fn Auditor.random_report(self, edit rng: random.Rng, now: Int) -> Report {
   }
 }
 
+fn Auditor.new_batcher(self) -> Batcher<Int> {
+  rows = List.filled_by(sizes.size, at => Row {
+    size: sizes[at],
+    times: @grid[at].map(time => time * 1us),
+  })
+
+  Batcher<Int>.new(Settings {
+    times: TimeTable.new(lengths, rows),
+    workers: @busy_until.size,
+    max_padding_percent: @percent,
+    margin: @margin * 1us,
+    overrun_allowance: if @allowance is some(time) { time * 1us } else { none },
+  })
+}
+
 // Deadlines are rounded up to a multiple of `deadline_step`.
 fn run(
   seed: Int,
@@ -516,21 +542,8 @@ fn run(
   // A batch that shrinks may need a row that it never grew through at its present length.
   if cancels and rng.chance(0.3) { grid[rng.between(1, 2)].truncate(2) }
 
-  rows = List.filled_by(sizes.size, at => Row {
-    size: sizes[at],
-    times: grid[at].map(time => time * 1us),
-  })
-
-  times = TimeTable.new(lengths, rows)
-  var batcher = Batcher<Int>.new(Settings {
-    times,
-    workers,
-    max_padding_percent: percent,
-    margin: margin * 1us,
-    overrun_allowance: if allowance is some(time) { time * 1us } else { none },
-  })
-
   var auditor = Auditor { grid, percent, margin, busy_until: List.filled(workers, 0), allowance }
+  var batcher = auditor.new_batcher()
 
   var now = 0, sent = 0, asked_for: Int? = none
   while sent < 80 or asked_for is not none {
@@ -625,4 +638,36 @@ test "the rules hold for a caller that cancels, reports, and is late or has a cl
     allowance: allowance,
     cancels: true,
   )
+}
+
+// Random traffic seldom brings a late cancel to a plan with no time to spare.
+test "the rules hold for a cancel on a full plan, however late it is" (seed: u32, is_noisy: Bool) {
+  var rng = random.new(seed)
+  var auditor = Auditor {
+    grid: if is_noisy {
+      sizes.map(_ => lengths.map(_ => rng.between(3, 9)))
+    } else {
+      random_grid(edit rng)
+    },
+    percent: [10, 25, 100][rng.below(3)],
+    margin: rng.below(3),
+    busy_until: [0],
+    allowance: none,
+  }
+
+  (start, step) = ([0, 100][rng.below(2)], [1, 10][rng.below(2)])
+  arrivals = List.filled_by(24, value => Item {
+    value,
+    length: rng.below(10),
+    deadline: moment(start + rng.between(5, 60).round_up(step)),
+  })
+
+  var batcher = auditor.new_batcher()
+  _ = auditor.call(edit batcher, start, [], arrivals, is_on_time: true)
+  for now in start..start + 50 by 5 {
+    var (tried, audit) = (copy batcher, copy auditor)
+    picked = arrivals.map(item => item.value).filter(_ => rng.chance(0.5))
+    _ = audit.cancel(edit tried, now, picked)
+    _ = audit.call(edit tried, now + audit.margin, [], [], is_on_time: false)
+  }
 }
