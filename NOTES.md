@@ -1,12 +1,7 @@
 # Notes
 
 ## Open questions about the spec
-**Is it right that a picked item sometimes stays?** The ticket on cancelling has every picked item leave, and the rest of its batch wait on as one batch. That can break a rule below:
-- The rest can be over the padding limit (rule 3). Lengths 100, 100 and 50 are 17% padding, and without one 100 they're 25%.
-- The table can have no time for the rest, if a smaller row stops early (rule 1).
-- The rest can take longer, since a table's times needn't rise, and so make an accepted item late (rules 1 and 6).
-
-The rules win. In just those cases the item isn't handed back, and is still on its way. The other choice is to split the rest into new batches where there's room. That would cancel more items, but it takes more of the workers' time, and the ticket keeps the rest together.
+There are none.
 
 ## Rules that must always hold
 1. By my table, every batch that I'm told to run finishes by its earliest deadline.
@@ -28,6 +23,7 @@ The rules win. In just those cases the item isn't handed back, and is still on i
 17. Cancelling dispatches and rejects nothing, doesn't change how long a worker counts as busy, and doesn't end crowding.
 18. An item that's turned away while every worker is down never makes the batcher crowded.
 19. No item is turned away because its worker is down or busy, if at its batch's turn some worker has room for that whole batch.
+20. Cancelling never makes a batch miss its start if it could still have started in time.
 
 ## Other rules
 - A batch is padded to its longest item, and not to the table's next length.
@@ -52,5 +48,6 @@ The rules win. In just those cases the item isn't handed back, and is still on i
 - A batch grows one item at a time, so a row that stops early rules out that length for the larger rows too. A full batch stops there too. If it's the first row, such items are `:too_long`.
 - A `now` that's earlier than the last one is accepted, and breaks none of the rules above. It can find the batcher crowded again, since only `now` is compared with the deadlines. A worker that an end has freed stays free.
 - If a batch's picked items can't all leave together, each that can leave by itself does, in the batch's order. If a worker hasn't time for all its batches to shrink, those that would be due latest are tried first, and ties go in the order of the plan. The batches are gone through again until no more can leave, so time that one frees counts for the others. That's greedy, and another choice might cancel more.
-- A cancellation that slows a batch may bring its worker's next start forward, but has to leave a whole margin after `now`, and after the worker is free. The decision that follows may be that late.
-- If a worker has already missed a start, rule 6 no longer covers its items, so a slower batch is no reason to keep a picked item there. The exception is a last moment that would fall before the clock's start, which the plan couldn't show.
+- A picked item sometimes stays, and the rest of its batch is never split to let it go. The owner has settled that.
+- A cancellation may bring forward the start of a batch that can still start in time. It has to leave a whole margin after `now`, and after the worker is free, or else as much as that worker's first such batch had. The decision that follows may be that late.
+- Which batches have missed their starts is judged once, by the plan as the cancel finds it. A batch has missed its start if its last moment has passed, even if it could finish by itself.

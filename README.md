@@ -169,7 +169,8 @@ That prints `hello is cancelled` at once, and `running thanks` after 540 ms.
 - **What comes back.** Items are handed back in the order that `plan()` had them. Picking one that isn't waiting does nothing, and no pick is remembered. Your function may be asked about an item more than once, and can't have effects.
 - **The rest of a batch** keeps its order and its worker, and takes the padded length, time and deadline of the items that are left. It goes after any batches that share its deadline. An empty batch goes, and batches don't merge. Freed time is room at once.
 - **Nothing else happens.** The call dispatches and rejects nothing, even if a batch is due or has missed its start. It doesn't apply the overrun allowance, or end crowding.
-- **A picked item can have to stay.** It stays if the rest of its batch would be over the padding limit, or would have no time in the table. By a table whose times don't always rise the rest can also take longer, and the item stays if its worker can't spare that time and keep its margin, unless that worker has already missed a start. Lengths 100, 100 and 50 are 17% padding, but 25% without one 100, so at a limit of 20% that item stays. It's then dispatched or rejected like any other, unless you pick it again once its batch has changed. The batch's other picked items still go if they can, and a batch whose items are all picked always goes. With the benchmark's table and lengths, about 6% of the items that were picked one at a time had to stay.
+- **A picked item can have to stay.** It stays if the rest of its batch would be over the padding limit, or would have no time in the table. Lengths 100, 100 and 50 are 17% padding, but 25% without one 100, so at a limit of 20% that item stays. It also stays if its worker can't spare the time, as below. It's then dispatched or rejected like any other, unless you pick it again once its batch has changed. The batch's other picked items still go if they can, and a batch whose items are all picked always goes. With the benchmark's table and lengths, about 6% of the items that were picked one at a time had to stay.
+- **Time to spare.** However late you cancel, each batch that can still start in time keeps its start and its margin, and a picked item stays if that's what it takes. That can happen in two ways. By a table whose times don't always rise, the rest of a batch can take longer. And by any table, the rest of a batch that has missed its start can go behind one that hasn't, and push it forward. A batch that has missed its start gets no such care itself, except that its last moment can't be put before the clock's start.
 
 A call looks at every waiting item. With 100,000 waiting it takes about 1 ms to cancel one, and 6 ms to cancel half, so pick many in one call if you can. Each batch that would get slower adds a pass over its worker's plan: 20,000 such batches on one worker take 2 to 8 s.
 
@@ -203,6 +204,7 @@ For `cancel`, with any table, settings and times:
 - A picked item only stays for the reasons under Cancelling. It couldn't leave by itself, or along with all the other picked items in its batch. No batch is left with only items that this call picked.
 - How long workers count as busy, the crowding and the numbering don't change.
 - `next_decision` is one margin before the earliest last moment, but not before that batch's worker is free.
+- However late you cancel, no item misses its start unless it already had. That also holds at a decision up to the margin later, if by then its worker wouldn't have missed another start anyway.
 - If you cancel on time, every waiting batch can still start in time, so long as you call within the margin after the new `next_decision`. That may be sooner than the time that you had, but is then no sooner than `now`.
 - The call returns, and doesn't panic, unless your function does.
 
@@ -210,7 +212,7 @@ For `cancel`, with any table, settings and times:
 
 Where the proofs stop:
 - Room and last moments are judged by the plan as it stands. Nothing says that the grouping, or the sharing of batches among workers, is the best possible. A batch that can't move might still wait longer if others were rearranged.
-- Once a worker has missed a start, cancelling isn't safe for its other items. If the rest of a batch takes longer, an item that you didn't pick, and that would have been served, can then be rejected.
+- A batch that has already missed its start is formed again at the next decision. Nothing says that its items fare as well as they would have without a cancel.
 - Nothing says how long a call takes. By a table whose times don't always rise, one `cancel` on a long, full plan can take minutes (REVIEWS.md).
 - The proofs are about the table's times and your reports, and not what your workers really do.
 - Nothing says how many items get through under overload, or that losses end after a burst.

@@ -350,7 +350,7 @@ pub fn Batcher.decide_with_reports(
 // Hands back the waiting items whose values are picked. It dispatches and rejects nothing.
 //
 // A picked item stays if the rest of its batch would have too much padding, would have no time in
-// the table, or would take longer than its worker can spare.
+// the table, or would take time that a batch which can still start in time needs.
 pub fn Batcher.cancel(edit self, now: MonotonicTime, picks: pure fn(T) -> Bool) -> Cancellation<T> {
   claim never panics
   claim terminates
@@ -376,19 +376,11 @@ pub fn Batcher.cancel(edit self, now: MonotonicTime, picks: pure fn(T) -> Bool) 
   // Whatever may leave, no batch is left to run just for items that were picked.
   claim every each in @workers { each.is_wanted(picks) }
 
-  // However late the call is, no item misses its start unless it already had. That still holds at
-  // any decision within the margin that wouldn't have cost its worker another start anyway.
-  claim every number, each in old @workers { each.misses_no_more(@workers[number], now, now) }
-  claim every number, each in old @workers {
-    every later: MonotonicTime {
-      if later - now <= each.margin and each.is_as_punctual(later, now) {
-        each.misses_no_more(@workers[number], now, later)
-      }
-    }
-  }
+  // However late the call is, it makes no item miss a start that it could still have made.
+  claim every number, each in old @workers { each.keeps_starts(@workers[number], now) }
 
-  // Nor is a caller that's on time made late. It's asked to call no sooner than
-  // it was before, or else than now, and may then be a margin late.
+  // A caller that's on time is asked to call no sooner than it was before, or else than now, and
+  // may then be a margin late.
   claim every asked: MonotonicTime? {
     if (old self).is_on_time(now) and (old self).is_safe_until(asked) {
       @is_safe_until(result.next_decision)
@@ -419,7 +411,11 @@ pub fn Batcher.cancel(edit self, now: MonotonicTime, picks: pure fn(T) -> Bool) 
       (old @workers)[i].cancels(picks, now, @times, @max_padding, given.by_worker[i], @workers[i])
     }
 
-    invariant every i in 0..number { @workers[i].start_by() >= (old @workers)[i].start_kept(now) }
+    invariant every i in 0..number { (old @workers)[i].keeps_starts(@workers[i], now) }
+    invariant every i in 0..number {
+      (old @workers)[i].is_behind(now)
+        or @workers[i].start_by() >= (old @workers)[i].start_kept(now)
+    }
 
     gone = each.cancel(picks, now, @times, @max_padding)
     spec given = GivenUp { by_worker: given.by_worker + [gone] }

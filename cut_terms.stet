@@ -5,16 +5,30 @@ part of worker
 
 spec fn batches<T: Owned>(plan: [Entry<T>]) -> [Batch<T>] { plan.map(entry => entry.batch) }
 
-// The earliest that a cancellation may make the plan have to start.
+// The earliest that a cancellation may make a plan have to start, if it has missed nothing.
 pub spec fn Worker.start_kept(self, now: MonotonicTime) -> Int {
-  if @is_behind(now) { return 0 }
   min(@start_by(), max(ticks(now), ticks(@status.free_at)) + @margin.micros())
 }
 
+// The earliest that it may make each batch have to start. Those that can still start in time are
+// treated as a plan of their own.
 spec fn Worker.starts_kept(self, now: MonotonicTime) -> [MonotonicTime] {
-  first = @plan.first() else return []
+  first = @plan.get(@missed(now)) else return @plan.map(_ => MonotonicTime.distant_past())
   kept = min(first.latest_start, max(now, @status.free_at) + @margin)
-  @plan.map(_ => if @is_behind(now) { MonotonicTime.distant_past() } else { kept })
+  @plan.map(entry => if entry.latest_start < @ready_at(now) {
+    MonotonicTime.distant_past()
+  } else {
+    kept
+  })
+}
+
+// Says whether no item misses its start unless it already had, either now or at any time within the
+// margin that wouldn't have cost the worker another start anyway.
+pub spec fn Worker.keeps_starts(self, after: Worker<T>, now: MonotonicTime) -> Bool {
+  opaque
+  @misses_no_more(after, now, now) and every later: MonotonicTime {
+    later - now > @margin or not @is_as_punctual(later, now) or @misses_no_more(after, now, later)
+  }
 }
 
 // Says whether every item that's too late for its start in `after`, at a later time, was already.
@@ -26,14 +40,18 @@ pub spec fn Worker.misses_no_more(
 ) -> Bool {
   every rest in after.plan {
     rest.latest_start >= after.ready_at(later) or every item in rest.batch.items {
-      any entry in @plan { entry.latest_start < @ready_at(now) and copies(entry.batch.items, item) > 0 }
+      any entry in @plan {
+        entry.latest_start < @ready_at(now) and copies(entry.batch.items, item) > 0
+      }
     }
   }
 }
 
 // Says whether every batch that can start in time now still could at a later time.
 pub spec fn Worker.is_as_punctual(self, later: MonotonicTime, now: MonotonicTime) -> Bool {
-  every entry in @plan { entry.latest_start < @ready_at(now) or entry.latest_start >= @ready_at(later) }
+  every entry in @plan {
+    entry.latest_start < @ready_at(now) or entry.latest_start >= @ready_at(later)
+  }
 }
 
 // Says whether each batch has a cut that leaves a proper batch, and there's time for all of those.
@@ -214,6 +232,65 @@ pub spec fn Worker.cancels(
   }
 }
 
+proof fn latest_starts_rise<T: Owned>(worker: Worker<T>) {
+  claim every j in 0..worker.plan.size {
+    every i in 0..j { worker.plan[i].latest_start <= worker.plan[j].latest_start }
+  } by {
+    all = jobs(worker.plan)
+    slack_never_falls(all, i, j, worker.margin)
+    prove work(all[..i], worker.margin) <= work(all[..j], worker.margin)
+  }
+}
+
+proof fn kept_starts_are_met<T: Owned>(
+  before: Worker<T>,
+  after: Worker<T>,
+  cuts: [Cut],
+  now: MonotonicTime,
+) {
+  require after.status == before.status, after.margin == before.margin
+  require every each in after.plan { is_a_rest(each, before.plan, cuts, before.starts_kept(now)) }
+  claim before.keeps_starts(after, now)
+  claim before.is_behind(now) or after.start_by() >= before.start_kept(now)
+
+  latest_starts_rise(before)
+  prove every later: MonotonicTime {
+    if later - now <= before.margin and before.is_as_punctual(later, now) {
+      before.misses_no_more(after, now, later)
+    }
+  } by {
+    kept_starts_are_met_at(before, after, cuts, now, later)
+  }
+
+  kept_starts_are_met_at(before, after, cuts, now, now)
+}
+
+proof fn kept_starts_are_met_at<T: Owned>(
+  before: Worker<T>,
+  after: Worker<T>,
+  cuts: [Cut],
+  now: MonotonicTime,
+  later: MonotonicTime,
+) {
+  require after.status == before.status, after.margin == before.margin
+  require every each in after.plan { is_a_rest(each, before.plan, cuts, before.starts_kept(now)) }
+  require later - now <= before.margin, before.is_as_punctual(later, now)
+  claim before.misses_no_more(after, now, later)
+
+  starts = before.starts_kept(now)
+  prove every at, entry in before.plan {
+    entry.latest_start < before.ready_at(now) or starts[at] >= after.ready_at(later)
+  }
+
+  prove every at, entry in before.plan {
+    if cuts.get(at) is some(cut) {
+      every item in marked(entry.batch.items, cut.leaving, false) {
+        copies(entry.batch.items, item) > 0
+      }
+    }
+  }
+}
+
 proof fn uncut_plan_leaves_time<T: Owned>(worker: Worker<T>, cuts: [Cut], now: MonotonicTime) {
   require cuts.size == worker.plan.size
   require every at, entry in worker.plan {
@@ -231,10 +308,7 @@ proof fn uncut_plan_leaves_time<T: Owned>(worker: Worker<T>, cuts: [Cut], now: M
 
   prove jobs_of(order) == all
   prove every at in 0..cuts.size { order[at].place.position == at }
-  prove every at, entry in worker.plan { entry.latest_start >= earliest[at] } by {
-    slack_never_falls(all, 0, at, worker.margin)
-  }
-
+  latest_starts_rise(worker)
   order_decides(order, cuts, earliest, worker.margin)
 }
 

@@ -15,7 +15,8 @@ pub fn Worker.cancel(
 ) -> List<Item<T>> {
   proved require @obeys(times, max_padding)
   claim @obeys(times, max_padding) and @status == old @status and @margin == old @margin
-  claim @start_by() >= (old self).start_kept(now)
+  claim (old self).is_behind(now) or @start_by() >= (old self).start_kept(now)
+  claim (old self).keeps_starts(self, now)
   claim every item in result { picks(item.value) }
   claim every item: Item<T> {
     (old self).waiting_copies(item) == @waiting_copies(item) + copies(result, item)
@@ -34,7 +35,9 @@ pub fn Worker.cancel(
     marks_follow_picks(entry.batch.items, cuts[at], picked[at], picks)
   }
 
-  @apply_cuts(cuts, proof_only(now), proof_only(times), proof_only(max_padding))
+  cancelled = @apply_cuts(cuts, proof_only(now), proof_only(times), proof_only(max_padding))
+  proof kept_starts_are_met(old self, self, cuts, now)
+  cancelled
 }
 
 // Returns a cut for each batch, which takes out picked items until no more can go. One that leaves
@@ -46,7 +49,7 @@ fn Worker.choose_cuts(
   times: TimeTable,
   max_padding: Percent,
 ) -> List<Cut> {
-  proved require @obeys(times, max_padding), picked.size == @plan.size > 0
+  proved require @obeys(times, max_padding), picked.size == @plan.size
   proved require every at, entry in @plan { picked[at].size == entry.batch.items.size }
   claim @allows(result, now, times, max_padding)
   claim every at, marks in picked {
@@ -88,7 +91,7 @@ fn Worker.first_draft(
   times: TimeTable,
   max_padding: Percent,
 ) -> Draft {
-  proved require @obeys(times, max_padding), picked.size == @plan.size > 0
+  proved require @obeys(times, max_padding), picked.size == @plan.size
   proved require every at, entry in @plan { picked[at].size == entry.batch.items.size }
   claim @is_drafted(result, picked, now, times, max_padding) and result.is_in_time()
 
@@ -125,7 +128,7 @@ fn Worker.draft(
   times: ProofOnly<TimeTable>,
   max_padding: ProofOnly<Percent>,
 ) -> Draft {
-  proved require cuts.size == picked.size == @plan.size, not @plan.is_empty()
+  proved require cuts.size == picked.size == @plan.size
   proved require every at, entry in @plan {
     entry.batch.is_cut(cuts[at], times, max_padding) and is_within(cuts[at].leaving, picked[at])
   }
@@ -265,15 +268,20 @@ fn Worker.try_leaving(
 }
 
 // Returns for each batch the time before which a cancellation mustn't make it have to start. It
-// starts nothing itself, and the call that does may be a margin late.
+// starts nothing itself, and the call that does may be a margin late. A batch that has missed its
+// start will come off the plan anyway, so it only has to stay on the clock.
 fn Worker.starts_to_keep(self, now: MonotonicTime) -> List<MonotonicTime> {
-  proved require not @plan.is_empty()
   claim result == @starts_kept(now)
 
-  // A caller that has missed a start is no longer promised that this plan will be carried out.
-  if @is_behind(now) { return List.filled(@plan.size, MonotonicTime.distant_past()) }
+  proof latest_starts_rise(self)
+  ready = @ready_at(now)
+  missed = @plan.find_where(entry => entry.latest_start >= ready) else @plan.size
+  var starts = List.filled(missed, MonotonicTime.distant_past())
+  if @plan.get(missed) is some(first) {
+    starts.grow_to(@plan.size, min(first.latest_start, max(now, @status.free_at) + @margin))
+  }
 
-  List.filled(@plan.size, min(@plan[0].latest_start, max(now, @status.free_at) + @margin))
+  starts
 }
 
 // Makes all the cuts at once, since each `remove` and `insert` would take a pass over the plan.
