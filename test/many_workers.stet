@@ -19,29 +19,34 @@ table Role | first_due: Duration {
 
 fn at(offset: Duration) -> MonotonicTime { MonotonicTime.distant_past() + offset }
 
-// Returns a batcher whose workers have these roles, in equal runs. An item's value is its worker.
-fn booked(roles: [Role], workers: Int) -> Batcher<Int> {
+// Returns a batcher whose workers have these roles, in equal runs. An item's value says whether
+// it's to be cancelled.
+fn booked(roles: [Role], workers: Int) -> Batcher<Bool> {
   times = TimeTable.new([32], [Row { size: 1, times: [100ms] }])
-  var batches = Batcher<Int>.new(Settings { times, workers, max_padding_percent: 20, margin: 0s })
+  var batches = Batcher<Bool>.new(Settings { times, workers, max_padding_percent: 20, margin: 0s })
   role_of = List.filled_by(workers, number => roles[number * roles.size / workers])
   _ = batches.decide_with_reports(at(0s), List.filled_by(workers, number => Report.down(number)))
 
   // Each comes up when the others are full, so that it gets just its own items.
   for number, role in role_of {
     if role == :back_up { continue }
-    items =
-      [role.first_due, 1100ms].map(due => Item { value: number, length: 10, deadline: at(due) })
+    items = [role.first_due, 1100ms].map(due => Item {
+      value: role == :emptied,
+      length: 10,
+      deadline: at(due),
+    })
+
     decision = batches.decide_with_reports(at(850ms), [:up(number)], items)
     if decision.rejections != [] { panic("a worker has room for its own items") }
   }
 
-  _ = batches.cancel(at(850ms), number => role_of[number] == :emptied)
+  _ = batches.cancel(at(850ms), is_picked => is_picked)
   _ = batches.decide_with_reports(at(850ms), List.filled_by(workers, number => Report.up(number)))
   batches
 }
 
 // Takes the best of several tries, so that a busy machine doesn't change the answer.
-fn time_of(batches: Batcher<Int>) -> Duration {
+fn time_of(batches: Batcher<Bool>) -> Duration {
   var best = 1h
   for _ in 0..5 {
     var tried = copy batches
