@@ -411,7 +411,6 @@ pub fn Batcher.cancel(edit self, now: MonotonicTime, picks: pure fn(T) -> Bool) 
       (old @workers)[i].cancels(picks, now, @times, @max_padding, given.by_worker[i], @workers[i])
     }
 
-    invariant every i in 0..number { (old @workers)[i].keeps_starts(@workers[i], now) }
     invariant every i in 0..number {
       (old @workers)[i].is_behind(now)
         or @workers[i].start_by() >= (old @workers)[i].start_kept(now)
@@ -498,7 +497,6 @@ fn Batcher.move_whole(
   var unmoved = List<Overdue<T>>()
   spec queue = overdue
   for at, each in take overdue {
-    invariant @is_on_time(now) and @is_replanned(old self)
     invariant (old self).moves(queue[..at], now, unmoved, self)
     invariant @has_no_room_for(unmoved, now)
     invariant every item: Item<T> {
@@ -783,10 +781,8 @@ fn Batcher.postpone(edit self, now: MonotonicTime) {
 
   while @next_handover(edit search, now) is some(handover) {
     decreases @workers.count(each => each.is_due(now))
-    invariant @is_on_time(now) and @is_replanned(old self)
-    invariant every batch: Batch<T> { @batch_copies(batch) == (old self).batch_copies(batch) }
-    invariant every item: Item<T> { @waiting_copies(item) == (old self).waiting_copies(item) }
-    invariant identical(self, old self) or not (old self).is_settled(now)
+
+    // This is why a refusal needn't be asked for twice.
     invariant @is_covered_by(search, now)
 
     spec (before, searched) = (self, search)
@@ -820,19 +816,10 @@ fn Batcher.next_handover(self, edit search: Search, now: MonotonicTime) -> Hando
   }
 
   for from, giver in @workers {
-    invariant @is_covered_by(search, now)
-    invariant every i in 0..from {
-      not @workers[i].is_due(now) or search.refusals[i] == search.takers.size
-    }
-
     if not giver.is_due(now) { continue }
     job = giver.plan[0].batch.job
     while search.takers.get(search.refusals[from]) is some(number) {
       decreases search.takers.size - search.refusals[from]
-      invariant @is_covered_by(search, now)
-      invariant every i in 0..from {
-        not @workers[i].is_due(now) or search.refusals[i] == search.takers.size
-      }
 
       if @workers[number].later_slot_for(job, now) is not none {
         to = @best_later_placement(job, now) else panic("that worker could keep it waiting")

@@ -238,7 +238,6 @@ proof fn latest_starts_rise<T: Owned>(worker: Worker<T>) {
   } by {
     all = jobs(worker.plan)
     slack_never_falls(all, i, j, worker.margin)
-    prove work(all[..i], worker.margin) <= work(all[..j], worker.margin)
   }
 }
 
@@ -307,7 +306,6 @@ proof fn uncut_plan_leaves_time<T: Owned>(worker: Worker<T>, cuts: [Cut], now: M
   })
 
   prove jobs_of(order) == all
-  prove every at in 0..cuts.size { order[at].place.position == at }
   latest_starts_rise(worker)
   order_decides(order, cuts, earliest, worker.margin)
 }
@@ -393,6 +391,5 @@ proof fn sorted_rests_are_safe<T: Owned>(
   })
 
   prove jobs_of(order) == all
-  prove every at, rest in rests { order[at].place == rest.place }
   order_decides(order, cuts, earliest, margin)
 }

@@ -59,13 +59,14 @@ fn Worker.choose_cuts(
   var draft = @first_draft(picked, now, times, max_padding)
   loop {
     decreases staying(draft.cuts)
+
+    // The draft is one that could be applied at every step.
     invariant @is_drafted(draft, picked, now, times, max_padding) and draft.is_in_time()
 
     spec before = draft.cuts
     var has_changed = false
     visits = @order_of_visits(draft.cuts, picked)
     for index, at in visits {
-      invariant @is_drafted(draft, picked, now, times, max_padding) and draft.is_in_time()
       invariant if has_changed {
         staying(draft.cuts) < staying(before)
       } else {
@@ -137,7 +138,6 @@ fn Worker.draft(
 
   var spare = List<Place>()
   for position, entry in @plan {
-    invariant every place in spare { place.position < cuts.size }
     invariant every at in 0..position {
       cuts[at].leaving == picked[at] or can_shrink(@plan[at].batch, at, spare)
     }
@@ -218,7 +218,6 @@ fn Worker.deepen(
   spec was = draft.cuts
   var has_changed = false
   for index, is_picked in picked[at] {
-    invariant @is_drafted(draft, picked, now, times, max_padding) and draft.is_in_time()
     invariant if has_changed { staying(draft.cuts) < staying(was) } else { draft.cuts == was }
     invariant has_changed or every i in 0..index {
       marks = was[at].leaving
@@ -262,8 +261,6 @@ fn Worker.try_leaving(
   }
 
   cut = @plan[at].batch.cut(leaving, times, max_padding) else return false
-  prove draft.cuts[at].leaving != picked[at] and cut.leaving.has(true)
-  prove has_place(cut, at, draft.places)
   draft.try_cut(at, cut)
 }
 

@@ -3,7 +3,7 @@
 // first.
 
 import ./batch { Cut, Job }
-import ./last_moment { all_take_time, last_moment, removing_delays_nothing, ticks }
+import ./last_moment { all_take_time, last_moment, ticks }
 import ./span_tree { Span, SpanTree, all_joined, horizon, no_jobs }
 import ./worker { Margin }
 
@@ -201,13 +201,8 @@ pub proof fn order_decides(
   prove every other: Order {
     if is_order_of(other.bookings, cuts, earliest) { other.bookings == order }
   } by {
-    prove every booking in order { other.bookings.has(booking) }
-    prove every booking in other.bookings { order.has(booking) }
     same_members_sorted(order, other.bookings, (a, b) => a.place < b.place)
   }
-
-  found = Order { bookings: order }
-  prove is_order_of(found.bookings, cuts, earliest)
 }
 
 pub proof fn whole_batch_can_go(
@@ -229,8 +224,6 @@ pub proof fn whole_batch_can_go(
     if order.bookings.find_where(booking => booking.place.position == at) is some(index) {
       fewer_are_safe(order.bookings, index, margin)
       order_decides(order.bookings.without(index), after, earliest, margin)
-    } else {
-      order_decides(order.bookings, after, earliest, margin)
     }
   }
 }
@@ -245,13 +238,6 @@ proof fn fewer_are_safe(order: [Booking], index: Int, margin: Duration) {
   (all, fewer) = (jobs_of(order), order.without(index))
   prove every at, booking in fewer {
     last_moment(jobs_of(fewer)[at..], margin) >= ticks(booking.earliest)
-  } by {
-    if at < index {
-      prove jobs_of(fewer)[at..] == all[at..].without(index - at)
-      removing_delays_nothing(all[at..], index - at, margin)
-    } else {
-      prove jobs_of(fewer)[at..] == all[at + 1..] and booking == order[at + 1]
-    }
   }
 }
 
@@ -313,8 +299,5 @@ proof fn spans_tell_safety(order: [Booking], margin: Margin) {
     spans_tell_safety(order[1..], margin)
     prove spans_of(order, margin)[1..] == spans_of(order[1..], margin)
     prove every at in 1..=order.size { jobs_of(order)[at..] == jobs_of(order[1..])[at - 1..] }
-    prove is_safe(order, margin)
-      == (is_safe(order[1..], margin)
-        and last_moment(jobs_of(order), margin) >= ticks(order[0].earliest))
   }
 }

@@ -64,8 +64,6 @@ pub fn SpanTree.new(take queue: List<Span?>) -> SpanTree {
   var levels: List<List<Span?>> = [queue]
   while levels[levels.size - 1].size > 1 {
     decreases levels[levels.size - 1].size
-    invariant levels.size > 0 and levels[0] == old queue
-    invariant every at in 1..levels.size { is_paired(levels[at - 1], levels[at]) }
 
     lower = levels[levels.size - 1]
     upper = List.filled_by((lower.size + 1) / 2, at => pair(lower, at))
@@ -82,8 +80,6 @@ pub fn SpanTree.set(edit self, index: Size, span: Span?) {
   var at = index
   @levels[0][at] = span
   for level in 1..@levels.size {
-    invariant @levels.size == (old @levels).size and at < @levels[level - 1].size
-    invariant @levels[0] == (old @levels)[0].with_item_at(index, span)
     invariant every i in level..@levels.size { @levels[i] == (old @levels)[i] }
     invariant @levels[level - 1]
       == (old @levels)[level - 1].with_item_at(at, @levels[level - 1][at])
@@ -115,13 +111,5 @@ proof fn pairing_changes_nothing(lower: [Span?], upper: [Span?]) {
   require is_paired(lower, upper)
   claim all_joined(lower) == all_joined(upper)
 
-  if lower.size >= 2 {
-    pairing_changes_nothing(lower[2..], upper[1..])
-    joining_is_associative(lower[0], lower[1], all_joined(lower[2..]))
-    prove lower[1..][1..] == lower[2..]
-  }
-}
-
-proof fn joining_is_associative(a: Span?, b: Span?, c: Span?) {
-  claim joined(joined(a, b), c) == joined(a, joined(b, c))
+  if lower.size >= 2 { pairing_changes_nothing(lower[2..], upper[1..]) }
 }

@@ -299,8 +299,6 @@ proof fn handover_keeps_cover<T: Owned>(
   require giver < before.workers.size
   require search.refusals == was.refusals, search.takers == was.takers + [giver]
   claim after.is_covered_by(search, now)
-
-  prove search.takers[was.takers.size] == giver
 }
 
 spec fn Batcher.batch_copies(self, batch: Batch<T>) -> Int {

@@ -220,7 +220,6 @@ pub fn Worker.insert(edit self, slot: Slot, take batch: Batch<T>, now: ProofOnly
     }
   } by {
     fewer_jobs_fit(jobs(@plan), slot.position, other, start, @margin)
-    prove jobs(@plan).without(slot.position) == jobs(old @plan)
   }
 
   claim if not (old self).is_behind(now) { not @is_behind(now) }
