@@ -183,17 +183,18 @@ pub fn Batch.cut(self, take leaving: List<Bool>, times: TimeTable, max_padding: 
   Cut { leaving, job: Job { duration: try times.time(size, padded_length), deadline } }
 }
 
-// Returns the deadlines of the items that would stay, earliest first.
-pub fn Batch.deadlines_left(self, leaving: [Bool]) -> List<MonotonicTime> {
+// Returns the deadline that the rest would have if their most urgent item left too.
+pub fn Batch.second_deadline(self, leaving: [Bool]) -> MonotonicTime {
   proved require leaving.size == @items.size
 
-  var deadlines = List<MonotonicTime>()
+  var first = MonotonicTime.distant_future(), second = MonotonicTime.distant_future()
   for at, item in @items {
-    if not leaving[at] { deadlines.push(item.deadline) }
+    if leaving[at] { continue }
+    second = min(second, max(first, item.deadline))
+    first = min(first, item.deadline)
   }
 
-  deadlines.sort()
-  deadlines
+  second
 }
 
 // Returns the items that leave, and the batch of the rest.

@@ -65,7 +65,7 @@ fn Worker.choose_cuts(
 
     spec before = draft.cuts
     var has_changed = false
-    visits = @order_of_visits(draft.cuts, picked)
+    visits = @order_of_visits(draft.cuts, picked, times, max_padding)
     for index, at in visits {
       invariant if has_changed {
         staying(draft.cuts) < staying(before)
@@ -157,7 +157,13 @@ fn Worker.draft(
 //
 // A batch that gets slower only frees time before its new deadline, and only needs more from then
 // on. So the latest go first, or each pass over the plan might only make way for one more.
-fn Worker.order_of_visits(self, cuts: [Cut], picked: [List<Bool>]) -> List<Size> {
+fn Worker.order_of_visits(
+  self,
+  cuts: [Cut],
+  picked: [List<Bool>],
+  times: TimeTable,
+  max_padding: Percent,
+) -> List<Size> {
   proved require cuts.size == picked.size == @plan.size
   proved require every at, entry in @plan {
     cuts[at].leaving.size == picked[at].size == entry.batch.items.size
@@ -177,12 +183,15 @@ fn Worker.order_of_visits(self, cuts: [Cut], picked: [List<Bool>]) -> List<Size>
 
     if cuts[at].leaving == picked[at] { continue }
 
-    // These are its deadlines without all its picked items, and without just its most urgent one.
-    deepest = entry.batch.deadlines_left(picked[at]).first() else MonotonicTime.distant_future()
-    visits.push((deepest, at))
-    if entry.batch.deadlines_left(cuts[at].leaving).get(1) is some(next) and next < deepest {
-      visits.push((next, at))
+    // Its picked items may leave singly, or all together if that leaves a batch.
+    singly = entry.batch.second_deadline(cuts[at].leaving)
+    if entry.batch.cut(picked[at], times, max_padding) is some(cut) {
+      together = cut.job?.deadline else MonotonicTime.distant_future()
+      visits.push((together, at))
+      if together <= singly { continue }
     }
+
+    visits.push((singly, at))
   }
 
   visits.sort_with((a, b) => a.0 > b.0)
