@@ -17,7 +17,7 @@ There are none.
 11. No call panics, since that would lose every waiting item.
 12. A worker that's down is never given a batch. With the allowance set, neither is one whose last batch I haven't reported ended.
 13. A stale or repeated report of an end never frees a worker.
-14. A program that makes no reports and sets no allowance gets the answers that it got before there were any. One that never cancels gets the answers that it got before it could.
+14. A program that makes no reports, sets no allowance and never cancels gets the answers that it got before it could do any of those.
 15. Only items that I pick are ever cancelled.
 16. A waiting item that I pick is handed back, unless what's left would break one of these rules.
 17. Cancelling dispatches and rejects nothing, doesn't change how long a worker counts as busy, and doesn't end crowding.

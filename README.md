@@ -59,7 +59,7 @@ That prints `essay is too_late` at once, and `worker 0 runs hello, thanks` after
 - **Crowding.** A `:no_room` makes the batcher crowded until that item's deadline, unless every worker is down at the time. While it's crowded, an arrival that can join a batch still does. One that could only start a batch gets `:crowded`, unless some worker that's up has nothing running or planned, or has room for a full batch of that length by the item's deadline. A full batch is the largest that the table lets that length grow to. That's only a test for getting in, so the item is planned as a batch of one, and no time is set aside. Items that were already accepted never get `:crowded`.
 - **Overload.** Crowding keeps batches large, so you needn't pause after a rejection. The benchmark's workers keep up with 3,300 items a second, and serve about 3,100 when they're offered 20,000. At 3,000 a second, each due in 300 ms, a burst of 5,000 costs about 4,500 items, and then they serve every item again. Recovery isn't guaranteed: a few steady loads with short waits, mostly near the workers' capacity, go on losing items after a burst. Two workers, whose batches of 1, 2 and 4 take 10, 11 and 13 ms, serve an item every 1.8 ms that's due 27 ms later. After a burst of 20 they lose 35% of the items for good.
 
-A call takes time in proportion to the number of workers. Each arrival and each batch that comes due adds time in proportion to the number of workers and of waiting batches, and under overload an arrival may ask every worker about each of those. bench/main.stet measures about 1 µs an item on 8 workers that keep up, 20 µs with 100,000 items waiting in batches of 32, and 65 µs on 128 overloaded workers. Smaller batches make a deep queue dearer: 80,000 items in batches of 4 take about 15 s to admit. Dispatches are timed from `now`, so keep a call short by passing a large backlog in parts.
+A call takes time in proportion to the number of workers. Each arrival and each batch that comes due adds time in proportion to the number of workers and of waiting batches, and under overload an arrival may ask every worker about each of those. bench/main.stet measures about 1 µs an item on 8 workers that keep up, 20 µs with 100,000 items waiting in batches of 32, and 65 µs on 128 overloaded workers. A call in which 1,600 of 2,400 workers come due, and half of those batches move, takes about 70 ms. Smaller batches make a deep queue dearer: 80,000 items in batches of 4 take about 15 s to admit. Dispatches are timed from `now`, so keep a call short by passing a large backlog in parts.
 
 ## Reporting what the workers do
 This caller is its own worker, and reports each batch's end as soon as it comes:
@@ -120,7 +120,7 @@ That prints `batch 1 is hello` after 80 ms, and `batch 2 is thanks` after 380 ms
 - **Overruns.** With `overrun_allowance` set, a call that finds a worker's time up, and its batch not reported ended, counts it as busy until `now` plus the allowance. That can happen any number of times, and asks for no extra calls. Pass on every end that you know of in each call, since a batch that's planned right behind another loses its place if that end is missing. A worker that died in a batch needs that batch reported ended, as well as being reported up.
 - **A hung worker that's never reported down.** With the allowance set it's given no more batches, but it always looks about to be free, so items go on being planned on it, even while other workers are idle. They wait there until about their last moments. Each batch then moves whole if a worker has room for it. If none has, its items take turns again, and any that don't fit get `:no_room`, or `:too_late` if your call is late. So none waits for ever, but you hear too late to do much about it, and more are lost than if you had reported the worker down. Without the allowance, it counts as free once the table's time is up. Its items are dispatched to it, and never come back.
 
-Each end takes time in proportion to the number of workers, and each item that's placed again costs as much as an arrival. With 100,000 items waiting on 8 workers, a call that reports one down takes about 0.3 s.
+Each end takes time in proportion to the number of workers, and each batch that moves whole or item that's placed again costs up to as much as an arrival. With 100,000 items waiting on 8 workers in batches of 32, a call that reports one down takes about 15 ms if its batches all move whole. With 80,000 in batches of 4 it takes about 1 s.
 
 ## Cancelling
 `cancel` takes a function that says whether a value is picked, so one call can pick any number of items:
@@ -172,7 +172,7 @@ That prints `hello is cancelled` at once, and `running thanks` after 540 ms.
 - **A picked item can have to stay.** It stays if the rest of its batch would be over the padding limit, or would have no time in the table. Lengths 100, 100 and 50 are 17% padding, but 25% without one 100, so at a limit of 20% that item stays. It also stays if its worker can't spare the time, as below. It's then dispatched or rejected like any other, unless you pick it again once its batch has changed. The batch's other picked items still go if they can, and a batch whose items are all picked always goes. With the benchmark's table and lengths, about 6% of the items that were picked one at a time had to stay.
 - **Time to spare.** However late you cancel, each batch that can still start in time keeps its start and its margin, and a picked item stays if that's what it takes. That can happen in two ways. By a table whose times don't always rise, the rest of a batch can take longer. And by any table, the rest of a batch that has missed its start can go behind one that hasn't, and push it forward. A batch that has missed its start gets no such care itself, except that its last moment can't be put before the clock's start.
 
-A call looks at every waiting item. With 100,000 waiting it takes about 1 ms to cancel one, and 6 ms to cancel half, so pick many in one call if you can. Each batch that would get slower adds a pass over its worker's plan: 20,000 such batches on one worker take 2 to 8 s.
+A call looks at every waiting item. With 100,000 waiting it takes about 1 ms to cancel one, and 10 ms to cancel half, so pick many in one call if you can. With 20,000 pairs on one worker that would each get slower, a call takes about 10 ms if they all can, and up to 0.1 s if only some can, however small the noise in the table is.
 
 ## What's proved
 `decide_with_reports` applies its reports just as the table of reports says, returns exactly the ignored ones in order, and then answers as `decide` would. `decide` begins by applying the overrun allowance as described, if one is set.
@@ -213,7 +213,7 @@ For `cancel`, with any table, settings and times:
 Where the proofs stop:
 - Room and last moments are judged by the plan as it stands. Nothing says that the grouping, or the sharing of batches among workers, is the best possible. A batch that can't move might still wait longer if others were rearranged.
 - A batch that has already missed its start is formed again at the next decision. Nothing says that its items fare as well as they would have without a cancel.
-- Nothing says how long a call takes. By a table whose times don't always rise, one `cancel` on a long, full plan can take minutes (REVIEWS.md).
+- Nothing says how long a call takes. `cancel` goes through a plan until no more items can leave, and that it only takes a few passes is tested.
 - The proofs are about the table's times and your reports, and not what your workers really do.
 - Nothing says how many items get through under overload, or that losses end after a burst.
 - The proofs are checked for items that carry an Int, and `decide`'s for a Text too. The code never looks at that value, except to pass it to your function in `cancel`.
@@ -221,10 +221,10 @@ Where the proofs stop:
 
 These are only tested:
 - Which worker a batch goes or moves to, and how ties between batches are broken, including a shrunk batch's place among equal deadlines.
-- That when the picked items of several batches could all leave together, they all do.
+- That when the picked items of several batches could all leave together, they all do, and which go first when they can't.
 - Which error a malformed table gets.
 - What becomes of a hung worker's items over many calls (tests/real_workers.tests).
 - Recovery from a burst, on the benchmark and on drawn loads of one length at up to 70% of the workers' capacity (tests/bursts.tests).
-- Speed, for tables whose times rise (test/load.sh and test/scaling.stet).
+- Speed: under load (test/load.sh), on long plans (test/scaling.stet), on many workers (test/many_workers.stet), and of cancelling by noisy tables (test/noisy_cancels.stet and test/stalls.stet).
 
-The first two are checked under random traffic by an independent auditor (tests/rules.tests), which works out each call's rejections and plan for itself. Its callers are on time, late, or have a clock that goes back, and in some runs many items share a deadline. Others make random reports, with and without the allowance, or cancel at random.
+The first two are checked under random traffic by an independent auditor (tests/rules.tests), which works out each decision's rejections and plan for itself, and checks that each picked item that stays had to. Which picked items go first has only examples. Its callers are on time, late, or have a clock that goes back, and in some runs many items share a deadline. Others make random reports, with and without the allowance, or cancel at random, early or late.

@@ -1,4 +1,5 @@
 # Reviews
+Both bugs below have since been fixed, and so have cases 1, 3, 4 and 5. The owner has decided that cases 2 and 6 to 12 stay as they are.
 
 ## 2027-01-07, of 797f4d6 (after cancelling was added)
 One bug, in speed. No wrong answer was found.

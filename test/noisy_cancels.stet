@@ -5,7 +5,7 @@ import random
 
 const plan_size = 2000
 
-// This is a tenth of the least that README ever allowed for ten times as many batches.
+// Most take a few milliseconds. This leaves room for a busy machine.
 const limit = 200ms
 
 // How far a batch's later items are due after its first, along the plan.
@@ -21,6 +21,8 @@ data Shape {
   share: F64?,
   // This many batches at the front are due no later for shrinking.
   pinned: Int,
+  // Whether half of the batches have missed their starts.
+  is_late: Bool,
 }
 
 fn at(offset: Duration) -> MonotonicTime { MonotonicTime.distant_past() + offset }
@@ -33,6 +35,7 @@ fn random_shape(edit rng: random.Rng) -> Shape {
     spread: Spread.all[rng.below(Spread.all.size)],
     share: if rng.chance(0.5) { 0.5 } else { none },
     pinned: [0, 20][rng.below(2)],
+    is_late: rng.chance(0.3),
   }
 }
 
@@ -66,7 +69,7 @@ fn Shape.time_of_cancel(self, edit rng: random.Rng) -> Duration {
 
   if batches.plan().size != plan_size { panic("each call's items make one batch") }
   began = Clock.monotonic()
-  _ = batches.cancel(at(0s), is_picked => is_picked)
+  _ = batches.cancel(at(if @is_late { 5ms * plan_size } else { 0s }), is_picked => is_picked)
   Clock.monotonic() - began
 }
 

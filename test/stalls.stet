@@ -1,5 +1,5 @@
-// Times calls that have stalled before. Each is allowed many times what it should take, so that a
-// busy machine doesn't change the answer.
+// Times single calls on many workers, and on long plans by noisy tables. Each is allowed many times
+// what it should take, so that a busy machine doesn't change the answer.
 import batcher { Batcher, Item, Report, Row, Settings, TimeTable, WorkerCount }
 
 fn at(offset: Duration) -> MonotonicTime { MonotonicTime.distant_past() + offset }
@@ -62,6 +62,7 @@ fn main() -> u8 {
     decides_after_gain(is_by_report: false),
     cancels_half_of_pairs(4000, alone: 10.1ms, later_by: 400ms),
     cancels_half_of_pairs(2000, alone: 10.01ms, later_by: 20ms),
+    cancels_half_of_pairs(20_000, alone: 10.001ms, later_by: 20ms),
   ]
 
   if results.has(false) { 1 } else { 0 }
