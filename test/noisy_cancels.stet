@@ -5,7 +5,7 @@ import random
 
 const plan_size = 2000
 
-// Most take a few milliseconds. This leaves room for a busy machine.
+// Most take a few milliseconds.
 const limit = 200ms
 
 // How far a batch's later items are due after its first, along the plan.
@@ -68,9 +68,17 @@ fn Shape.time_of_cancel(self, edit rng: random.Rng) -> Duration {
   }
 
   if batches.plan().size != plan_size { panic("each call's items make one batch") }
-  began = Clock.monotonic()
-  _ = batches.cancel(at(if @is_late { 5ms * plan_size } else { 0s }), is_picked => is_picked)
-  Clock.monotonic() - began
+
+  // This takes the best of several tries, so that a busy machine doesn't change the answer.
+  var best = 1h
+  for _ in 0..3 {
+    var tried = copy batches
+    began = Clock.monotonic()
+    _ = tried.cancel(at(if @is_late { 5ms * plan_size } else { 0s }), is_picked => is_picked)
+    best = min(best, Clock.monotonic() - began)
+  }
+
+  best
 }
 
 fn main() -> u8 {
