@@ -1,33 +1,12 @@
-import ./helpers { at, item, sample_times }
-
-fn new_batcher(
-  workers: WorkerCount = 1,
-  padding: Percent = 0,
-  margin: Margin = 0s,
-) -> Batcher<Int> {
-  Batcher<Int>.new(Settings {
-    times: sample_times(),
-    workers,
-    max_padding_percent: padding,
-    margin,
-  })
-}
-
-fn started(decision: Decision<Int>) -> List<List<Int>> {
-  decision.dispatches.map(dispatch => dispatch.items.map(each => each.value))
-}
-
-fn rejected(decision: Decision<Int>) -> List<(Int, Reason)> {
-  decision.rejections.map(rejection => (rejection.item.value, rejection.reason))
-}
+import ./helpers { at, item, new_batcher, planned, reasons, sample_times, started, values }
 
 test "with no items there's nothing to decide" {
-  var batcher = new_batcher()
+  var batcher = new_batcher(padding: 0)
   expect batcher.decide(at(0s)) == Decision { dispatches: [], rejections: [], next_decision: none }
 }
 
 test "an item waits until its last moment" {
-  var batcher = new_batcher()
+  var batcher = new_batcher(padding: 0)
   only = item(1, 8, 100ms)
   expect batcher.decide(at(0s), [only]).next_decision == at(90ms)
   expect started(batcher.decide(at(90ms - 1us))) == []
@@ -39,16 +18,16 @@ test "an item waits until its last moment" {
 }
 
 test "an item that can't finish even alone comes straight back" {
-  var batcher = new_batcher()
+  var batcher = new_batcher(padding: 0)
   arrivals = [item(1, 8, 4ms), item(2, 8, 15ms - 1us), item(3, 8, 15ms), item(4, 101, 1h)]
   decision = batcher.decide(at(5ms), arrivals)
-  expect rejected(decision) == [(1, :too_late), (2, :too_late), (4, :too_long)]
+  expect reasons(decision.rejections) == [(1, :too_late), (2, :too_late), (4, :too_long)]
   expect started(decision) == [[3]]
 }
 
 test "two batches with one deadline run in turn on one worker, and side by side on two" {
   arrivals = [item(1, 8, 100ms), item(2, 9, 100ms)]
-  var one = new_batcher(workers: 1), two = new_batcher(workers: 2)
+  var one = new_batcher(workers: 1, padding: 0), two = new_batcher(workers: 2, padding: 0)
   expect one.decide(at(0s), arrivals).next_decision == at(80ms)
   expect started(one.decide(at(80ms))) == [[1]]
   expect started(one.decide(at(90ms))) == [[2]]
@@ -57,56 +36,56 @@ test "two batches with one deadline run in turn on one worker, and side by side 
 }
 
 test "an accepted item keeps its place against a more urgent one" {
-  var batcher = new_batcher()
+  var batcher = new_batcher(padding: 0)
   _ = batcher.decide(at(0s), [item(1, 80, 45ms)])
-  expect rejected(batcher.decide(at(1ms), [item(2, 8, 20ms)])) == [(2, :no_room)]
+  expect reasons(batcher.decide(at(1ms), [item(2, 8, 20ms)]).rejections) == [(2, :no_room)]
   expect started(batcher.decide(at(5ms))) == [[1]]
 }
 
 test "a running batch keeps its worker" {
-  var batcher = new_batcher()
+  var batcher = new_batcher(padding: 0)
   _ = batcher.decide(at(0s), [item(1, 80, 40ms)])
-  expect rejected(batcher.decide(at(1ms), [item(2, 8, 49ms)])) == [(2, :no_room)]
+  expect reasons(batcher.decide(at(1ms), [item(2, 8, 49ms)]).rejections) == [(2, :no_room)]
 
   // That leaves it crowded, so the item that just fits is given to another.
-  var other = new_batcher()
+  var other = new_batcher(padding: 0)
   _ = other.decide(at(0s), [item(1, 80, 40ms)])
   decision = other.decide(at(1ms), [item(3, 8, 50ms)])
-  expect rejected(decision) == [] and decision.next_decision == at(40ms)
+  expect reasons(decision.rejections) == [] and decision.next_decision == at(40ms)
 }
 
 test "every call may be late by the margin" {
-  var batcher = new_batcher(margin: 2ms)
+  var batcher = new_batcher(padding: 0, margin: 2ms)
   expect batcher.decide(at(0s), [item(1, 8, 100ms), item(2, 9, 100ms)]).next_decision == at(76ms)
   expect batcher.decide(at(78ms)).next_decision == at(88ms)
   expect started(batcher.decide(at(90ms))) == [[2]]
 }
 
 test "an item with less than the margin to spare starts at once" {
-  var batcher = new_batcher(margin: 2ms)
+  var batcher = new_batcher(padding: 0, margin: 2ms)
   expect started(batcher.decide(at(0s), [item(1, 8, 11ms)])) == [[1]]
 }
 
 test "a call that's too late rejects what it must, and keeps the rest" {
-  var batcher = new_batcher()
+  var batcher = new_batcher(padding: 0)
   _ = batcher.decide(at(0s), [item(1, 8, 50ms), item(2, 9, 100ms), item(3, 10, 100ms)])
   decision = batcher.decide(at(81ms))
-  expect rejected(decision) == [(1, :too_late), (2, :no_room)]
+  expect reasons(decision.rejections) == [(1, :too_late), (2, :no_room)]
   expect decision.next_decision == at(90ms)
 }
 
 test "the ends of the clock are ordinary deadlines" {
-  var batcher = new_batcher()
+  var batcher = new_batcher(padding: 0)
   end = MonotonicTime.distant_future()
   arrivals = [item(1, 8, 0s), Item { value: 2, length: 8, deadline: end }]
   decision = batcher.decide(at(0s), arrivals)
-  expect rejected(decision) == [(1, :too_late)]
+  expect reasons(decision.rejections) == [(1, :too_late)]
   expect decision.next_decision == end - 10ms
-  expect rejected(batcher.decide(end)) == [(2, :too_late)]
+  expect reasons(batcher.decide(end).rejections) == [(2, :too_late)]
 }
 
 test "each item that joins a batch brings its last moment forward" {
-  var batcher = new_batcher()
+  var batcher = new_batcher(padding: 0)
   expect batcher.decide(at(0s), [item(1, 8, 100ms)]).next_decision == at(90ms)
   expect batcher.decide(at(1ms), [item(2, 8, 500ms)]).next_decision == at(88ms)
   expect batcher.decide(at(2ms), [item(3, 8, 60ms)]).next_decision == at(44ms)
@@ -114,7 +93,7 @@ test "each item that joins a batch brings its last moment forward" {
 }
 
 test "an arrival can join a batch at its last moment only if that doesn't make it late" {
-  var batcher = new_batcher()
+  var batcher = new_batcher(padding: 0)
   _ = batcher.decide(at(0s), [item(1, 8, 100ms)])
   expect started(batcher.decide(at(90ms), [item(2, 8, 1s)])) == [[1]]
   _ = batcher.decide(at(91ms), [item(3, 8, 1s), item(4, 8, 1s)])
@@ -122,7 +101,7 @@ test "an arrival can join a batch at its last moment only if that doesn't make i
 }
 
 test "similar lengths are grouped" {
-  var batcher = new_batcher(workers: 2, padding: 20)
+  var batcher = new_batcher(workers: 2)
   for value, length in [8, 90, 10, 100, 9, 70] {
     _ = batcher.decide(at(0s), [item(value, length, 1s)])
   }
@@ -132,21 +111,21 @@ test "similar lengths are grouped" {
 }
 
 test "an item joins the batch that it pads least" {
-  var batcher = new_batcher(workers: 2, padding: 20)
+  var batcher = new_batcher(workers: 2)
   _ = batcher.decide(at(0s), [item(1, 50, 1s), item(2, 100, 1s)])
   _ = batcher.decide(at(0s), [item(3, 80, 1s)])
   expect started(batcher.decide(at(950ms))) == [[2, 3]]
 }
 
 test "a batch stops growing at the table's largest size" {
-  var batcher = new_batcher(workers: 2)
+  var batcher = new_batcher(workers: 2, padding: 0)
   _ = batcher.decide(at(0s), List.filled_by(5, value => item(value, 8, 1s)))
   expect started(batcher.decide(at(984ms))) == [[0, 1, 2, 3]]
   expect started(batcher.decide(at(990ms))) == [[4]]
 }
 
 test "a batch moves to another worker to take an urgent item" {
-  var batcher = new_batcher(workers: 2)
+  var batcher = new_batcher(workers: 2, padding: 0)
   _ = batcher.decide(at(0s), [item(1, 80, 40ms)])
   _ = batcher.decide(at(0s), [item(2, 8, 1s)])
   decision = batcher.decide(at(1ms), [item(3, 8, 13ms)])
@@ -155,15 +134,15 @@ test "a batch moves to another worker to take an urgent item" {
 }
 
 test "a batch that missed its start is split, to save what can be saved" {
-  var batcher = new_batcher()
+  var batcher = new_batcher(padding: 0)
   _ = batcher.decide(at(0s), [item(1, 8, 100ms), item(2, 8, 100ms), item(3, 8, 1s)])
   decision = batcher.decide(at(88ms))
-  expect started(decision) == [[1, 2]] and rejected(decision) == []
+  expect started(decision) == [[1, 2]] and reasons(decision.rejections) == []
   expect decision.next_decision == at(990ms)
 }
 
 test "the plan shows each batch's last moment, without the margin" {
-  var batcher = new_batcher(margin: 1ms)
+  var batcher = new_batcher(padding: 0, margin: 1ms)
   (short, long) = (item(1, 8, 100ms), item(2, 80, 120ms))
   _ = batcher.decide(at(0s), [long, short])
   expect batcher.plan() == [
@@ -196,14 +175,7 @@ test "extreme times and margins lose no item" (
     [Row { size: 1, times: [quick, slow] }, Row { size: 3, times: [slow, quick] }],
   )
   workers = if has_two_workers { 2 } else { 1 }
-  var batcher = Batcher<Int>.new(Settings {
-    times,
-    workers,
-    max_padding_percent: padding,
-    margin,
-    overrun_allowance,
-  })
-
+  var batcher = new_batcher(workers, padding, margin, overrun_allowance, times)
   var waiting = 0
   for call in calls {
     decision = batcher.decide_with_reports(call.now, call.reports, call.arrivals)
@@ -214,16 +186,16 @@ test "extreme times and margins lose no item" (
       waiting -= batcher.cancel(now, value => value % 2 == 0).cancelled.size
     }
 
-    expect batcher.plan().sum(planned => planned.items.size) == waiting
+    expect batcher.plan().sum(each => each.items.size) == waiting
   }
 }
 
 test "by a noisy table, a batch may fit a gap that's too short for one item" {
   times =
     TimeTable.new([10, 100], [Row { size: 1, times: [10ms, 40ms] }, Row { size: 2, times: [4ms] }])
-  var batcher = Batcher<Int>.new(Settings { times, workers: 2, max_padding_percent: 0, margin: 0s })
+  var batcher = new_batcher(workers: 2, padding: 0, times: times)
   for each in [item(1, 80, 40ms), item(2, 8, 1s), item(3, 90, 45ms), item(4, 8, 10ms)] {
-    expect rejected(batcher.decide(at(0s), [each])) == []
+    expect reasons(batcher.decide(at(0s), [each]).rejections) == []
   }
 
   expect started(batcher.decide(at(1ms))) == [[2, 4]]
@@ -231,49 +203,48 @@ test "by a noisy table, a batch may fit a gap that's too short for one item" {
 
 test "of the items in one call, the more urgent is admitted first, even if it's longer" {
   (urgent, other) = (item(1, 80, 40ms), item(2, 8, 45ms))
-  var batcher = new_batcher()
+  var batcher = new_batcher(padding: 0)
   decision =
     batcher.decide(at(0s), if each(true, false) { [urgent, other] } else { [other, urgent] })
-  expect started(decision) == [[1]] and rejected(decision) == [(2, :no_room)]
+  expect started(decision) == [[1]] and reasons(decision.rejections) == [(2, :no_room)]
 }
 
 test "of the items in one call that share a deadline, the shorter is admitted first" {
   (short, long) = (item(1, 8, 10ms), item(2, 9, 10ms))
-  var batcher = new_batcher()
+  var batcher = new_batcher(padding: 0)
   decision = batcher.decide(at(0s), if each(true, false) { [short, long] } else { [long, short] })
-  expect started(decision) == [[1]] and rejected(decision) == [(2, :no_room)]
+  expect started(decision) == [[1]] and reasons(decision.rejections) == [(2, :no_room)]
 }
 
 test "items that share a deadline and a length are admitted in the order given" {
   // There are enough of them that a sort which isn't stable would show.
-  var batcher = new_batcher()
-  values = List.filled_by(100, index => index * 37 % 100)
-  decision = batcher.decide(at(0s), values.map(value => item(value, 8, 16ms)))
-  expect started(decision) == [copy values[..4]]
-  expect rejected(decision) == values[4..].map(value => (value, Reason.no_room))
+  var batcher = new_batcher(padding: 0)
+  order = List.filled_by(100, index => index * 37 % 100)
+  decision = batcher.decide(at(0s), order.map(value => item(value, 8, 16ms)))
+  expect started(decision) == [copy order[..4]]
+  expect reasons(decision.rejections) == order[4..].map(value => (value, Reason.no_room))
 }
 
 test "after a late call, an accepted item is placed before an arrival that would sort ahead of it" {
-  var batcher = new_batcher()
+  var batcher = new_batcher(padding: 0)
   _ = batcher.decide(at(0s), [item(1, 8, 100ms), item(2, 8, 105ms)])
   decision = batcher.decide(at(95ms), [item(3, 7, 105ms)])
   expect started(decision) == [[2]]
-  expect rejected(decision) == [(1, :too_late), (3, :no_room)]
+  expect reasons(decision.rejections) == [(1, :too_late), (3, :no_room)]
 }
 
 test "among batches that it pads equally, an item joins the one to which it adds the least time" {
   // The last item adds 6 to the padding of either batch, but 10 ms to one and 38 ms to the other.
-  var batcher = new_batcher(workers: 2, padding: 20)
+  var batcher = new_batcher(workers: 2)
   (short_due, long_due) = each((1s, 2s), (2s, 1s))
   _ = batcher.decide(at(0s), [item(1, 10, short_due), item(2, 22, long_due)])
   _ = batcher.decide(at(0s), [item(3, 16, 3s)])
-  expect batcher.plan().map(planned => planned.items.map(each => each.value)).sorted()
-    == [[1], [2, 3]]
+  expect batcher.plan().map(each => values(each.items)).sorted() == [[1], [2, 3]]
 }
 
 test "a batch doesn't start early to make way for another, if some other worker is free" {
   // Items 1 and 3 have to share a worker, until item 4 hurries item 2 off the other one.
-  var batcher = new_batcher(workers: 2)
+  var batcher = new_batcher(workers: 2, padding: 0)
   for each in [item(1, 8, 1s), item(2, 80, 1s), item(3, 90, 1s)] {
     _ = batcher.decide(at(0s), [each])
   }
@@ -284,7 +255,7 @@ test "a batch doesn't start early to make way for another, if some other worker 
   var starts = List<(Duration, List<Int>)>()
   while decision.next_decision is some(next) {
     decision = batcher.decide(next)
-    for values in started(decision) { starts.push((next - at(0s), values)) }
+    for items in started(decision) { starts.push((next - at(0s), items)) }
   }
 
   expect starts == [(960ms, [3]), (990ms, [1])]
@@ -292,7 +263,7 @@ test "a batch doesn't start early to make way for another, if some other worker 
 
 test "if only one of two due batches can go on waiting, it's the one on the lower worker" {
   // Worker 0 gets items 1 and 4, and worker 1 gets 2 and 5. Item 6 hurries item 3 off worker 2.
-  var batcher = new_batcher(workers: 3)
+  var batcher = new_batcher(workers: 3, padding: 0)
   for index, length in [7, 8, 80, 9, 10] {
     _ = batcher.decide(at(0s), [item(index + 1, length, 1s)])
   }
@@ -304,13 +275,13 @@ test "if only one of two due batches can go on waiting, it's the one on the lowe
 
 test "a worker goes back to serving every item soon after a burst" {
   // An item every 5 ms is easy in batches of 4, which take 16 ms, and too much in batches of 1.
-  var batcher = new_batcher(padding: 20), next: MonotonicTime? = none
+  var batcher = new_batcher(), next: MonotonicTime? = none
   var refused = List<(Duration, Reason)>()
   for step in 0..2000 {
     now = 5ms * step
     while next is some(time) and time < at(now) {
       between = batcher.decide(time)
-      expect rejected(between) == []
+      expect reasons(between.rejections) == []
       next = between.next_decision
     }
 
@@ -327,35 +298,30 @@ test "a worker goes back to serving every item soon after a burst" {
 
 // Returns a batcher whose worker is busy until 40 ms, and which is crowded until 45 ms.
 fn crowded_batcher(times: TimeTable = sample_times()) -> Batcher<Int> {
-  var batcher =
-    Batcher<Int>.new(Settings { times, workers: 1, max_padding_percent: 20, margin: 0s })
+  var batcher = new_batcher(times: times)
   decision = batcher.decide(at(0s), [item(1, 100, 40ms), item(2, 10, 45ms)])
-  expect started(decision) == [[1]] and rejected(decision) == [(2, :no_room)]
+  expect started(decision) == [[1]] and reasons(decision.rejections) == [(2, :no_room)]
   batcher
-}
-
-fn last_moments(batcher: Batcher<Int>) -> List<(List<Int>, Duration)> {
-  batcher.plan().map(each => (each.items.map(member => member.value), each.latest_start - at(0s)))
 }
 
 test "while it's crowded, an item that only fits alone is turned away" {
   var batcher = crowded_batcher()
   decision = batcher.decide(at(5ms), [item(3, 10, 55ms)])
-  expect rejected(decision) == [(3, :crowded)] and decision.next_decision is none
+  expect reasons(decision.rejections) == [(3, :crowded)] and decision.next_decision is none
 }
 
 test "crowding starts with the next turn of the same call" {
   (running, refused, last) = (item(1, 100, 40ms), item(2, 10, 45ms), item(3, 10, 55ms))
-  var crowded = new_batcher(padding: 20), calm = new_batcher(padding: 20)
-  expect rejected(crowded.decide(at(0s), [running, refused, last]))
+  var crowded = new_batcher(), calm = new_batcher()
+  expect reasons(crowded.decide(at(0s), [running, refused, last]).rejections)
     == [(2, :no_room), (3, :crowded)]
-  expect rejected(calm.decide(at(0s), [running, last])) == []
+  expect reasons(calm.decide(at(0s), [running, last]).rejections) == []
 }
 
 test "while it's crowded, an item with room for a full batch is planned alone, and can be joined" {
   var batcher = crowded_batcher()
-  expect rejected(batcher.decide(at(5ms), [item(3, 10, 56ms)])) == []
-  expect last_moments(batcher) == [([3], 46ms)]
+  expect reasons(batcher.decide(at(5ms), [item(3, 10, 56ms)]).rejections) == []
+  expect planned(batcher) == [(0, [3], 46ms)]
   expect batcher.decide(at(6ms), [item(4, 10, 52ms)]).next_decision == at(40ms)
 
   decision = batcher.decide(at(40ms))
@@ -370,8 +336,8 @@ test "while it's crowded, an idle worker takes any item that fits" {
 test "crowding ends at the deadline of the item that had no room, and :crowded doesn't prolong it" {
   var batcher = crowded_batcher()
   _ = batcher.decide(at(5ms), [item(3, 100, 110ms)])
-  expect last_moments(batcher) == [([3], 70ms)]
-  expect rejected(batcher.decide(at(44ms), [item(4, 10, 55ms)])) == [(4, :crowded)]
+  expect planned(batcher) == [(0, [3], 70ms)]
+  expect reasons(batcher.decide(at(44ms), [item(4, 10, 55ms)]).rejections) == [(4, :crowded)]
   expect started(batcher.decide(at(45ms), [item(5, 10, 55ms)])) == [[5]]
 }
 
@@ -387,21 +353,21 @@ test "a full batch is only as large as the table lets its length grow" {
     )
   )
 
-  expect rejected(batcher.decide(at(5ms), [item(3, 100, 89ms)])) == [(3, :crowded)]
-  expect rejected(batcher.decide(at(5ms), [item(4, 100, 90ms)])) == []
-  expect last_moments(batcher) == [([4], 50ms)]
+  expect reasons(batcher.decide(at(5ms), [item(3, 100, 89ms)]).rejections) == [(3, :crowded)]
+  expect reasons(batcher.decide(at(5ms), [item(4, 100, 90ms)]).rejections) == []
+  expect planned(batcher) == [(0, [4], 50ms)]
 }
 
 test "an item that's placed again after a late call never gets :crowded" {
-  var batcher = new_batcher(padding: 20)
+  var batcher = new_batcher()
   arrivals = [item(1, 10, 62ms), item(2, 10, 62ms), item(3, 10, 72ms)]
   expect batcher.decide(at(0s), arrivals).next_decision == at(46ms)
-  expect rejected(batcher.decide(at(51ms))) == [(2, :no_room)]
-  expect last_moments(batcher) == [([1], 52ms), ([3], 62ms)]
+  expect reasons(batcher.decide(at(51ms)).rejections) == [(2, :no_room)]
+  expect planned(batcher) == [(0, [1], 52ms), (0, [3], 62ms)]
 }
 
 test "when the numbers run out, they start again" {
-  var batcher = new_batcher(workers: 2)
+  var batcher = new_batcher(workers: 2, padding: 0)
   batcher.last_dispatch = Int.max_value() - 1
   decision = batcher.decide_with_reports(at(0s), [], [item(1, 8, 10ms), item(2, 9, 10ms)])
   expect decision.dispatches.map(each => each.0) == [Int.max_value(), 1]

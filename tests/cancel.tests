@@ -1,47 +1,13 @@
 // What cancelling does, as a caller sees it.
-import ../batcher {
-  Allowance, Batcher, Cancellation, Decision, Dispatch, Item, Margin, Reason, Row, Settings,
-  TimeTable, WorkerCount,
+import ../batcher { Batcher, Cancellation, Dispatch, Item, Row, Settings, TimeTable }
+import ../helpers {
+  Ticket, at, item, long_item, new_batcher, planned, reasons, sample_times, started, values,
 }
-import ../helpers { at, item, sample_times }
-
-fn new_batcher(
-  workers: WorkerCount = 1,
-  margin: Margin = 0s,
-  allowance: Allowance? = none,
-  times: TimeTable = sample_times(),
-) -> Batcher<Int> {
-  Batcher<Int>.new(Settings {
-    times,
-    workers,
-    max_padding_percent: 20,
-    margin,
-    overrun_allowance: allowance,
-  })
-}
-
-// If this arrives at 0, it's dispatch 1, on worker 0, until 40 ms.
-fn long_item() -> Item<Int> { item(0, 100, 40ms) }
-
-fn values(items: [Item<Int>]) -> List<Int> { items.map(each => each.value) }
 
 // Returns the values that are handed back, and the next decision time.
 fn cancel(edit batcher: Batcher<Int>, now: Duration, picked: [Int]) -> (List<Int>, Duration?) {
   answer = batcher.cancel(at(now), value => picked.has(value))
   (values(answer.cancelled), answer.next_decision.map(time => time - at(0s)))
-}
-
-fn started(decision: Decision<Int>) -> List<List<Int>> {
-  decision.dispatches.map(dispatch => values(dispatch.items))
-}
-
-fn rejected(decision: Decision<Int>) -> List<(Int, Reason)> {
-  decision.rejections.map(rejection => (rejection.item.value, rejection.reason))
-}
-
-// Returns each waiting batch's worker, items and last moment.
-fn planned(batcher: Batcher<Int>) -> List<(Int, List<Int>, Duration)> {
-  batcher.plan().map(batch => (Int(batch.worker), values(batch.items), batch.latest_start - at(0s)))
 }
 
 test "the rest of a batch waits until its own last moment" {
@@ -86,14 +52,14 @@ test "the rest of a batch goes after those that share its new deadline" {
 test "freed time is room at once, but crowding goes on" {
   var batcher = new_batcher()
   first = batcher.decide(at(0s), [long_item(), item(1, 100, 80ms), item(2, 10, 85ms)])
-  expect rejected(first) == [(2, :no_room)]
+  expect reasons(first.rejections) == [(2, :no_room)]
 
   var untold = copy batcher
   expect cancel(edit batcher, 5ms, [1]) == ([1], none)
   arrivals = [item(3, 10, 55ms), item(4, 10, 56ms)]
-  expect rejected(batcher.decide(at(6ms), arrivals)) == [(3, :crowded)]
+  expect reasons(batcher.decide(at(6ms), arrivals).rejections) == [(3, :crowded)]
   expect planned(batcher) == [(0, [4], 46ms)]
-  expect rejected(untold.decide(at(6ms), arrivals)) == [(3, :no_room), (4, :no_room)]
+  expect reasons(untold.decide(at(6ms), arrivals).rejections) == [(3, :no_room), (4, :no_room)]
 }
 
 test "items are handed back in the order of the plan, and the rest stay on their workers" {
@@ -116,7 +82,7 @@ test "cancelling leaves a batch that's due, and takes from one that has missed i
   expect cancel(edit late, 45ms, [1]) == ([1], 158ms)
 
   expect cancel(edit later, 45ms, [2]) == ([2], 38ms)
-  expect rejected(later.decide(at(45ms))) == [(1, :too_late)]
+  expect reasons(later.decide(at(45ms)).rejections) == [(1, :too_late)]
 }
 
 test "cancelling doesn't apply the overrun allowance" {
@@ -141,8 +107,6 @@ test "every waiting item with a picked value is handed back" {
   _ = batcher.decide(at(0s), [item(1, 10, 50ms), item(2, 10, 50ms), item(1, 100, 200ms)])
   expect cancel(edit batcher, 1ms, [1]) == ([1, 1], 40ms)
 }
-
-unique type Ticket { seat: Int }
 
 test "items can be picked by a field, even if they can't be copied" {
   settings = Settings { times: sample_times(), workers: 1, max_padding_percent: 20, margin: 0s }
@@ -234,7 +198,7 @@ test "a late cancel doesn't slow a batch that can still start in time" {
 test "a late cancel may slow a batch that can't" {
   var batcher = two_pairs()
   expect cancel(edit batcher, 23ms, [1, 3]).0 == [1]
-  expect rejected(batcher.decide(at(23ms))) == [(2, :too_late)]
+  expect reasons(batcher.decide(at(23ms)).rejections) == [(2, :too_late)]
   expect started(batcher.decide(at(30ms))) == [[3, 4]]
 }
 

@@ -1,11 +1,10 @@
 // Callers compare, print and take apart what `decide` returns. A new field in any of those records
 // would break them, even if it had a default.
-import ../batcher { Batcher, Decision, Dispatch, Rejection, Settings }
-import ../helpers { at, item, sample_times }
+import ../batcher { Decision, Dispatch, Rejection }
+import ../helpers { at, item, new_batcher }
 
 fn first_decision() -> Decision<Int> {
-  settings = Settings { times: sample_times(), workers: 1, max_padding_percent: 20, margin: 0s }
-  var batcher = Batcher<Int>.new(settings)
+  var batcher = new_batcher()
   batcher.decide(at(0s), [item(1, 100, 40ms), item(2, 10, 45ms)])
 }
 

@@ -1,8 +1,8 @@
 // Runs a caller against workers that don't keep to the table, and looks at what really happens to
 // them over many calls.
 import random
-import ../batcher { Allowance, Batcher, Item, Report, Settings }
-import ../helpers { at, item, sample_times }
+import ../batcher { Allowance, Item, Report }
+import ../helpers { at, item, new_batcher }
 
 const workers = 3
 const item_count = 1000
@@ -26,14 +26,7 @@ data Tally { served: Int = 0, refused: Int = 0, sent_on_top: Int = 0 }
 data Event { time: MonotonicTime, worker: Int, report: Report }
 
 fn Trial.run(self, seed: Int) -> Tally {
-  var batcher = Batcher<Int>.new(Settings {
-    times: sample_times(),
-    workers,
-    max_padding_percent: 20,
-    margin: 0s,
-    overrun_allowance: @allowance,
-  })
-
+  var batcher = new_batcher(workers, allowance: @allowance)
   var traffic = random.new(seed), speeds = random.new(seed + 1)
   var tally = Tally {}, events = List<Event>(), running = List.filled(workers, 0)
   var sent = 0, arrives = 0s, asked_for: MonotonicTime? = none

@@ -1,50 +1,20 @@
 // What reports and the overrun allowance do, as a caller sees it.
-import ../batcher {
-  Allowance, Batcher, Item, Margin, NumberedDecision, Reason, Report, Settings, WorkerCount,
+import ../batcher { Allowance, Batcher, Item, NumberedDecision, Report, Settings, WorkerCount }
+import ../helpers {
+  Ticket, at, item, long_item, new_batcher, planned, reasons, sample_times, values,
 }
-import ../helpers { at, item, sample_times }
-
-fn new_batcher(
-  workers: WorkerCount = 1,
-  margin: Margin = 0s,
-  allowance: Allowance? = none,
-) -> Batcher<Int> {
-  Batcher<Int>.new(Settings {
-    times: sample_times(),
-    workers,
-    max_padding_percent: 20,
-    margin,
-    overrun_allowance: allowance,
-  })
-}
-
-// If this arrives at 0, it's dispatch 1, on worker 0, until 40 ms.
-fn long_item() -> Item<Int> { item(0, 100, 40ms) }
 
 // Returns each dispatch's number, worker and items.
-fn started(decision: NumberedDecision<Int>) -> List<(Int, Int, List<Int>)> {
-  decision.dispatches.map(((number, dispatch)) => {
-    (number, Int(dispatch.worker), dispatch.items.map(each => each.value))
-  })
-}
-
-fn rejected(decision: NumberedDecision<Int>) -> List<(Int, Reason)> {
-  decision.rejections.map(rejection => (rejection.item.value, rejection.reason))
-}
-
-// Returns each waiting batch's worker, items and last moment.
-fn planned(batcher: Batcher<Int>) -> List<(Int, List<Int>, Duration)> {
-  batcher.plan().map(batch => {
-    (Int(batch.worker), batch.items.map(each => each.value), batch.latest_start - at(0s))
-  })
+fn numbered(decision: NumberedDecision<Int>) -> List<(Int, Int, List<Int>)> {
+  decision.dispatches.map(((number, each)) => (number, Int(each.worker), values(each.items)))
 }
 
 test "dispatches are numbered across all workers, and those from `decide` count too" {
   var batcher = new_batcher(workers: 2)
-  expect started(batcher.decide_with_reports(at(0s), [], [long_item(), item(1, 10, 10ms)]))
+  expect numbered(batcher.decide_with_reports(at(0s), [], [long_item(), item(1, 10, 10ms)]))
     == [(1, 0, [1]), (2, 1, [0])]
   expect batcher.decide(at(10ms), [item(2, 10, 20ms)]).dispatches.size == 1
-  expect started(batcher.decide_with_reports(at(20ms), [], [item(3, 10, 30ms)])) == [(4, 0, [3])]
+  expect numbered(batcher.decide_with_reports(at(20ms), [], [item(3, 10, 30ms)])) == [(4, 0, [3])]
 }
 
 test "an early end is room at once, but batches still wait until their last moments" {
@@ -57,28 +27,28 @@ test "an early end is room at once, but batches still wait until their last mome
 
   arrivals = [item(1, 10, 30ms), item(2, 100, 200ms)]
   decision = batcher.decide_with_reports(at(20ms), [:ended(1)], arrivals)
-  expect started(decision) == [(2, 0, [1])] and decision.next_decision == at(160ms)
-  expect rejected(decision) == [] and decision.ignored == []
-  expect rejected(untold.decide_with_reports(at(20ms), [], arrivals)) == [(1, :no_room)]
+  expect numbered(decision) == [(2, 0, [1])] and decision.next_decision == at(160ms)
+  expect reasons(decision.rejections) == [] and decision.ignored == []
+  expect reasons(untold.decide_with_reports(at(20ms), [], arrivals).rejections) == [(1, :no_room)]
 }
 
 test "an end only counts for a worker's latest dispatch, and only once" {
   var batcher = new_batcher()
   _ = batcher.decide(at(0s), [long_item(), item(1, 10, 50ms)])
-  expect started(batcher.decide_with_reports(at(40ms), [])) == [(2, 0, [1])]
+  expect numbered(batcher.decide_with_reports(at(40ms), [])) == [(2, 0, [1])]
 
   reports: List<Report> = [:ended(1), :ended(7), :down(1)]
   stale = batcher.decide_with_reports(at(42ms), reports, [item(2, 10, 55ms)])
-  expect stale.ignored == reports and rejected(stale) == [(2, :no_room)]
+  expect stale.ignored == reports and reasons(stale.rejections) == [(2, :no_room)]
 
   repeated = batcher.decide_with_reports(at(44ms), [:ended(2), :ended(2)], [item(3, 10, 54ms)])
-  expect repeated.ignored == [:ended(2)] and started(repeated) == [(3, 0, [3])]
+  expect repeated.ignored == [:ended(2)] and numbered(repeated) == [(3, 0, [3])]
 }
 
 test "an end is ignored if its batch hasn't started, even if it starts in that call" {
   var batcher = new_batcher()
   decision = batcher.decide_with_reports(at(0s), [:ended(0), :ended(1)], [long_item()])
-  expect decision.ignored == [:ended(0), :ended(1)] and started(decision) == [(1, 0, [0])]
+  expect decision.ignored == [:ended(0), :ended(1)] and numbered(decision) == [(1, 0, [0])]
   expect batcher.decide_with_reports(at(1s), [:ended(1)]).ignored == []
 }
 
@@ -86,7 +56,7 @@ test "a worker that an end has freed stays free if the clock goes back" {
   var batcher = new_batcher()
   _ = batcher.decide(at(0s), [long_item()])
   _ = batcher.decide_with_reports(at(20ms), [:ended(1)])
-  expect started(batcher.decide_with_reports(at(15ms), [], [item(1, 10, 25ms)])) == [(2, 0, [1])]
+  expect numbered(batcher.decide_with_reports(at(15ms), [], [item(1, 10, 25ms)])) == [(2, 0, [1])]
 }
 
 test "a busy worker's batch is formed again, and a shorter busy takes nothing back" {
@@ -94,11 +64,12 @@ test "a busy worker's batch is formed again, and a shorter busy takes nothing ba
   _ = batcher.decide(at(0s), [item(1, 10, 62ms), item(2, 10, 62ms), item(3, 10, 72ms)])
   expect planned(batcher) == [(0, [1, 2, 3], 46ms)]
 
-  expect rejected(batcher.decide_with_reports(at(10ms), [:busy(0, at(51ms))])) == [(2, :no_room)]
+  expect reasons(batcher.decide_with_reports(at(10ms), [:busy(0, at(51ms))]).rejections)
+    == [(2, :no_room)]
   expect planned(batcher) == [(0, [1], 52ms), (0, [3], 62ms)]
 
   decision = batcher.decide_with_reports(at(11ms), [:busy(0, at(20ms))], [item(4, 10, 40ms)])
-  expect decision.ignored == [] and rejected(decision) == [(4, :no_room)]
+  expect decision.ignored == [] and reasons(decision.rejections) == [(4, :no_room)]
 }
 
 test "a batch needs its margin after a worker that's reported busy" {
@@ -109,7 +80,7 @@ test "a batch needs its margin after a worker that's reported busy" {
   expect harmless.next_decision == at(38ms) and planned(batcher) == [(0, [1], 40ms)]
 
   decision = batcher.decide_with_reports(at(11ms), [:busy(0, at(39ms))])
-  expect rejected(decision) == [(1, :no_room)] and decision.next_decision is none
+  expect reasons(decision.rejections) == [(1, :no_room)] and decision.next_decision is none
 }
 
 test "an end only undoes the reports that came before it, even if it's repeated" {
@@ -118,10 +89,10 @@ test "an end only undoes the reports that came before it, even if it's repeated"
   var other = copy batcher
 
   (busy, arrivals) = (Report.busy(0, at(90ms)), [item(1, 10, 30ms)])
-  expect started(batcher.decide_with_reports(at(20ms), [busy, :ended(1)], arrivals)).size == 1
+  expect numbered(batcher.decide_with_reports(at(20ms), [busy, :ended(1)], arrivals)).size == 1
 
   decision = other.decide_with_reports(at(20ms), [:ended(1), busy, :ended(1)], arrivals)
-  expect rejected(decision) == [(1, :no_room)] and decision.ignored == [:ended(1)]
+  expect reasons(decision.rejections) == [(1, :no_room)] and decision.ignored == [:ended(1)]
 }
 
 test "a report on a worker that doesn't exist changes nothing" {
@@ -129,47 +100,50 @@ test "a report on a worker that doesn't exist changes nothing" {
   number = each(Int.min_value(), -1, 2, Int.max_value())
   reports: List<Report> = [:busy(number, at(1h)), :down(number), :up(number), :down(number)]
   decision = batcher.decide_with_reports(at(0s), reports, [long_item(), item(1, 10, 10ms)])
-  expect decision.ignored == reports and started(decision).size == 2
+  expect decision.ignored == reports and numbered(decision).size == 2
 }
 
 test "a batch leaves a worker that's down, and none waits there until it's up" {
   var batcher = new_batcher(workers: 2)
   _ = batcher.decide(at(0s), [item(1, 10, 100ms)])
   expect planned(batcher) == [(0, [1], 90ms)]
-  expect rejected(batcher.decide_with_reports(at(10ms), [:down(0)])) == []
+  expect reasons(batcher.decide_with_reports(at(10ms), [:down(0)]).rejections) == []
   expect planned(batcher) == [(1, [1], 90ms)]
   expect batcher.decide(at(20ms), [item(2, 100, 95ms)]).next_decision == at(50ms)
 
   var other = copy batcher
-  expect started(batcher.decide_with_reports(at(50ms), [])) == [(1, 1, [2])]
-  expect started(other.decide_with_reports(at(50ms), [:up(0)])) == []
+  expect numbered(batcher.decide_with_reports(at(50ms), [])) == [(1, 1, [2])]
+  expect numbered(other.decide_with_reports(at(50ms), [:up(0)])) == []
   expect planned(other) == [(0, [2], 55ms), (1, [1], 90ms)]
 }
 
 test "a worker that's down loses its waiting items, and stays busy for as long as it was" {
   var batcher = new_batcher()
   _ = batcher.decide(at(0s), [long_item(), item(1, 10, 500ms)])
-  expect rejected(batcher.decide_with_reports(at(5ms), [:down(0), :up(0)])) == []
+  expect reasons(batcher.decide_with_reports(at(5ms), [:down(0), :up(0)]).rejections) == []
   expect planned(batcher) == [(0, [1], 490ms)]
 
   down = batcher.decide_with_reports(at(10ms), [:down(0)])
-  expect rejected(down) == [(1, :no_room)] and started(down) == [] and down.next_decision is none
+  expect reasons(down.rejections) == [(1, :no_room)]
+    and numbered(down) == []
+    and down.next_decision is none
 
   var other = copy batcher
   arrivals = [item(2, 10, 45ms), item(3, 10, 55ms)]
-  expect rejected(batcher.decide_with_reports(at(15ms), [:up(0)], arrivals))
+  expect reasons(batcher.decide_with_reports(at(15ms), [:up(0)], arrivals).rejections)
     == [(2, :no_room), (3, :crowded)]
 
   ended = other.decide_with_reports(at(15ms), [:ended(1)], arrivals)
-  expect rejected(ended) == [(2, :no_room), (3, :no_room)] and ended.ignored == []
+  expect reasons(ended.rejections) == [(2, :no_room), (3, :no_room)] and ended.ignored == []
 }
 
 test "a worker that's down isn't idle" {
   var batcher = new_batcher(workers: 2)
   first = batcher.decide_with_reports(at(0s), [:down(1)], [long_item(), item(1, 10, 45ms)])
-  expect started(first) == [(1, 0, [0])] and rejected(first) == [(1, :no_room)]
-  expect rejected(batcher.decide_with_reports(at(5ms), [], [item(2, 10, 55ms)])) == [(2, :crowded)]
-  expect started(batcher.decide_with_reports(at(6ms), [:up(1)], [item(3, 10, 16ms)]))
+  expect numbered(first) == [(1, 0, [0])] and reasons(first.rejections) == [(1, :no_room)]
+  expect reasons(batcher.decide_with_reports(at(5ms), [], [item(2, 10, 55ms)]).rejections)
+    == [(2, :crowded)]
+  expect numbered(batcher.decide_with_reports(at(6ms), [:up(1)], [item(3, 10, 16ms)]))
     == [(2, 1, [3])]
 }
 
@@ -178,13 +152,13 @@ test "while every worker is down, an item that could finish alone has no room" {
   patient = Item { value: 3, length: 10, deadline: MonotonicTime.distant_future() }
   arrivals = [item(1, 10, 9ms), item(2, 101, 1s), patient]
   decision = batcher.decide_with_reports(at(0s), [:down(0), :down(1)], arrivals)
-  expect rejected(decision) == [(1, :too_late), (2, :too_long), (3, :no_room)]
+  expect reasons(decision.rejections) == [(1, :too_late), (2, :too_long), (3, :no_room)]
 }
 
 test "an outage of every worker doesn't start crowding" {
   var batcher = new_batcher()
   _ = batcher.decide(at(0s), [item(1, 10, 24h)])
-  expect rejected(batcher.decide_with_reports(at(1ms), [:down(0)])) == [(1, :no_room)]
+  expect reasons(batcher.decide_with_reports(at(1ms), [:down(0)]).rejections) == [(1, :no_room)]
   _ = batcher.decide_with_reports(at(2ms), [:up(0)])
   expect batcher.decide(at(1000ms), [item(2, 100, 1500ms)]).rejections == []
 
@@ -195,11 +169,14 @@ test "an outage of every worker doesn't start crowding" {
 test "crowding runs on through an outage of every worker, but no longer for it" {
   var batcher = new_batcher()
   first = batcher.decide_with_reports(at(0s), [], [item(1, 100, 40ms), item(2, 10, 20ms)])
-  expect rejected(first) == [(1, :no_room)]
-  expect rejected(batcher.decide_with_reports(at(2ms), [:down(0)])) == [(2, :no_room)]
-  expect rejected(batcher.decide_with_reports(at(3ms), [], [item(3, 10, 5s)])) == [(3, :no_room)]
-  expect rejected(batcher.decide_with_reports(at(4ms), [:up(0)], [item(4, 100, 500ms)])) == []
-  expect rejected(batcher.decide_with_reports(at(39ms), [], [item(5, 10, 51ms)])) == [(5, :crowded)]
+  expect reasons(first.rejections) == [(1, :no_room)]
+  expect reasons(batcher.decide_with_reports(at(2ms), [:down(0)]).rejections) == [(2, :no_room)]
+  expect reasons(batcher.decide_with_reports(at(3ms), [], [item(3, 10, 5s)]).rejections)
+    == [(3, :no_room)]
+  expect reasons(batcher.decide_with_reports(at(4ms), [:up(0)], [item(4, 100, 500ms)]).rejections)
+    == []
+  expect reasons(batcher.decide_with_reports(at(39ms), [], [item(5, 10, 51ms)]).rejections)
+    == [(5, :crowded)]
 
   decision = batcher.decide(at(40ms), [item(6, 10, 52ms)])
   expect decision.rejections == [] and decision.next_decision == at(42ms)
@@ -209,7 +186,7 @@ test "down and up may be repeated, and the last one stands" {
   var batcher = new_batcher()
   reports: List<Report> = [:up(0), :down(0), :down(0), :up(0)]
   decision = batcher.decide_with_reports(at(0s), reports, [long_item()])
-  expect decision.ignored == [] and started(decision) == [(1, 0, [0])]
+  expect decision.ignored == [] and numbered(decision) == [(1, 0, [0])]
 }
 
 test "the items of a down worker and of a late call take turns as one group, before arrivals" {
@@ -219,8 +196,9 @@ test "the items of a down worker and of a late call take turns as one group, bef
   expect planned(batcher) == [(0, [5, 1], 57ms), (1, [2, 3], 50ms)]
 
   decision = batcher.decide_with_reports(at(60ms), [:down(0)], [item(4, 10, 70ms)])
-  expect started(decision) == [(1, 1, [2])]
-  expect rejected(decision) == [(5, :too_late), (3, :no_room), (1, :no_room), (4, :no_room)]
+  expect numbered(decision) == [(1, 1, [2])]
+  expect reasons(decision.rejections)
+    == [(5, :too_late), (3, :no_room), (1, :no_room), (4, :no_room)]
 }
 
 test "a down worker's batch moves before the items of a late call take their turns" {
@@ -230,7 +208,7 @@ test "a down worker's batch moves before the items of a late call take their tur
   expect planned(batcher) == [(0, [1], 95ms), (1, [2, 3], 50ms)]
 
   decision = batcher.decide_with_reports(at(60ms), [:down(0)])
-  expect rejected(decision) == [(2, :no_room), (3, :no_room)]
+  expect reasons(decision.rejections) == [(2, :no_room), (3, :no_room)]
   expect planned(batcher) == [(1, [1], 95ms)]
 }
 
@@ -246,8 +224,8 @@ fn mixed_batch() -> Batcher<Int> {
 test "a batch moves whole from a worker that's down or busy" {
   var batcher = mixed_batch()
   report = each(Report.down(0), Report.busy(0, at(130ms)))
-  expect rejected(batcher.decide_with_reports(at(125ms), [report])) == []
-  expect started(batcher.decide_with_reports(at(129ms), [])) == [(1, 1, [1, 2, 3])]
+  expect reasons(batcher.decide_with_reports(at(125ms), [report]).rejections) == []
+  expect numbered(batcher.decide_with_reports(at(129ms), [])) == [(1, 1, [1, 2, 3])]
 }
 
 test "a batch moves whole from a worker that has hung" {
@@ -258,15 +236,15 @@ test "a batch moves whole from a worker that has hung" {
   expect planned(batcher) == [(0, [1, 2, 3], 229ms)]
 
   decision = batcher.decide_with_reports(at(229ms), [])
-  expect started(decision) == [(2, 1, [1, 2, 3])] and rejected(decision) == []
+  expect numbered(decision) == [(2, 1, [1, 2, 3])] and reasons(decision.rejections) == []
   expect decision.dispatches[0].1.finishes_at == at(299ms)
 }
 
 test "the items of a batch that fits nowhere whole take turns" {
   var batcher = mixed_batch()
-  expect rejected(batcher.decide_with_reports(at(125ms), [:down(0), :busy(1, at(140ms))]))
+  expect reasons(batcher.decide_with_reports(at(125ms), [:down(0), :busy(1, at(140ms))]).rejections)
     == [(1, :no_room), (2, :no_room)]
-  expect started(batcher.decide_with_reports(at(159ms), [])) == [(1, 1, [3])]
+  expect numbered(batcher.decide_with_reports(at(159ms), [])) == [(1, 1, [3])]
 }
 
 // Returns a batcher that's running the long item, with one item planned for 40 ms and one for 110.
@@ -280,22 +258,22 @@ fn back_to_back(workers: WorkerCount) -> Batcher<Int> {
 test "a worker that overruns is given nothing more, and asks for no extra calls" {
   var batcher = back_to_back(workers: 1)
   first = batcher.decide_with_reports(at(40ms), [])
-  expect rejected(first) == [(1, :no_room)] and started(first) == []
+  expect reasons(first.rejections) == [(1, :no_room)] and numbered(first) == []
   expect first.next_decision == at(110ms)
 
   second = batcher.decide_with_reports(at(110ms), [])
-  expect rejected(second) == [(2, :no_room)] and started(second) == []
+  expect reasons(second.rejections) == [(2, :no_room)] and numbered(second) == []
   expect second.next_decision is none
 }
 
 test "an end that's reported in the same call is no overrun" {
   var batcher = back_to_back(workers: 1)
-  expect started(batcher.decide_with_reports(at(40ms), [:ended(1)])) == [(2, 0, [1])]
+  expect numbered(batcher.decide_with_reports(at(40ms), [:ended(1)])) == [(2, 0, [1])]
 }
 
 test "a batch that was waiting for a worker that overruns goes to another" {
   var batcher = back_to_back(workers: 2)
-  expect started(batcher.decide_with_reports(at(40ms), [])) == [(2, 1, [1])]
+  expect numbered(batcher.decide_with_reports(at(40ms), [])) == [(2, 1, [1])]
 }
 
 test "the allowance counts from now, and only once the worker's time is up" {
@@ -316,23 +294,22 @@ test "an item waits for a hung worker until its last moment, and then needs room
   expect planned(batcher) == [(0, [1], 160ms)]
 
   var other = copy batcher
-  expect started(other.decide_with_reports(at(160ms), [])) == [(2, 1, [1])]
+  expect numbered(other.decide_with_reports(at(160ms), [])) == [(2, 1, [1])]
 
-  expect started(batcher.decide_with_reports(at(121ms), [], [item(2, 100, 161ms)])) == [(2, 1, [2])]
-  expect rejected(batcher.decide_with_reports(at(160ms), [])) == [(1, :no_room)]
+  expect numbered(batcher.decide_with_reports(at(121ms), [], [item(2, 100, 161ms)]))
+    == [(2, 1, [2])]
+  expect reasons(batcher.decide_with_reports(at(160ms), []).rejections) == [(1, :no_room)]
 }
 
 test "a worker that comes back up still needs its last batch reported ended" {
   var batcher = new_batcher(allowance: 5ms)
   _ = batcher.decide(at(0s), [long_item()])
   _ = batcher.decide_with_reports(at(10ms), [:down(0)])
-  expect rejected(batcher.decide_with_reports(at(1s), [:up(0)], [item(1, 10, 1010ms)]))
+  expect reasons(batcher.decide_with_reports(at(1s), [:up(0)], [item(1, 10, 1010ms)]).rejections)
     == [(1, :no_room)]
-  expect started(batcher.decide_with_reports(at(1s), [:ended(1)], [item(2, 10, 1010ms)]))
+  expect numbered(batcher.decide_with_reports(at(1s), [:ended(1)], [item(2, 10, 1010ms)]))
     == [(2, 0, [2])]
 }
-
-unique type Ticket { seat: Int }
 
 test "a caller can report even if its items can't be copied" {
   settings = Settings { times: sample_times(), workers: 1, max_padding_percent: 20, margin: 0s }
