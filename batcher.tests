@@ -74,6 +74,16 @@ test "a call that's too late rejects what it must, and keeps the rest" {
   expect decision.next_decision == at(90ms)
 }
 
+test "a call that's past its margin keeps the other batches' margins, even if that costs an item" {
+  var batcher =
+    new_batcher(margin: 20ms, times: TimeTable.new([10], [Row { size: 1, times: [10ms] }]))
+  expect batcher.decide(at(0s), [item(1, 10, 100ms), item(2, 10, 100ms)]).next_decision == at(40ms)
+
+  decision = batcher.decide(at(61ms))
+  expect reasons(decision.rejections) == [(1, :no_room)] and decision.next_decision == at(70ms)
+  expect started(batcher.decide(at(70ms))) == [[2]]
+}
+
 test "the ends of the clock are ordinary deadlines" {
   var batcher = new_batcher(padding: 0)
   end = MonotonicTime.distant_future()
@@ -115,6 +125,16 @@ test "an item joins the batch that it pads least" {
   _ = batcher.decide(at(0s), [item(1, 50, 1s), item(2, 100, 1s)])
   _ = batcher.decide(at(0s), [item(3, 80, 1s)])
   expect started(batcher.decide(at(950ms))) == [[2, 3]]
+}
+
+test "empty items are padded to 0, and don't share a batch with a longer one" {
+  var batcher = new_batcher()
+  (a, b, c) = (item(1, 0, 100ms), item(2, 0, 100ms), item(3, 1, 100ms))
+  expect batcher.decide(at(0s), [a, b, c]).next_decision == at(78ms)
+  expect batcher.decide(at(78ms)).dispatches
+    == [Dispatch { worker: 0, items: [a, b], padded_length: 0, finishes_at: at(90ms) }]
+  expect batcher.decide(at(90ms)).dispatches
+    == [Dispatch { worker: 0, items: [c], padded_length: 1, finishes_at: at(100ms) }]
 }
 
 test "a batch stops growing at the table's largest size" {

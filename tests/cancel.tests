@@ -180,10 +180,13 @@ test "once a start has been missed, a slower batch keeps no item" {
   expect planned(batcher) == [(0, [2], 36ms), (0, [3], 56ms)]
 }
 
+fn slow_singles() -> TimeTable {
+  TimeTable.new([10], [Row { size: 1, times: [20ms] }, Row { size: 2, times: [12ms] }])
+}
+
 // Returns a batcher with two pairs that run back to back, from 18 ms and from 30.
 fn two_pairs() -> Batcher<Int> {
-  times = TimeTable.new([10], [Row { size: 1, times: [20ms] }, Row { size: 2, times: [12ms] }])
-  var batcher = new_batcher(times: times)
+  var batcher = new_batcher(times: slow_singles())
   arrivals = [item(1, 10, 30ms), item(2, 10, 30ms), item(3, 10, 42ms), item(4, 10, 42ms)]
   expect batcher.decide(at(0s), arrivals).next_decision == at(18ms)
   batcher
@@ -247,4 +250,49 @@ test "of two batches that would get slower, the one that would be due later take
   _ = batcher.decide(at(0s), List.filled_by(4, value => item(value, 10, 32ms + 1ms * value)))
   expect cancel(edit batcher, 0s, [0, 2]) == ([2], 3ms)
   expect planned(batcher) == [(0, [0, 1], 3ms), (0, [3], 15ms)]
+}
+
+test "a batch that's due moves to a worker that a cancel has emptied" {
+  var batcher = new_batcher(workers: 2)
+  _ = batcher.decide(at(0s), [item(1, 10, 100ms), item(2, 100, 100ms), item(3, 50, 100ms)])
+  expect planned(batcher) == [(0, [1], 50ms), (0, [2], 60ms), (1, [3], 60ms)]
+  expect cancel(edit batcher, 10ms, [3]) == ([3], 50ms)
+
+  expect started(batcher.decide(at(50ms))) == []
+  expect planned(batcher) == [(0, [2], 60ms), (1, [1], 90ms)]
+  for (now, worker, value) in [(60ms, 0, 2), (90ms, 1, 1)] {
+    decision = batcher.decide(at(now))
+    expect started(decision) == [[value]] and decision.dispatches[0].worker == worker
+  }
+}
+
+test "a late cancel may slow a batch that's in time, so long as that keeps its margin" {
+  var batcher = new_batcher(margin: 2ms, times: slow_singles())
+  _ = batcher.decide(
+    at(0s),
+    List.filled_by(4, n => item(n + 1, 10, if n < 2 { 30ms } else { 60ms })),
+  )
+  expect planned(batcher) == [(0, [1, 2], 18ms), (0, [3, 4], 48ms)]
+  var later = copy batcher
+
+  expect cancel(edit batcher, 38ms, [3]).0 == [3]
+  decision = batcher.decide(at(38ms))
+  expect reasons(decision.rejections) == [(1, :too_late), (2, :too_late)]
+  expect started(decision) == [[4]]
+
+  expect cancel(edit later, 39ms, [3]).0 == []
+  other = later.decide(at(39ms))
+  expect reasons(other.rejections) == [(1, :too_late), (2, :too_late)]
+  expect started(other) == [] and other.next_decision == at(46ms)
+  expect started(later.decide(at(46ms))) == [[3, 4]]
+}
+
+test "an item that had to stay only leaves if it's picked again" {
+  var batcher = new_batcher()
+  _ = batcher.decide(at(0s), [item(1, 100, 200ms), item(2, 100, 200ms), item(3, 50, 201ms)])
+  expect planned(batcher) == [(0, [1, 2, 3], 130ms)]
+  expect cancel(edit batcher, 1ms, [1]).0 == []
+  expect cancel(edit batcher, 1ms, [2]).0 == []
+  expect cancel(edit batcher, 1ms, [3]) == ([3], 150ms)
+  expect cancel(edit batcher, 1ms, [1, 2, 3]) == ([1, 2], none)
 }

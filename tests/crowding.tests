@@ -1,5 +1,5 @@
 // What a :no_room does to later arrivals, as a caller sees it.
-import ../batcher { Batcher, Reason, Row, TimeTable }
+import ../batcher { Batcher, Decision, Reason, Row, TimeTable }
 import ../helpers { at, item, new_batcher, planned, reasons, sample_times, started }
 
 test "a worker goes back to serving every item soon after a burst" {
@@ -93,4 +93,11 @@ test "an item that's placed again after a late call never gets :crowded" {
   expect batcher.decide(at(0s), arrivals).next_decision == at(46ms)
   expect reasons(batcher.decide(at(51ms)).rejections) == [(2, :no_room)]
   expect planned(batcher) == [(0, [1], 52ms), (0, [3], 62ms)]
+}
+
+test "a clock that goes back finds the batcher crowded again" {
+  var batcher = crowded_batcher()
+  expect batcher.decide(at(46ms))
+    == Decision { dispatches: [], rejections: [], next_decision: none }
+  expect reasons(batcher.decide(at(5ms), [item(3, 10, 55ms)]).rejections) == [(3, :crowded)]
 }

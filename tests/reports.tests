@@ -247,6 +247,28 @@ test "the items of a batch that fits nowhere whole take turns" {
   expect numbered(batcher.decide_with_reports(at(159ms), [])) == [(1, 1, [3])]
 }
 
+test "of two stranded batches that can't both move, the more urgent does, or else the first" {
+  (due, refused, moved, start) = each((99ms, 1, 2, 59ms), (100ms, 2, 1, 60ms))
+  var batcher = new_batcher(workers: 3)
+  _ = batcher.decide(at(0s), [item(1, 100, 100ms)])
+  _ = batcher.decide(at(0s), [item(2, 50, due)])
+  expect planned(batcher) == [(0, [1], 60ms), (1, [2], due - 40ms)]
+
+  decision = batcher.decide_with_reports(at(50ms), [:down(0), :down(1)])
+  expect reasons(decision.rejections) == [(refused, :no_room)]
+  expect decision.next_decision == at(start)
+  expect numbered(batcher.decide_with_reports(at(start), [])) == [(1, 2, [moved])]
+}
+
+test "a stranded batch may go back to its own worker" {
+  var batcher = new_batcher()
+  expect batcher.decide(at(0s), [item(1, 10, 100ms), item(2, 100, 101ms)]).next_decision == at(51ms)
+
+  decision = batcher.decide_with_reports(at(10ms), [:busy(0, at(70ms))])
+  expect reasons(decision.rejections) == [(2, :no_room)] and decision.next_decision == at(90ms)
+  expect numbered(batcher.decide_with_reports(at(90ms), [])) == [(1, 0, [1])]
+}
+
 // Returns a batcher that's running the long item, with one item planned for 40 ms and one for 110.
 fn back_to_back(workers: WorkerCount) -> Batcher<Int> {
   var batcher = new_batcher(workers, allowance: 5ms)
