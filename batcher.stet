@@ -3,10 +3,20 @@
 // A Batcher reads no clock and runs nothing. Call `decide` whenever items arrive, and at the time
 // that it last asked for. To tell it what the workers really do, call `decide_with_reports`
 // instead. To take out items that are no longer wanted, call `cancel`.
+//
+// This file has the public types and calls. The stages of a decision are in decide/, and run in
+// this order: reports, overdue, admission, handover and dispatch. Beside each file is one whose
+// name ends in _terms, which has the spec functions and lemmas for its claims.
 
 pub module
 
-part claim_terms, reports, room, turns
+part batcher_terms
+part decide/reports, decide/report_terms
+part decide/overdue, decide/overdue_terms
+part decide/admission, decide/admission_terms
+part decide/handover, decide/handover_terms
+part decide/dispatch, decide/dispatch_terms
+part decide/slots, decide/slot_terms
 
 import ./batch { Batch, Job, copies, is_padded_to, job_alone, pads_within }
 import ./last_moment { ticks }
@@ -94,26 +104,6 @@ pub type Batcher<T: Owned> {
 }
   claim @workers.size >= 1
   claim every each in @workers { each.obeys(@times, @max_padding) }
-
-// Why an item is taking a turn. An overdue one was accepted, but its batch can't start in time.
-type Origin = arrival | overdue
-
-// A place in the plan of one of the workers.
-data Placement { worker: Size, slot: Slot }
-
-// A planned batch that can take one more item, and the job that it would become.
-data Opening { worker: Size, position: Size, job: Job }
-
-// A worker whose first batch is due, and a place on another where that batch could go on waiting.
-data Handover { from: Size, to: Placement }
-
-// Which workers are still to be asked whether they could keep each due batch waiting. One that has
-// refused only gains room by handing over a batch of its own, and is then listed again.
-data Search {
-  takers: List<Size>,
-  // For each worker, how many from the start of that list have refused its first batch.
-  refusals: List<Size>,
-}
 
 pub fn Batcher.new(take settings: Settings) -> Batcher<T> {
   claim never panics
@@ -446,467 +436,4 @@ pub fn Batcher.plan<T: Owned + Copy>(self) -> List<Planned<T>> {
   }
 
   planned
-}
-
-fn Batcher.take_overdue(edit self, now: MonotonicTime) -> List<Overdue<T>> {
-  claim every item: Item<T> {
-    (old self).waiting_copies(item) == @waiting_copies(item) + overdue_copies(result, item)
-  }
-
-  claim if (old self).is_on_time(now) { result.is_empty() }
-  claim every item: Item<T> {
-    overdue_copies(result, item) == 0 or (old self).is_held_up(item, now)
-  }
-
-  claim every each in result { each.batch.obeys(@times, @max_padding) }
-  claim @idle_workers(now) >= (old self).idle_workers(now)
-
-  claim @is_on_time(now)
-  claim @is_replanned(old self)
-  claim @is_caught_up(old self, now) and identical(result, overdue_batches(old @workers, now))
-
-  var overdue = List<Overdue<T>>()
-  for number, edit each in @workers {
-    invariant identical(overdue, overdue_batches((old @workers)[..number], now))
-
-    overdue.append(each.take_overdue(number, now))
-  }
-
-  overdue
-}
-
-// Moves each stranded batch whole if there's room for it, the most urgent first. Returns the items
-// of all the other batches, in the order that the plan had them.
-fn Batcher.move_whole(
-  edit self,
-  take overdue: List<Overdue<T>>,
-  now: MonotonicTime,
-) -> List<Item<T>> {
-  proved require @is_on_time(now), every each in overdue { each.batch.obeys(@times, @max_padding) }
-  claim @is_on_time(now) and @is_replanned(old self)
-  claim if (old overdue).is_empty() { result.is_empty() and identical(self, old self) }
-  claim every item: Item<T> { copies(result, item) <= overdue_copies(old overdue, item) }
-  claim every item: Item<T> {
-    (old self).waiting_copies(item) + overdue_copies(old overdue, item)
-      == @waiting_copies(item) + copies(result, item)
-  }
-
-  claim (old self).moves_all(old overdue, now, result, self)
-
-  overdue.sort_by(each => each.batch.job.deadline)
-  var unmoved = List<Overdue<T>>()
-  spec queue = overdue
-  for at, each in take overdue {
-    invariant (old self).moves(queue[..at], now, unmoved, self)
-    invariant @has_no_room_for(unmoved, now)
-    invariant every item: Item<T> {
-      overdue_copies(unmoved, item) <= overdue_copies(queue[..at], item)
-    }
-
-    invariant every item: Item<T> {
-      (old self).waiting_copies(item) + overdue_copies(queue[..at], item)
-        == @waiting_copies(item) + overdue_copies(unmoved, item)
-    }
-
-    spec before = self  // This is the `before` that `moves` asks for.
-    if each.is_stranded and @best_placement(each.batch.job, now) is some(place) {
-      @workers[place.worker].insert(place.slot, each.batch, proof_only(now))
-      prove lacks_batch(before.workers, @workers, place.worker, place.slot.position)
-    } else {
-      unmoved.push(each)
-    }
-  }
-
-  // Each worker's plan was in order of deadline, so this undoes the first sort.
-  spec by_deadline = unmoved
-  unmoved.sort_by(each => each.worker)
-  spec turns = Moves { queue, unmoved: by_deadline, by_worker: unmoved }
-  var items = List<Item<T>>()
-  for at, each in take unmoved {
-    invariant identical(items, turns.by_worker[..at].flat_map(other => other.batch.items))
-    invariant every item: Item<T> {
-      copies(items, item) == overdue_copies(turns.by_worker[..at], item)
-    }
-
-    items.append(each.batch.into_items())
-  }
-
-  items
-}
-
-// Admits the most urgent items first, and those with one deadline in order of length, so that
-// neighbors end up together.
-fn Batcher.admit_all(
-  edit self,
-  take items: List<Item<T>>,
-  origin: Origin,
-  now: MonotonicTime,
-) -> List<Rejection<T>> {
-  proved require @is_on_time(now)
-  claim @is_on_time(now)
-  claim @has_workers_of(old self) and @is_crowded_by(result, old self)
-  claim every rejection in result {
-    rejection.reason != :crowded or (origin == :arrival and @is_crowded(now))
-  }
-
-  claim rejects_hopeless(result, old items, now, @times)
-  claim every rejection in result { rejection.has_true_reason(now, @times) }
-  claim every item: Item<T> {
-    (old self).waiting_copies(item) + copies(old items, item)
-      == @waiting_copies(item) + rejected_copies(result, item)
-  }
-
-  claim are_among(result, old items)
-  claim (old self).admits_all(old items, origin, now, result, self)
-  claim @idle_workers(now) >= (old self).idle_workers(now) - ((old items).size - result.size)
-  claim if lacked_room(result) {
-    (old items).size - result.size >= (old self).idle_workers(now)
-  }
-
-  items.sort_by(item => (item.deadline, item.length))
-  var rejections = List<Rejection<T>>()
-  spec sorted = items
-  for at, item in take items {
-    invariant every other: Item<T> {
-      (old self).waiting_copies(other) + copies(sorted[..at], other)
-        == @waiting_copies(other) + rejected_copies(rejections, other)
-    }
-
-    // Without this, the proof that hopeless items are rejected needs a very long search.
-    invariant every i in 0..at {
-      can_finish_alone(sorted[i], now, @times) or rejected_copies(rejections, sorted[i]) > 0
-    }
-
-    invariant (old self).admits(sorted[..at], origin, now, rejections, self)
-    invariant @idle_workers(now) >= (old self).idle_workers(now) - (at - rejections.size)
-
-    spec before = self  // This is the `before` that `admits` asks for.
-    if @admit(item, origin, now) is some(rejection) { rejections.push(rejection) }
-  }
-
-  rejections
-}
-
-// Gives an item a place in the plan, or hands it back.
-fn Batcher.admit(
-  edit self,
-  take item: Item<T>,
-  origin: Origin,
-  now: MonotonicTime,
-) -> Rejection<T>? {
-  proved require @is_on_time(now)
-  claim (result is none) == (old self).lets_in(old item, origin, now)
-  claim @idle_workers(now) >= (old self).idle_workers(now) - 1
-  claim if result is some(rejection) and lacked_room([rejection]) { @idle_workers(now) == 0 }
-  claim @is_on_time(now)
-  claim @has_workers_of(old self)
-  claim if result is some(rejection) {
-    identical(rejection.item, old item)
-      and rejection.has_true_reason(now, @times)
-      and (old self).rejects(rejection, origin, now, self)
-  } else {
-    can_finish_alone(old item, now, @times)
-      and @has_gained(old item, old self)
-      and @crowded_until == old @crowded_until
-      and (old self).accepts(old item, origin, now, self)
-  }
-
-  alone = job_alone(item, @times) else return Rejection { item, reason: :too_long }
-  if alone.duration > item.deadline - now { return Rejection { item, reason: :too_late } }
-
-  if @best_opening(item, alone, now) is some(opening) {
-    @join(opening, item, now)
-    return none
-  }
-
-  prove every each in @workers {
-    if each.is_idle(now) { each.can_take(alone, now) }
-  } by {
-    idle_worker_has_time(each, alone, now)
-  }
-
-  place = @best_placement(alone, now) else {
-    // An outage of every worker says nothing about how much work there is.
-    if @workers.any(each => not each.status.is_down) {
-      @crowded_until = max(@crowded_until, item.deadline)
-    }
-
-    return Rejection { item, reason: :no_room }
-  }
-
-  if origin == :arrival and @is_crowded(now) and not @is_worth_a_batch(item, now) {
-    return Rejection { item, reason: :crowded }
-  }
-
-  @workers[place.worker].insert(place.slot, Batch.new(item, alone), proof_only(now))
-  prove lacks_batch(old @workers, @workers, place.worker, place.slot.position)
-  none
-}
-
-fn Batcher.is_crowded(self, now: MonotonicTime) -> Bool { now < @crowded_until }
-
-// Says whether an item may start a batch while the batcher is crowded. Batches that only just fit
-// can't grow, so they would keep the plan full with little work done, long after a burst.
-fn Batcher.is_worth_a_batch(self, item: Item<T>, now: MonotonicTime) -> Bool {
-  proved require @is_on_time(now), @times.time(1, item.length) is not none
-  claim result == (@idle_workers(now) > 0 or @has_room_for_full_batch(item, now))
-
-  duration = @times.time(@times.full_size(item.length), item.length)
-    else panic("the table has a time for a full batch")
-  full = Job { duration, deadline: item.deadline }
-  @workers.any(each => each.is_idle(now) or each.slot_for(full, now) is not none)
-}
-
-// Chooses the batch to which an item adds the least padding, and then the least time.
-fn Batcher.best_opening(self, item: Item<T>, alone: Job, now: MonotonicTime) -> Opening? {
-  proved require @is_on_time(now), alone.duration > 0s
-  claim if result is some(opening) { @is_opening(opening, item, now) }
-  claim @is_best(result, item, now)
-
-  // A batch that's no quicker than the item alone can't move to another worker before this. Under
-  // overload that rules out most batches, and asking every worker about each would be far too slow.
-  first_gap = @workers.map(each => each.first_gap(alone.duration, now)).min()
-    else panic("there's at least one worker")
-
-  prove every job: Job {
-    if job.duration >= alone.duration and @can_take(job, now) {
-      job.deadline - first_gap >= job.duration
-    }
-  }
-
-  largest_size = @times.largest_size()
-  var best: Opening? = none, least_cost: (i128, Duration)? = none
-  for number, each in @workers {
-    // This takes a pass over the plan, and most workers have no batch that needs it.
-    var room_to_grow = List<Duration>()
-    for position, entry in each.plan {
-      invariant room_to_grow.is_empty() or room_to_grow.size == each.plan.size
-      invariant every at, longest in room_to_grow {
-        each.can_grow_to(longest, at, item.deadline, now)
-      }
-
-      invariant (least_cost is none) == (best is none)
-      invariant if best is some(opening) and least_cost is some(least) {
-        @is_opening(opening, item, now) and @cost(opening.worker, opening.position, item) == least
-      }
-
-      invariant every done in 0..number {
-        every at in 0..@workers[done].plan.size { @is_no_better(done, at, best, item, now) }
-      }
-
-      invariant every at in 0..position { @is_no_better(number, at, best, item, now) }
-
-      if entry.batch.items.size >= largest_size { continue }
-      job = entry.batch.job_with(item, @times, @max_padding) else continue
-      added = (entry.batch.added_padding(item.length), job.duration - entry.batch.job.duration)
-      if least_cost is some(least) and least <= added { continue }
-
-      if room_to_grow.is_empty() { room_to_grow = each.room_to_grow(item.deadline, now) }
-      may_move = job.duration < alone.duration or job.deadline - first_gap >= job.duration
-      has_time = job.duration <= room_to_grow[position]
-        or (may_move and @workers.any(other => other.slot_for(job, now) is not none))
-
-      prove has_time == @can_join(number, position, item, now)
-      if has_time {
-        (best, least_cost) = (some(Opening { worker: number, position, job }), some(added))
-      }
-    }
-  }
-
-  best
-}
-
-// Adds an item to a batch. That changes the batch's job, so its best place is found again.
-fn Batcher.join(edit self, opening: Opening, take item: Item<T>, now: MonotonicTime) {
-  proved require @is_on_time(now)
-  claim @is_on_time(now)
-  proved require @is_opening(opening, item, now)
-  claim @is_replanned(old self)
-  claim @has_gained(old item, old self)
-  claim grows_batch(old @workers, opening, old item, @workers)
-  claim @idle_workers(now) >= (old self).idle_workers(now) - 1
-
-  proof taking_allows_swapping(@workers[opening.worker], opening.position, opening.job, now)
-  var grown = @workers[opening.worker].remove(opening.position)
-  spec original = grown
-  spec others = @workers
-  prove lacks_batch(others, old @workers, opening.worker, opening.position)
-  grown.add(item, opening.job)
-  prove every other: Item<T> {
-    copies(grown.items, other) == copies(original.items, other) + copies([old item], other)
-  }
-
-  place = @best_placement(opening.job, now) else panic("an opening has a worker with time for it")
-  @workers[place.worker].insert(place.slot, grown, proof_only(now))
-  prove lacks_batch(others, @workers, place.worker, place.slot.position)
-  prove identical(
-    @workers[place.worker].batches()[place.slot.position].items,
-    original.items + [old item],
-  )
-}
-
-// Chooses the worker on which a job, and the batches that it pushes forward, can start latest.
-fn Batcher.best_placement(self, job: Job, now: MonotonicTime) -> Placement? {
-  proved require @is_on_time(now), job.duration > 0s
-  claim (result is not none) == @can_take(job, now)
-  claim if result is some(place) {
-    place.worker < @workers.size and @workers[place.worker].slot_for(job, now) == place.slot
-  }
-
-  var best: Placement? = none
-  for number, each in @workers {
-    slot = each.slot_for(job, now) else continue
-    if best is some(other) and other.slot.reaches_back_to >= slot.reaches_back_to { continue }
-    best = Placement { worker: number, slot }
-  }
-
-  best
-}
-
-// A batch may be due only to make way for the next on its worker. Other workers may have gained
-// time since it was placed, so it moves if one of them can keep it waiting.
-fn Batcher.postpone(edit self, now: MonotonicTime) {
-  proved require @is_on_time(now)
-  claim @is_on_time(now)
-  claim @is_replanned(old self)
-  claim (old self).postpones(now, self)
-  claim every item: Item<T> { @waiting_copies(item) == (old self).waiting_copies(item) }
-
-  if not @workers.any(each => each.is_due(now)) { return }
-
-  var search = Search {
-    takers: List.filled_by(@workers.size, number => number),
-    refusals: List.filled(@workers.size, 0),
-  }
-
-  while @next_handover(edit search, now) is some(handover) {
-    decreases @workers.count(each => each.is_due(now))
-
-    // This is why a refusal needn't be asked for twice.
-    invariant @is_covered_by(search, now)
-
-    spec (before, searched) = (self, search)
-    @hand_over(handover, proof_only(now))
-    search.takers.push(handover.from)
-    proof handover_keeps_cover(before, self, handover.from, searched, search, now)
-  }
-}
-
-fn Batcher.hand_over(edit self, handover: Handover, now: ProofOnly<MonotonicTime>) {
-  proved require @is_on_time(now), @is_handover(handover, now)
-  claim @is_on_time(now) and @is_replanned(old self)
-  claim @workers.count(each => each.is_due(now)) < (old @workers).count(each => each.is_due(now))
-  claim every batch: Batch<T> { @batch_copies(batch) == (old self).batch_copies(batch) }
-  claim every item: Item<T> { @waiting_copies(item) == (old self).waiting_copies(item) }
-  claim @only_relieves(handover.from, old self, now)
-
-  moved = @workers[handover.from].remove(0)
-  edit taker = @workers[handover.to.worker]
-  taker.insert(handover.to.slot, moved, proof_only(taker.ready_later(now)))
-}
-
-// Finds the first due batch that could wait on another worker.
-fn Batcher.next_handover(self, edit search: Search, now: MonotonicTime) -> Handover? {
-  proved require @is_covered_by(search, now)
-  claim @is_covered_by(search, now)
-  claim (result is none) == @is_settled(now)
-  claim if result is some(handover) {
-    @is_handover(handover, now)
-      and every giver in @workers[..handover.from] { @must_keep(giver, now) }
-  }
-
-  for from, giver in @workers {
-    if not giver.is_due(now) { continue }
-    job = giver.plan[0].batch.job
-    while search.takers.get(search.refusals[from]) is some(number) {
-      decreases search.takers.size - search.refusals[from]
-
-      if @workers[number].later_slot_for(job, now) is not none {
-        to = @best_later_placement(job, now) else panic("that worker could keep it waiting")
-        return Handover { from, to }
-      }
-
-      search.refusals[from] += 1
-    }
-  }
-
-  none
-}
-
-// Chooses as `best_placement` does, among the workers that could keep the job waiting.
-fn Batcher.best_later_placement(self, job: Job, now: MonotonicTime) -> Placement? {
-  proved require job.duration > 0s
-  claim (result is not none) == any each in @workers { each.can_keep_waiting(job, now) }
-  claim if result is some(place) {
-    place.worker < @workers.size and @workers[place.worker].is_later_slot(place.slot, job, now)
-  }
-
-  var best: Placement? = none
-  for number, each in @workers {
-    slot = each.later_slot_for(job, now) else continue
-    if best is some(other) and other.slot.reaches_back_to >= slot.reaches_back_to { continue }
-    best = Placement { worker: number, slot }
-  }
-
-  best
-}
-
-fn Batcher.start_due(edit self, now: MonotonicTime) -> List<Dispatch<T>> {
-  proved require @is_on_time(now)
-  claim every dispatch in result { is_sound(dispatch, now, @times, @max_padding) }
-  claim keeps_workers_apart(result, now, old @workers, @workers)
-  claim @has_numbered(result, old @last_dispatch)
-  claim @has_settings_of(old self)
-  claim every item: Item<T> {
-    (old self).waiting_copies(item) == @waiting_copies(item) + dispatched_copies(result, item)
-  }
-
-  claim every each in @workers { each.can_wait(now) }
-  claim @keeps_margins()
-  claim starts_first_batches(result, old @workers, @workers)
-  claim every dispatch in result { could_not_wait(dispatch, @workers[dispatch.worker]) }
-  claim every dispatch in result { was_due(dispatch, now, (old @workers)[dispatch.worker]) }
-
-  var dispatches = List<Dispatch<T>>()
-  for number, edit each in @workers {
-    // The prover can find these by itself, but slowly.
-    invariant @has_settings_of(old self)
-    invariant every i in number..@workers.size { identical(@workers[i], (old @workers)[i]) }
-    invariant every i in 0..number { @workers[i].can_wait(now) }
-    invariant every dispatch in dispatches {
-      dispatch.worker < number
-        and is_sound(dispatch, now, @times, @max_padding)
-        and could_not_wait(dispatch, @workers[dispatch.worker])
-        and was_due(dispatch, now, (old @workers)[dispatch.worker])
-    }
-
-    invariant keeps_workers_apart(dispatches, now, old @workers, @workers)
-    invariant @has_numbered(dispatches, old @last_dispatch)
-    invariant starts_first_batches(dispatches, old @workers, @workers)
-
-    if not each.is_due(now) { continue }
-
-    @last_dispatch = number_after(@last_dispatch)
-    started = each.start_next(@last_dispatch, now)
-    dispatches.push(Dispatch {
-      worker: number,
-      padded_length: started.padded_length,
-      finishes_at: each.status.free_at,
-      items: started.into_items(),
-    })
-  }
-
-  dispatches
-}
-
-fn Batcher.next_decision(self) -> MonotonicTime? {
-  claim if @keeps_margins() { @is_safe_until(result) }
-  claim (result is none) == every each in @workers { each.plan.is_empty() }
-  claim if result is some(next) {
-    (any each in @workers { each.due_at() == next }) and every each in @workers {
-      if each.due_at() is some(due) { next <= due }
-    }
-  }
-
-  @workers.filter_map(each => each.due_at()).min()
 }

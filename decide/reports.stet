@@ -56,8 +56,3 @@ fn Batcher.allow_for_overruns(edit self, now: MonotonicTime) {
   allowance = @overrun_allowance else return
   for edit each in @workers { each.status.allow_for_overrun(now, allowance) }
 }
-
-// No program lives to use up the numbers, but `decide` is proved never to panic, so they go round.
-fn number_after(number: Int) -> Int {
-  if number == Int.max_value() { 1 } else { number + 1 }
-}
