@@ -90,7 +90,8 @@ pub data Cancellation<T: Owned> {
   next_decision: MonotonicTime?,
 }
 
-// A batch that's waiting. Later arrivals may change any of this.
+// A batch that's waiting. Any later call may change any of this, by its arrivals, reports or picks,
+// or just by its time.
 pub data Planned<T: Owned> { worker: Size, items: List<Item<T>>, latest_start: MonotonicTime }
 
 pub type Batcher<T: Owned> {
@@ -192,11 +193,11 @@ pub fn Batcher.decide(
   }
 
   // A caller that comes back when it's asked to is on time, and then only arrivals are rejected,
-  // unless an item's own worker is held up.
+  // unless an item's own worker has an overdue batch.
   claim @is_safe_until(result.next_decision)
   claim if start.is_on_time(now) { are_among(result.rejections, old arrivals) }
   claim every rejection in result.rejections {
-    copies(old arrivals, rejection.item) > 0 or start.is_held_up(rejection.item, now)
+    copies(old arrivals, rejection.item) > 0 or start.is_in_overdue_plan(rejection.item, now)
   }
 
   claim if result.next_decision is some(next) { next > now }
@@ -217,11 +218,11 @@ pub fn Batcher.decide(
 
   @allow_for_overruns(now)
   overdue = @take_overdue(now)
-  spec caught_up = self
-  unmoved = @move_whole(overdue, now)
+  spec overdue_taken = self
+  loose_items = @move_whole(overdue, now)
   spec moved = self
-  spec broken_up = unmoved
-  var rejections = @admit_all(unmoved, :overdue, now)
+  spec was_loose = loose_items  // The next line uses the list up.
+  var rejections = @admit_all(loose_items, :overdue, now)
   spec overdue_admitted = self
   spec dropped = rejections.size
   rejections.append(@admit_all(arrivals, :arrival, now))
@@ -229,18 +230,18 @@ pub fn Batcher.decide(
   prove moved.has_worker_up() == (old self).has_worker_up()
   prove overdue_admitted.has_worker_up() == (old self).has_worker_up()
   prove @is_crowded_by(rejections, old self)
-  prove every item in broken_up { start.is_held_up(item, now) } by {
-    prove copies(broken_up, item) > 0
+  prove every item in was_loose { start.is_in_overdue_plan(item, now) } by {
+    prove copies(was_loose, item) > 0
   }
 
   @postpone(now)
   spec stages = Stages {
-    caught_up,
+    overdue_taken,
     moved,
     overdue_admitted,
     arrivals_admitted,
     postponed: self,
-    broken_up,
+    loose_items: was_loose,
     dropped,
   }
 
@@ -366,7 +367,7 @@ pub fn Batcher.cancel(edit self, now: MonotonicTime, picks: pure fn(T) -> Bool) 
   // Whatever may leave, no batch is left to run just for items that were picked.
   claim every each in @workers { each.is_wanted(picks) }
 
-  // However late the call is, it makes no item miss a start that it could still have made.
+  // However late the call is, it makes no item overdue that wasn't already.
   claim every number, each in old @workers { each.keeps_starts(@workers[number], now) }
 
   // A caller that's on time is asked to call no sooner than it was before, or else than now, and
@@ -402,7 +403,7 @@ pub fn Batcher.cancel(edit self, now: MonotonicTime, picks: pure fn(T) -> Bool) 
     }
 
     invariant every i in 0..number {
-      (old @workers)[i].is_behind(now)
+      (old @workers)[i].has_overdue(now)
         or @workers[i].start_by() >= (old @workers)[i].start_kept(now)
     }
 

@@ -153,7 +153,7 @@ test "a batch moves to another worker to take an urgent item" {
   expect decision.dispatches[0].worker == 1
 }
 
-test "a batch that missed its start is split, to save what can be saved" {
+test "an overdue batch is split, to save what can be saved" {
   var batcher = new_batcher(padding: 0)
   _ = batcher.decide(at(0s), [item(1, 8, 100ms), item(2, 8, 100ms), item(3, 8, 1s)])
   decision = batcher.decide(at(88ms))

@@ -5,13 +5,13 @@ part of batcher
 
 // The batcher after each stage of a call.
 spec data Stages<T: Owned> {
-  caught_up: Batcher<T>,
+  overdue_taken: Batcher<T>,
   moved: Batcher<T>,
   overdue_admitted: Batcher<T>,
   arrivals_admitted: Batcher<T>,
   postponed: Batcher<T>,
   // The items of the overdue batches that didn't move whole.
-  broken_up: List<Item<T>>,
+  loose_items: List<Item<T>>,
   // How many of the call's rejections are of overdue items.
   dropped: Int,
 }
@@ -29,9 +29,9 @@ spec fn Stages.describe(
 ) -> Bool {
   rejections = decision.rejections
   0 <= @dropped <= rejections.size
-    and @caught_up.is_caught_up(before, now)
-    and @caught_up.moves_all(overdue_batches(before.workers, now), now, @broken_up, @moved)
-    and @moved.admits_all(@broken_up, :overdue, now, rejections[..@dropped], @overdue_admitted)
+    and @overdue_taken.has_lost_overdue(before, now)
+    and @overdue_taken.moves_all(overdue_batches(before.workers, now), now, @loose_items, @moved)
+    and @moved.admits_all(@loose_items, :overdue, now, rejections[..@dropped], @overdue_admitted)
     and @overdue_admitted.admits_all(
       arrivals,
       :arrival,
@@ -55,15 +55,16 @@ spec fn dispatched_copies<T: Owned>(dispatches: [Dispatch<T>], item: Item<T>) ->
   dispatches.sum(dispatch => copies(dispatch.items, item))
 }
 
+// Says whether a call at this time finds no batch overdue.
 spec fn Batcher.is_on_time(self, now: MonotonicTime) -> Bool {
-  every each in @workers { not each.is_behind(now) }
+  every each in @workers { not each.has_overdue(now) }
 }
 
 // Says whether any call up to the margin after this time will be on time.
 spec fn Batcher.is_safe_until(self, next_decision: MonotonicTime?) -> Bool {
   every each in @workers {
     every later: MonotonicTime {
-      (next_decision is some(next) and later - next > each.margin) or not each.is_behind(later)
+      (next_decision is some(next) and later - next > each.margin) or not each.has_overdue(later)
     }
   }
 }
@@ -86,8 +87,8 @@ proof fn safe_plans_keep_margins<T: Owned>(batcher: Batcher<T>, asked: Monotonic
       or (not each.status.is_down
         and each.start_by() >= ticks(each.status.free_at) + each.margin.micros())
   } by {
-    prove not each.is_behind(MonotonicTime.distant_past())
-    prove not each.is_behind(MonotonicTime.distant_past() + each.margin)
+    prove not each.has_overdue(MonotonicTime.distant_past())
+    prove not each.has_overdue(MonotonicTime.distant_past() + each.margin)
   }
 }
 

@@ -5,7 +5,7 @@ part of worker
 
 spec fn batches<T: Owned>(plan: [Entry<T>]) -> [Batch<T>] { plan.map(entry => entry.batch) }
 
-// The earliest that a cancellation may make a plan have to start, if it has missed nothing.
+// The earliest that a cancellation may make a plan have to start, if no batch is overdue.
 pub spec fn Worker.start_kept(self, now: MonotonicTime) -> Int {
   min(@start_by(), max(ticks(now), ticks(@status.free_at)) + @margin.micros())
 }
@@ -13,7 +13,7 @@ pub spec fn Worker.start_kept(self, now: MonotonicTime) -> Int {
 // The earliest that it may make each batch have to start. Those that can still start in time are
 // treated as a plan of their own.
 spec fn Worker.starts_kept(self, now: MonotonicTime) -> [MonotonicTime] {
-  first = @plan.get(@missed(now)) else return @plan.map(_ => MonotonicTime.distant_past())
+  first = @plan.get(@overdue_count(now)) else return @plan.map(_ => MonotonicTime.distant_past())
   kept = min(first.latest_start, max(now, @status.free_at) + @margin)
   @plan.map(entry => if entry.latest_start < @ready_at(now) {
     MonotonicTime.distant_past()
@@ -22,17 +22,19 @@ spec fn Worker.starts_kept(self, now: MonotonicTime) -> [MonotonicTime] {
   })
 }
 
-// Says whether no item misses its start unless it already had, either now or at any time within the
-// margin that wouldn't have cost the worker another start anyway.
+// Says whether no item is overdue unless it already was, either now or at any time within the
+// margin by which no more of the worker's batches would have been overdue anyway.
 pub spec fn Worker.keeps_starts(self, after: Worker<T>, now: MonotonicTime) -> Bool {
   opaque
-  @misses_no_more(after, now, now) and every later: MonotonicTime {
-    later - now > @margin or not @is_as_punctual(later, now) or @misses_no_more(after, now, later)
+  @adds_no_overdue(after, now, now) and every later: MonotonicTime {
+    later - now > @margin
+      or not @has_no_more_overdue(later, now)
+      or @adds_no_overdue(after, now, later)
   }
 }
 
-// Says whether every item that's too late for its start in `after`, at a later time, was already.
-pub spec fn Worker.misses_no_more(
+// Says whether every item that's overdue in `after`, at a later time, already was.
+pub spec fn Worker.adds_no_overdue(
   self,
   after: Worker<T>,
   now: MonotonicTime,
@@ -48,7 +50,7 @@ pub spec fn Worker.misses_no_more(
 }
 
 // Says whether every batch that can start in time now still could at a later time.
-pub spec fn Worker.is_as_punctual(self, later: MonotonicTime, now: MonotonicTime) -> Bool {
+pub spec fn Worker.has_no_more_overdue(self, later: MonotonicTime, now: MonotonicTime) -> Bool {
   every entry in @plan {
     entry.latest_start < @ready_at(now) or entry.latest_start >= @ready_at(later)
   }
@@ -250,12 +252,12 @@ proof fn kept_starts_are_met<T: Owned>(
   require after.status == before.status, after.margin == before.margin
   require every each in after.plan { is_a_rest(each, before.plan, cuts, before.starts_kept(now)) }
   claim before.keeps_starts(after, now)
-  claim before.is_behind(now) or after.start_by() >= before.start_kept(now)
+  claim before.has_overdue(now) or after.start_by() >= before.start_kept(now)
 
   latest_starts_rise(before)
   prove every later: MonotonicTime {
-    if later - now <= before.margin and before.is_as_punctual(later, now) {
-      before.misses_no_more(after, now, later)
+    if later - now <= before.margin and before.has_no_more_overdue(later, now) {
+      before.adds_no_overdue(after, now, later)
     }
   } by {
     kept_starts_are_met_at(before, after, cuts, now, later)
@@ -273,8 +275,8 @@ proof fn kept_starts_are_met_at<T: Owned>(
 ) {
   require after.status == before.status, after.margin == before.margin
   require every each in after.plan { is_a_rest(each, before.plan, cuts, before.starts_kept(now)) }
-  require later - now <= before.margin, before.is_as_punctual(later, now)
-  claim before.misses_no_more(after, now, later)
+  require later - now <= before.margin, before.has_no_more_overdue(later, now)
+  claim before.adds_no_overdue(after, now, later)
 
   starts = before.starts_kept(now)
   prove every at, entry in before.plan {

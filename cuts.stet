@@ -15,7 +15,7 @@ pub fn Worker.cancel(
 ) -> List<Item<T>> {
   proved require @obeys(times, max_padding)
   claim @obeys(times, max_padding) and @status == old @status and @margin == old @margin
-  claim (old self).is_behind(now) or @start_by() >= (old self).start_kept(now)
+  claim (old self).has_overdue(now) or @start_by() >= (old self).start_kept(now)
   claim (old self).keeps_starts(self, now)
   claim every item in result { picks(item.value) }
   claim every item: Item<T> {
@@ -274,16 +274,16 @@ fn Worker.try_leaving(
 }
 
 // Returns for each batch the time before which a cancellation mustn't make it have to start. It
-// starts nothing itself, and the call that does may be a margin late. A batch that has missed its
-// start will come off the plan anyway, so it only has to stay on the clock.
+// starts nothing itself, and the call that does may be a margin late. An overdue batch will
+// come off the plan anyway, so it only has to stay on the clock.
 fn Worker.starts_to_keep(self, now: MonotonicTime) -> List<MonotonicTime> {
   claim result == @starts_kept(now)
 
   proof latest_starts_rise(self)
   ready = @ready_at(now)
-  missed = @plan.find_where(entry => entry.latest_start >= ready) else @plan.size
-  var starts = List.filled(missed, MonotonicTime.distant_past())
-  if @plan.get(missed) is some(first) {
+  overdue = @plan.find_where(entry => entry.latest_start >= ready) else @plan.size
+  var starts = List.filled(overdue, MonotonicTime.distant_past())
+  if @plan.get(overdue) is some(first) {
     starts.grow_to(@plan.size, min(first.latest_start, max(now, @status.free_at) + @margin))
   }
 

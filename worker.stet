@@ -1,6 +1,10 @@
 // One worker's plan: the batches that it will run, and the last moment at which each can start.
 //
 // The plan is in order of deadline, which lets a single worker start as late as any order does.
+//
+// A batch is overdue if its last moment comes before its worker is ready. That happens when a call
+// is late, or the worker is down or busy for longer than planned. Last moments rise along a plan,
+// so any overdue batches are at its front.
 
 part cut_terms, cuts, worker_terms
 
@@ -99,7 +103,7 @@ fn Worker.time_left(self, position: Size, ready: MonotonicTime) -> Duration {
 pub fn Worker.slot_for(self, job: Job, now: MonotonicTime) -> Slot? {
   claim if result is some(slot) and job.duration > 0s { @has_time_for(job, slot.position, now) }
   claim if result is some(slot) { @is_place_for(job.deadline, slot.position) }
-  claim if not @is_behind(now) and job.duration > 0s {
+  claim if not @has_overdue(now) and job.duration > 0s {
     (result is not none) == @can_take(job, now)
   } by {
     only_one_place_to_try(self, job, @position_for(job.deadline), now)
@@ -122,7 +126,7 @@ pub fn Worker.later_slot_for(self, job: Job, now: MonotonicTime) -> Slot? {
   claim if result is some(slot) { @is_later_slot(slot, job, now) }
 
   later = @ready_later(now)
-  if @is_behind(later) {
+  if @has_overdue(later) {
     proof order_of_deadline_is_best(jobs(@plan), jobs(@plan), ticks(later), @margin)
     return none
   }
@@ -132,7 +136,7 @@ pub fn Worker.later_slot_for(self, job: Job, now: MonotonicTime) -> Slot? {
 
 // Returns the earliest that a job of this duration could start without making a planned batch late.
 pub fn Worker.first_gap(self, duration: Duration, now: MonotonicTime) -> MonotonicTime {
-  proved require not @is_behind(now), duration > 0s
+  proved require not @has_overdue(now), duration > 0s
   claim every job: Job {
     if job.duration >= duration and @can_take(job, now) { job.deadline - result >= job.duration }
   }
@@ -163,7 +167,7 @@ pub fn Worker.first_gap(self, duration: Duration, now: MonotonicTime) -> Monoton
 // Returns the longest that each planned batch could take and stay on this worker, if it had to meet
 // this deadline too. One that gets more urgent overtakes the batches that are then less urgent.
 pub fn Worker.room_to_grow(self, deadline: MonotonicTime, now: MonotonicTime) -> List<Duration> {
-  proved require not @is_behind(now)
+  proved require not @has_overdue(now)
   claim result.size == @plan.size
   claim every position, longest in result { @can_grow_to(longest, position, deadline, now) }
 
@@ -222,7 +226,7 @@ pub fn Worker.insert(edit self, slot: Slot, take batch: Batch<T>, now: ProofOnly
     fewer_jobs_fit(jobs(@plan), slot.position, other, start, @margin)
   }
 
-  claim if not (old self).is_behind(now) { not @is_behind(now) }
+  claim if not (old self).has_overdue(now) { not @has_overdue(now) }
   claim @status == old @status and @margin == old @margin
 
   spec front = jobs(@plan)[..slot.position]
@@ -325,19 +329,19 @@ pub fn Worker.is_idle(self, now: MonotonicTime) -> Bool {
 
 pub fn Worker.is_due(self, now: MonotonicTime) -> Bool { @due_at() is some(due) and due <= now }
 
-// Says whether it's too late to carry out the whole plan.
-pub fn Worker.is_behind(self, now: MonotonicTime) -> Bool {
+// Says whether any batch is overdue, so that it's too late to carry out the whole plan.
+pub fn Worker.has_overdue(self, now: MonotonicTime) -> Bool {
   claim result == (@start_by() < ticks(@ready_at(now)))
 
   @plan.first() is some(first) and first.latest_start < @ready_at(now)
 }
 
-// Takes batches off the front of the plan until the rest of it can still be carried out.
+// Takes the overdue batches off the plan, and leaves one that can still be carried out.
 pub fn Worker.take_overdue(edit self, worker: Size, now: MonotonicTime) -> List<Overdue<T>> {
-  claim not @is_behind(now)
+  claim not @has_overdue(now)
   claim identical(result, (old self).overdue(worker, now))
-    and identical(@batches(), (old self).batches()[(old self).missed(now)..])
-  claim if not (old self).is_behind(now) { result.is_empty() }
+    and identical(@batches(), (old self).batches()[(old self).overdue_count(now)..])
+  claim if not (old self).has_overdue(now) { result.is_empty() }
   claim every item: Item<T> {
     (old self).waiting_copies(item)
       == @waiting_copies(item) + result.sum(each => copies(each.batch.items, item))
@@ -349,20 +353,20 @@ pub fn Worker.take_overdue(edit self, worker: Size, now: MonotonicTime) -> List<
 
   claim @status == old @status and @margin == old @margin
 
-  if not @is_behind(now) { return [] }
+  if not @has_overdue(now) { return [] }
 
   // They all go at once, since each `remove` would take a pass over the plan.
   ready = @ready_at(now)
   first_kept = @plan.find_where(entry => entry.latest_start >= ready) else @plan.size
-  var missed = replace(edit @plan, [])
-  @plan = missed.split_off(first_kept)
+  var front = replace(edit @plan, [])
+  @plan = front.split_off(first_kept)
   prove jobs(@plan) == jobs(old @plan)[first_kept..]
   retime(edit @plan, @margin)
   prove identical((old self).batches(), (old self).batches()[..first_kept] + @batches())
 
   is_stranded = @status.is_down or @status.free_at > now
   var overdue = List<Overdue<T>>()
-  for at, entry in take missed {
+  for at, entry in take front {
     invariant identical(overdue, (old self).overdue(worker, now)[..at])
 
     overdue.push(Overdue { batch: entry.batch, worker, is_stranded })
@@ -373,7 +377,7 @@ pub fn Worker.take_overdue(edit self, worker: Size, now: MonotonicTime) -> List<
 
 // Takes the first batch off the plan, and counts the worker as busy with that dispatch from now.
 pub fn Worker.start_next(edit self, number: Int, now: MonotonicTime) -> Batch<T> {
-  proved require not @plan.is_empty(), @status.free_at <= now, not @is_behind(now)
+  proved require not @plan.is_empty(), @status.free_at <= now, not @has_overdue(now)
   claim identical(result, (old @plan)[0].batch) and identical(@batches(), (old self).batches()[1..])
   claim @status.free_at - now == result.job.duration and @status.free_at <= result.job.deadline
   claim @status.unended == number and not @status.is_down and not old @status.is_down

@@ -51,7 +51,7 @@ test "removing a batch lets the earlier ones wait again" {
 
 test "a busy worker needs its margin, and an idle one doesn't" {
   var worker = worker_with([job(20ms, 20ms)], 5ms)
-  expect not worker.is_behind(at(0s)) and worker.is_behind(at(1us))
+  expect not worker.has_overdue(at(0s)) and worker.has_overdue(at(1us))
   _ = worker.start_next(1, at(0s))
   expect worker.due_at() is none
   expect worker.slot_for(job(10ms, 35ms), at(1ms)) is not none

@@ -24,15 +24,14 @@ pub spec fn Worker.waiting_copies(self, item: Item<T>) -> Int {
   @batches().sum(each => copies(each.items, item))
 }
 
-// The number of batches, at the front of the plan, whose last moments have been missed.
-pub spec fn Worker.missed(self, now: MonotonicTime) -> Int {
+pub spec fn Worker.overdue_count(self, now: MonotonicTime) -> Int {
   @plan.find_where(entry => entry.latest_start >= @ready_at(now)) else @plan.size
 }
 
 pub spec fn Worker.overdue(self, number: Int, now: MonotonicTime) -> [Overdue<T>] {
   worker = Size.of(number) else return []
   is_stranded = @status.is_down or now < @status.free_at
-  @batches()[..@missed(now)].map(batch => Overdue { batch, worker, is_stranded })
+  @batches()[..@overdue_count(now)].map(batch => Overdue { batch, worker, is_stranded })
 }
 
 // The last moment at which the whole plan can start.
@@ -92,7 +91,7 @@ pub spec fn Worker.can_keep_waiting(self, job: Job, now: MonotonicTime) -> Bool 
 
 pub spec fn Worker.is_later_slot(self, slot: Slot, job: Job, now: MonotonicTime) -> Bool {
   later = @ready_later(now)
-  not @is_behind(later)
+  not @has_overdue(later)
     and @has_time_for(job, slot.position, later)
     and @is_place_for(job.deadline, slot.position)
 }
@@ -160,7 +159,7 @@ proof fn only_one_place_to_try<T: Owned>(
   position: Int,
   now: MonotonicTime,
 ) {
-  require not worker.is_behind(now), job.duration > 0s
+  require not worker.has_overdue(now), job.duration > 0s
   require 0 <= position <= worker.plan.size, worker.is_place_for(job.deadline, position)
   claim worker.can_take(job, now) == worker.has_time_for(job, position, now)
 
@@ -181,7 +180,7 @@ proof fn room_is_exact<T: Owned>(
   deadline: MonotonicTime,
   now: MonotonicTime,
 ) {
-  require not worker.is_behind(now), 0 <= place <= position < worker.plan.size
+  require not worker.has_overdue(now), 0 <= place <= position < worker.plan.size
   require every at, other in jobs(worker.plan) {
     if at < place { other.deadline <= deadline } else { other.deadline >= deadline }
   }

@@ -2,6 +2,7 @@
 
 part of batcher
 
+// Returns the overdue batches by worker, and then in the order of the plan.
 fn Batcher.take_overdue(edit self, now: MonotonicTime) -> List<Overdue<T>> {
   claim every item: Item<T> {
     (old self).waiting_copies(item) == @waiting_copies(item) + overdue_copies(result, item)
@@ -9,7 +10,7 @@ fn Batcher.take_overdue(edit self, now: MonotonicTime) -> List<Overdue<T>> {
 
   claim if (old self).is_on_time(now) { result.is_empty() }
   claim every item: Item<T> {
-    overdue_copies(result, item) == 0 or (old self).is_held_up(item, now)
+    overdue_copies(result, item) == 0 or (old self).is_in_overdue_plan(item, now)
   }
 
   claim every each in result { each.batch.obeys(@times, @max_padding) }
@@ -17,7 +18,7 @@ fn Batcher.take_overdue(edit self, now: MonotonicTime) -> List<Overdue<T>> {
 
   claim @is_on_time(now)
   claim @is_replanned(old self)
-  claim @is_caught_up(old self, now) and identical(result, overdue_batches(old @workers, now))
+  claim @has_lost_overdue(old self, now) and identical(result, overdue_batches(old @workers, now))
 
   var overdue = List<Overdue<T>>()
   for number, edit each in @workers {
@@ -29,8 +30,8 @@ fn Batcher.take_overdue(edit self, now: MonotonicTime) -> List<Overdue<T>> {
   overdue
 }
 
-// Moves each stranded batch whole if there's room for it, the most urgent first. Returns the items
-// of all the other batches, in the order that the plan had them.
+// Moves each stranded batch whole if there's room for it, the most urgent first. Breaks up all the
+// other batches, and returns their loose items in the order that the plan had them.
 fn Batcher.move_whole(
   edit self,
   take overdue: List<Overdue<T>>,

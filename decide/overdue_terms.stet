@@ -2,9 +2,9 @@
 
 part of batcher
 
-// Says whether an item is waiting for a worker that can no longer start its whole plan in time.
-spec fn Batcher.is_held_up(self, item: Item<T>, now: MonotonicTime) -> Bool {
-  any each in @workers { each.is_behind(now) and each.waiting_copies(item) > 0 }
+// Says whether an item is waiting for a worker that has an overdue batch, which may be another's.
+spec fn Batcher.is_in_overdue_plan(self, item: Item<T>, now: MonotonicTime) -> Bool {
+  any each in @workers { each.has_overdue(now) and each.waiting_copies(item) > 0 }
 }
 
 spec fn overdue_copies<T: Owned>(overdue: [Overdue<T>], item: Item<T>) -> Int {
@@ -17,9 +17,9 @@ spec fn overdue_batches<T: Owned>(workers: [Worker<T>], now: MonotonicTime) -> [
   overdue_batches(workers[..number], now) + last.overdue(number, now)
 }
 
-spec fn Batcher.is_caught_up(self, before: Batcher<T>, now: MonotonicTime) -> Bool {
+spec fn Batcher.has_lost_overdue(self, before: Batcher<T>, now: MonotonicTime) -> Bool {
   @is_replanned(before) and every number, each in before.workers {
-    identical(@workers[number].batches(), each.batches()[each.missed(now)..])
+    identical(@workers[number].batches(), each.batches()[each.overdue_count(now)..])
   }
 }
 
@@ -29,7 +29,7 @@ spec fn Batcher.moves_all(
   self,
   overdue: [Overdue<T>],
   now: MonotonicTime,
-  broken_up: [Item<T>],
+  loose_items: [Item<T>],
   after: Batcher<T>,
 ) -> Bool {
   opaque
@@ -38,7 +38,7 @@ spec fn Batcher.moves_all(
       and @moves(turns.queue, now, turns.unmoved, after)
       and after.has_no_room_for(turns.unmoved, now)
       and is_sorting(turns.by_worker, turns.unmoved, (a, b) => a.worker < b.worker)
-      and identical(broken_up, turns.by_worker.flat_map(each => each.batch.items))
+      and identical(loose_items, turns.by_worker.flat_map(each => each.batch.items))
   }
 }
 

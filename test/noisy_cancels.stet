@@ -21,7 +21,7 @@ data Shape {
   share: F64?,
   // This many batches at the front are due no later for shrinking.
   pinned: Int,
-  // Whether half of the batches have missed their starts.
+  // Whether half of the batches are overdue.
   is_late: Bool,
 }
 

@@ -71,7 +71,7 @@ test "items are handed back in the order of the plan, and the rest stay on their
   expect planned(batcher) == [(1, [3], 90ms)]
 }
 
-test "cancelling leaves a batch that's due, and takes from one that has missed its start" {
+test "cancelling leaves a batch that's due, and takes from one that's overdue" {
   var batcher = new_batcher(margin: 2ms)
   _ = batcher.decide(at(0s), [item(1, 10, 50ms), item(2, 100, 200ms)])
   var (late, later) = (copy batcher, copy batcher)
@@ -174,7 +174,7 @@ test "an item stays if the rest of its batch would make another batch late" {
   expect started(batcher.decide(at(56ms))) == [[3]]
 }
 
-test "once a start has been missed, a slower batch keeps no item" {
+test "an overdue batch may get slower, if the batches after it keep their starts" {
   var batcher = nearly_full()
   expect cancel(edit batcher, 45ms, [1]) == ([1], 40ms)
   expect planned(batcher) == [(0, [2], 36ms), (0, [3], 56ms)]
@@ -206,7 +206,7 @@ test "a late cancel may slow a batch that can't" {
 }
 
 // This needs no noise in the table.
-test "the rest of a batch that has missed its start doesn't push another past its own" {
+test "the rest of an overdue batch doesn't push another past its own" {
   var batcher = new_batcher()
   _ = batcher.decide(at(0s), [item(1, 10, 20ms), item(2, 10, 65ms), item(3, 100, 60ms)])
   expect planned(batcher) == [(0, [1, 2], 8ms), (0, [3], 20ms)]
