@@ -69,7 +69,7 @@ spec fn Worker.allows(
     and leaves_time(cuts, @starts_kept(now), @margin)
 }
 
-// Says whether a draft takes only picked items out of this plan, and has places for deeper cuts.
+// Says whether a draft takes only picked items out of this plan, and has ranks for deeper cuts.
 spec fn Worker.is_drafted(
   self,
   draft: Draft,
@@ -85,14 +85,14 @@ spec fn Worker.is_drafted(
       cut = draft.cuts[at]
       entry.batch.is_cut(cut, times, max_padding)
         and is_within(cut.leaving, picked[at])
-        and (cut.leaving == picked[at] or can_shrink(entry.batch, at, draft.places))
+        and (cut.leaving == picked[at] or can_shrink(entry.batch, at, draft.ranks))
     }
 }
 
-spec fn can_shrink<T: Owned>(batch: Batch<T>, position: Int, places: [Place]) -> Bool {
+spec fn can_shrink<T: Owned>(batch: Batch<T>, position: Int, ranks: [Rank]) -> Bool {
   every item in batch.items {
-    any place in places {
-      place.deadline == item.deadline and place.has_shrunk and place.position == position
+    any rank in ranks {
+      rank.deadline == item.deadline and rank.has_shrunk and rank.position == position
     }
   }
 }
@@ -171,21 +171,21 @@ spec fn is_a_rest<T: Owned>(
   }
 }
 
-// Says whether each batch that's left is listed once, with its place.
+// Says whether each batch that's left is listed once, with its rank.
 spec fn lists_rests<T: Owned>(rests: [Rest<T>], plan: [Entry<T>], cuts: [Cut]) -> Bool {
   plan.size <= cuts.size
     and (every j in 0..rests.size {
-      every i in 0..j { rests[i].place.position != rests[j].place.position }
+      every i in 0..j { rests[i].rank.position != rests[j].rank.position }
     })
     and (every rest in rests {
-      at = rest.place.position
+      at = rest.rank.position
       at < plan.size
-        and place_of(cuts[at], at) == rest.place
+        and rank_of(cuts[at], at) == rest.rank
         and cuts[at].job == rest.batch.job
         and identical(rest.batch.items, marked(plan[at].batch.items, cuts[at].leaving, false))
     })
     and every at in 0..plan.size {
-      cuts[at].job is none or any rest in rests { rest.place.position == at }
+      cuts[at].job is none or any rest in rests { rest.rank.position == at }
     }
 }
 
@@ -302,7 +302,7 @@ proof fn uncut_plan_leaves_time<T: Owned>(worker: Worker<T>, cuts: [Cut], now: M
 
   (all, earliest) = (jobs(worker.plan), worker.starts_kept(now))
   order = range_list(0, all.size).map(position => Booking {
-    place: Place { deadline: all[position].deadline, has_shrunk: false, position },
+    rank: Rank { deadline: all[position].deadline, has_shrunk: false, position },
     duration: all[position].duration,
     earliest: earliest[position],
   })
@@ -377,19 +377,19 @@ proof fn sorted_rests_are_safe<T: Owned>(
   earliest: [MonotonicTime],
   margin: Margin,
 ) {
-  require lists_rests(rests, plan, cuts), rests.sorted((a, b) => a.place < b.place)
+  require lists_rests(rests, plan, cuts), rests.sorted((a, b) => a.rank < b.rank)
   require plan.size == cuts.size == earliest.size, leaves_time(cuts, earliest, margin)
 
   all = rests.map(each => each.batch.job)
   claim is_by_deadline(all) and last_moment(all, margin) >= 0
   claim every at, rest in rests {
-    last_moment(all[at..], margin) >= ticks(earliest[rest.place.position])
+    last_moment(all[at..], margin) >= ticks(earliest[rest.rank.position])
   }
 
   order = rests.map(rest => Booking {
-    place: rest.place,
+    rank: rest.rank,
     duration: rest.batch.job.duration,
-    earliest: earliest.get(rest.place.position) else MonotonicTime.distant_past(),
+    earliest: earliest.get(rest.rank.position) else MonotonicTime.distant_past(),
   })
 
   prove jobs_of(order) == all

@@ -3,7 +3,7 @@
 part of worker
 
 // What's left of a batch, and where it goes.
-data Rest<T: Owned> { batch: Batch<T>, place: Place }
+data Rest<T: Owned> { batch: Batch<T>, rank: Rank }
 
 // Takes out the picked items that can leave, and returns them in the order of the plan.
 pub fn Worker.cancel(
@@ -120,7 +120,7 @@ fn Worker.first_draft(
   @draft(uncut, picked, now, proof_only(times), proof_only(max_padding))
 }
 
-// Returns a draft with these cuts, and a place for each deadline that a deeper one could give.
+// Returns a draft with these cuts, and a rank for each deadline that a deeper one could give.
 fn Worker.draft(
   self,
   take cuts: List<Cut>,
@@ -136,14 +136,14 @@ fn Worker.draft(
 
   claim result.cuts == old cuts and @is_drafted(result, picked, now, times, max_padding)
 
-  var spare = List<Place>()
+  var spare = List<Rank>()
   for position, entry in @plan {
     invariant every at in 0..position {
       cuts[at].leaving == picked[at] or can_shrink(@plan[at].batch, at, spare)
     }
 
     if cuts[position].leaving == picked[position] { continue }
-    spare.append(entry.batch.items.map(item => Place {
+    spare.append(entry.batch.items.map(item => Rank {
       deadline: item.deadline,
       has_shrunk: true,
       position,
@@ -336,13 +336,13 @@ fn Worker.apply_cuts(
     prove entry.batch.is_cut(cuts[at], times, max_padding) and entry.batch.obeys(times, max_padding)
     (gone, rest) = entry.batch.split(cuts[at], times, max_padding)
     cancelled.append(gone)
-    if take rest is some(batch) and place_of(cuts[at], at) is some(place) {
-      rests.push(Rest { batch, place })
+    if take rest is some(batch) and rank_of(cuts[at], at) is some(rank) {
+      rests.push(Rest { batch, rank })
     }
   }
 
   spec unsorted = rests
-  rests.sort_by(each => each.place)
+  rests.sort_by(each => each.rank)
   spec sorted = rests
   proof sorting_keeps_rests(sorted, unsorted, was, cuts)
   proof sorted_rests_are_safe(sorted, was, cuts, (old self).starts_kept(now), @margin)
@@ -351,7 +351,7 @@ fn Worker.apply_cuts(
   for at, each in take rests {
     invariant identical(batches(plan), sorted[..at].map(other => other.batch))
 
-    plan.push(Entry { batch: each.batch, latest_start: each.place.deadline, work_before: 0s })
+    plan.push(Entry { batch: each.batch, latest_start: each.rank.deadline, work_before: 0s })
   }
 
   prove identical(batches(plan), sorted.map(each => each.batch))

@@ -1,5 +1,5 @@
 // A worker's plan as it would be after some cuts. Trying another cut takes time in proportion to
-// the logarithm of the plan's size, since every place that a batch might move to is set aside at
+// the logarithm of the plan's size, since every rank that a batch might move to is set aside at
 // first.
 
 import ./batch { Cut, Job }
@@ -7,89 +7,90 @@ import ./last_moment { all_take_time, last_moment, ticks }
 import ./span_tree { Span, SpanTree, all_joined, horizon, no_jobs }
 import ./worker { Margin }
 
-// Batches run in this order. The position is the one that the batch had before the cuts.
-pub data Place { deadline: MonotonicTime, has_shrunk: Bool, position: Size }
+// The key that sorts batches into the order that they'll run in after the cuts. The position is the
+// one that the batch had before them.
+pub data Rank { deadline: MonotonicTime, has_shrunk: Bool, position: Size }
 
-Place is Ordered
+Rank is Ordered
 
 // What's left of a batch. Its last moment mustn't come before `earliest`.
-pub data Booking { place: Place, duration: Duration, earliest: MonotonicTime }
+pub data Booking { rank: Rank, duration: Duration, earliest: MonotonicTime }
 
 pub type Draft {
   // These two have an entry for each batch, by its position.
   pub readonly cuts: List<Cut>,
   pub readonly earliest: List<MonotonicTime>,
   pub readonly margin: Margin,
-  pub readonly places: List<Place>,
+  pub readonly ranks: List<Rank>,
   tree: SpanTree,
 }
-  claim @earliest.size == @cuts.size and @places.strictly_sorted((a, b) => a < b)
-  claim every at, cut in @cuts { has_place(cut, at, @places) }
-  claim every place in @places { place.position < @cuts.size }
-  claim @tree.queue().size == @places.size and every index, place in @places {
+  claim @earliest.size == @cuts.size and @ranks.strictly_sorted((a, b) => a < b)
+  claim every at, cut in @cuts { has_rank(cut, at, @ranks) }
+  claim every rank in @ranks { rank.position < @cuts.size }
+  claim @tree.queue().size == @ranks.size and every index, rank in @ranks {
     @tree.queue()[index]
-      == span_of(booking_at(place, @cuts[place.position], @earliest[place.position]), @margin)
+      == span_of(booking_at(rank, @cuts[rank.position], @earliest[rank.position]), @margin)
   }
 
-pub fn place_of(cut: Cut, position: Size) -> Place? {
-  Place { deadline: (try cut.job).deadline, has_shrunk: cut.leaving.has(true), position }
+pub fn rank_of(cut: Cut, position: Size) -> Rank? {
+  Rank { deadline: (try cut.job).deadline, has_shrunk: cut.leaving.has(true), position }
 }
 
 // Returns none unless this is where the cut puts its batch.
-fn booking_at(place: Place, cut: Cut, earliest: MonotonicTime) -> Booking? {
+fn booking_at(rank: Rank, cut: Cut, earliest: MonotonicTime) -> Booking? {
   job = try cut.job
-  if job.deadline != place.deadline or cut.leaving.has(true) != place.has_shrunk { return none }
-  Booking { place, duration: job.duration, earliest }
+  if job.deadline != rank.deadline or cut.leaving.has(true) != rank.has_shrunk { return none }
+  Booking { rank, duration: job.duration, earliest }
 }
 
 fn span_of(booked: Booking?, margin: Margin) -> Span? {
-  Booking { place, duration, earliest } = booked else return no_jobs()
-  if not (0s < duration <= place.deadline - earliest) { return none }
+  Booking { rank, duration, earliest } = booked else return no_jobs()
+  if not (0s < duration <= rank.deadline - earliest) { return none }
 
   work = duration.micros() + margin.micros()
   Span {
     work,
-    start_by: (place.deadline - MonotonicTime.distant_past() - duration).micros(),
+    start_by: (rank.deadline - MonotonicTime.distant_past() - duration).micros(),
     free_from: (earliest - MonotonicTime.distant_past()).micros() + work,
   }
 }
 
-// Later cuts may only move batches to the spare places.
+// Later cuts may only move batches to the spare ranks.
 pub fn Draft.new(
   take cuts: List<Cut>,
   take earliest: List<MonotonicTime>,
   margin: Margin,
-  take spare: List<Place>,
+  take spare: List<Rank>,
 ) -> Draft {
-  proved require earliest.size == cuts.size, every place in spare { place.position < cuts.size }
+  proved require earliest.size == cuts.size, every rank in spare { rank.position < cuts.size }
   proved require every cut in cuts { takes_time(cut) }
   claim result.cuts == old cuts and result.earliest == old earliest and result.margin == margin
-  claim every place in old spare { result.places.has(place) }
+  claim every rank in old spare { result.ranks.has(rank) }
 
-  var places = spare
+  var ranks = spare
   for at, cut in cuts {
-    invariant every place in places { place.position < cuts.size }
-    invariant every place in old spare { places.has(place) }
-    invariant every i in 0..at { has_place(cuts[i], i, places) }
+    invariant every rank in ranks { rank.position < cuts.size }
+    invariant every rank in old spare { ranks.has(rank) }
+    invariant every i in 0..at { has_rank(cuts[i], i, ranks) }
 
-    if place_of(cut, at) is some(place) { places.push(place) }
+    if rank_of(cut, at) is some(rank) { ranks.push(rank) }
   }
 
-  places.sort()
-  places.dedup()
-  tree = SpanTree.new(places.map(place => {
-    span_of(booking_at(place, cuts[place.position], earliest[place.position]), margin)
+  ranks.sort()
+  ranks.dedup()
+  tree = SpanTree.new(ranks.map(rank => {
+    span_of(booking_at(rank, cuts[rank.position], earliest[rank.position]), margin)
   }))
 
-  Draft { cuts, earliest, margin, places, tree }
+  Draft { cuts, earliest, margin, ranks, tree }
 }
 
 pub fn Draft.is_in_time(self) -> Bool {
   claim result == leaves_time(@cuts, @earliest, @margin)
 
-  spec order = booked_in(@places, @cuts, @earliest)
-  proof places_give_order(@places, @cuts, @earliest)
-  proof empty_places_change_nothing(@places, @tree.queue(), @cuts, @earliest, @margin)
+  spec order = booked_in(@ranks, @cuts, @earliest)
+  proof ranks_give_order(@ranks, @cuts, @earliest)
+  proof empty_ranks_change_nothing(@ranks, @tree.queue(), @cuts, @earliest, @margin)
   proof spans_tell_safety(order, @margin)
   proof order_decides(order, @cuts, @earliest, @margin)
   @tree.is_in_time()
@@ -97,10 +98,10 @@ pub fn Draft.is_in_time(self) -> Bool {
 
 // Makes this the cut of the batch at `at`, unless that would leave too little time.
 pub fn Draft.try_cut(edit self, at: Size, take cut: Cut) -> Bool {
-  proved require at < @cuts.size, has_place(cut, at, @places)
+  proved require at < @cuts.size, has_rank(cut, at, @ranks)
   claim result == leaves_time((old @cuts).with_item_at(at, old cut), @earliest, @margin)
   claim @cuts == if result { (old @cuts).with_item_at(at, old cut) } else { old @cuts }
-  claim @earliest == old @earliest and @margin == old @margin and @places == old @places
+  claim @earliest == old @earliest and @margin == old @margin and @ranks == old @ranks
 
   before = @swap(at, cut)
   if @is_in_time() { return true }
@@ -109,35 +110,35 @@ pub fn Draft.try_cut(edit self, at: Size, take cut: Cut) -> Bool {
 }
 
 fn Draft.swap(edit self, at: Size, take cut: Cut) -> Cut {
-  proved require at < @cuts.size, has_place(cut, at, @places)
+  proved require at < @cuts.size, has_rank(cut, at, @ranks)
   claim result == (old @cuts)[at] and @cuts == (old @cuts).with_item_at(at, old cut)
-  claim @earliest == old @earliest and @margin == old @margin and @places == old @places
+  claim @earliest == old @earliest and @margin == old @margin and @ranks == old @ranks
 
-  if place_of(@cuts[at], at) is some(place) { @tree.set(index_of(place, @places), no_jobs()) }
-  if place_of(cut, at) is some(place) {
-    @tree.set(index_of(place, @places), span_of(booking_at(place, cut, @earliest[at]), @margin))
+  if rank_of(@cuts[at], at) is some(rank) { @tree.set(index_of(rank, @ranks), no_jobs()) }
+  if rank_of(cut, at) is some(rank) {
+    @tree.set(index_of(rank, @ranks), span_of(booking_at(rank, cut, @earliest[at]), @margin))
   }
 
   replace(edit @cuts[at], cut)
 }
 
-fn index_of(place: Place, places: [Place]) -> Size {
-  proved require places.strictly_sorted((a, b) => a < b), places.has(place)
-  claim result < places.size and every at, other in places { (other == place) == (at == result) }
+fn index_of(rank: Rank, ranks: [Rank]) -> Size {
+  proved require ranks.strictly_sorted((a, b) => a < b), ranks.has(rank)
+  claim result < ranks.size and every at, other in ranks { (other == rank) == (at == result) }
 
-  places.partition_point(other => other < place)
+  ranks.partition_point(other => other < rank)
 }
 
 // The rest is what the claims are written in, and isn't compiled.
 
 pub spec fn takes_time(cut: Cut) -> Bool { not (cut.job is some(job) and job.duration <= 0s) }
 
-pub spec fn has_place(cut: Cut, position: Int, places: [Place]) -> Bool {
+pub spec fn has_rank(cut: Cut, position: Int, ranks: [Rank]) -> Bool {
   job = cut.job else return true
-  job.duration > 0s and any place in places {
-    place.deadline == job.deadline
-      and place.has_shrunk == cut.leaving.has(true)
-      and place.position == position
+  job.duration > 0s and any rank in ranks {
+    rank.deadline == job.deadline
+      and rank.has_shrunk == cut.leaving.has(true)
+      and rank.position == position
   }
 }
 
@@ -151,24 +152,24 @@ pub spec fn leaves_time(cuts: [Cut], earliest: [MonotonicTime], margin: Duration
 
 pub spec data Order { bookings: List<Booking> }
 
-// Says whether there's a booking for just each batch that's left, and they're in order of place.
+// Says whether there's a booking for just each batch that's left, and they're in order of rank.
 pub spec fn is_order_of(order: [Booking], cuts: [Cut], earliest: [MonotonicTime]) -> Bool {
-  order.strictly_sorted((a, b) => a.place < b.place)
+  order.strictly_sorted((a, b) => a.rank < b.rank)
     and (every booking in order { is_booked(booking, cuts, earliest) })
     and every at, cut in cuts {
-      cut.job is none or any booking in order { booking.place.position == at }
+      cut.job is none or any booking in order { booking.rank.position == at }
     }
 }
 
 pub spec fn is_booked(booking: Booking, cuts: [Cut], earliest: [MonotonicTime]) -> Bool {
-  cuts.get(booking.place.position) is some(cut)
+  cuts.get(booking.rank.position) is some(cut)
     and cut.job == booking.job()
     and booking.duration > 0s
-    and booking.place.has_shrunk == cut.leaving.has(true)
-    and earliest.get(booking.place.position) == booking.earliest
+    and booking.rank.has_shrunk == cut.leaving.has(true)
+    and earliest.get(booking.rank.position) == booking.earliest
 }
 
-pub spec fn Booking.job(self) -> Job { Job { duration: @duration, deadline: @place.deadline } }
+pub spec fn Booking.job(self) -> Job { Job { duration: @duration, deadline: @rank.deadline } }
 
 pub spec fn jobs_of(order: [Booking]) -> [Job] { order.map(booking => booking.job()) }
 
@@ -178,14 +179,14 @@ pub spec fn is_safe(order: [Booking], margin: Duration) -> Bool {
   }
 }
 
-spec fn booked_in(places: [Place], cuts: [Cut], earliest: [MonotonicTime]) -> [Booking] {
-  place = places.first() else return []
-  later = booked_in(places[1..], cuts, earliest)
-  if booking_in(place, cuts, earliest) is some(booking) { [booking] + later } else { later }
+spec fn booked_in(ranks: [Rank], cuts: [Cut], earliest: [MonotonicTime]) -> [Booking] {
+  rank = ranks.first() else return []
+  later = booked_in(ranks[1..], cuts, earliest)
+  if booking_in(rank, cuts, earliest) is some(booking) { [booking] + later } else { later }
 }
 
-spec fn booking_in(place: Place, cuts: [Cut], earliest: [MonotonicTime]) -> Booking? {
-  booking_at(place, try cuts.get(place.position), try earliest.get(place.position))
+spec fn booking_in(rank: Rank, cuts: [Cut], earliest: [MonotonicTime]) -> Booking? {
+  booking_at(rank, try cuts.get(rank.position), try earliest.get(rank.position))
 }
 
 // There's only one order, so any that's found says whether there's time.
@@ -201,7 +202,7 @@ pub proof fn order_decides(
   prove every other: Order {
     if is_order_of(other.bookings, cuts, earliest) { other.bookings == order }
   } by {
-    same_members_sorted(order, other.bookings, (a, b) => a.place < b.place)
+    same_members_sorted(order, other.bookings, (a, b) => a.rank < b.rank)
   }
 }
 
@@ -221,7 +222,7 @@ pub proof fn whole_batch_can_go(
       leaves_time(after, earliest, margin)
     }
   } by {
-    if order.bookings.find_where(booking => booking.place.position == at) is some(index) {
+    if order.bookings.find_where(booking => booking.rank.position == at) is some(index) {
       fewer_are_safe(order.bookings, index, margin)
       order_decides(order.bookings.without(index), after, earliest, margin)
     }
@@ -241,46 +242,46 @@ proof fn fewer_are_safe(order: [Booking], index: Int, margin: Duration) {
   }
 }
 
-proof fn places_give_order(places: [Place], cuts: [Cut], earliest: [MonotonicTime]) {
-  require places.strictly_sorted((a, b) => a < b), earliest.size == cuts.size
-  require every at, cut in cuts { has_place(cut, at, places) }
-  claim is_order_of(booked_in(places, cuts, earliest), cuts, earliest)
+proof fn ranks_give_order(ranks: [Rank], cuts: [Cut], earliest: [MonotonicTime]) {
+  require ranks.strictly_sorted((a, b) => a < b), earliest.size == cuts.size
+  require every at, cut in cuts { has_rank(cut, at, ranks) }
+  claim is_order_of(booked_in(ranks, cuts, earliest), cuts, earliest)
 
-  bookings_follow_places(places, cuts, earliest)
+  bookings_follow_ranks(ranks, cuts, earliest)
 }
 
-proof fn bookings_follow_places(places: [Place], cuts: [Cut], earliest: [MonotonicTime]) {
-  require places.strictly_sorted((a, b) => a < b)
+proof fn bookings_follow_ranks(ranks: [Rank], cuts: [Cut], earliest: [MonotonicTime]) {
+  require ranks.strictly_sorted((a, b) => a < b)
 
-  order = booked_in(places, cuts, earliest)
-  claim order.strictly_sorted((a, b) => a.place < b.place)
+  order = booked_in(ranks, cuts, earliest)
+  claim order.strictly_sorted((a, b) => a.rank < b.rank)
   claim every booking in order {
-    places.has(booking.place) and booking_in(booking.place, cuts, earliest) == booking
+    ranks.has(booking.rank) and booking_in(booking.rank, cuts, earliest) == booking
   }
 
-  claim every place in places {
-    if booking_in(place, cuts, earliest) is some(booking) { order.has(booking) }
+  claim every rank in ranks {
+    if booking_in(rank, cuts, earliest) is some(booking) { order.has(booking) }
   }
 
-  if places.size > 0 { bookings_follow_places(places[1..], cuts, earliest) }
+  if ranks.size > 0 { bookings_follow_ranks(ranks[1..], cuts, earliest) }
 }
 
-proof fn empty_places_change_nothing(
-  places: [Place],
+proof fn empty_ranks_change_nothing(
+  ranks: [Rank],
   spans: [Span?],
   cuts: [Cut],
   earliest: [MonotonicTime],
   margin: Margin,
 ) {
-  require spans.size == places.size
-  require every at, place in places {
-    spans[at] == span_of(booking_in(place, cuts, earliest), margin)
+  require spans.size == ranks.size
+  require every at, rank in ranks {
+    spans[at] == span_of(booking_in(rank, cuts, earliest), margin)
   }
 
-  claim all_joined(spans) == all_joined(spans_of(booked_in(places, cuts, earliest), margin))
+  claim all_joined(spans) == all_joined(spans_of(booked_in(ranks, cuts, earliest), margin))
 
-  if places.size > 0 {
-    empty_places_change_nothing(places[1..], spans[1..], cuts, earliest, margin)
+  if ranks.size > 0 {
+    empty_ranks_change_nothing(ranks[1..], spans[1..], cuts, earliest, margin)
   }
 }
 

@@ -10,7 +10,7 @@ fn shrunk(duration: Duration, due: Duration) -> Cut {
 
 // Returns a draft of two batches of 10 ms, due at 30 and 40, of which the first may shrink.
 fn two_batches(first_from: Duration, second_from: Duration) -> Draft {
-  spare = [30ms, 40ms, 50ms].map(due => Place { deadline: at(due), has_shrunk: true, position: 0 })
+  spare = [30ms, 40ms, 50ms].map(due => Rank { deadline: at(due), has_shrunk: true, position: 0 })
   Draft.new([whole(10ms, 30ms), whole(10ms, 40ms)], [at(first_from), at(second_from)], 1ms, spare)
 }
 
@@ -21,7 +21,7 @@ test "a cut that leaves too little time changes nothing" {
   expect draft.try_cut(0, shrunk(14ms, 30ms)) and draft.cuts[0] == shrunk(14ms, 30ms)
 }
 
-test "a batch that's due later gives up its old place" {
+test "a batch that's due later gives up its old rank" {
   var draft = two_batches(15ms, 15ms)
   expect not draft.try_cut(0, shrunk(25ms, 50ms)) and draft.try_cut(0, shrunk(24ms, 50ms))
 }

@@ -11,7 +11,7 @@ part cut_terms, cuts, worker_terms
 import ./batch { Batch, Cut, Item, Job, Percent, copies, marked, uncut_keeps_all }
 import ./capacity { all_fit, fewer_jobs_fit, is_by_deadline, order_of_deadline_is_best }
 import ./draft {
-  Booking, Draft, Place, has_place, is_order_of, jobs_of, leaves_time, order_decides, place_of,
+  Booking, Draft, Rank, has_rank, is_order_of, jobs_of, leaves_time, order_decides, rank_of,
   whole_batch_can_go,
 }
 import ./last_moment {
@@ -45,8 +45,8 @@ pub type Worker<T: Owned> {
   claim is_timed(@plan, @margin)
   claim is_by_deadline(jobs(@plan))
 
-// A place in a plan. A batch that's put there may push earlier ones forward, and `reaches_back_to`
-// is when the first of those would start, or else when the batch itself would.
+// Where a batch would go in one worker's plan. It may push earlier ones forward, and
+// `reaches_back_to` is when the first of those would start, or else when it would itself.
 pub data Slot { position: Size, reaches_back_to: MonotonicTime }
 
 // A batch that has come off the plan of the worker with this number. It's stranded if that worker
@@ -78,7 +78,7 @@ pub fn Worker.ready_later(self, now: MonotonicTime) -> MonotonicTime {
 }
 
 fn Worker.position_for(self, deadline: MonotonicTime) -> Size {
-  claim result <= @plan.size and @is_place_for(deadline, result)
+  claim result <= @plan.size and @is_position_for(deadline, result)
 
   @plan.partition_point(entry => entry.batch.job.deadline <= deadline)
 }
@@ -102,11 +102,11 @@ fn Worker.time_left(self, position: Size, ready: MonotonicTime) -> Duration {
 // Returns where a job would go, or none if it or a planned batch would be late.
 pub fn Worker.slot_for(self, job: Job, now: MonotonicTime) -> Slot? {
   claim if result is some(slot) and job.duration > 0s { @has_time_for(job, slot.position, now) }
-  claim if result is some(slot) { @is_place_for(job.deadline, slot.position) }
+  claim if result is some(slot) { @is_position_for(job.deadline, slot.position) }
   claim if not @has_overdue(now) and job.duration > 0s {
     (result is not none) == @can_take(job, now)
   } by {
-    only_one_place_to_try(self, job, @position_for(job.deadline), now)
+    only_one_position_to_try(self, job, @position_for(job.deadline), now)
   }
 
   ready = @ready_at(now)
@@ -144,7 +144,7 @@ pub fn Worker.first_gap(self, duration: Duration, now: MonotonicTime) -> Monoton
   ready = @ready_at(now)
   gap = @plan.partition_point(entry => entry.slack(ready) - @margin < duration)
 
-  // Such a job's place has enough slack, and no place before the gap has.
+  // Such a job's position has enough slack, and none before the gap has.
   prove every job: Job {
     if job.duration >= duration and @can_take(job, now) {
       ticks(job.deadline) - job.duration.micros()
@@ -152,7 +152,7 @@ pub fn Worker.first_gap(self, duration: Duration, now: MonotonicTime) -> Monoton
     }
   } by {
     position = @position_for(job.deadline)
-    only_one_place_to_try(self, job, position, now)
+    only_one_position_to_try(self, job, position, now)
     if position < gap {
       slack_never_falls(jobs(@plan), position, gap - 1, @margin)
       slack_never_falls(jobs(@plan), 0, gap - 1, @margin)
@@ -208,7 +208,7 @@ pub fn Worker.room_to_grow(self, deadline: MonotonicTime, now: MonotonicTime) ->
 // Adds a batch at a slot that `slot_for` found for it at `now`.
 pub fn Worker.insert(edit self, slot: Slot, take batch: Batch<T>, now: ProofOnly<MonotonicTime>) {
   proved require @has_time_for(batch.job, slot.position, now)
-  proved require @is_place_for(batch.job.deadline, slot.position)
+  proved require @is_position_for(batch.job.deadline, slot.position)
   claim identical(
     @batches(),
     (old self).batches()[..slot.position] + [old batch] + (old self).batches()[slot.position..],

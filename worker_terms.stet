@@ -63,7 +63,7 @@ pub spec fn Worker.has_time_for(self, job: Job, position: Int, now: MonotonicTim
 }
 
 // Says whether the plan stays in order of deadline with this one at this position.
-pub spec fn Worker.is_place_for(self, deadline: MonotonicTime, position: Int) -> Bool {
+pub spec fn Worker.is_position_for(self, deadline: MonotonicTime, position: Int) -> Bool {
   every at, other in jobs(@plan) { (at < position) == (other.deadline <= deadline) }
 }
 
@@ -93,7 +93,7 @@ pub spec fn Worker.is_later_slot(self, slot: Slot, job: Job, now: MonotonicTime)
   later = @ready_later(now)
   not @has_overdue(later)
     and @has_time_for(job, slot.position, later)
-    and @is_place_for(job.deadline, slot.position)
+    and @is_position_for(job.deadline, slot.position)
 }
 
 // Says whether the batch at `position` could take this long and no longer, if it had to meet this
@@ -153,14 +153,14 @@ pub proof fn idle_worker_has_time<T: Owned>(worker: Worker<T>, job: Job, now: Mo
 }
 
 // A job that doesn't fit in order of deadline doesn't fit anywhere.
-proof fn only_one_place_to_try<T: Owned>(
+proof fn only_one_position_to_try<T: Owned>(
   worker: Worker<T>,
   job: Job,
   position: Int,
   now: MonotonicTime,
 ) {
   require not worker.has_overdue(now), job.duration > 0s
-  require 0 <= position <= worker.plan.size, worker.is_place_for(job.deadline, position)
+  require 0 <= position <= worker.plan.size, worker.is_position_for(job.deadline, position)
   claim worker.can_take(job, now) == worker.has_time_for(job, position, now)
 
   all = jobs(worker.plan)
@@ -171,34 +171,34 @@ proof fn only_one_place_to_try<T: Owned>(
   order_of_deadline_is_best(all + [job], front + ([job] + back), start, worker.margin)
 }
 
-// A batch that moves up to `place`, in order of deadline, is limited only by the room there and by
+// A batch that moves up to `target`, in order of deadline, is limited only by the room there and by
 // the batches that were behind it.
 proof fn room_is_exact<T: Owned>(
   worker: Worker<T>,
-  place: Int,
+  target: Int,
   position: Int,
   deadline: MonotonicTime,
   now: MonotonicTime,
 ) {
-  require not worker.has_overdue(now), 0 <= place <= position < worker.plan.size
+  require not worker.has_overdue(now), 0 <= target <= position < worker.plan.size
   require every at, other in jobs(worker.plan) {
-    if at < place { other.deadline <= deadline } else { other.deadline >= deadline }
+    if at < target { other.deadline <= deadline } else { other.deadline >= deadline }
   }
 
   all = jobs(worker.plan)
   (margin, start) = (worker.margin, ticks(worker.ready_at(now)))
-  (front, overtaken, back) = (all[..place], all[place..position], all[position + 1..])
+  (front, overtaken, back) = (all[..target], all[target..position], all[position + 1..])
   claim every job: Job {
     if job.duration > 0s and job.deadline == deadline {
       worker.can_swap(position, job, now)
-        == (job.duration.micros() <= worker.room_ahead(place, position, deadline, now)
+        == (job.duration.micros() <= worker.room_ahead(target, position, deadline, now)
           and start + work(all[..position], margin) + job.duration.micros() + margin.micros()
             <= last_moment(back, margin))
     }
   } by {
-    prove all == front + all[place..] and all[..position] == front + overtaken
+    prove all == front + all[target..] and all[..position] == front + overtaken
     prove all.without(position) == front + (overtaken + back)
-    last_moment_of_joined(front, all[place..], margin)
+    last_moment_of_joined(front, all[target..], margin)
     last_moment_of_joined(overtaken, back, margin)
     last_moment_of_joined(front, [job] + (overtaken + back), margin)
     order = front + ([job] + (overtaken + back))

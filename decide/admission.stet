@@ -99,7 +99,7 @@ fn Batcher.admit(
     idle_worker_has_time(each, alone, now)
   }
 
-  place = @best_placement(alone, now) else {
+  chosen = @best_slot(alone, now) else {
     // An outage of every worker says nothing about how much work there is.
     if @workers.any(each => not each.status.is_down) {
       @crowded_until = max(@crowded_until, item.deadline)
@@ -112,8 +112,8 @@ fn Batcher.admit(
     return Rejection { item, reason: :crowded }
   }
 
-  @workers[place.worker].insert(place.slot, Batch.new(item, alone), proof_only(now))
-  prove lacks_batch(old @workers, @workers, place.worker, place.slot.position)
+  @workers[chosen.worker].insert(chosen.slot, Batch.new(item, alone), proof_only(now))
+  prove lacks_batch(old @workers, @workers, chosen.worker, chosen.slot.position)
   none
 }
 
@@ -190,7 +190,7 @@ fn Batcher.best_opening(self, item: Item<T>, alone: Job, now: MonotonicTime) -> 
   best
 }
 
-// Adds an item to a batch. That changes the batch's job, so its best place is found again.
+// Adds an item to a batch. That changes the batch's job, so its best slot is found again.
 fn Batcher.join(edit self, opening: Opening, take item: Item<T>, now: MonotonicTime) {
   proved require @is_on_time(now)
   claim @is_on_time(now)
@@ -210,11 +210,11 @@ fn Batcher.join(edit self, opening: Opening, take item: Item<T>, now: MonotonicT
     copies(grown.items, other) == copies(original.items, other) + copies([old item], other)
   }
 
-  place = @best_placement(opening.job, now) else panic("an opening has a worker with time for it")
-  @workers[place.worker].insert(place.slot, grown, proof_only(now))
-  prove lacks_batch(others, @workers, place.worker, place.slot.position)
+  chosen = @best_slot(opening.job, now) else panic("an opening has a worker with time for it")
+  @workers[chosen.worker].insert(chosen.slot, grown, proof_only(now))
+  prove lacks_batch(others, @workers, chosen.worker, chosen.slot.position)
   prove identical(
-    @workers[place.worker].batches()[place.slot.position].items,
+    @workers[chosen.worker].batches()[chosen.slot.position].items,
     original.items + [old item],
   )
 }

@@ -2,8 +2,8 @@
 
 part of batcher
 
-// A worker whose first batch is due, and a place on another where that batch could go on waiting.
-data Handover { from: Size, to: Placement }
+// A worker whose first batch is due, and a slot on another where that batch could go on waiting.
+data Handover { from: Size, to: WorkerSlot }
 
 // Which workers are still to be asked whether they could keep each due batch waiting. One that has
 // refused only gains room by handing over a batch of its own, and is then listed again.
@@ -72,7 +72,7 @@ fn Batcher.next_handover(self, edit search: Search, now: MonotonicTime) -> Hando
       decreases search.takers.size - search.refusals[from]
 
       if @workers[number].later_slot_for(job, now) is not none {
-        to = @best_later_placement(job, now) else panic("that worker could keep it waiting")
+        to = @best_later_slot(job, now) else panic("that worker could keep it waiting")
         return Handover { from, to }
       }
 

@@ -64,9 +64,9 @@ fn Batcher.move_whole(
     }
 
     spec before = self  // This is the `before` that `moves` asks for.
-    if each.is_stranded and @best_placement(each.batch.job, now) is some(place) {
-      @workers[place.worker].insert(place.slot, each.batch, proof_only(now))
-      prove lacks_batch(before.workers, @workers, place.worker, place.slot.position)
+    if each.is_stranded and @best_slot(each.batch.job, now) is some(chosen) {
+      @workers[chosen.worker].insert(chosen.slot, each.batch, proof_only(now))
+      prove lacks_batch(before.workers, @workers, chosen.worker, chosen.slot.position)
     } else {
       unmoved.push(each)
     }
