@@ -5,7 +5,7 @@ part of batcher
 // A slot, and the worker whose plan it's in.
 data WorkerSlot { worker: Size, slot: Slot }
 
-// Chooses the worker on which a job, and the batches that it pushes forward, can start latest.
+// Chooses among the workers that have room for a job now.
 fn Batcher.best_slot(self, job: Job, now: MonotonicTime) -> WorkerSlot? {
   proved require @is_on_time(now), job.duration > 0s
   claim (result is not none) == @can_take(job, now)
@@ -13,27 +13,20 @@ fn Batcher.best_slot(self, job: Job, now: MonotonicTime) -> WorkerSlot? {
     chosen.worker < @workers.size and @workers[chosen.worker].slot_for(job, now) == chosen.slot
   }
 
-  var best: WorkerSlot? = none
-  for number, each in @workers {
-    slot = each.slot_for(job, now) else continue
-    if best is some(other) and other.slot.reaches_back_to >= slot.reaches_back_to { continue }
-    best = WorkerSlot { worker: number, slot }
-  }
-
-  best
+  @latest_slot(each => each.slot_for(job, now))
 }
 
-// Chooses as `best_slot` does, among the workers that could keep the job waiting.
-fn Batcher.best_later_slot(self, job: Job, now: MonotonicTime) -> WorkerSlot? {
-  proved require job.duration > 0s
-  claim (result is not none) == any each in @workers { each.can_keep_waiting(job, now) }
+// Asks each worker for a slot, and chooses the one in which the batch, and those that it pushes
+// forward, can start latest. A tie goes to the lowest number.
+fn Batcher.latest_slot(self, slot_on: pure fn(Worker<T>) -> Slot?) -> WorkerSlot? {
+  claim (result is not none) == any each in @workers { slot_on(each) is not none }
   claim if result is some(chosen) {
-    chosen.worker < @workers.size and @workers[chosen.worker].is_later_slot(chosen.slot, job, now)
+    chosen.worker < @workers.size and slot_on(@workers[chosen.worker]) == chosen.slot
   }
 
   var best: WorkerSlot? = none
   for number, each in @workers {
-    slot = each.later_slot_for(job, now) else continue
+    slot = slot_on(each) else continue
     if best is some(other) and other.slot.reaches_back_to >= slot.reaches_back_to { continue }
     best = WorkerSlot { worker: number, slot }
   }
