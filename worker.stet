@@ -57,7 +57,7 @@ pub fn Worker.new(margin: Margin) -> Worker<T> { Worker { margin } }
 
 // Returns the earliest start that can be counted on. A start in this very call needs no margin.
 // A worker that's down is never ready, so it has room for nothing, and its whole plan is overdue.
-fn Worker.ready_at(self, now: MonotonicTime) -> MonotonicTime {
+pub fn Worker.ready_at(self, now: MonotonicTime) -> MonotonicTime {
   // The claims about room are written in terms of this, so a slip here would change them too.
   claim if @status.is_down {
     result == MonotonicTime.distant_future()
@@ -74,6 +74,7 @@ fn Worker.ready_at(self, now: MonotonicTime) -> MonotonicTime {
 
 // Returns the earliest start that can be counted on if it's left to a later call.
 pub fn Worker.ready_later(self, now: MonotonicTime) -> MonotonicTime {
+  if @status.is_down { return MonotonicTime.distant_future() }
   max(now + 1us, @status.free_at) + @margin
 }
 
@@ -101,22 +102,16 @@ fn Worker.time_left(self, position: Size, ready: MonotonicTime) -> Duration {
 
 // Returns where a job would go, or none if it or a planned batch would be late.
 pub fn Worker.slot_for(self, job: Job, now: MonotonicTime) -> Slot? {
-  claim if result is some(slot) and job.duration > 0s { @has_time_for(job, slot.position, now) }
+  claim if result is some(slot) and job.duration > 0s {
+    @has_time_for(job, slot.position, @ready_at(now))
+  }
+
   claim if result is some(slot) { @is_position_for(job.deadline, slot.position) }
   claim if not @has_overdue(now) and job.duration > 0s {
     (result is not none) == @can_take(job, now)
-  } by {
-    only_one_position_to_try(self, job, @position_for(job.deadline), now)
   }
 
-  ready = @ready_at(now)
-  position = @position_for(job.deadline)
-  finish_within = min(job.deadline - ready, @time_left(position, ready))
-  slack = finish_within - job.duration - @work_before(position)
-  if slack < 0s { return none }
-
-  first_pushed = @plan[..position].partition_point(entry => entry.slack(ready) <= slack)
-  Slot { position, reaches_back_to: ready + slack + @work_before(first_pushed) }
+  @slot_from(job, @ready_at(now))
 }
 
 // Returns where a job would go, or none unless it and the whole plan could wait for a later call.
@@ -125,13 +120,32 @@ pub fn Worker.later_slot_for(self, job: Job, now: MonotonicTime) -> Slot? {
   claim (result is not none) == @can_keep_waiting(job, now)
   claim if result is some(slot) { @is_later_slot(slot, job, now) }
 
-  later = @ready_later(now)
-  if @has_overdue(later) {
-    proof order_of_deadline_is_best(jobs(@plan), jobs(@plan), ticks(later), @margin)
+  ready = @ready_later(now)
+  if @starts_before(ready) {
+    proof order_of_deadline_is_best(jobs(@plan), jobs(@plan), ticks(ready), @margin)
     return none
   }
 
-  @slot_for(job, later)
+  @slot_from(job, ready)
+}
+
+// Returns where a job would go if nothing could start before `ready`.
+fn Worker.slot_from(self, job: Job, ready: MonotonicTime) -> Slot? {
+  claim if result is some(slot) and job.duration > 0s { @has_time_for(job, slot.position, ready) }
+  claim if result is some(slot) { @is_position_for(job.deadline, slot.position) }
+  claim if not @starts_before(ready) and job.duration > 0s {
+    (result is not none) == @fits_from(ticks(ready), job)
+  } by {
+    only_one_position_to_try(self, job, @position_for(job.deadline), ready)
+  }
+
+  position = @position_for(job.deadline)
+  finish_within = min(job.deadline - ready, @time_left(position, ready))
+  slack = finish_within - job.duration - @work_before(position)
+  if slack < 0s { return none }
+
+  first_pushed = @plan[..position].partition_point(entry => entry.slack(ready) <= slack)
+  Slot { position, reaches_back_to: ready + slack + @work_before(first_pushed) }
 }
 
 // Returns the earliest that a job of this duration could start without making a planned batch late.
@@ -152,7 +166,7 @@ pub fn Worker.first_gap(self, duration: Duration, now: MonotonicTime) -> Monoton
     }
   } by {
     position = @position_for(job.deadline)
-    only_one_position_to_try(self, job, position, now)
+    only_one_position_to_try(self, job, position, ready)
     if position < gap {
       slack_never_falls(jobs(@plan), position, gap - 1, @margin)
       slack_never_falls(jobs(@plan), 0, gap - 1, @margin)
@@ -205,9 +219,9 @@ pub fn Worker.room_to_grow(self, deadline: MonotonicTime, now: MonotonicTime) ->
   rooms
 }
 
-// Adds a batch at a slot that `slot_for` found for it at `now`.
-pub fn Worker.insert(edit self, slot: Slot, take batch: Batch<T>, now: ProofOnly<MonotonicTime>) {
-  proved require @has_time_for(batch.job, slot.position, now)
+// Adds a batch at a slot that was found for it, with the worker ready at this time.
+pub fn Worker.insert(edit self, slot: Slot, take batch: Batch<T>, ready: ProofOnly<MonotonicTime>) {
+  proved require @has_time_for(batch.job, slot.position, ready)
   proved require @is_position_for(batch.job.deadline, slot.position)
   claim identical(
     @batches(),
@@ -226,7 +240,7 @@ pub fn Worker.insert(edit self, slot: Slot, take batch: Batch<T>, now: ProofOnly
     fewer_jobs_fit(jobs(@plan), slot.position, other, start, @margin)
   }
 
-  claim if not (old self).has_overdue(now) { not @has_overdue(now) }
+  claim if not (old self).starts_before(ready) { not @starts_before(ready) }
   claim @status == old @status and @margin == old @margin
 
   spec front = jobs(@plan)[..slot.position]
@@ -333,7 +347,14 @@ pub fn Worker.is_due(self, now: MonotonicTime) -> Bool { @due_at() is some(due) 
 pub fn Worker.has_overdue(self, now: MonotonicTime) -> Bool {
   claim result == (@start_by() < ticks(@ready_at(now)))
 
-  @plan.first() is some(first) and first.latest_start < @ready_at(now)
+  @starts_before(@ready_at(now))
+}
+
+// Says whether the plan has to start before this time.
+fn Worker.starts_before(self, time: MonotonicTime) -> Bool {
+  claim result == (@start_by() < ticks(time))
+
+  @plan.first() is some(first) and first.latest_start < time
 }
 
 // Takes the overdue batches off the plan, and leaves one that can still be carried out.

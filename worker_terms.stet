@@ -54,12 +54,12 @@ pub spec fn Worker.can_wait(self, now: MonotonicTime) -> Bool {
 }
 
 // Says whether a job at this position would meet its deadline, and so would the batches after it.
-pub spec fn Worker.has_time_for(self, job: Job, position: Int, now: MonotonicTime) -> Bool {
+pub spec fn Worker.has_time_for(self, job: Job, position: Int, ready: MonotonicTime) -> Bool {
   0 <= position <= @plan.size
     and min(ticks(job.deadline), last_moment(jobs(@plan)[position..], @margin) - @margin.micros())
         - job.duration.micros()
         - work(jobs(@plan)[..position], @margin)
-      >= ticks(@ready_at(now))
+      >= ticks(ready)
 }
 
 // Says whether the plan stays in order of deadline with this one at this position.
@@ -90,9 +90,9 @@ pub spec fn Worker.can_keep_waiting(self, job: Job, now: MonotonicTime) -> Bool 
 }
 
 pub spec fn Worker.is_later_slot(self, slot: Slot, job: Job, now: MonotonicTime) -> Bool {
-  later = @ready_later(now)
-  not @has_overdue(later)
-    and @has_time_for(job, slot.position, later)
+  ready = @ready_later(now)
+  not @starts_before(ready)
+    and @has_time_for(job, slot.position, ready)
     and @is_position_for(job.deadline, slot.position)
 }
 
@@ -157,18 +157,17 @@ proof fn only_one_position_to_try<T: Owned>(
   worker: Worker<T>,
   job: Job,
   position: Int,
-  now: MonotonicTime,
+  ready: MonotonicTime,
 ) {
-  require not worker.has_overdue(now), job.duration > 0s
+  require not worker.starts_before(ready), job.duration > 0s
   require 0 <= position <= worker.plan.size, worker.is_position_for(job.deadline, position)
-  claim worker.can_take(job, now) == worker.has_time_for(job, position, now)
+  claim worker.fits_from(ticks(ready), job) == worker.has_time_for(job, position, ready)
 
   all = jobs(worker.plan)
   (front, back) = (all[..position], all[position..])
   last_moment_of_joined(front, back, worker.margin)
   last_moment_of_joined(front, [job] + back, worker.margin)
-  start = ticks(worker.ready_at(now))
-  order_of_deadline_is_best(all + [job], front + ([job] + back), start, worker.margin)
+  order_of_deadline_is_best(all + [job], front + ([job] + back), ticks(ready), worker.margin)
 }
 
 // A batch that moves up to `target`, in order of deadline, is limited only by the room there and by

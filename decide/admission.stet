@@ -112,7 +112,8 @@ fn Batcher.admit(
     return Rejection { item, reason: :crowded }
   }
 
-  @workers[chosen.worker].insert(chosen.slot, Batch.new(item, alone), proof_only(now))
+  edit taker = @workers[chosen.worker]
+  taker.insert(chosen.slot, Batch.new(item, alone), proof_only(taker.ready_at(now)))
   prove lacks_batch(old @workers, @workers, chosen.worker, chosen.slot.position)
   none
 }
@@ -211,7 +212,8 @@ fn Batcher.join(edit self, opening: Opening, take item: Item<T>, now: MonotonicT
   }
 
   chosen = @best_slot(opening.job, now) else panic("an opening has a worker with time for it")
-  @workers[chosen.worker].insert(chosen.slot, grown, proof_only(now))
+  edit taker = @workers[chosen.worker]
+  taker.insert(chosen.slot, grown, proof_only(taker.ready_at(now)))
   prove lacks_batch(others, @workers, chosen.worker, chosen.slot.position)
   prove identical(
     @workers[chosen.worker].batches()[chosen.slot.position].items,

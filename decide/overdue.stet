@@ -65,7 +65,8 @@ fn Batcher.move_whole(
 
     spec before = self  // This is the `before` that `moves` asks for.
     if each.is_stranded and @best_slot(each.batch.job, now) is some(chosen) {
-      @workers[chosen.worker].insert(chosen.slot, each.batch, proof_only(now))
+      edit taker = @workers[chosen.worker]
+      taker.insert(chosen.slot, each.batch, proof_only(taker.ready_at(now)))
       prove lacks_batch(before.workers, @workers, chosen.worker, chosen.slot.position)
     } else {
       unmoved.push(each)
