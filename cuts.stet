@@ -280,8 +280,7 @@ fn Worker.starts_to_keep(self, now: MonotonicTime) -> List<MonotonicTime> {
   claim result == @starts_kept(now)
 
   proof latest_starts_rise(self)
-  ready = @ready_at(now)
-  overdue = @plan.find_where(entry => entry.latest_start >= ready) else @plan.size
+  overdue = @first_in_time(now)
   var starts = List.filled(overdue, MonotonicTime.distant_past())
   if @plan.get(overdue) is some(first) {
     starts.grow_to(@plan.size, min(first.latest_start, max(now, @status.free_at) + @margin))
@@ -351,7 +350,7 @@ fn Worker.apply_cuts(
   for at, each in take rests {
     invariant identical(batches(plan), sorted[..at].map(other => other.batch))
 
-    plan.push(Entry { batch: each.batch, latest_start: each.rank.deadline, work_before: 0s })
+    plan.push(Entry<T>.untimed(each.batch))
   }
 
   prove identical(batches(plan), sorted.map(each => each.batch))

@@ -4,6 +4,9 @@
 
 import ./batch { Job }
 
+// The clock's end, and also the longest Duration. A sum of Durations is clamped to this.
+pub const max_ticks = 1 << 60
+
 pub spec fn ticks(time: MonotonicTime) -> Int { (time - MonotonicTime.distant_past()).micros() }
 
 pub spec fn work(jobs: [Job], margin: Duration) -> Int {

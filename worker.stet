@@ -15,7 +15,7 @@ import ./draft {
   whole_batch_can_go,
 }
 import ./last_moment {
-  all_take_time, is_last_moment, last_moment, last_moment_is_last, last_moment_of_joined,
+  all_take_time, is_last_moment, last_moment, last_moment_is_last, last_moment_of_joined, max_ticks,
   removing_delays_nothing, slack_never_falls, ticks, work,
 }
 import ./status { Status }
@@ -29,6 +29,12 @@ pub data Entry<T: Owned> {
   latest_start: MonotonicTime,
   // The time that the earlier batches take, with their margins.
   work_before: Duration,
+}
+
+// An entry's times depend on the whole plan, so these only stand in until `retime` is called. A
+// Worker's claims don't hold until then, so that can't be forgotten.
+fn Entry.untimed(take batch: Batch<T>) -> Entry<T> {
+  Entry { batch, latest_start: MonotonicTime.distant_past(), work_before: 0s }
 }
 
 // Returns how much more work could go ahead of this entry. It never falls along a plan.
@@ -86,7 +92,7 @@ fn Worker.position_for(self, deadline: MonotonicTime) -> Size {
 
 fn Worker.work_before(self, position: Size) -> Duration {
   proved require position <= @plan.size
-  claim result.micros() == min(work(jobs(@plan)[..position], @margin), 1 << 60)
+  claim result.micros() == min(work(jobs(@plan)[..position], @margin), max_ticks)
 
   if position == 0 { return 0s }
   previous = @plan[position - 1]
@@ -248,7 +254,7 @@ pub fn Worker.insert(edit self, slot: Slot, take batch: Batch<T>, ready: ProofOn
   spec job = batch.job
   proof last_moment_of_joined(front, back, @margin)
   proof last_moment_of_joined(front, [job] + back, @margin)
-  @plan.insert(slot.position, Entry { batch, latest_start: slot.reaches_back_to, work_before: 0s })
+  @plan.insert(slot.position, Entry<T>.untimed(batch))
   prove jobs(@plan) == front + ([job] + back)
   retime(edit @plan, @margin)
 }
@@ -291,7 +297,7 @@ fn retime<T: Owned>(edit plan: [Entry<T>], margin: Margin) {
 
   spec all = jobs(plan)
   prove every at in 0..all.size {
-    0 <= work(all[..at], margin) <= last_moment(all[at..], margin) <= 1 << 60
+    0 <= work(all[..at], margin) <= last_moment(all[at..], margin) <= max_ticks
   } by {
     // The whole plan can start, so each batch's last moment leaves time for the work before it.
     last_moment_of_joined(all[..at], all[at..], margin)
@@ -300,7 +306,7 @@ fn retime<T: Owned>(edit plan: [Entry<T>], margin: Margin) {
 
   var total = 0s
   for at in 0..plan.size {
-    invariant total.micros() == min(work(all[..at], margin), 1 << 60)
+    invariant total.micros() == min(work(all[..at], margin), max_ticks)
     invariant every i in 0..at { plan[i].work_before.micros() == work(all[..i], margin) }
 
     plan[at].work_before = total
@@ -357,6 +363,14 @@ fn Worker.starts_before(self, time: MonotonicTime) -> Bool {
   @plan.first() is some(first) and first.latest_start < time
 }
 
+// Returns the position of the first batch that isn't overdue, or else the plan's size.
+fn Worker.first_in_time(self, now: MonotonicTime) -> Size {
+  claim result == @overdue_count(now)
+
+  ready = @ready_at(now)
+  @plan.find_where(entry => entry.latest_start >= ready) else @plan.size
+}
+
 // Takes the overdue batches off the plan, and leaves one that can still be carried out.
 pub fn Worker.take_overdue(edit self, worker: Size, now: MonotonicTime) -> List<Overdue<T>> {
   claim not @has_overdue(now)
@@ -377,8 +391,7 @@ pub fn Worker.take_overdue(edit self, worker: Size, now: MonotonicTime) -> List<
   if not @has_overdue(now) { return [] }
 
   // They all go at once, since each `remove` would take a pass over the plan.
-  ready = @ready_at(now)
-  first_kept = @plan.find_where(entry => entry.latest_start >= ready) else @plan.size
+  first_kept = @first_in_time(now)
   var front = replace(edit @plan, [])
   @plan = front.split_off(first_kept)
   prove jobs(@plan) == jobs(old @plan)[first_kept..]
