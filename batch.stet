@@ -7,6 +7,9 @@ pub data Item<T: Owned> { value: T, length: Size, deadline: MonotonicTime }
 
 pub type Percent = Int where 0 <= it <= 100
 
+// How late a batch's start may be. A plan leaves this much spare time before each.
+pub type Margin = Duration where it >= 0s
+
 // What a batch asks of a worker.
 pub data Job { duration: Duration, deadline: MonotonicTime }
 

@@ -32,7 +32,7 @@ pub type TableError = time_table.TableError
 pub type Item<T: Owned> = batch.Item<T>
 pub type Percent = batch.Percent
 pub type WorkerCount = Int where it >= 1
-pub type Margin = worker.Margin
+pub type Margin = batch.Margin
 pub type Allowance = status.Allowance
 pub type Report = status.Report
 

@@ -6,11 +6,11 @@
 // is late, or the worker is down or busy for longer than planned. Last moments rise along a plan,
 // so any overdue batches are at its front.
 
-part cut_terms, cuts, worker_terms
+part cancel/cut_terms, cancel/cuts, worker_terms
 
-import ./batch { Batch, Cut, Item, Job, Percent, copies, marked, uncut_keeps_all }
+import ./batch { Batch, Cut, Item, Job, Margin, Percent, copies, marked, uncut_keeps_all }
 import ./capacity { all_fit, fewer_jobs_fit, is_by_deadline, order_of_deadline_is_best }
-import ./draft {
+import ./cancel/draft {
   Booking, Draft, Rank, has_rank, is_order_of, jobs_of, leaves_time, order_decides, rank_of,
   whole_batch_can_go,
 }
@@ -20,8 +20,6 @@ import ./last_moment {
 }
 import ./status { Status }
 import ./time_table { TimeTable }
-
-pub type Margin = Duration where it >= 0s
 
 pub data Entry<T: Owned> {
   batch: Batch<T>,

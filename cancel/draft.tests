@@ -1,4 +1,4 @@
-import ./helpers { at }
+import ../helpers { at }
 
 fn whole(duration: Duration, due: Duration) -> Cut {
   Cut { leaving: [false, false], job: Job { duration, deadline: at(due) } }

@@ -1,4 +1,13 @@
-// How the items that the caller picks come out of a worker's plan.
+// How the items that the caller picks come out of a worker's plan. Start here to read this folder.
+//
+// A Cut, from batch.stet, says which items leave one batch. The rest may then be slower, or be due
+// later and so run later, which can take time that other batches need. So `Worker.cancel` first
+// chooses a cut for each batch, with the plan untouched, and then applies them all at once.
+//
+// - This file chooses the cuts, by trying ever deeper ones on a Draft, and applies them.
+// - draft.stet says whether the plan would be in time after some cuts. It knows only their jobs.
+// - span_tree.stet lets a Draft say so again after each try, without a pass over the plan.
+// - cut_terms.stet has the terms and the lemmas for this file's claims.
 
 part of worker
 

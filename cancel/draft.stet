@@ -2,10 +2,9 @@
 // the logarithm of the plan's size, since every rank that a batch might move to is set aside at
 // first.
 
-import ./batch { Cut, Job }
-import ./last_moment { all_take_time, last_moment, ticks }
+import ../batch { Cut, Job, Margin }
+import ../last_moment { all_take_time, last_moment, ticks }
 import ./span_tree { Span, SpanTree, all_joined, horizon, no_jobs }
-import ./worker { Margin }
 
 // The key that sorts batches into the order that they'll run in after the cuts. The position is the
 // one that the batch had before them.
