@@ -402,10 +402,7 @@ pub fn Batcher.cancel(edit self, now: MonotonicTime, picks: pure fn(T) -> Bool) 
       (old @workers)[i].cancels(picks, now, @times, @max_padding, given.by_worker[i], @workers[i])
     }
 
-    invariant every i in 0..number {
-      (old @workers)[i].has_overdue(now)
-        or @workers[i].start_by() >= (old @workers)[i].start_kept(now)
-    }
+    invariant every i in 0..number { (old @workers)[i].keeps_first_floor(@workers[i], now) }
 
     gone = each.cancel(picks, now, @times, @max_padding)
     spec given = GivenUp { by_worker: given.by_worker + [gone] }

@@ -5,21 +5,23 @@ part of worker
 
 spec fn batches<T: Owned>(plan: [Entry<T>]) -> [Batch<T>] { plan.map(entry => entry.batch) }
 
-// The earliest that a cancellation may make a plan have to start, if no batch is overdue.
-pub spec fn Worker.start_kept(self, now: MonotonicTime) -> Int {
-  min(@start_by(), max(ticks(now), ticks(@status.free_at)) + @margin.micros())
-}
-
-// The earliest that it may make each batch have to start. Those that can still start in time are
+// The earliest that a cancellation may make each batch have to start. Those that aren't overdue are
 // treated as a plan of their own.
-spec fn Worker.starts_kept(self, now: MonotonicTime) -> [MonotonicTime] {
+spec fn Worker.start_floors(self, now: MonotonicTime) -> [MonotonicTime] {
   first = @plan.get(@overdue_count(now)) else return @plan.map(_ => MonotonicTime.distant_past())
-  kept = min(first.latest_start, max(now, @status.free_at) + @margin)
+  floor = min(first.latest_start, max(now, @status.free_at) + @margin)
   @plan.map(entry => if entry.latest_start < @ready_at(now) {
     MonotonicTime.distant_past()
   } else {
-    kept
+    floor
   })
+}
+
+// Says whether the plan in `after` needn't start before the first floor of this one, which is the
+// lowest. An empty plan has no floor, and stays empty.
+pub spec fn Worker.keeps_first_floor(self, after: Worker<T>, now: MonotonicTime) -> Bool {
+  floor = @start_floors(now).first() else return after.plan.is_empty()
+  after.start_by() >= ticks(floor)
 }
 
 // Says whether no item is overdue unless it already was, either now or at any time within the
@@ -66,7 +68,7 @@ spec fn Worker.allows(
 ) -> Bool {
   cuts.size == @plan.size
     and (every at, entry in @plan { entry.batch.is_cut(cuts[at], times, max_padding) })
-    and leaves_time(cuts, @starts_kept(now), @margin)
+    and leaves_time(cuts, @start_floors(now), @margin)
 }
 
 // Says whether a draft takes only picked items out of this plan, and has ranks for deeper cuts.
@@ -79,7 +81,7 @@ spec fn Worker.is_drafted(
   max_padding: Percent,
 ) -> Bool {
   draft.cuts.size == picked.size == @plan.size
-    and draft.earliest == @starts_kept(now)
+    and draft.floors == @start_floors(now)
     and draft.margin == @margin
     and every at, entry in @plan {
       cut = draft.cuts[at]
@@ -110,7 +112,7 @@ spec fn Worker.may_leave(
   0 <= at < cuts.size and @plan.get(at) is some(entry) and any cut: Cut {
     cut.leaving == leaving
       and entry.batch.is_cut(cut, times, max_padding)
-      and leaves_time(cuts.with_item_at(at, cut), @starts_kept(now), @margin)
+      and leaves_time(cuts.with_item_at(at, cut), @start_floors(now), @margin)
   }
 }
 
@@ -160,13 +162,13 @@ spec fn is_a_rest<T: Owned>(
   rest: Entry<T>,
   plan: [Entry<T>],
   cuts: [Cut],
-  earliest: [MonotonicTime],
+  floors: [MonotonicTime],
 ) -> Bool {
   any at, entry in plan {
     cuts.get(at) is some(cut)
       and cut.job is not none
       and identical(rest.batch.items, marked(entry.batch.items, cut.leaving, false))
-      and earliest.get(at) is some(start)
+      and floors.get(at) is some(start)
       and rest.latest_start >= start
   }
 }
@@ -243,16 +245,16 @@ proof fn latest_starts_rise<T: Owned>(worker: Worker<T>) {
   }
 }
 
-proof fn kept_starts_are_met<T: Owned>(
+proof fn floors_keep_starts<T: Owned>(
   before: Worker<T>,
   after: Worker<T>,
   cuts: [Cut],
   now: MonotonicTime,
 ) {
   require after.status == before.status, after.margin == before.margin
-  require every each in after.plan { is_a_rest(each, before.plan, cuts, before.starts_kept(now)) }
+  require every each in after.plan { is_a_rest(each, before.plan, cuts, before.start_floors(now)) }
   claim before.keeps_starts(after, now)
-  claim before.has_overdue(now) or after.start_by() >= before.start_kept(now)
+  claim before.keeps_first_floor(after, now)
 
   latest_starts_rise(before)
   prove every later: MonotonicTime {
@@ -260,13 +262,13 @@ proof fn kept_starts_are_met<T: Owned>(
       before.adds_no_overdue(after, now, later)
     }
   } by {
-    kept_starts_are_met_at(before, after, cuts, now, later)
+    floors_keep_starts_at(before, after, cuts, now, later)
   }
 
-  kept_starts_are_met_at(before, after, cuts, now, now)
+  floors_keep_starts_at(before, after, cuts, now, now)
 }
 
-proof fn kept_starts_are_met_at<T: Owned>(
+proof fn floors_keep_starts_at<T: Owned>(
   before: Worker<T>,
   after: Worker<T>,
   cuts: [Cut],
@@ -274,13 +276,13 @@ proof fn kept_starts_are_met_at<T: Owned>(
   later: MonotonicTime,
 ) {
   require after.status == before.status, after.margin == before.margin
-  require every each in after.plan { is_a_rest(each, before.plan, cuts, before.starts_kept(now)) }
+  require every each in after.plan { is_a_rest(each, before.plan, cuts, before.start_floors(now)) }
   require later - now <= before.margin, before.has_no_more_overdue(later, now)
   claim before.adds_no_overdue(after, now, later)
 
-  starts = before.starts_kept(now)
+  floors = before.start_floors(now)
   prove every at, entry in before.plan {
-    entry.latest_start < before.ready_at(now) or starts[at] >= after.ready_at(later)
+    entry.latest_start < before.ready_at(now) or floors[at] >= after.ready_at(later)
   }
 
   prove every at, entry in before.plan {
@@ -298,18 +300,18 @@ proof fn uncut_plan_leaves_time<T: Owned>(worker: Worker<T>, cuts: [Cut], now: M
     cuts[at].job == entry.batch.job and not cuts[at].leaving.has(true)
   }
 
-  claim leaves_time(cuts, worker.starts_kept(now), worker.margin)
+  claim leaves_time(cuts, worker.start_floors(now), worker.margin)
 
-  (all, earliest) = (jobs(worker.plan), worker.starts_kept(now))
+  (all, floors) = (jobs(worker.plan), worker.start_floors(now))
   order = range_list(0, all.size).map(position => Booking {
     rank: Rank { deadline: all[position].deadline, has_shrunk: false, position },
     duration: all[position].duration,
-    earliest: earliest[position],
+    floor: floors[position],
   })
 
   prove jobs_of(order) == all
   latest_starts_rise(worker)
-  order_decides(order, cuts, earliest, worker.margin)
+  order_decides(order, cuts, floors, worker.margin)
 }
 
 // A whole batch can always go.
@@ -329,7 +331,7 @@ proof fn deepest_cut_leaves_unpicked<T: Owned>(
 
   if not picked.has(false) {
     (batch, whole) = (worker.plan[at].batch, Cut { leaving: picked, job: none })
-    whole_batch_can_go(cuts, at, whole, worker.starts_kept(now), worker.margin)
+    whole_batch_can_go(cuts, at, whole, worker.start_floors(now), worker.margin)
     prove marked(batch.items, picked, false).is_empty()
   }
 }
@@ -374,24 +376,24 @@ proof fn sorted_rests_are_safe<T: Owned>(
   rests: [Rest<T>],
   plan: [Entry<T>],
   cuts: [Cut],
-  earliest: [MonotonicTime],
+  floors: [MonotonicTime],
   margin: Margin,
 ) {
   require lists_rests(rests, plan, cuts), rests.sorted((a, b) => a.rank < b.rank)
-  require plan.size == cuts.size == earliest.size, leaves_time(cuts, earliest, margin)
+  require plan.size == cuts.size == floors.size, leaves_time(cuts, floors, margin)
 
   all = rests.map(each => each.batch.job)
   claim is_by_deadline(all) and last_moment(all, margin) >= 0
   claim every at, rest in rests {
-    last_moment(all[at..], margin) >= ticks(earliest[rest.rank.position])
+    last_moment(all[at..], margin) >= ticks(floors[rest.rank.position])
   }
 
   order = rests.map(rest => Booking {
     rank: rest.rank,
     duration: rest.batch.job.duration,
-    earliest: earliest.get(rest.rank.position) else MonotonicTime.distant_past(),
+    floor: floors.get(rest.rank.position) else MonotonicTime.distant_past(),
   })
 
   prove jobs_of(order) == all
-  order_decides(order, cuts, earliest, margin)
+  order_decides(order, cuts, floors, margin)
 }

@@ -3,6 +3,7 @@
 // A Cut, from batch.stet, says which items leave one batch. The rest may then be slower, or be due
 // later and so run later, which can take time that other batches need. So `Worker.cancel` first
 // chooses a cut for each batch, with the plan untouched, and then applies them all at once.
+// Each batch has a floor, and the plan is in time if no batch's last moment falls below that.
 //
 // - This file chooses the cuts, by trying ever deeper ones on a Draft, and applies them.
 // - draft.stet says whether the plan would be in time after some cuts. It knows only their jobs.
@@ -24,8 +25,7 @@ pub fn Worker.cancel(
 ) -> List<Item<T>> {
   proved require @obeys(times, max_padding)
   claim @obeys(times, max_padding) and @status == old @status and @margin == old @margin
-  claim (old self).has_overdue(now) or @start_by() >= (old self).start_kept(now)
-  claim (old self).keeps_starts(self, now)
+  claim (old self).keeps_first_floor(self, now) and (old self).keeps_starts(self, now)
   claim every item in result { picks(item.value) }
   claim every item: Item<T> {
     (old self).waiting_copies(item) == @waiting_copies(item) + copies(result, item)
@@ -45,7 +45,7 @@ pub fn Worker.cancel(
   }
 
   cancelled = @apply_cuts(cuts, proof_only(now), proof_only(times), proof_only(max_padding))
-  proof kept_starts_are_met(old self, self, cuts, now)
+  proof floors_keep_starts(old self, self, cuts, now)
   cancelled
 }
 
@@ -159,7 +159,7 @@ fn Worker.draft(
     }))
   }
 
-  Draft.new(cuts, @starts_to_keep(now), @margin, spare)
+  Draft.new(cuts, @work_out_floors(now), @margin, spare)
 }
 
 // Lists the batches that still have picked items, by the deadlines that cuts would give them.
@@ -282,20 +282,19 @@ fn Worker.try_leaving(
   draft.try_cut(at, cut)
 }
 
-// Returns for each batch the time before which a cancellation mustn't make it have to start. It
-// starts nothing itself, and the call that does may be a margin late. An overdue batch will
-// come off the plan anyway, so it only has to stay on the clock.
-fn Worker.starts_to_keep(self, now: MonotonicTime) -> List<MonotonicTime> {
-  claim result == @starts_kept(now)
+// Returns each batch's floor. A cancellation starts nothing itself, and the call that does may be a
+// margin late. An overdue batch will come off the plan anyway, so it only has to stay on the clock.
+fn Worker.work_out_floors(self, now: MonotonicTime) -> List<MonotonicTime> {
+  claim result == @start_floors(now)
 
   proof latest_starts_rise(self)
   overdue = @first_in_time(now)
-  var starts = List.filled(overdue, MonotonicTime.distant_past())
+  var floors = List.filled(overdue, MonotonicTime.distant_past())
   if @plan.get(overdue) is some(first) {
-    starts.grow_to(@plan.size, min(first.latest_start, max(now, @status.free_at) + @margin))
+    floors.grow_to(@plan.size, min(first.latest_start, max(now, @status.free_at) + @margin))
   }
 
-  starts
+  floors
 }
 
 // Makes all the cuts at once, since each `remove` and `insert` would take a pass over the plan.
@@ -310,7 +309,7 @@ fn Worker.apply_cuts(
   claim @obeys(times, max_padding) and @status == old @status and @margin == old @margin
   claim (old self).is_cut_to(cuts, result, self)
   claim every each in @plan {
-    is_a_rest(each, old @plan, cuts, (old self).starts_kept(now))
+    is_a_rest(each, old @plan, cuts, (old self).start_floors(now))
   }
 
   claim every item in result {
@@ -353,7 +352,7 @@ fn Worker.apply_cuts(
   rests.sort_by(each => each.rank)
   spec sorted = rests
   proof sorting_keeps_rests(sorted, unsorted, was, cuts)
-  proof sorted_rests_are_safe(sorted, was, cuts, (old self).starts_kept(now), @margin)
+  proof sorted_rests_are_safe(sorted, was, cuts, (old self).start_floors(now), @margin)
 
   var plan = List<Entry<T>>()
   for at, each in take rests {

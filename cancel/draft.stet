@@ -12,23 +12,23 @@ pub data Rank { deadline: MonotonicTime, has_shrunk: Bool, position: Size }
 
 Rank is Ordered
 
-// What's left of a batch. Its last moment mustn't come before `earliest`.
-pub data Booking { rank: Rank, duration: Duration, earliest: MonotonicTime }
+// What's left of a batch. Its last moment mustn't come before its floor.
+pub data Booking { rank: Rank, duration: Duration, floor: MonotonicTime }
 
 pub type Draft {
   // These two have an entry for each batch, by its position.
   pub readonly cuts: List<Cut>,
-  pub readonly earliest: List<MonotonicTime>,
+  pub readonly floors: List<MonotonicTime>,
   pub readonly margin: Margin,
   pub readonly ranks: List<Rank>,
   tree: SpanTree,
 }
-  claim @earliest.size == @cuts.size and @ranks.strictly_sorted((a, b) => a < b)
+  claim @floors.size == @cuts.size and @ranks.strictly_sorted((a, b) => a < b)
   claim every at, cut in @cuts { has_rank(cut, at, @ranks) }
   claim every rank in @ranks { rank.position < @cuts.size }
   claim @tree.queue().size == @ranks.size and every index, rank in @ranks {
     @tree.queue()[index]
-      == span_of(booking_at(rank, @cuts[rank.position], @earliest[rank.position]), @margin)
+      == span_of(booking_at(rank, @cuts[rank.position], @floors[rank.position]), @margin)
   }
 
 pub fn rank_of(cut: Cut, position: Size) -> Rank? {
@@ -36,34 +36,34 @@ pub fn rank_of(cut: Cut, position: Size) -> Rank? {
 }
 
 // Returns none unless this is where the cut puts its batch.
-fn booking_at(rank: Rank, cut: Cut, earliest: MonotonicTime) -> Booking? {
+fn booking_at(rank: Rank, cut: Cut, floor: MonotonicTime) -> Booking? {
   job = try cut.job
   if job.deadline != rank.deadline or cut.leaving.has(true) != rank.has_shrunk { return none }
-  Booking { rank, duration: job.duration, earliest }
+  Booking { rank, duration: job.duration, floor }
 }
 
 fn span_of(booked: Booking?, margin: Margin) -> Span? {
-  Booking { rank, duration, earliest } = booked else return no_jobs()
-  if not (0s < duration <= rank.deadline - earliest) { return none }
+  Booking { rank, duration, floor } = booked else return no_jobs()
+  if not (0s < duration <= rank.deadline - floor) { return none }
 
   work = duration.micros() + margin.micros()
   Span {
     work,
     start_by: (rank.deadline - MonotonicTime.distant_past() - duration).micros(),
-    free_from: (earliest - MonotonicTime.distant_past()).micros() + work,
+    free_from: (floor - MonotonicTime.distant_past()).micros() + work,
   }
 }
 
 // Later cuts may only move batches to the spare ranks.
 pub fn Draft.new(
   take cuts: List<Cut>,
-  take earliest: List<MonotonicTime>,
+  take floors: List<MonotonicTime>,
   margin: Margin,
   take spare: List<Rank>,
 ) -> Draft {
-  proved require earliest.size == cuts.size, every rank in spare { rank.position < cuts.size }
+  proved require floors.size == cuts.size, every rank in spare { rank.position < cuts.size }
   proved require every cut in cuts { takes_time(cut) }
-  claim result.cuts == old cuts and result.earliest == old earliest and result.margin == margin
+  claim result.cuts == old cuts and result.floors == old floors and result.margin == margin
   claim every rank in old spare { result.ranks.has(rank) }
 
   var ranks = spare
@@ -78,29 +78,29 @@ pub fn Draft.new(
   ranks.sort()
   ranks.dedup()
   tree = SpanTree.new(ranks.map(rank => {
-    span_of(booking_at(rank, cuts[rank.position], earliest[rank.position]), margin)
+    span_of(booking_at(rank, cuts[rank.position], floors[rank.position]), margin)
   }))
 
-  Draft { cuts, earliest, margin, ranks, tree }
+  Draft { cuts, floors, margin, ranks, tree }
 }
 
 pub fn Draft.is_in_time(self) -> Bool {
-  claim result == leaves_time(@cuts, @earliest, @margin)
+  claim result == leaves_time(@cuts, @floors, @margin)
 
-  spec order = booked_in(@ranks, @cuts, @earliest)
-  proof ranks_give_order(@ranks, @cuts, @earliest)
-  proof empty_ranks_change_nothing(@ranks, @tree.queue(), @cuts, @earliest, @margin)
+  spec order = booked_in(@ranks, @cuts, @floors)
+  proof ranks_give_order(@ranks, @cuts, @floors)
+  proof empty_ranks_change_nothing(@ranks, @tree.queue(), @cuts, @floors, @margin)
   proof spans_tell_safety(order, @margin)
-  proof order_decides(order, @cuts, @earliest, @margin)
+  proof order_decides(order, @cuts, @floors, @margin)
   @tree.is_in_time()
 }
 
 // Makes this the cut of the batch at `at`, unless that would leave too little time.
 pub fn Draft.try_cut(edit self, at: Size, take cut: Cut) -> Bool {
   proved require at < @cuts.size, has_rank(cut, at, @ranks)
-  claim result == leaves_time((old @cuts).with_item_at(at, old cut), @earliest, @margin)
+  claim result == leaves_time((old @cuts).with_item_at(at, old cut), @floors, @margin)
   claim @cuts == if result { (old @cuts).with_item_at(at, old cut) } else { old @cuts }
-  claim @earliest == old @earliest and @margin == old @margin and @ranks == old @ranks
+  claim @floors == old @floors and @margin == old @margin and @ranks == old @ranks
 
   before = @swap(at, cut)
   if @is_in_time() { return true }
@@ -111,11 +111,11 @@ pub fn Draft.try_cut(edit self, at: Size, take cut: Cut) -> Bool {
 fn Draft.swap(edit self, at: Size, take cut: Cut) -> Cut {
   proved require at < @cuts.size, has_rank(cut, at, @ranks)
   claim result == (old @cuts)[at] and @cuts == (old @cuts).with_item_at(at, old cut)
-  claim @earliest == old @earliest and @margin == old @margin and @ranks == old @ranks
+  claim @floors == old @floors and @margin == old @margin and @ranks == old @ranks
 
   if rank_of(@cuts[at], at) is some(rank) { @tree.set(index_of(rank, @ranks), no_jobs()) }
   if rank_of(cut, at) is some(rank) {
-    @tree.set(index_of(rank, @ranks), span_of(booking_at(rank, cut, @earliest[at]), @margin))
+    @tree.set(index_of(rank, @ranks), span_of(booking_at(rank, cut, @floors[at]), @margin))
   }
 
   replace(edit @cuts[at], cut)
@@ -142,30 +142,30 @@ pub spec fn has_rank(cut: Cut, position: Int, ranks: [Rank]) -> Bool {
 }
 
 // Says whether the batches that are left, in their new order, all have late enough last moments.
-pub spec fn leaves_time(cuts: [Cut], earliest: [MonotonicTime], margin: Duration) -> Bool {
+pub spec fn leaves_time(cuts: [Cut], floors: [MonotonicTime], margin: Duration) -> Bool {
   opaque
   any order: Order {
-    is_order_of(order.bookings, cuts, earliest) and is_safe(order.bookings, margin)
+    is_order_of(order.bookings, cuts, floors) and is_safe(order.bookings, margin)
   }
 }
 
 pub spec data Order { bookings: List<Booking> }
 
 // Says whether there's a booking for just each batch that's left, and they're in order of rank.
-pub spec fn is_order_of(order: [Booking], cuts: [Cut], earliest: [MonotonicTime]) -> Bool {
+pub spec fn is_order_of(order: [Booking], cuts: [Cut], floors: [MonotonicTime]) -> Bool {
   order.strictly_sorted((a, b) => a.rank < b.rank)
-    and (every booking in order { is_booked(booking, cuts, earliest) })
+    and (every booking in order { is_booked(booking, cuts, floors) })
     and every at, cut in cuts {
       cut.job is none or any booking in order { booking.rank.position == at }
     }
 }
 
-pub spec fn is_booked(booking: Booking, cuts: [Cut], earliest: [MonotonicTime]) -> Bool {
+pub spec fn is_booked(booking: Booking, cuts: [Cut], floors: [MonotonicTime]) -> Bool {
   cuts.get(booking.rank.position) is some(cut)
     and cut.job == booking.job()
     and booking.duration > 0s
     and booking.rank.has_shrunk == cut.leaving.has(true)
-    and earliest.get(booking.rank.position) == booking.earliest
+    and floors.get(booking.rank.position) == booking.floor
 }
 
 pub spec fn Booking.job(self) -> Job { Job { duration: @duration, deadline: @rank.deadline } }
@@ -174,32 +174,32 @@ pub spec fn jobs_of(order: [Booking]) -> [Job] { order.map(booking => booking.jo
 
 pub spec fn is_safe(order: [Booking], margin: Duration) -> Bool {
   every at, booking in order {
-    last_moment(jobs_of(order)[at..], margin) >= ticks(booking.earliest)
+    last_moment(jobs_of(order)[at..], margin) >= ticks(booking.floor)
   }
 }
 
-spec fn booked_in(ranks: [Rank], cuts: [Cut], earliest: [MonotonicTime]) -> [Booking] {
+spec fn booked_in(ranks: [Rank], cuts: [Cut], floors: [MonotonicTime]) -> [Booking] {
   rank = ranks.first() else return []
-  later = booked_in(ranks[1..], cuts, earliest)
-  if booking_in(rank, cuts, earliest) is some(booking) { [booking] + later } else { later }
+  later = booked_in(ranks[1..], cuts, floors)
+  if booking_in(rank, cuts, floors) is some(booking) { [booking] + later } else { later }
 }
 
-spec fn booking_in(rank: Rank, cuts: [Cut], earliest: [MonotonicTime]) -> Booking? {
-  booking_at(rank, try cuts.get(rank.position), try earliest.get(rank.position))
+spec fn booking_in(rank: Rank, cuts: [Cut], floors: [MonotonicTime]) -> Booking? {
+  booking_at(rank, try cuts.get(rank.position), try floors.get(rank.position))
 }
 
 // There's only one order, so any that's found says whether there's time.
 pub proof fn order_decides(
   order: [Booking],
   cuts: [Cut],
-  earliest: [MonotonicTime],
+  floors: [MonotonicTime],
   margin: Duration,
 ) {
-  require is_order_of(order, cuts, earliest)
-  claim leaves_time(cuts, earliest, margin) == is_safe(order, margin)
+  require is_order_of(order, cuts, floors)
+  claim leaves_time(cuts, floors, margin) == is_safe(order, margin)
 
   prove every other: Order {
-    if is_order_of(other.bookings, cuts, earliest) { other.bookings == order }
+    if is_order_of(other.bookings, cuts, floors) { other.bookings == order }
   } by {
     same_members_sorted(order, other.bookings, (a, b) => a.rank < b.rank)
   }
@@ -209,21 +209,21 @@ pub proof fn whole_batch_can_go(
   cuts: [Cut],
   at: Int,
   cut: Cut,
-  earliest: [MonotonicTime],
+  floors: [MonotonicTime],
   margin: Duration,
 ) {
-  require margin >= 0s, leaves_time(cuts, earliest, margin), 0 <= at < cuts.size, cut.job is none
-  claim leaves_time(cuts.with_item_at(at, cut), earliest, margin)
+  require margin >= 0s, leaves_time(cuts, floors, margin), 0 <= at < cuts.size, cut.job is none
+  claim leaves_time(cuts.with_item_at(at, cut), floors, margin)
 
   after = cuts.with_item_at(at, cut)
   prove every order: Order {
-    if is_order_of(order.bookings, cuts, earliest) and is_safe(order.bookings, margin) {
-      leaves_time(after, earliest, margin)
+    if is_order_of(order.bookings, cuts, floors) and is_safe(order.bookings, margin) {
+      leaves_time(after, floors, margin)
     }
   } by {
     if order.bookings.find_where(booking => booking.rank.position == at) is some(index) {
       fewer_are_safe(order.bookings, index, margin)
-      order_decides(order.bookings.without(index), after, earliest, margin)
+      order_decides(order.bookings.without(index), after, floors, margin)
     }
   }
 }
@@ -237,50 +237,48 @@ proof fn fewer_are_safe(order: [Booking], index: Int, margin: Duration) {
 
   (all, fewer) = (jobs_of(order), order.without(index))
   prove every at, booking in fewer {
-    last_moment(jobs_of(fewer)[at..], margin) >= ticks(booking.earliest)
+    last_moment(jobs_of(fewer)[at..], margin) >= ticks(booking.floor)
   }
 }
 
-proof fn ranks_give_order(ranks: [Rank], cuts: [Cut], earliest: [MonotonicTime]) {
-  require ranks.strictly_sorted((a, b) => a < b), earliest.size == cuts.size
+proof fn ranks_give_order(ranks: [Rank], cuts: [Cut], floors: [MonotonicTime]) {
+  require ranks.strictly_sorted((a, b) => a < b), floors.size == cuts.size
   require every at, cut in cuts { has_rank(cut, at, ranks) }
-  claim is_order_of(booked_in(ranks, cuts, earliest), cuts, earliest)
+  claim is_order_of(booked_in(ranks, cuts, floors), cuts, floors)
 
-  bookings_follow_ranks(ranks, cuts, earliest)
+  bookings_follow_ranks(ranks, cuts, floors)
 }
 
-proof fn bookings_follow_ranks(ranks: [Rank], cuts: [Cut], earliest: [MonotonicTime]) {
+proof fn bookings_follow_ranks(ranks: [Rank], cuts: [Cut], floors: [MonotonicTime]) {
   require ranks.strictly_sorted((a, b) => a < b)
 
-  order = booked_in(ranks, cuts, earliest)
+  order = booked_in(ranks, cuts, floors)
   claim order.strictly_sorted((a, b) => a.rank < b.rank)
   claim every booking in order {
-    ranks.has(booking.rank) and booking_in(booking.rank, cuts, earliest) == booking
+    ranks.has(booking.rank) and booking_in(booking.rank, cuts, floors) == booking
   }
 
   claim every rank in ranks {
-    if booking_in(rank, cuts, earliest) is some(booking) { order.has(booking) }
+    if booking_in(rank, cuts, floors) is some(booking) { order.has(booking) }
   }
 
-  if ranks.size > 0 { bookings_follow_ranks(ranks[1..], cuts, earliest) }
+  if ranks.size > 0 { bookings_follow_ranks(ranks[1..], cuts, floors) }
 }
 
 proof fn empty_ranks_change_nothing(
   ranks: [Rank],
   spans: [Span?],
   cuts: [Cut],
-  earliest: [MonotonicTime],
+  floors: [MonotonicTime],
   margin: Margin,
 ) {
   require spans.size == ranks.size
-  require every at, rank in ranks {
-    spans[at] == span_of(booking_in(rank, cuts, earliest), margin)
-  }
+  require every at, rank in ranks { spans[at] == span_of(booking_in(rank, cuts, floors), margin) }
 
-  claim all_joined(spans) == all_joined(spans_of(booked_in(ranks, cuts, earliest), margin))
+  claim all_joined(spans) == all_joined(spans_of(booked_in(ranks, cuts, floors), margin))
 
   if ranks.size > 0 {
-    empty_ranks_change_nothing(ranks[1..], spans[1..], cuts, earliest, margin)
+    empty_ranks_change_nothing(ranks[1..], spans[1..], cuts, floors, margin)
   }
 }
 
