@@ -1,9 +1,6 @@
-// The terms that the claims in cuts.stet are written in, and their lemmas. None of this is
-// compiled.
+// The terms that the claims about cuts are written in, and their lemmas. None of this is compiled.
 
 part of worker
-
-spec fn batches<T: Owned>(plan: [Entry<T>]) -> [Batch<T>] { plan.map(entry => entry.batch) }
 
 // The earliest that a cancellation may make each batch have to start. Those that aren't overdue are
 // treated as a plan of their own.
@@ -58,36 +55,35 @@ pub spec fn Worker.has_no_more_overdue(self, later: MonotonicTime, now: Monotoni
   }
 }
 
-// Says whether each batch has a cut that leaves a proper batch, and there's time for all of those.
-spec fn Worker.allows(
-  self,
-  cuts: [Cut],
-  now: MonotonicTime,
-  times: TimeTable,
-  max_padding: Percent,
-) -> Bool {
+// Says whether a request has a mark for each item in the plan, which keeps to its table and limit.
+spec fn Worker.suits(self, request: Request) -> Bool {
+  @obeys(request.times, request.max_padding)
+    and request.picked_by_batch.size == @plan.size
+    and every at, entry in @plan { request.picked_by_batch[at].size == entry.batch.items.size }
+}
+
+// Says whether what a cut leaves of a batch would keep to the table and the padding limit.
+spec fn Request.permits<T: Owned>(self, batch: Batch<T>, cut: Cut) -> Bool {
+  batch.is_cut(cut, @times, @max_padding)
+}
+
+// Says whether each batch has a cut that's permitted, and there's time for all of those.
+spec fn Worker.allows(self, cuts: [Cut], request: Request) -> Bool {
   cuts.size == @plan.size
-    and (every at, entry in @plan { entry.batch.is_cut(cuts[at], times, max_padding) })
-    and leaves_time(cuts, @start_floors(now), @margin)
+    and (every at, entry in @plan { request.permits(entry.batch, cuts[at]) })
+    and leaves_time(cuts, @start_floors(request.now), @margin)
 }
 
 // Says whether a draft takes only picked items out of this plan, and has ranks for deeper cuts.
-spec fn Worker.is_drafted(
-  self,
-  draft: Draft,
-  picked: [List<Bool>],
-  now: MonotonicTime,
-  times: TimeTable,
-  max_padding: Percent,
-) -> Bool {
-  draft.cuts.size == picked.size == @plan.size
-    and draft.floors == @start_floors(now)
+spec fn Worker.is_drafted(self, draft: Draft, request: Request) -> Bool {
+  draft.cuts.size == request.picked_by_batch.size == @plan.size
+    and draft.floors == @start_floors(request.now)
     and draft.margin == @margin
     and every at, entry in @plan {
-      cut = draft.cuts[at]
-      entry.batch.is_cut(cut, times, max_padding)
-        and is_within(cut.leaving, picked[at])
-        and (cut.leaving == picked[at] or can_shrink(entry.batch, at, draft.ranks))
+      (cut, picked) = (draft.cuts[at], request.picked_by_batch[at])
+      request.permits(entry.batch, cut)
+        and is_within(cut.leaving, picked)
+        and (cut.leaving == picked or can_shrink(entry.batch, at, draft.ranks))
     }
 }
 
@@ -100,38 +96,23 @@ spec fn can_shrink<T: Owned>(batch: Batch<T>, position: Int, ranks: [Rank]) -> B
 }
 
 // Says whether these items could leave the batch at `at`, with the other cuts as they are.
-spec fn Worker.may_leave(
-  self,
-  cuts: [Cut],
-  at: Int,
-  leaving: [Bool],
-  now: MonotonicTime,
-  times: TimeTable,
-  max_padding: Percent,
-) -> Bool {
+spec fn Worker.may_leave(self, cuts: [Cut], at: Int, leaving: [Bool], request: Request) -> Bool {
   0 <= at < cuts.size and @plan.get(at) is some(entry) and any cut: Cut {
     cut.leaving == leaving
-      and entry.batch.is_cut(cut, times, max_padding)
-      and leaves_time(cuts.with_item_at(at, cut), @start_floors(now), @margin)
+      and request.permits(entry.batch, cut)
+      and leaves_time(cuts.with_item_at(at, cut), @start_floors(request.now), @margin)
   }
 }
 
 // Says whether the picked items that stay in a batch could leave neither together nor singly.
-spec fn Worker.is_deepest(
-  self,
-  cuts: [Cut],
-  at: Int,
-  picked: [Bool],
-  now: MonotonicTime,
-  times: TimeTable,
-  max_padding: Percent,
-) -> Bool {
+spec fn Worker.is_deepest(self, cuts: [Cut], at: Int, request: Request) -> Bool {
   cuts.get(at) is some(cut)
-    and (cut.leaving == picked or not @may_leave(cuts, at, picked, now, times, max_padding))
+    and request.picked_by_batch.get(at) is some(picked)
+    and (cut.leaving == picked or not @may_leave(cuts, at, picked, request))
     and every index, leaves in cut.leaving {
       leaves
         or picked.get(index) != true
-        or not @may_leave(cuts, at, cut.leaving.with_item_at(index, true), now, times, max_padding)
+        or not @may_leave(cuts, at, cut.leaving.with_item_at(index, true), request)
     }
 }
 
@@ -225,13 +206,13 @@ pub spec fn Worker.cancels(
   opaque
   if not @has_picked(picks) { return cancelled.is_empty() and identical(after, self) }
 
+  picked_by_batch = @plan.map(entry => entry.batch.items.map(item => picks(item.value)))
+  request = Request { picked_by_batch, now, times, max_padding }
   any cuts: List<Cut> {
-    @allows(cuts, now, times, max_padding)
+    @allows(cuts, request)
       and @is_cut_to(cuts, cancelled, after)
-      and every at, entry in @plan {
-        picked = entry.batch.items.map(item => picks(item.value))
-        is_within(cuts[at].leaving, picked)
-          and @is_deepest(cuts, at, picked, now, times, max_padding)
+      and every at, picked in picked_by_batch {
+        is_within(cuts[at].leaving, picked) and @is_deepest(cuts, at, request)
       }
   }
 }
@@ -319,19 +300,17 @@ proof fn deepest_cut_leaves_unpicked<T: Owned>(
   worker: Worker<T>,
   cuts: [Cut],
   at: Int,
-  picked: [Bool],
-  now: MonotonicTime,
-  times: TimeTable,
-  max_padding: Percent,
+  request: Request,
 ) {
-  require worker.allows(cuts, now, times, max_padding), 0 <= at < cuts.size
-  require is_within(cuts[at].leaving, picked)
-  require worker.is_deepest(cuts, at, picked, now, times, max_padding)
+  require worker.allows(cuts, request), worker.is_deepest(cuts, at, request)
+  require is_within(cuts[at].leaving, request.picked_by_batch[at])
+
+  picked = request.picked_by_batch[at]
   claim cuts[at].job is none or picked.has(false)
 
   if not picked.has(false) {
     (batch, whole) = (worker.plan[at].batch, Cut { leaving: picked, job: none })
-    whole_batch_can_go(cuts, at, whole, worker.start_floors(now), worker.margin)
+    whole_batch_can_go(cuts, at, whole, worker.start_floors(request.now), worker.margin)
     prove marked(batch.items, picked, false).is_empty()
   }
 }
