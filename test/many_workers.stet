@@ -1,8 +1,7 @@
-// Times the call in which most workers come due, on some workers and on 8 times as many. Each
-// worker may be asked about each due batch, which takes 64 times as long. Asking them all again
-// after every move would take 512 times as long.
+// Times the call in which most of many workers come due, just after others have gained room.
 import batcher { Batcher, Item, Report, Row, Settings, TimeTable }
 import random
+import ./timing { at, best_time, is_quick, scales_well }
 
 const few_workers = 120
 const allowed_ratio = 200
@@ -17,13 +16,15 @@ table Role | first_due: Duration {
   back_up  | 1100ms
 }
 
-fn at(offset: Duration) -> MonotonicTime { MonotonicTime.distant_past() + offset }
+fn new_batcher<T: Owned>(workers: Int) -> Batcher<T> {
+  times = TimeTable.new([32], [Row { size: 1, times: [100ms] }])
+  Batcher<T>.new(Settings { times, workers, max_padding_percent: 20, margin: 0s })
+}
 
 // Returns a batcher whose workers have these roles, in equal runs. An item's value says whether
 // it's to be cancelled.
 fn booked(roles: [Role], workers: Int) -> Batcher<Bool> {
-  times = TimeTable.new([32], [Row { size: 1, times: [100ms] }])
-  var batches = Batcher<Bool>.new(Settings { times, workers, max_padding_percent: 20, margin: 0s })
+  var batches = new_batcher<Bool>(workers)
   role_of = List.filled_by(workers, number => roles[number * roles.size / workers])
   _ = batches.decide_with_reports(at(0s), List.filled_by(workers, number => Report.down(number)))
 
@@ -45,29 +46,62 @@ fn booked(roles: [Role], workers: Int) -> Batcher<Bool> {
   batches
 }
 
-// Takes the best of several tries, so that a busy machine doesn't change the answer.
-fn time_of(batches: Batcher<Bool>) -> Duration {
-  var best = 1h
-  for _ in 0..5 {
-    var tried = copy batches
-    began = Clock.monotonic()
-    _ = tried.decide(at(900ms))
-    best = min(best, Clock.monotonic() - began)
-  }
-
-  best
-}
-
-fn main() -> u8 {
-  var code: u8 = 0, rng = random.new(1)
+// Times drawn layouts on some workers, and on 8 times as many. Each worker may be asked about each
+// due batch, which takes 64 times as long. Asking them all again after every move would take 512
+// times as long.
+fn drawn_layouts_scale() -> Bool {
+  var all_scale = true, rng = random.new(1)
   for _ in 0..12 {
     var roles =
       copy Role.all + List.filled_by(rng.below(4), _ => Role.all[rng.below(Role.all.size)])
     rng.shuffle(edit roles)
-    (short, long) = (time_of(booked(roles, few_workers)), time_of(booked(roles, 8 * few_workers)))
-    Console.print("{roles}: {short}, and then {long}")
-    if long > short * allowed_ratio { code = 1 }
+    times = [few_workers, 8 * few_workers].map(workers => {
+      best_time(booked(roles, workers), tries: 5, tried => { _ = tried.decide(at(900ms)) })
+    })
+
+    if not scales_well("{roles}", times[0], times[1], allowed_ratio) { all_scale = false }
   }
 
-  code
+  all_scale
+}
+
+// Two thirds of 2,400 workers come due together, after the last third have gained room. The limit
+// is many times what that should take, so one try is enough.
+fn decides_after_gain(is_by_report: Bool) -> Bool {
+  var batches = new_batcher<Int>(2400)
+  later = if is_by_report { 2400 } else { 4000 }
+  items = List.filled_by(800 + later, value => Item {
+    value,
+    length: 10,
+    deadline: at(if value < 800 { 1s } else { 1100ms }),
+  })
+
+  if is_by_report {
+    _ = batches.decide_with_reports(at(0s), List.filled_by(800, n => Report.down(1600 + n)), items)
+    _ = batches.decide_with_reports(at(1ms), List.filled_by(800, n => Report.up(1600 + n)))
+  } else {
+    _ = batches.decide(at(0s), items)
+    last_third = batches.plan().filter(each => each.worker >= 1600)
+    picked = Set.of(last_third.map(each => each.items[0].value))
+    _ = batches.cancel(at(1ms), value => picked.has(value))
+  }
+
+  time = best_time(batches, tries: 1, tried => {
+    decision = tried.decide(at(900ms))
+    if decision.dispatches.size != 800 or decision.rejections != [] {
+      panic("800 batches are dispatched, and nothing is rejected")
+    }
+  })
+
+  is_quick("decide after a {if is_by_report { "report" } else { "cancel" }}", time, 500ms)
+}
+
+fn main() -> u8 {
+  results = [
+    drawn_layouts_scale(),
+    decides_after_gain(is_by_report: true),
+    decides_after_gain(is_by_report: false),
+  ]
+
+  if results.has(false) { 1 } else { 0 }
 }

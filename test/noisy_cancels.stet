@@ -1,12 +1,14 @@
 // Times one cancel on each of many full plans, by tables whose times don't rise. A batch that
-// shrinks then often has to wait for another to make way, and not every picked item can leave.
+// shrinks then often has to wait for another to make way, and some picked items may stay.
 import batcher { Batcher, Item, Row, Settings, TimeTable }
 import random
+import ./timing { at, best_time, is_quick }
 
+// The number of batches in a drawn plan.
 const plan_size = 2000
 
-// Most take a few milliseconds.
-const limit = 200ms
+// Most cancels on those take a few milliseconds.
+const drawn_limit = 200ms
 
 // How far a batch's later items are due after its first, along the plan.
 type Spread = even | uneven | widening | narrowing
@@ -24,8 +26,6 @@ data Shape {
   // Whether half of the batches are overdue.
   is_late: Bool,
 }
-
-fn at(offset: Duration) -> MonotonicTime { MonotonicTime.distant_past() + offset }
 
 fn random_shape(edit rng: random.Rng) -> Shape {
   Shape {
@@ -69,31 +69,50 @@ fn Shape.time_of_cancel(self, edit rng: random.Rng) -> Duration {
 
   if batches.plan().size != plan_size { panic("each call's items make one batch") }
 
-  // This takes the best of several tries, so that a busy machine doesn't change the answer.
-  var best = 1h
-  for _ in 0..3 {
-    var tried = copy batches
-    began = Clock.monotonic()
-    _ = tried.cancel(at(if @is_late { 5ms * plan_size } else { 0s }), is_picked => is_picked)
-    best = min(best, Clock.monotonic() - began)
-  }
-
-  best
+  now = at(if @is_late { 5ms * plan_size } else { 0s })
+  best_time(batches, tries: 3, tried => { _ = tried.cancel(now, is_picked => is_picked) })
 }
 
-fn main() -> u8 {
+fn cancels_on_drawn_plans() -> Bool {
   var rng = random.new(1), slowest = 0s
   for _ in 0..60 {
     shape = random_shape(edit rng)
     time = shape.time_of_cancel(edit rng)
-    if time > limit {
-      Console.print("{time} for {shape}")
-      return 1
-    }
-
+    if time > drawn_limit { return is_quick("{shape}", time, drawn_limit) }
     slowest = max(slowest, time)
   }
 
-  Console.print("the slowest took {slowest}")
-  0
+  is_quick("the slowest drawn plan", slowest, drawn_limit)
+}
+
+// One item leaves each pair of a full plan. The other is due later, but takes longer by itself. The
+// limit is many times what that should take, so one try is enough.
+fn cancels_half_of_pairs(pairs: Int, alone: Duration, later_by: Duration) -> Bool {
+  times = TimeTable.new([32], [Row { size: 1, times: [alone] }, Row { size: 2, times: [10ms] }])
+  var batches =
+    Batcher<Int>.new(Settings { times, workers: 1, max_padding_percent: 20, margin: 0s })
+  for i in 1..=pairs {
+    due = at(10ms * i + 1ms)
+    first = Item { value: 2 * i, length: 10, deadline: due }
+    second = Item { value: 2 * i + 1, length: 10, deadline: due + later_by }
+    _ = batches.decide(at(0s), [first, second])
+  }
+
+  time = best_time(batches, tries: 1, tried => {
+    answer = tried.cancel(at(0s), value => value % 2 == 0)
+    if answer.cancelled.size != pairs { panic("every picked item is handed back") }
+  })
+
+  is_quick("cancel from {pairs} pairs", time, 1s)
+}
+
+fn main() -> u8 {
+  results = [
+    cancels_on_drawn_plans(),
+    cancels_half_of_pairs(4000, alone: 10.1ms, later_by: 400ms),
+    cancels_half_of_pairs(2000, alone: 10.01ms, later_by: 20ms),
+    cancels_half_of_pairs(20_000, alone: 10.001ms, later_by: 20ms),
+  ]
+
+  if results.has(false) { 1 } else { 0 }
 }

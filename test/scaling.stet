@@ -1,6 +1,7 @@
 // Times each kind of call on a short plan, and on one that's 8 times as long. A call whose time is
 // in proportion to the plan takes about 8 times as long, and a quadratic one about 64 times.
 import batcher { Batcher, Item, Report, Row, Settings, TimeTable, WorkerCount }
+import ./timing { at, best_time, scales_well }
 
 // These are the numbers of batches on each worker.
 const short_plan = 400
@@ -21,8 +22,6 @@ type Call =
   | cancel_one
   | cancel_half
 
-fn at(offset: Duration) -> MonotonicTime { MonotonicTime.distant_past() + offset }
-
 // An item's value is its deadline, in tens of milliseconds.
 fn item_due(due: Duration) -> Item<Int> {
   Item { value: due.ms() / 10, length: 10, deadline: at(due) }
@@ -39,7 +38,6 @@ fn fully_booked(workers: WorkerCount, plan_size: Int) -> Batcher<Int> {
   batches
 }
 
-// Takes the best of many tries, so that a busy machine doesn't change the answer.
 fn time_of(call: Call, batches: Batcher<Int>, workers: Int, plan_size: Int) -> Duration {
   halfway = 5ms * plan_size
   now = match call {
@@ -64,10 +62,7 @@ fn time_of(call: Call, batches: Batcher<Int>, workers: Int, plan_size: Int) -> D
     else => []
   }
 
-  var best = 1h
-  for _ in 0..20 {
-    var tried = copy batches
-    began = Clock.monotonic()
+  best_time(batches, tries: 20, tried => {
     if call == :cancel_one {
       _ = tried.cancel(at(now), value => value == plan_size / 2)
     } else if call == :cancel_half {
@@ -77,11 +72,7 @@ fn time_of(call: Call, batches: Batcher<Int>, workers: Int, plan_size: Int) -> D
     } else {
       _ = tried.decide_with_reports(at(now), reports, arrivals)
     }
-
-    best = min(best, Clock.monotonic() - began)
-  }
-
-  best
+  })
 }
 
 fn main() -> u8 {
@@ -91,8 +82,8 @@ fn main() -> u8 {
     for call in Call.all {
       (short, long) =
         (time_of(call, few, workers, short_plan), time_of(call, many, workers, long_plan))
-      Console.print("{call} on {workers.with_noun("worker", "workers")}: {short}, and then {long}")
-      if long > short * allowed_ratio { code = 1 }
+      name = "{call} on {workers.with_noun("worker", "workers")}"
+      if not scales_well(name, short, long, allowed_ratio) { code = 1 }
     }
   }
 
