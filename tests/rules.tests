@@ -8,6 +8,7 @@ import ../batcher {
 
 const sizes = [1, 2, 3, 6]
 const lengths = [2, 5, 9]
+const item_count = 80
 const after_every_deadline = 1_000_000
 
 // A batch as the auditor sees it.
@@ -522,87 +523,135 @@ fn Auditor.new_batcher(self) -> Batcher<Int> {
   })
 }
 
-// Deadlines are rounded up to a multiple of `deadline_step`.
-fn run(
-  seed: Int,
+// How a caller behaves. By default it's on time, and neither reports nor cancels.
+data Caller {
   may_be_late: Bool = false,
   may_go_back: Bool = false,
   extra_workers: Int = 0,
+  // Deadlines are rounded up to a multiple of this.
   deadline_step: Int = 1,
   has_reports: Bool = false,
   allowance: Int? = none,
   cancels: Bool = false,
-) {
+}
+
+// One caller's way through its random traffic.
+type Run {
+  caller: Caller,
+  rng: random.Rng,
+  auditor: Auditor,
+  batcher: Batcher<Int>,
+  // Calls are less than `gap` apart, and items are due at most `horizon` after they arrive.
+  gap: Int,
+  horizon: Int,
+  now: Int = 0,
+  sent: Int = 0,
+  asked_for: Int? = none,
+}
+
+fn Run.new(caller: Caller, seed: Int) -> Run {
   var rng = random.new(seed)
-  workers = rng.between(1, 3) + extra_workers
+  workers = rng.between(1, 3) + caller.extra_workers
   (percent, margin) = ([0, 10, 25, 50, 100][rng.below(5)], rng.below(3))
   (gap, horizon) = ([2, 6, 30][rng.below(3)], [15, 60, 200][rng.below(3)])
   var grid = random_grid(edit rng)
 
   // A batch that shrinks may need a row that it never grew through at its present length.
-  if cancels and rng.chance(0.3) { grid[rng.between(1, 2)].truncate(2) }
+  if caller.cancels and rng.chance(0.3) { grid[rng.between(1, 2)].truncate(2) }
 
-  var auditor = Auditor { grid, percent, margin, busy_until: List.filled(workers, 0), allowance }
-  var batcher = auditor.new_batcher()
-
-  var now = 0, sent = 0, asked_for: Int? = none
-  while sent < 80 or asked_for is not none {
-    now += rng.below(gap)
-    if asked_for is some(time) and not (may_be_late and rng.chance(0.3)) {
-      now = min(now, time + margin)
-    }
-
-    if may_go_back and sent < 80 and rng.chance(0.2) { now = max(now - rng.below(horizon), 0) }
-
-    is_on_time = now <= (asked_for else now) + margin
-    if cancels and rng.chance(0.3) {
-      share = [0.1, 0.3, 0.7][rng.below(3)]
-      picked = List.filled_by(sent + 3, value => value).filter(_ => rng.chance(share))
-      next = auditor.cancel(edit batcher, now, picked)
-
-      // A caller that's on time is left on time. A late one goes on to ask for a decision.
-      if is_on_time {
-        if next is some(time) { expect time >= min(asked_for else now, now) }
-        asked_for = next
-        continue
-      }
-    }
-
-    count = if sent < 80 { [0, 1, 1, 1, 5][rng.below(5)] } else { 0 }
-    arrivals = List.filled_by(count, at => Item {
-      value: sent + at,
-      length: rng.below(11),
-      deadline: moment((now + rng.between(-2, horizon)).round_up(deadline_step)),
-    })
-
-    sent += count
-    var reports = List<Report>()
-    while has_reports and rng.chance(0.5) { reports.push(auditor.random_report(edit rng, now)) }
-
-    decision = auditor.call(edit batcher, now, reports, arrivals, is_on_time)
-    asked_for = decision.next_decision.map(micros)
-  }
-
-  expect auditor.waiting.is_empty()
+  busy_until = List.filled(workers, 0)
+  auditor = Auditor { grid, percent, margin, busy_until, allowance: caller.allowance }
+  Run { caller, rng, batcher: auditor.new_batcher(), auditor, gap, horizon }
 }
 
-test "the rules hold for a caller that's on time" (seed: u32) { run(seed) }
+fn Run.has_more_to_send(self) -> Bool { @sent < item_count }
 
-test "the rules hold for a caller that's often late" (seed: u32) { run(seed, may_be_late: true) }
+fn Run.is_on_time(self) -> Bool { @now <= (@asked_for else @now) + @auditor.margin }
+
+fn Run.move_clock(edit self) {
+  @now += @rng.below(@gap)
+  if @asked_for is some(time) and not (@caller.may_be_late and @rng.chance(0.3)) {
+    @now = min(@now, time + @auditor.margin)
+  }
+
+  if @caller.may_go_back and @has_more_to_send() and @rng.chance(0.2) {
+    @now = max(@now - @rng.below(@horizon), 0)
+  }
+}
+
+// Some of the picks are of items that have gone, or haven't been sent yet.
+fn Run.cancel(edit self) {
+  share = [0.1, 0.3, 0.7][@rng.below(3)]
+  picked = List.filled_by(@sent + 3, value => value).filter(_ => @rng.chance(share))
+  next = @auditor.cancel(edit @batcher, @now, picked)
+
+  // A caller that's on time is left on time.
+  if @is_on_time() {
+    if next is some(time) { expect time >= min(@asked_for else @now, @now) }
+    @asked_for = next
+  }
+}
+
+fn Run.random_arrivals(edit self) -> List<Item<Int>> {
+  count = if @has_more_to_send() { [0, 1, 1, 1, 5][@rng.below(5)] } else { 0 }
+  List.filled_by(count, at => Item {
+    value: @sent + at,
+    length: @rng.below(11),
+    deadline: moment((@now + @rng.between(-2, @horizon)).round_up(@caller.deadline_step)),
+  })
+}
+
+fn Run.decide(edit self) {
+  arrivals = @random_arrivals()
+  @sent += arrivals.size
+  var reports = List<Report>()
+  while @caller.has_reports and @rng.chance(0.5) {
+    reports.push(@auditor.random_report(edit @rng, @now))
+  }
+
+  is_on_time = @is_on_time()
+  decision = @auditor.call(edit @batcher, @now, reports, arrivals, is_on_time)
+  @asked_for = decision.next_decision.map(micros)
+}
+
+// Sends all the items, and goes on calling until none is waiting.
+fn Caller.run(self, seed: Int) {
+  var run = Run.new(self, seed)
+  while run.has_more_to_send() or run.asked_for is not none {
+    run.move_clock()
+    was_on_time = run.is_on_time()
+    if @cancels and run.rng.chance(0.3) {
+      run.cancel()
+
+      // Only a late caller goes straight on to ask for a decision.
+      if was_on_time { continue }
+    }
+
+    run.decide()
+  }
+
+  expect run.auditor.waiting.is_empty()
+}
+
+test "the rules hold for a caller that's on time" (seed: u32) { Caller {}.run(seed) }
+
+test "the rules hold for a caller that's often late" (seed: u32) {
+  Caller { may_be_late: true }.run(seed)
+}
 
 test "the rules hold for a caller whose clock sometimes goes back" (seed: u32) {
-  run(seed, may_be_late: true, may_go_back: true)
+  Caller { may_be_late: true, may_go_back: true }.run(seed)
 }
 
 // That brings many ties between workers, and batches that come due together.
 test "the rules hold when many items share a deadline, on more workers" (seed: u32) {
-  run(seed, extra_workers: 2, deadline_step: 40)
+  Caller { extra_workers: 2, deadline_step: 40 }.run(seed)
 }
 
 type SmallAllowance = Int where 1 <= it <= 12
 
 test "the rules hold for a caller that reports" (seed: u32, allowance: SmallAllowance?) {
-  run(seed, has_reports: true, allowance: allowance)
+  Caller { has_reports: true, allowance }.run(seed)
 }
 
 // Batches that come off their plans together then often tie, and so do their items.
@@ -610,33 +659,28 @@ test "the rules hold for a caller that reports, when many items share a deadline
   seed: u32,
   allowance: SmallAllowance?,
 ) {
-  run(seed, extra_workers: 2, deadline_step: 40, has_reports: true, allowance: allowance)
+  Caller { extra_workers: 2, deadline_step: 40, has_reports: true, allowance }.run(seed)
 }
 
 test "the rules hold for a caller that reports, and is late or has a clock that goes back" (
   seed: u32,
   allowance: SmallAllowance?,
 ) {
-  run(seed, may_be_late: true, may_go_back: true, has_reports: true, allowance: allowance)
+  Caller { may_be_late: true, may_go_back: true, has_reports: true, allowance }.run(seed)
 }
 
-test "the rules hold for a caller that cancels" (seed: u32) { run(seed, cancels: true) }
+test "the rules hold for a caller that cancels" (seed: u32) { Caller { cancels: true }.run(seed) }
 
 test "the rules hold for a caller that cancels items which share deadlines" (seed: u32) {
-  run(seed, deadline_step: 40, cancels: true)
+  Caller { deadline_step: 40, cancels: true }.run(seed)
 }
 
 test "the rules hold for a caller that cancels, reports, and is late or has a clock that goes back" (
   seed: u32,
   allowance: SmallAllowance?,
 ) {
-  run(
-    seed,
-    may_be_late: true,
-    may_go_back: true,
-    has_reports: true,
-    allowance: allowance,
-    cancels: true,
+  Caller { may_be_late: true, may_go_back: true, has_reports: true, allowance, cancels: true }.run(
+    seed
   )
 }
 
