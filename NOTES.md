@@ -14,21 +14,20 @@ There are none.
 8. An item is accepted if, at its turn, it can run alone or join a batch without making an accepted item late. A worker that's down has no room, and isn't idle. The one exception is an arrival while the batcher is crowded, if no worker is idle, it can join no batch, and there's no room for a full batch of its length. It's only crowded before the deadline of an item that has had `:no_room` while some worker was up, so never by one that's turned away while all are down.
 9. The plan shows each batch's true last moment, and I'm not asked to call before a margin ahead of one.
 10. Only items that I pick are ever cancelled, and a waiting one that I pick is handed back, unless what's left would break one of these rules.
-11. Cancelling dispatches and rejects nothing, doesn't change how long a worker counts as busy, and doesn't end crowding. It never makes a batch miss its start if it could still have started in time.
+11. Cancelling dispatches and rejects nothing, doesn't change how long a worker counts as busy, and doesn't end crowding. It never makes a batch overdue if it could still have started in time.
 12. No call panics, since that would lose every waiting item.
 
 ## Other rules
 - Finishing exactly at a deadline is in time.
 - Accepted items keep their places, even against a more urgent one.
 - Full batches wait too, and there's no way to flush the plan at shutdown.
-- A late call keeps the other batches' margins, even if using them would save an accepted item.
 - Crowding starts with the turn after a `:no_room`, even in the same call, and even if that item had been accepted before.
 - The items of batches that don't move whole are placed again in one group, whether the cause was a report, an overrun or a late call. Ties keep the order of the plan.
-- Whether a batch can still start in time is judged with its margin. One whose last moment has passed can't, even if it could finish by itself. A cancel judges that once, by the plan as it finds it.
+- Whether a batch is overdue is judged with its margin. One whose last moment has passed is overdue, even if it could finish by itself. A cancel judges that once, by the plan as it finds it.
 - A batch that moves whole may go back to its own worker, if the others that came off have left room. It may take room that the items of a late call would have had. One that fits nowhere at its turn gets no second try.
 - An end counts however late it comes, so long as its worker has had no other batch since.
 - Among batches to which an item adds the same padding and time, it joins the first in `plan()`.
-- A new or grown batch goes to the worker on which it, and any batches that it pushes forward, can start latest. A tie goes to the lowest number. A due batch that can wait elsewhere chooses in the same way, among the workers that needn't start anything now. If several can move, the one on the lowest-numbered worker goes first.
+- A new, grown or moved batch goes to the worker on which it, and any batches that it pushes forward, can start latest. A due batch that can wait elsewhere chooses in the same way, among the workers that needn't start anything now. If several can move, the one on the lowest-numbered worker goes first.
 - A worker runs its batches in order of deadline. A new, grown or moved batch goes after those that share its deadline. Batches that shrink in one call, and end up sharing a deadline, keep their order.
 - A batch's items are in the order that they joined it, and dispatches are in order of worker.
 - A batch grows one item at a time, so a row that stops early rules out that length for the larger rows too. A full batch stops there too. If it's the first row, such items are `:too_long`.
