@@ -72,8 +72,7 @@ fn Batcher.next_handover(self, edit search: Search, now: MonotonicTime) -> Hando
       decreases search.takers.size - search.refusals[from]
 
       if @workers[number].later_slot_for(job, now) is not none {
-        to = @latest_slot(each => each.later_slot_for(job, now))
-          else panic("that worker could keep it waiting")
+        to = @best_slot(job, now, :only_later) else panic("that worker could keep it waiting")
         return Handover { from, to }
       }
 
