@@ -17,6 +17,13 @@ spec fn Worker.start_floors(self, now: MonotonicTime) -> [MonotonicTime] {
 // Says whether the plan in `after` needn't start before the first floor of this one, which is the
 // lowest. An empty plan has no floor, and stays empty.
 pub spec fn Worker.keeps_first_floor(self, after: Worker<T>, now: MonotonicTime) -> Bool {
+  opaque
+
+  // This is all that the claims about an on-time call need, and they're slow to prove without it.
+  claim if result and @plan.first() is some(first) and first.latest_start >= @ready_at(now) {
+    after.start_by() >= ticks(min(first.latest_start, max(now, @status.free_at) + @margin))
+  }
+
   floor = @start_floors(now).first() else return after.plan.is_empty()
   after.start_by() >= ticks(floor)
 }
