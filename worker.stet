@@ -299,12 +299,13 @@ fn retime<T: Owned>(edit plan: [Entry<T>], margin: Margin) {
   } by {
     // The whole plan can start, so each batch's last moment leaves time for the work before it.
     last_moment_of_joined(all[..at], all[at..], margin)
-    prove all == all[..at] + all[at..]
   }
 
   var total = 0s
   for at in 0..plan.size {
     invariant total.micros() == min(work(all[..at], margin), max_ticks)
+
+    // The prover can find this one by itself, but it says what the loop is for.
     invariant every i in 0..at { plan[i].work_before.micros() == work(all[..i], margin) }
 
     plan[at].work_before = total
@@ -313,7 +314,6 @@ fn retime<T: Owned>(edit plan: [Entry<T>], margin: Margin) {
 
   var finish_by = MonotonicTime.distant_future()
   for at in reverse 0..plan.size {
-    invariant every i, entry in plan { identical(entry.batch, (old plan)[i].batch) }
     invariant every i, entry in plan { entry.work_before.micros() == work(all[..i], margin) }
     invariant ticks(finish_by) == max(last_moment(all[at..], margin) - margin.micros(), 0)
     invariant every i in at..plan.size {
@@ -321,7 +321,6 @@ fn retime<T: Owned>(edit plan: [Entry<T>], margin: Margin) {
     }
 
     job = plan[at].batch.job
-    prove all[at..][1..] == all[at + 1..] and all[at] == job
     plan[at].latest_start = min(job.deadline, finish_by) - job.duration
     finish_by = plan[at].latest_start - margin
   }
@@ -394,7 +393,6 @@ pub fn Worker.take_overdue(edit self, worker: Size, now: MonotonicTime) -> List<
   @plan = front.split_off(first_kept)
   prove jobs(@plan) == jobs(old @plan)[first_kept..]
   retime(edit @plan, @margin)
-  prove identical((old self).batches(), (old self).batches()[..first_kept] + @batches())
 
   is_stranded = @status.is_down or @status.free_at > now
   var overdue = List<Overdue<T>>()

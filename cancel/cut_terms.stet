@@ -252,8 +252,6 @@ proof fn floors_keep_starts<T: Owned>(
   } by {
     floors_keep_starts_at(before, after, cuts, now, later)
   }
-
-  floors_keep_starts_at(before, after, cuts, now, now)
 }
 
 proof fn floors_keep_starts_at<T: Owned>(
